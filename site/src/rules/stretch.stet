@@ -1,0 +1,94 @@
+// One stretch of track, from a joint to the next. Pieces slide along it in single file, and leave
+// through the hopper at its far end, which is where a press does its work.
+import ./beads { Color, RibbonId, Run, bead_length }
+
+// A bead or a token. `at` is how far its middle has come along the stretch.
+pub type Piece {
+  pub readonly run: Run,
+  pub readonly at: Size = 0,
+  pub readonly is_held_up: Bool = false,
+}
+  // No token takes more track than the beads that it replaces.
+  claim @run.length() <= @run.count * bead_length
+
+// `carries` lists the ribbons that come this way, and `pieces` begins with the one in front.
+pub type Stretch {
+  pub readonly length: Size,
+  pub readonly carries: List<RibbonId>,
+  pub readonly pieces: List<Piece> = [],
+  pub readonly hopper: Run? = none,
+}
+  // Nothing strays onto a stretch that isn't on its ribbon's route.
+  claim every piece in @pieces { @carries.has(piece.run.ribbon) }
+  claim if @hopper is some(run) { @carries.has(run.ribbon) }
+  // Each piece has all the track that it takes to itself.
+  claim every k in 1..@pieces.size {
+    @pieces[k].at + spacing(@pieces[k].run, @pieces[k - 1].run) <= @pieces[k - 1].at
+  }
+
+pub fn Stretch.new(length: Size, carries: List<RibbonId>) -> Stretch { Stretch { length, carries } }
+
+// The distance between the middles of two pieces that touch.
+pub fn spacing(one: Run, other: Run) -> Int { (one.length() + other.length()) / 2 }
+
+// The part of a ribbon that's on this stretch, from front to back.
+pub spec fn Stretch.strand(self, ribbon: Int) -> List<Color> {
+  in_hopper: List<Color> = if @hopper is some(run) { run.strand(ribbon) } else { [] }
+  in_hopper + @pieces.flat_map(piece => piece.run.strand(ribbon))
+}
+
+pub fn Stretch.has_room_for(self, run: Run) -> Bool {
+  last = @pieces.last() else return true
+  last.at >= spacing(run, last.run)
+}
+
+// The front piece's run, once that piece has reached the far end.
+pub fn Stretch.arrival(self) -> Run? {
+  front = try @pieces.first()
+  if front.at >= @length { front.run } else { none }
+}
+
+// Puts a piece at the near end.
+pub fn Stretch.put(edit self, run: Run) {
+  proved require run.is_compact() and @carries.has(run.ribbon) and @has_room_for(run)
+
+  @pieces.push(Piece { run })
+}
+
+// Moves each piece on by `speed`, or as far as it can go. The front piece stops at `front_stop`,
+// and the others at `queue_stop`. None ever moves back.
+pub fn Stretch.slide(edit self, speed: u8, front_stop: Int, queue_stop: Int) {
+  for k in 0..@pieces.size {
+    piece = @pieces[k]
+    stop = if k == 0 {
+      min(front_stop, @length)
+    } else {
+      min(queue_stop, @pieces[k - 1].at - spacing(piece.run, @pieces[k - 1].run))
+    }
+
+    at = max(piece.at, min(piece.at + speed, stop))
+    @pieces[k] = Piece { run: piece.run, at, is_held_up: at < piece.at + speed and at < @length }
+  }
+}
+
+// Takes the piece that has arrived into the hopper, unless it doesn't match what's there already.
+pub fn Stretch.gather(edit self) -> Bool {
+  run = @arrival() else return false
+  if @hopper is some(held) {
+    if not held.can_join(run) { return false }
+    @hopper = Run { ..held, count: held.count + run.count }
+  } else {
+    @hopper = run
+  }
+
+  _ = @pieces.remove(0)
+  true
+}
+
+// Takes beads out of the hopper.
+pub fn Stretch.draw_off(edit self, count: Int) {
+  proved require @hopper is some(held) and 1 <= count <= held.count
+
+  run = @hopper else return
+  @hopper = if count < run.count { Run { ..run, count: run.count - count } } else { none }
+}
