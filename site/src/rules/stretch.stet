@@ -37,6 +37,11 @@ pub spec fn Stretch.strand(self, ribbon: Int) -> List<Color> {
   in_hopper + @pieces.flat_map(piece => piece.run.strand(ribbon))
 }
 
+// How many beads are on this stretch, whether loose or counted on a token.
+pub spec fn Stretch.bead_count(self) -> Int {
+  (@hopper?.count else 0) + @pieces.sum(piece => piece.run.count)
+}
+
 pub fn Stretch.has_room_for(self, run: Run) -> Bool {
   last = @pieces.last() else return true
   last.at >= spacing(run, last.run)
@@ -51,6 +56,11 @@ pub fn Stretch.arrival(self) -> Run? {
 // Puts a piece at the near end.
 pub fn Stretch.put(edit self, run: Run) {
   proved require run.is_compact() and @carries.has(run.ribbon) and @has_room_for(run)
+  claim every ribbon: Int {
+    @strand(ribbon) == (old self).strand(ribbon) + run.strand(ribbon)
+  }
+
+  claim @bead_count() == old @bead_count() + run.count
 
   @pieces.push(Piece { run })
 }
@@ -58,6 +68,9 @@ pub fn Stretch.put(edit self, run: Run) {
 // Moves each piece on by `speed`, or as far as it can go. The front piece stops at `front_stop`,
 // and the others at `queue_stop`. None ever moves back.
 pub fn Stretch.slide(edit self, speed: u8, front_stop: Int, queue_stop: Int) {
+  claim every ribbon: Int { @strand(ribbon) == (old self).strand(ribbon) }
+  claim @bead_count() == old @bead_count()
+
   for k in 0..@pieces.size {
     piece = @pieces[k]
     stop = if k == 0 {
@@ -73,6 +86,9 @@ pub fn Stretch.slide(edit self, speed: u8, front_stop: Int, queue_stop: Int) {
 
 // Takes the piece that has arrived into the hopper, unless it doesn't match what's there already.
 pub fn Stretch.gather(edit self) -> Bool {
+  claim every ribbon: Int { @strand(ribbon) == (old self).strand(ribbon) }
+  claim @bead_count() == old @bead_count()
+
   run = @arrival() else return false
   if @hopper is some(held) {
     if not held.can_join(run) { return false }
@@ -85,10 +101,17 @@ pub fn Stretch.gather(edit self) -> Bool {
   true
 }
 
-// Takes beads out of the hopper.
-pub fn Stretch.draw_off(edit self, count: Int) {
-  proved require @hopper is some(held) and 1 <= count <= held.count
+// Takes these beads out of the hopper.
+pub fn Stretch.draw_off(edit self, run: Run) {
+  proved require @hopper is some(held)
+    and run == Run { ..held, count: run.count }
+    and run.count <= held.count
+  claim every ribbon: Int {
+    run.strand(ribbon) + @strand(ribbon) == (old self).strand(ribbon)
+  }
 
-  run = @hopper else return
-  @hopper = if count < run.count { Run { ..run, count: run.count - count } } else { none }
+  claim @bead_count() == old @bead_count() - run.count
+
+  left = (@hopper?.count else 0) - run.count
+  @hopper = if left > 0 { Run { ..run, count: left } } else { none }
 }

@@ -37,8 +37,8 @@ test "the hopper gathers a run, and stops at a bead of another color" {
 
   expect stretch.hopper == Run { ..blue, count: 7 }
   expect stretch.arrival() == red
-  stretch.draw_off(6)
+  stretch.draw_off(Run { ..blue, count: 6 })
   expect stretch.hopper == blue
-  stretch.draw_off(1)
+  stretch.draw_off(blue)
   expect stretch.hopper is none
 }

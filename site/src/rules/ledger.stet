@@ -1,0 +1,30 @@
+// The count of where every bead is, which the page shows.
+import ./beads { Run }
+import ./network { Network }
+
+// `folded` is the sum of the counts on the tokens. A run of two or more in a hopper is a token in
+// the making, or in the unmaking, and is counted as one.
+pub data Ledger { sent: Int, loose: Int, folded: Int, woven: Int }
+
+pub fn Ledger.of(network: Network) -> Ledger {
+  claim result.loose + result.folded + result.woven == result.sent
+
+  var loose = 0, folded = 0
+  for index, stretch in network.stretches {
+    invariant loose + folded == network.stretches[..index].sum(stretch => stretch.bead_count())
+
+    if stretch.hopper is some(run) { count_in(run, edit loose, edit folded) }
+    for piece in stretch.pieces { count_in(piece.run, edit loose, edit folded) }
+  }
+
+  Ledger {
+    sent: network.ribbons.sum(ribbon => ribbon.sent.size),
+    loose,
+    folded,
+    woven: network.ribbons.sum(ribbon => ribbon.woven.size),
+  }
+}
+
+fn count_in(run: Run, edit loose: Int, edit folded: Int) {
+  if run.count == 1 { loose += 1 } else { folded += run.count }
+}

@@ -1,0 +1,127 @@
+// The whole track network, with a record of what has been sent and woven. Other modules can only
+// change it by the four moves here, so its rules hold however the traffic is directed.
+import ./beads { Color, RibbonId, Run, max_ribbons }
+import ./stretch { Stretch }
+
+part proofs/order
+
+pub data Ribbon { sent: List<Color> = [], woven: List<Color> = [] }
+
+// `stretches` runs from the looms back to the spools. A ribbon's route is the stretches that carry
+// it, so a piece always moves to one that's earlier in the list.
+pub type Network { pub readonly stretches: List<Stretch>, pub readonly ribbons: List<Ribbon> }
+  where ribbons.size == max_ribbons
+  // Read from the cloth back to the spool, with its tokens unfolded, a ribbon is just what was
+  // sent.
+  claim every id in 0..max_ribbons {
+    @ribbons[id].woven + on_the_way(@stretches, id) == @ribbons[id].sent
+  }
+  // No bead is ever made or lost.
+  claim @ribbons.sum(ribbon => ribbon.sent.size)
+    == @ribbons.sum(ribbon => ribbon.woven.size) + @stretches.sum(stretch => stretch.bead_count())
+
+// Whatever happens on the way, a loom's cloth is the start of the ribbon that was sent to it, and
+// is all of that ribbon once the tracks are clear.
+pub proof fn cloth_is_the_ribbon(network: Network, id: RibbonId) {
+  spec ribbon = network.ribbons[id]
+  claim ribbon.woven.size <= ribbon.sent.size and ribbon.woven == ribbon.sent[..ribbon.woven.size]
+  claim if network.stretches.all(stretch => stretch.pieces.is_empty() and stretch.hopper is none) {
+    ribbon.woven == ribbon.sent
+  }
+}
+
+// The part of a ribbon that's on these stretches, from front to back.
+pub spec fn on_the_way(stretches: [Stretch], ribbon: Int) -> List<Color> {
+  stretches.flat_map(stretch => stretch.strand(ribbon))
+}
+
+// What a stretch is like before anything is on it.
+pub data Plan { length: Size, carries: List<RibbonId> }
+
+pub fn Network.new(plans: [Plan]) -> Network {
+  Network {
+    stretches: plans.map(plan => Stretch(plan.length, plan.carries)),
+    ribbons: List.filled(max_ribbons, Ribbon {}),
+  }
+}
+
+// The stretch that a ribbon takes after this one, or none if it has reached its loom.
+pub fn Network.next_stretch(self, from: Size, ribbon: RibbonId) -> Size? {
+  require from <= @stretches.size
+
+  @stretches[..from].find_last_where(stretch => stretch.carries.has(ribbon))
+}
+
+// The stretch that begins at a ribbon's spool.
+pub fn Network.first_stretch(self, ribbon: RibbonId) -> Size? {
+  @next_stretch(@stretches.size, ribbon)
+}
+
+// Sends one bead from a ribbon's spool, if there's room for it.
+pub fn Network.send(edit self, ribbon: RibbonId, color: Color) -> Bool {
+  claim @ribbons[ribbon].sent == old @ribbons[ribbon].sent + (if result { [color] } else { [] })
+  claim every id in 0..max_ribbons { id == ribbon or @ribbons[id] == (old @ribbons)[id] }
+
+  first = @first_stretch(ribbon) else return false
+  bead = Run { ribbon, color }
+  if not @stretches[first].has_room_for(bead) { return false }
+  @stretches[first].put(bead)
+  prove every id in 0..max_ribbons {
+    on_the_way(@stretches, id) == on_the_way(old @stretches, id) + bead.strand(id)
+  } by {
+    put_behind(old @stretches, @stretches, first, bead, id)
+  }
+
+  @ribbons[ribbon].sent.push(color)
+  true
+}
+
+pub fn Network.slide(edit self, index: Size, speed: u8, front_stop: Int, queue_stop: Int) {
+  require index < @stretches.size
+  claim @ribbons == old @ribbons
+
+  @stretches[index].slide(speed, front_stop, queue_stop)
+}
+
+// Takes the piece at the end of a stretch into its hopper, if it can join what's there.
+pub fn Network.gather(edit self, index: Size) -> Bool {
+  require index < @stretches.size
+  claim @ribbons == old @ribbons
+
+  @stretches[index].gather()
+}
+
+pub type Portion = one_bead | whole_run
+
+// Passes some of what's in a hopper on to the next stretch, or to the loom, and returns what went.
+// That's just one bead if a loom is next, or if a token would waste track.
+pub fn Network.release(edit self, index: Size, portion: Portion) -> Run? {
+  require index < @stretches.size
+  claim every id in 0..max_ribbons { @ribbons[id].sent == (old @ribbons)[id].sent }
+
+  held = try @stretches[index].hopper
+  bead = Run { ..held, count: 1 }
+  next = @next_stretch(index, held.ribbon) else {
+    @stretches[index].draw_off(bead)
+    prove every id in 0..max_ribbons {
+      bead.strand(id) + on_the_way(@stretches, id) == on_the_way(old @stretches, id)
+    } by {
+      take_from_front(old @stretches, @stretches, index, bead, id)
+    }
+
+    @ribbons[held.ribbon].woven.push(held.color)
+    return bead
+  }
+
+  run = if portion == :whole_run and held.is_compact() { held } else { bead }
+  if not @stretches[next].has_room_for(run) { return none }
+  @stretches[index].draw_off(run)
+  @stretches[next].put(run)
+  prove every id in 0..max_ribbons {
+    on_the_way(@stretches, id) == on_the_way(old @stretches, id)
+  } by {
+    hand_on(old @stretches, @stretches, index, next, run, id)
+  }
+
+  run
+}
