@@ -1,0 +1,93 @@
+import ./ledger { Ledger }
+import ./patterns { Motif }
+
+// Two ribbons merge, cross a narrow bridge and part again. These are the sockets on the way.
+const before_looms: [Size; 2] = [2, 3]
+const before_fork = 5
+const after_merge = 7
+const before_merge: [Size; 2] = [10, 11]
+
+fn one_bridge() -> Mill {
+  legs = [
+    Leg { length: 600, carries: [0] },
+    Leg { length: 600, carries: [1] },
+    Leg { length: 600, carries: [0], has_socket: true },
+    Leg { length: 600, carries: [1], has_socket: true },
+    Leg { length: 600, carries: [0, 1] },
+    Leg { length: 1200, carries: [0, 1], gauge: :narrow, has_socket: true },
+    Leg { length: 600, carries: [0, 1] },
+    Leg { length: 600, carries: [0, 1], has_socket: true },
+    Leg { length: 600, carries: [0] },
+    Leg { length: 600, carries: [1] },
+    Leg { length: 600, carries: [0], has_socket: true },
+    Leg { length: 600, carries: [1], has_socket: true },
+  ]
+
+  Mill(legs, [Motif.seven_and_three.pattern(), Motif.hearts.pattern()])
+}
+
+fn run_for(edit mill: Mill, seconds: Int) {
+  for _ in 0..seconds * ticks_per_second { mill.step() }
+}
+
+// How many beads are woven in a minute, once the queues have settled.
+fn woven_with(folding: [Size], unfolding: [Size]) -> Int {
+  var mill = one_bridge()
+  for index in folding { mill.set_press(index, :fold) }
+  for index in unfolding { mill.set_press(index, :unfold) }
+  run_for(edit mill, 30)
+  before = Ledger.of(mill.network).woven
+  run_for(edit mill, 60)
+  Ledger.of(mill.network).woven - before
+}
+
+test "a narrow track passes four loose beads a second, and twice as many if they're folded" {
+  expect woven_with([], []) == 240
+  expect woven_with(before_merge, before_looms) > 480
+}
+
+test "a merge interleaves two busy ribbons, so a press after it has nothing to fold" {
+  var mill = one_bridge()
+  run_for(edit mill, 30)
+  ribbons = mill.network.stretches[5].pieces.map(piece => piece.run.ribbon)
+  expect ribbons.size > 10
+  for k in 1..ribbons.size { expect ribbons[k] != ribbons[k - 1] }
+  expect woven_with([after_merge], before_looms) == 240
+}
+
+test "unfolding before the narrow track throws the saving away" {
+  expect woven_with(before_merge, [after_merge]) == 240
+}
+
+test "a loom weaves tokens too, but slowly" {
+  expect 240 < woven_with(before_merge, []) < woven_with(before_merge, [before_fork]) - 100
+}
+
+type Socket = Int where 0 <= it < 6
+type Meddling = place(Socket, Kind?) | switch(is_second: Bool, Motif) | wait(u8)
+
+test "however it's meddled with, it never seizes up, and weaves all that was sent" (
+  steps: List<Meddling>,
+) {
+  sockets: [Size; 6] = [2, 3, 5, 7, 10, 11]
+  var mill = one_bridge()
+  run_for(edit mill, 3)
+  for step in steps[..min(steps.size, 30)] {
+    match step {
+      :place(socket, kind) => mill.set_press(sockets[socket], kind)
+      :switch(is_second, motif) => mill.set_pattern(if is_second { 1 } else { 0 }, motif.pattern())
+      :wait(ticks) => for _ in 0..ticks { mill.step() }
+    }
+  }
+
+  for ribbon in 0..2 { mill.set_running(ribbon, false) }
+  for _ in 0..300 {
+    if mill.network.ribbons.any(ribbon => ribbon.woven.size < ribbon.sent.size) {
+      run_for(edit mill, 1)
+    }
+  }
+
+  for ribbon in mill.network.ribbons[..2] {
+    expect ribbon.sent.size > 0 and ribbon.woven == ribbon.sent
+  }
+}

@@ -1,0 +1,75 @@
+// Presses, which fold runs into tokens or unfold them again. Times are in ticks, 60 to a second.
+import ./beads { Run }
+import ./network { Network }
+
+pub const least_patience = 15
+pub const most_patience = 150
+const patience_per_piece = 9
+
+// A press can see this far along the track beyond it.
+const sight = 30 * beads.bead_length
+
+pub type Kind = fold | unfold
+
+// `waited` is the time since the run in its hopper last grew, and `queue` is how many pieces it saw
+// held up beyond it. `beads_out` and `track_out` add up all that it has passed on.
+pub data Press {
+  kind: Kind,
+  waited: Size = 0,
+  queue: Size = 0,
+  beads_out: Size = 0,
+  track_out: Size = 0,
+}
+
+// How long a folding press waits for a run to go on. If the track beyond is clear, every tick of
+// waiting is a tick that the track stands empty. Behind a queue, the token would have to wait
+// anyway.
+pub fn patience(queue: Size) -> Int {
+  claim least_patience <= result <= most_patience
+
+  min(least_patience + min(queue, most_patience) * patience_per_piece, most_patience)
+}
+
+pub proof fn a_longer_queue_means_more_patience(shorter: Size, longer: Size) {
+  require shorter < longer
+  claim patience(shorter) < patience(longer) or patience(longer) == most_patience
+}
+
+// Works for one tick at the end of a stretch, and returns what it passed on.
+pub fn Press.work(edit self, edit network: Network, index: Size) -> Run? {
+  run = try match @kind {
+    :fold => @fold(edit network, index)
+    :unfold => unfold(edit network, index)
+  }
+
+  @beads_out += run.count
+  @track_out += run.length()
+  run
+}
+
+fn Press.fold(edit self, edit network: Network, index: Size) -> Run? {
+  @waited = if network.gather(index) { 0 } else { @waited + 1 }
+  held = try network.stretches[index].hopper
+  @queue = queue_beyond(network, index, held)
+
+  // Whatever is still waiting at the door doesn't match, so the run is over.
+  is_over = network.stretches[index].arrival() is some(next) and not held.can_join(next)
+  if is_over or @waited >= patience(@queue) { network.release(index, :whole_run) } else { none }
+}
+
+fn unfold(edit network: Network, index: Size) -> Run? {
+  if network.stretches[index].hopper is none { _ = network.gather(index) }
+  network.release(index, :one_bead)
+}
+
+// How many pieces are held up along the way that this run will go.
+fn queue_beyond(network: Network, index: Size, run: Run) -> Size {
+  var queue = 0, seen = 0, here = index
+  while seen < sight and network.next_stretch(here, run.ribbon) is some(next) {
+    queue += network.stretches[next].pieces.count(piece => piece.is_held_up)
+    seen += network.stretches[next].length
+    here = next
+  }
+
+  queue
+}
