@@ -1,0 +1,37 @@
+// The gardens that can be played. Each has spools on the left, looms on the right, and water
+// between.
+import shading { Vec2, vec2 }
+import ../rules/beads { RibbonId }
+import ../rules/patterns { Motif }
+import ./path { Path }
+import ./river { River }
+
+// Track from one spool, merge or fork to the next. A raised line passes over those that it crosses.
+pub data Line { carries: List<RibbonId>, path: Path, is_raised: Bool }
+
+// `motifs` has one for each ribbon. A line has to come after all those that lead into it.
+pub data Garden { size: Vec2, rivers: List<River>, motifs: List<Motif>, lines: List<Line> }
+
+fn line(carries: List<RibbonId>, corners: [(F32, F32)], is_raised: Bool = false) -> Line {
+  Line { carries, path: Path.through(corners.map(((x, y)) => vec2(x, y))), is_raised }
+}
+
+pub fn two_bridges() -> Garden {
+  Garden {
+    size: vec2(92, 46),
+    rivers: [River { x: 42, half_width: 5.2, phase: 1.5 }],
+    motifs: [:seven_and_three, :hearts, :diamonds, :goldfish],
+    lines: [
+      line([0], [(5, 6), (21, 6), (27, 12)]),
+      line([1], [(5, 17), (11, 17), (27, 34)]),
+      line([2], [(5, 29), (11, 29), (27, 12)], is_raised: true),
+      line([3], [(5, 40), (21, 40), (27, 34)]),
+      line([0, 2], [(27, 12), (57, 12)]),
+      line([1, 3], [(27, 34), (57, 34)]),
+      line([0], [(57, 12), (63, 6), (72, 6)]),
+      line([2], [(57, 12), (62, 17), (72, 17)]),
+      line([1], [(57, 34), (62, 29), (72, 29)]),
+      line([3], [(57, 34), (63, 40), (72, 40)]),
+    ],
+  }
+}

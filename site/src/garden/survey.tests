@@ -1,0 +1,40 @@
+import ../rules/mill { Mill }
+
+fn surveys() -> List<Survey> { [Survey.of(gardens.two_bridges())] }
+
+test "each ribbon's route is unbroken, from a spool on the left to a loom on the right" {
+  survey = each(surveys())
+  network = Mill(survey.legs(), []).network
+  for ribbon in 0..survey.garden.motifs.size {
+    var here = network.first_stretch(ribbon) else panic("a ribbon has no track")
+    expect survey.point_on(here, 0).x < 6
+    while network.next_stretch(here, ribbon) is some(next) {
+      expect (survey.joint_at(here) - survey.point_on(next, 0)).length() < 0.01
+      here = next
+    }
+
+    expect survey.joint_at(here).x == survey.garden.size.x - 20
+    expect network.stretches[here].carries == [ribbon]
+  }
+}
+
+test "track is narrow over the water, and wide on land" {
+  survey = each(surveys())
+  for index, span in survey.spans {
+    middle = survey.point_on(index, (span.end - span.start) / 2)
+    expect (span.gauge == :narrow) == (river.distance_to_water(survey.garden.rivers, middle) < 0)
+  }
+}
+
+test "a socket is on plain dry track, with room for its press" {
+  survey = each(surveys())
+  mill = Mill(survey.legs(), [])
+  expect survey.sockets().size >= 12
+  for index in survey.sockets() {
+    at = survey.joint_at(index)
+    expect not mill.joints[index].is_merge() and not mill.joints[index].is_loom()
+    expect river.distance_to_water(survey.garden.rivers, at) > 2.5
+    expect survey.sockets().count(other => (survey.joint_at(other) - at).length() < 4) == 1
+    expect survey.nearest_socket(at + shading.vec2(1, 1)) == index
+  }
+}
