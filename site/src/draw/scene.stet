@@ -1,0 +1,73 @@
+// Draws a game. Everything that stands on the ground goes on a layer of its own, whose outline then
+// casts the shadows.
+import browser
+import gpu
+import graphics { Fragment, Frame, RenderPass, Texture }
+import shading { Camera2d, Rgba, Vec2, black, direction, smoothstep, srgb, transparent }
+import ../garden/river { River }
+import ../play/game { Game }
+import ./ground
+import ./paint
+import ./tracks { Plank }
+
+// The parts of a garden that never move, which stay on the GPU.
+pub type Scene {
+  size: Vec2,
+  rivers: gpu.Buffer<River>,
+  planks: gpu.Buffer<Plank>,
+  raised_planks: gpu.Buffer<Plank>,
+}
+
+pub fn Scene.new(game: Game) -> Scene {
+  garden = game.survey.garden
+  planks = tracks.planks(garden)
+  Scene {
+    size: garden.size,
+    rivers: gpu.Buffer.of(garden.rivers),
+    planks: gpu.Buffer.of(planks.filter(plank => not plank.is_raised)),
+    raised_planks: gpu.Buffer.of(planks.filter(plank => plank.is_raised)),
+  }
+}
+
+pub fn Scene.draw(self, canvas: HTMLCanvasElement, camera: Camera2d, time: F32) {
+  var frame = Frame.new(canvas)
+  pixel_size = camera.size.y / F32(frame.height)
+  standing = frame.render_to_texture(frame.width, frame.height, transparent, (edit pass) => {
+    pass.camera = camera
+    draw_planks(edit pass, @planks, pixel_size)
+    draw_planks(edit pass, @raised_planks, pixel_size)
+  })
+
+  frame.render_to_screen(black, (edit pass) => {
+    pass.camera = camera
+    pass.fill(
+      pixel => ground.color_at(pixel.position_2d(), @size, @rivers.items(), time, pixel_size)
+    )
+    pass.fill_with_alpha(
+      :premultiplied,
+      pixel => with_shadow(pixel, standing, camera, @rivers.items()),
+    )
+  })
+}
+
+fn draw_planks(edit pass: RenderPass, planks: gpu.Buffer<Plank>, pixel_size: F32) {
+  pass.draw_quads(
+    planks,
+    :premultiplied,
+    plank => plank.quad(),
+    (pixel, plank) => plank.color_at(pixel.position_2d(), pixel_size),
+  )
+}
+
+// The water lies lower than the land, so shadows fall farther across it.
+fn with_shadow(pixel: Fragment, standing: Texture, camera: Camera2d, rivers: [River]) -> Rgba {
+  drop = 0.6 + smoothstep(0.5, -2.5, river.distance_to_water(rivers, pixel.position_2d())) * 1.3
+  var shade: F32 = 0
+  for k in 0..6 {
+    toward = paint.sunward * (0.5 + F32(k) * 0.15) + direction(F32(k) * 2.4) * 0.22
+    shade += standing.sample(pixel.uv + toward * drop / camera.size).a / 6
+  }
+
+  thing = standing.sample(pixel.uv)
+  thing + srgb(0x1c2438).opaque() * (shade * 0.68 * (1 - thing.a))
+}

@@ -1,0 +1,86 @@
+// The tracks: wooden troughs on land, which pinch in to lacquered bridges over the water.
+import shading { Quad, Rgba, Vec2, black, mix, modulo, noise, smoothstep, srgb, vec2 }
+import ../garden/gardens { Garden, Line }
+import ../garden/river
+import ./paint { Paint }
+
+const plank_length: F32 = 0.4
+const wide_half: F32 = 1.12
+const narrow_half: F32 = 0.66
+
+// A raised line is at ground level this near its ends, so that it covers no piece at a joint.
+const ramp: F32 = 3
+
+// A short straight piece of track. `along` is how far its middle is along its line, and `pinch`
+// goes from 0 on land to 1 on a bridge, at each of its ends.
+pub data Plank { at: Vec2, heading: Vec2, along: F32, pinch: Vec2, is_raised: Bool }
+
+pub fn planks(garden: Garden) -> List<Plank> {
+  garden.lines.flat_map(line => {
+    count = (line.path.length() / plank_length).ceil().to_int_clamped(1, 10_000)
+    List.filled_by(count, k => plank_at(garden, line, (F32(k) + 0.5) * plank_length))
+  })
+}
+
+fn plank_at(garden: Garden, line: Line, along: F32) -> Plank {
+  (at, heading) = (line.path.point_at(along), line.path.heading_at(along))
+  reach = heading * (plank_length / 2)
+  Plank {
+    at,
+    heading,
+    along,
+    pinch: vec2(pinch_at(garden, at - reach), pinch_at(garden, at + reach)),
+    is_raised: line.is_raised and ramp < along < line.path.length() - ramp,
+  }
+}
+
+fn pinch_at(garden: Garden, at: Vec2) -> F32 {
+  smoothstep(2.6, 0.7, river.distance_to_water(garden.rivers, at))
+}
+
+// Planks overlap, so that no gap opens on the outside of a bend.
+pub fn Plank.quad(self) -> Quad {
+  Quad {
+    center: @at,
+    across: @heading * (plank_length * 0.85),
+    down: @heading.perpendicular() * 1.4,
+  }
+}
+
+pub fn Plank.color_at(self, at: Vec2, pixel_size: F32) -> Rgba {
+  var coat = Paint(at - @at, @heading, pixel_size)
+  (along, across) = (@along + coat.at.x, coat.at.y.abs())
+  pinch = mix(@pinch.x, @pinch.y, coat.at.x / plank_length + 0.5)
+  half = mix(wide_half, narrow_half, pinch)
+  groove = half - mix(0.3, 0.24, pinch)
+  side_sun = coat.sun.y * shading.sign(coat.at.y)
+
+  grain = noise(vec2(along * 0.5, coat.at.y * 9))
+  lacquer = srgb(0xd8482a)
+  rim = srgb(0x9a6a3e).mix(srgb(0xb98a55), grain).mix(lacquer, smoothstep(0.35, 0.9, pinch))
+  coat.flat(
+    across - half,
+    rim * (
+      1 + side_sun * 0.5 * smoothstep(groove, half, across)
+        - smoothstep(half - 0.12, half, across) * 0.35
+    ),
+  )
+
+  // Faint arrowheads in the groove show which way the track runs.
+  arrow = (modulo(along + across * 0.9, 2.4) - 1.2).abs() - 0.07
+  floor = srgb(0x2b211d)
+    .mix(srgb(0x3b2d25), grain)
+    .mix(srgb(0x5a4637), coat.coverage(max(arrow, across - 0.4)))
+  coat.flat(
+    across - groove,
+    floor.mix(black, smoothstep(0.2, groove, across) * (0.25 + side_sun * 0.35)),
+  )
+
+  post = vec2(modulo(along, 2) - 1, across - half - 0.08)
+  if pinch > 0.97 {
+    coat.flat(paint.disc(post, 0.27), lacquer * 0.7)
+    coat.flat(paint.disc(post, 0.14), srgb(0xf2c35b))
+  }
+
+  coat.color
+}
