@@ -4,8 +4,7 @@ import gpu
 import graphics
 import shading { vec2 }
 import ./draw/scene { Scene }
-import ./garden/gardens
-import ./play/game { Game }
+import ./page/session
 import ./play/viewport { Viewport }
 
 const tick_seconds = 1.0 / 60.0
@@ -29,8 +28,7 @@ task find_gpu {
 task play {
   run while @has_gpu == true and @screen is some(canvas)
 
-  var game = Game(gardens.two_bridges())
-  scene = Scene(game)
+  scene = Scene(session.game)
   var last_frame = await Window.next_frame(), unspent = tick_seconds / 4.0
   loop {
     now = await Window.next_frame()
@@ -39,14 +37,14 @@ task play {
     unspent = min(unspent + (now - last_frame) / 1000.0, 4.25 * tick_seconds)
     last_frame = now
     while unspent >= tick_seconds {
-      game.step()
+      session.tick()
       unspent -= tick_seconds
     }
 
     graphics.resize_to_display(canvas)
     (width, height) = Window.size()
-    viewport = Viewport.fitting(game.survey.garden.size, vec2(F32(width), F32(height)))
-    scene.draw(canvas, viewport.camera(), F32(game.mill.tick) / 60)
+    viewport = Viewport.fitting(session.game.survey.garden.size, vec2(F32(width), F32(height)))
+    scene.draw(canvas, session.game, viewport.camera())
   }
 }
 

@@ -1,6 +1,8 @@
 import shading { vec2 }
 import test_tabs { open_tab }
-import ./looking { brightness, color_at, is_gravel, is_moss, is_water, open_garden }
+import ./garden/gardens
+import ./play/game { Game }
+import ./looking { brightness, color_at, hue, is_gravel, is_moss, is_water, open_garden }
 
 with test_tabs
 
@@ -21,4 +23,32 @@ test "the garden has gravel, moss, a river, and tracks that pinch in to cross it
   expect is_water(color_at(tab, vec2(42, 11)))
   rail = color_at(tab, vec2(42, 11.45))
   expect rail.r > 150 and rail.r > 2 * rail.g
+}
+
+test "every bead and token is drawn where it is, in its own color and at its own length" {
+  set_time_limit(2m)
+  (tab, game) = (open_garden(), Game(gardens.two_bridges()))
+  var beads_seen = 0, tokens_seen = 0
+  for index, stretch in game.mill.network.stretches {
+    for piece in stretch.pieces {
+      // Machines cover the ends of a stretch, and one line passes under another.
+      at = game.survey.point_on(index, F32(piece.at) / 100)
+      if not 300 < piece.at < stretch.length - 300 or (at - vec2(16.6, 23)).length() < 2 {
+        continue
+      }
+
+      if piece.run.count == 1 {
+        expect hue(color_at(tab, at + vec2(0.1, 0.1))) == piece.run.color
+        beads_seen += 1
+      } else if game.survey.spans[index].gauge == :narrow {
+        for side in [vec2(-0.62, 0), vec2(0.62, 0)] {
+          expect hue(color_at(tab, at + side)) == piece.run.color
+        }
+
+        tokens_seen += 1
+      }
+    }
+  }
+
+  expect beads_seen > 20 and tokens_seen >= 2
 }

@@ -8,7 +8,8 @@ import ../garden/river { River }
 import ../play/game { Game }
 import ./ground
 import ./paint
-import ./tracks { Plank }
+import ./pieces { Sprite }
+import ./tracks { Hub, Plank }
 
 // The parts of a garden that never move, which stay on the GPU.
 pub type Scene {
@@ -16,6 +17,7 @@ pub type Scene {
   rivers: gpu.Buffer<River>,
   planks: gpu.Buffer<Plank>,
   raised_planks: gpu.Buffer<Plank>,
+  hubs: gpu.Buffer<Hub>,
 }
 
 pub fn Scene.new(game: Game) -> Scene {
@@ -26,16 +28,17 @@ pub fn Scene.new(game: Game) -> Scene {
     rivers: gpu.Buffer.of(garden.rivers),
     planks: gpu.Buffer.of(planks.filter(plank => not plank.is_raised)),
     raised_planks: gpu.Buffer.of(planks.filter(plank => plank.is_raised)),
+    hubs: gpu.Buffer.of(tracks.hubs(game)),
   }
 }
 
-pub fn Scene.draw(self, canvas: HTMLCanvasElement, camera: Camera2d, time: F32) {
+pub fn Scene.draw(self, canvas: HTMLCanvasElement, game: Game, camera: Camera2d) {
+  time = F32(game.mill.tick) / 60
   var frame = Frame.new(canvas)
   pixel_size = camera.size.y / F32(frame.height)
   standing = frame.render_to_texture(frame.width, frame.height, transparent, (edit pass) => {
     pass.camera = camera
-    draw_planks(edit pass, @planks, pixel_size)
-    draw_planks(edit pass, @raised_planks, pixel_size)
+    @draw_traffic(edit pass, game, pixel_size)
   })
 
   frame.render_to_screen(black, (edit pass) => {
@@ -48,6 +51,35 @@ pub fn Scene.draw(self, canvas: HTMLCanvasElement, camera: Camera2d, time: F32) 
       pixel => with_shadow(pixel, standing, camera, @rivers.items()),
     )
   })
+}
+
+fn Scene.draw_traffic(self, edit pass: RenderPass, game: Game, pixel_size: F32) {
+  sprites = pieces.sprites(game)
+  pass.draw_quads(
+    @hubs,
+    :premultiplied,
+    hub => hub.quad(),
+    (pixel, hub) => hub.rim_at(pixel.position_2d(), pixel_size),
+  )
+  draw_planks(edit pass, @planks, pixel_size)
+  pass.draw_quads(
+    @hubs,
+    :premultiplied,
+    hub => hub.quad(),
+    (pixel, hub) => hub.floor_at(pixel.position_2d(), pixel_size),
+  )
+  draw_pieces(edit pass, sprites.filter(sprite => not sprite.is_raised), pixel_size)
+  draw_planks(edit pass, @raised_planks, pixel_size)
+  draw_pieces(edit pass, sprites.filter(sprite => sprite.is_raised), pixel_size)
+}
+
+fn draw_pieces(edit pass: RenderPass, sprites: List<Sprite>, pixel_size: F32) {
+  pass.draw_quads(
+    gpu.Buffer.of(sprites),
+    :premultiplied,
+    sprite => sprite.quad(),
+    (pixel, sprite) => sprite.color_at(pixel.position_2d(), pixel_size),
+  )
 }
 
 fn draw_planks(edit pass: RenderPass, planks: gpu.Buffer<Plank>, pixel_size: F32) {

@@ -2,6 +2,7 @@
 import shading { Quad, Rgba, Vec2, black, mix, modulo, noise, smoothstep, srgb, vec2 }
 import ../garden/gardens { Garden, Line }
 import ../garden/river
+import ../play/game { Game }
 import ./paint { Paint }
 
 const plank_length: F32 = 0.4
@@ -82,5 +83,35 @@ pub fn Plank.color_at(self, at: Vec2, pixel_size: F32) -> Rgba {
     coat.flat(paint.disc(post, 0.14), srgb(0xf2c35b))
   }
 
+  coat.color
+}
+
+// The round plate where lines merge or fork. Its rim goes under the planks and its floor over them,
+// which leaves a gap in the rim for each line.
+pub data Hub { at: Vec2 }
+
+pub fn hubs(game: Game) -> List<Hub> {
+  var found = List<Hub>()
+  for index, joint in game.mill.joints {
+    is_fork = joint.onward.any(next => next != joint.onward[0])
+    is_first_to_merge = joint.is_merge() and joint.rivals.all(rival => rival > index)
+    if is_fork or is_first_to_merge { found.push(Hub { at: game.survey.joint_at(index) }) }
+  }
+
+  found
+}
+
+pub fn Hub.quad(self) -> Quad { Quad.square(@at, 2.5) }
+
+pub fn Hub.rim_at(self, at: Vec2, pixel_size: F32) -> Rgba {
+  var coat = Paint(at - @at, vec2(1, 0), pixel_size)
+  coat.solid(srgb(0xa87a49), 0.25, spot => paint.disc(spot, 2.05))
+  coat.color
+}
+
+pub fn Hub.floor_at(self, at: Vec2, pixel_size: F32) -> Rgba {
+  var coat = Paint(at - @at, vec2(1, 0), pixel_size)
+  coat.flat(paint.disc(coat.at, 1.7), srgb(0x2f241f))
+  coat.flat(min(paint.ring(coat.at, 1.2, 0.05), paint.disc(coat.at, 0.2)), srgb(0x8a6a38))
   coat.color
 }

@@ -3,18 +3,32 @@
 import shading { Vec2, vec2 }
 import ../rules/beads { RibbonId }
 import ../rules/patterns { Motif }
+import ../rules/press { Kind }
 import ./path { Path }
 import ./river { River }
 
 // Track from one spool, merge or fork to the next. A raised line passes over those that it crosses.
 pub data Line { carries: List<RibbonId>, path: Path, is_raised: Bool }
 
+// A press in the socket that's nearest to a place.
+pub data Placement { kind: Kind, near: Vec2 }
+
 // `motifs` has one for each ribbon. A line has to come after all those that lead into it.
-pub data Garden { size: Vec2, rivers: List<River>, motifs: List<Motif>, lines: List<Line> }
+pub data Garden {
+  size: Vec2,
+  rivers: List<River>,
+  motifs: List<Motif>,
+  lines: List<Line>,
+  opening: List<Placement> = [],
+}
 
 fn line(carries: List<RibbonId>, corners: [(F32, F32)], is_raised: Bool = false) -> Line {
   Line { carries, path: Path.through(corners.map(((x, y)) => vec2(x, y))), is_raised }
 }
+
+fn fold(x: F32, y: F32) -> Placement { Placement { kind: :fold, near: vec2(x, y) } }
+
+fn unfold(x: F32, y: F32) -> Placement { Placement { kind: :unfold, near: vec2(x, y) } }
 
 pub fn two_bridges() -> Garden {
   Garden {
@@ -33,5 +47,6 @@ pub fn two_bridges() -> Garden {
       line([1], [(57, 34), (62, 29), (72, 29)]),
       line([3], [(57, 34), (63, 40), (72, 40)]),
     ],
+    opening: [fold(18, 6), fold(22, 17), unfold(52, 12)],
   }
 }
