@@ -52,3 +52,23 @@ test "every bead and token is drawn where it is, in its own color and at its own
 
   expect beads_seen > 20 and tokens_seen >= 2
 }
+
+test "a folding press is indigo, an unfolding one teal, and an empty socket is a gray flagstone" {
+  set_time_limit(2m)
+  (tab, game) = (open_garden(), Game(gardens.two_bridges()))
+  var kinds = List<Text>()
+  for socket in game.survey.sockets() {
+    (at, heading) = (game.survey.joint_at(socket), game.survey.heading_at_joint(socket))
+    if game.mill.joints[socket].press is some(press) {
+      enamel = color_at(tab, at + vec2(-0.45, -1.62))
+      expect enamel.b > enamel.r + 40
+      expect (enamel.g > enamel.b) == (press.kind == :unfold)
+      kinds.push(press.kind.name)
+    } else {
+      stone = color_at(tab, at + vec2(0.6, 1.55).rotate(heading))
+      expect (stone.r - stone.b).abs() < 12 and 90 < brightness(stone) < 180
+    }
+  }
+
+  expect kinds == ["fold", "fold", "unfold"]
+}

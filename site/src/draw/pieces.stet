@@ -1,8 +1,9 @@
 // The beads and tokens that are on the tracks.
-import shading { Quad, Rgb, Rgba, Vec2 }
+import shading { Quad, Rgb, Rgba, Vec2, black, vec2 }
 import ../play/game { Game }
 import ../rules/beads { Run, bead_length }
 import ../rules/stretch { Piece }
+import ./figure { Figure }
 import ./glass
 import ./paint { Paint }
 
@@ -24,6 +25,28 @@ pub fn Look.paint(self, edit coat: Paint, upright: Vec2) {
   } else {
     glass.paint_token(edit coat, upright, @color, @ribbon, @count, @length)
   }
+}
+
+// An empty hopper has a count of 0.
+pub fn Look.of_hopper(hopper: Run?) -> Look {
+  hopper.map(run => Look.of(run)) else Look { color: black, ribbon: 0, count: 0, length: 0 }
+}
+
+// Shows what's in a machine's hopper. A pair is still two beads, since it's too short for a token.
+pub fn Look.paint_in_window(self, edit coat: Paint, upright: Vec2) {
+  if @count == 0 { return }
+  (shown, at) = if @count == 2 {
+    (
+      Look { ..self, count: 1, length: 1 },
+      upright - vec2(if upright.x < 0 { -0.5 } else { 0.5 }, 0),
+    )
+  } else {
+    (self, upright * max(@length / 2.45, 1))
+  }
+
+  var window = Paint { at, sun: paint.sunward, pixel_size: coat.pixel_size, color: coat.color }
+  shown.paint(edit window, at)
+  coat.color = window.color
 }
 
 pub data Sprite { at: Vec2, heading: Vec2, look: Look, is_raised: Bool }
@@ -57,10 +80,12 @@ fn sprite_of(game: Game, index: Size, piece: Piece) -> Sprite {
   }
 }
 
-pub fn Sprite.quad(self) -> Quad { Quad.square(@at, @look.length / 2 + 0.4) }
+pub Sprite is Figure {
+  fn quad(self) -> Quad { Quad.square(@at, @look.length / 2 + 0.4) }
 
-pub fn Sprite.color_at(self, at: Vec2, pixel_size: F32) -> Rgba {
-  var coat = Paint(at - @at, @heading, pixel_size)
-  @look.paint(edit coat, at - @at)
-  coat.color
+  fn color_at(self, at: Vec2, pixel_size: F32) -> Rgba {
+    var coat = Paint(at - @at, @heading, pixel_size)
+    @look.paint(edit coat, at - @at)
+    coat.color
+  }
 }

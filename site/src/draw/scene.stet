@@ -6,9 +6,11 @@ import graphics { Fragment, Frame, RenderPass, Texture }
 import shading { Camera2d, Rgba, Vec2, black, direction, smoothstep, srgb, transparent }
 import ../garden/river { River }
 import ../play/game { Game }
+import ./figure { draw }
 import ./ground
 import ./paint
-import ./pieces { Sprite }
+import ./pieces
+import ./presses { Socket }
 import ./tracks { Hub, Plank }
 
 // The parts of a garden that never move, which stay on the GPU.
@@ -17,7 +19,9 @@ pub type Scene {
   rivers: gpu.Buffer<River>,
   planks: gpu.Buffer<Plank>,
   raised_planks: gpu.Buffer<Plank>,
-  hubs: gpu.Buffer<Hub>,
+  hub_rims: gpu.Buffer<Hub>,
+  hub_floors: gpu.Buffer<Hub>,
+  sockets: gpu.Buffer<Socket>,
 }
 
 pub fn Scene.new(game: Game) -> Scene {
@@ -28,7 +32,9 @@ pub fn Scene.new(game: Game) -> Scene {
     rivers: gpu.Buffer.of(garden.rivers),
     planks: gpu.Buffer.of(planks.filter(plank => not plank.is_raised)),
     raised_planks: gpu.Buffer.of(planks.filter(plank => plank.is_raised)),
-    hubs: gpu.Buffer.of(tracks.hubs(game)),
+    hub_rims: gpu.Buffer.of(tracks.hubs(game, false)),
+    hub_floors: gpu.Buffer.of(tracks.hubs(game, true)),
+    sockets: gpu.Buffer.of(presses.sockets(game)),
   }
 }
 
@@ -55,40 +61,14 @@ pub fn Scene.draw(self, canvas: HTMLCanvasElement, game: Game, camera: Camera2d)
 
 fn Scene.draw_traffic(self, edit pass: RenderPass, game: Game, pixel_size: F32) {
   sprites = pieces.sprites(game)
-  pass.draw_quads(
-    @hubs,
-    :premultiplied,
-    hub => hub.quad(),
-    (pixel, hub) => hub.rim_at(pixel.position_2d(), pixel_size),
-  )
-  draw_planks(edit pass, @planks, pixel_size)
-  pass.draw_quads(
-    @hubs,
-    :premultiplied,
-    hub => hub.quad(),
-    (pixel, hub) => hub.floor_at(pixel.position_2d(), pixel_size),
-  )
-  draw_pieces(edit pass, sprites.filter(sprite => not sprite.is_raised), pixel_size)
-  draw_planks(edit pass, @raised_planks, pixel_size)
-  draw_pieces(edit pass, sprites.filter(sprite => sprite.is_raised), pixel_size)
-}
-
-fn draw_pieces(edit pass: RenderPass, sprites: List<Sprite>, pixel_size: F32) {
-  pass.draw_quads(
-    gpu.Buffer.of(sprites),
-    :premultiplied,
-    sprite => sprite.quad(),
-    (pixel, sprite) => sprite.color_at(pixel.position_2d(), pixel_size),
-  )
-}
-
-fn draw_planks(edit pass: RenderPass, planks: gpu.Buffer<Plank>, pixel_size: F32) {
-  pass.draw_quads(
-    planks,
-    :premultiplied,
-    plank => plank.quad(),
-    (pixel, plank) => plank.color_at(pixel.position_2d(), pixel_size),
-  )
+  draw(edit pass, @sockets, pixel_size)
+  draw(edit pass, @hub_rims, pixel_size)
+  draw(edit pass, @planks, pixel_size)
+  draw(edit pass, @hub_floors, pixel_size)
+  draw(edit pass, gpu.Buffer.of(sprites.filter(sprite => not sprite.is_raised)), pixel_size)
+  draw(edit pass, @raised_planks, pixel_size)
+  draw(edit pass, gpu.Buffer.of(sprites.filter(sprite => sprite.is_raised)), pixel_size)
+  draw(edit pass, gpu.Buffer.of(presses.machines(game)), pixel_size)
 }
 
 // The water lies lower than the land, so shadows fall farther across it.

@@ -3,6 +3,7 @@ import shading { Quad, Rgba, Vec2, black, mix, modulo, noise, smoothstep, srgb, 
 import ../garden/gardens { Garden, Line }
 import ../garden/river
 import ../play/game { Game }
+import ./figure { Figure }
 import ./paint { Paint }
 
 const plank_length: F32 = 0.4
@@ -39,79 +40,84 @@ fn pinch_at(garden: Garden, at: Vec2) -> F32 {
   smoothstep(2.6, 0.7, river.distance_to_water(garden.rivers, at))
 }
 
-// Planks overlap, so that no gap opens on the outside of a bend.
-pub fn Plank.quad(self) -> Quad {
-  Quad {
-    center: @at,
-    across: @heading * (plank_length * 0.85),
-    down: @heading.perpendicular() * 1.4,
-  }
-}
-
-pub fn Plank.color_at(self, at: Vec2, pixel_size: F32) -> Rgba {
-  var coat = Paint(at - @at, @heading, pixel_size)
-  (along, across) = (@along + coat.at.x, coat.at.y.abs())
-  pinch = mix(@pinch.x, @pinch.y, coat.at.x / plank_length + 0.5)
-  half = mix(wide_half, narrow_half, pinch)
-  groove = half - mix(0.3, 0.24, pinch)
-  side_sun = coat.sun.y * shading.sign(coat.at.y)
-
-  grain = noise(vec2(along * 0.5, coat.at.y * 9))
-  lacquer = srgb(0xd8482a)
-  rim = srgb(0x9a6a3e).mix(srgb(0xb98a55), grain).mix(lacquer, smoothstep(0.35, 0.9, pinch))
-  coat.flat(
-    across - half,
-    rim * (
-      1 + side_sun * 0.5 * smoothstep(groove, half, across)
-        - smoothstep(half - 0.12, half, across) * 0.35
-    ),
-  )
-
-  // Faint arrowheads in the groove show which way the track runs.
-  arrow = (modulo(along + across * 0.9, 2.4) - 1.2).abs() - 0.07
-  floor = srgb(0x2b211d)
-    .mix(srgb(0x3b2d25), grain)
-    .mix(srgb(0x5a4637), coat.coverage(max(arrow, across - 0.4)))
-  coat.flat(
-    across - groove,
-    floor.mix(black, smoothstep(0.2, groove, across) * (0.25 + side_sun * 0.35)),
-  )
-
-  post = vec2(modulo(along, 2) - 1, across - half - 0.08)
-  if pinch > 0.97 {
-    coat.flat(paint.disc(post, 0.27), lacquer * 0.7)
-    coat.flat(paint.disc(post, 0.14), srgb(0xf2c35b))
+pub Plank is Figure {
+  // Planks overlap, so that no gap opens on the outside of a bend.
+  fn quad(self) -> Quad {
+    Quad {
+      center: @at,
+      across: @heading * (plank_length * 0.85),
+      down: @heading.perpendicular() * 1.4,
+    }
   }
 
-  coat.color
+  fn color_at(self, at: Vec2, pixel_size: F32) -> Rgba {
+    var coat = Paint(at - @at, @heading, pixel_size)
+    (along, across) = (@along + coat.at.x, coat.at.y.abs())
+    pinch = mix(@pinch.x, @pinch.y, coat.at.x / plank_length + 0.5)
+    half = mix(wide_half, narrow_half, pinch)
+    groove = half - mix(0.3, 0.24, pinch)
+    side_sun = coat.sun.y * shading.sign(coat.at.y)
+
+    grain = noise(vec2(along * 0.5, coat.at.y * 9))
+    lacquer = srgb(0xd8482a)
+    rim = srgb(0x9a6a3e).mix(srgb(0xb98a55), grain).mix(lacquer, smoothstep(0.35, 0.9, pinch))
+    coat.flat(
+      across - half,
+      rim * (
+        1 + side_sun * 0.5 * smoothstep(groove, half, across)
+          - smoothstep(half - 0.12, half, across) * 0.35
+      ),
+    )
+
+    // Faint arrowheads in the groove show which way the track runs.
+    arrow = (modulo(along + across * 0.9, 2.4) - 1.2).abs() - 0.07
+    floor = srgb(0x2b211d)
+      .mix(srgb(0x3b2d25), grain)
+      .mix(srgb(0x5a4637), coat.coverage(max(arrow, across - 0.4)))
+    coat.flat(
+      across - groove,
+      floor.mix(black, smoothstep(0.2, groove, across) * (0.25 + side_sun * 0.35)),
+    )
+
+    post = vec2(modulo(along, 2) - 1, across - half - 0.08)
+    if pinch > 0.97 {
+      coat.flat(paint.disc(post, 0.27), lacquer * 0.7)
+      coat.flat(paint.disc(post, 0.14), srgb(0xf2c35b))
+    }
+
+    coat.color
+  }
 }
 
 // The round plate where lines merge or fork. Its rim goes under the planks and its floor over them,
 // which leaves a gap in the rim for each line.
-pub data Hub { at: Vec2 }
+pub data Hub { at: Vec2, is_floor: Bool }
 
-pub fn hubs(game: Game) -> List<Hub> {
+pub fn hubs(game: Game, is_floor: Bool) -> List<Hub> {
   var found = List<Hub>()
   for index, joint in game.mill.joints {
     is_fork = joint.onward.any(next => next != joint.onward[0])
     is_first_to_merge = joint.is_merge() and joint.rivals.all(rival => rival > index)
-    if is_fork or is_first_to_merge { found.push(Hub { at: game.survey.joint_at(index) }) }
+    if is_fork or is_first_to_merge {
+      found.push(Hub { at: game.survey.joint_at(index), is_floor })
+    }
   }
 
   found
 }
 
-pub fn Hub.quad(self) -> Quad { Quad.square(@at, 2.5) }
+pub Hub is Figure {
+  fn quad(self) -> Quad { Quad.square(@at, 2.5) }
 
-pub fn Hub.rim_at(self, at: Vec2, pixel_size: F32) -> Rgba {
-  var coat = Paint(at - @at, vec2(1, 0), pixel_size)
-  coat.solid(srgb(0xa87a49), 0.25, spot => paint.disc(spot, 2.05))
-  coat.color
-}
+  fn color_at(self, at: Vec2, pixel_size: F32) -> Rgba {
+    var coat = Paint(at - @at, vec2(1, 0), pixel_size)
+    if @is_floor {
+      coat.flat(paint.disc(coat.at, 1.7), srgb(0x2f241f))
+      coat.flat(min(paint.ring(coat.at, 1.2, 0.05), paint.disc(coat.at, 0.2)), srgb(0x8a6a38))
+    } else {
+      coat.solid(srgb(0xa87a49), 0.25, spot => paint.disc(spot, 2.05))
+    }
 
-pub fn Hub.floor_at(self, at: Vec2, pixel_size: F32) -> Rgba {
-  var coat = Paint(at - @at, vec2(1, 0), pixel_size)
-  coat.flat(paint.disc(coat.at, 1.7), srgb(0x2f241f))
-  coat.flat(min(paint.ring(coat.at, 1.2, 0.05), paint.disc(coat.at, 0.2)), srgb(0x8a6a38))
-  coat.color
+    coat.color
+  }
 }
