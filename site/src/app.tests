@@ -2,6 +2,7 @@ import shading { vec2 }
 import test_tabs { open_tab }
 import ./garden/gardens
 import ./play/game { Game }
+import ./rules/patterns { Motif }
 import ./looking { brightness, color_at, hue, is_gravel, is_moss, is_water, open_garden }
 
 with test_tabs
@@ -33,7 +34,7 @@ test "every bead and token is drawn where it is, in its own color and at its own
     for piece in stretch.pieces {
       // Machines cover the ends of a stretch, and one line passes under another.
       at = game.survey.point_on(index, F32(piece.at) / 100)
-      if not 300 < piece.at < stretch.length - 300 or (at - vec2(16.6, 23)).length() < 2 {
+      if not 300 < piece.at < stretch.length - 300 or (at - vec2(17.9, 23)).length() < 2 {
         continue
       }
 
@@ -71,4 +72,26 @@ test "a folding press is indigo, an unfolding one teal, and an empty socket is a
   }
 
   expect kinds == ["fold", "fold", "unfold"]
+}
+
+test "each loom's cloth shows its own ribbon's pattern, and each spool the bead that it sends next" {
+  set_time_limit(2m)
+  (tab, game) = (open_garden(), Game(gardens.two_bridges()))
+  rows: [(F32, F32, Motif); 4] = [
+    (6, 6, :seven_and_three), (17, 29, :hearts), (29, 17, :diamonds), (40, 40, :goldfish),
+  ]
+  for ribbon, (spool_y, loom_y, motif) in rows {
+    (sent, woven) =
+      (game.mill.network.ribbons[ribbon].sent.size, game.mill.network.ribbons[ribbon].woven.size)
+    for bead in woven - 150..woven - 22 by 7 {
+      columns_out = F32(woven) / 11 - F32(bead / 11)
+      at = vec2(75.7 + columns_out * 0.7, loom_y + F32(bead % 11 - 5) * 0.7)
+      expect hue(color_at(tab, at + vec2(0.05, 0.05))) == patterns.color_of(motif.pattern(), bead)
+    }
+
+    // The next bead comes round from above, to the spool's right side.
+    slack = min(F32(game.mill.spools[ribbon].busy) / 11, 1)
+    next = vec2(4.3, spool_y) + shading.direction(slack * -0.32) * 2.6
+    expect hue(color_at(tab, next + vec2(0.08, 0.08))) == patterns.color_of(motif.pattern(), sent)
+  }
 }

@@ -49,7 +49,7 @@ pub fn Look.paint_in_window(self, edit coat: Paint, upright: Vec2) {
   coat.color = window.color
 }
 
-pub data Sprite { at: Vec2, heading: Vec2, look: Look, is_raised: Bool }
+pub data Sprite { at: Vec2, heading: Vec2, look: Look, is_raised: Bool = false }
 
 pub fn sprites(game: Game) -> List<Sprite> {
   var all = List<Sprite>()

@@ -8,9 +8,11 @@ import ../garden/river { River }
 import ../play/game { Game }
 import ./figure { draw }
 import ./ground
+import ./looms
 import ./paint
 import ./pieces
 import ./presses { Socket }
+import ./spools
 import ./tracks { Hub, Plank }
 
 // The parts of a garden that never move, which stay on the GPU.
@@ -45,6 +47,7 @@ pub fn Scene.draw(self, canvas: HTMLCanvasElement, game: Game, camera: Camera2d)
   standing = frame.render_to_texture(frame.width, frame.height, transparent, (edit pass) => {
     pass.camera = camera
     @draw_traffic(edit pass, game, pixel_size)
+    draw_machines(edit pass, game, time, pixel_size)
   })
 
   frame.render_to_screen(black, (edit pass) => {
@@ -68,6 +71,14 @@ fn Scene.draw_traffic(self, edit pass: RenderPass, game: Game, pixel_size: F32) 
   draw(edit pass, gpu.Buffer.of(sprites.filter(sprite => not sprite.is_raised)), pixel_size)
   draw(edit pass, @raised_planks, pixel_size)
   draw(edit pass, gpu.Buffer.of(sprites.filter(sprite => sprite.is_raised)), pixel_size)
+}
+
+fn draw_machines(edit pass: RenderPass, game: Game, time: F32, pixel_size: F32) {
+  draw(edit pass, gpu.Buffer.of(spools.wheels(game)), pixel_size)
+  draw(edit pass, gpu.Buffer.of(spools.coils(game)), pixel_size)
+  draw(edit pass, gpu.Buffer.of(looms.looms(game, false)), pixel_size)
+  draw(edit pass, gpu.Buffer.of(looms.stitches(game, time)), pixel_size)
+  draw(edit pass, gpu.Buffer.of(looms.looms(game, true)), pixel_size)
   draw(edit pass, gpu.Buffer.of(presses.machines(game)), pixel_size)
 }
 

@@ -36,10 +36,10 @@ pub fn two_bridges() -> Garden {
     rivers: [River { x: 42, half_width: 5.2, phase: 1.5 }],
     motifs: [:seven_and_three, :hearts, :diamonds, :goldfish],
     lines: [
-      line([0], [(5, 6), (21, 6), (27, 12)]),
-      line([1], [(5, 17), (11, 17), (27, 34)]),
-      line([2], [(5, 29), (11, 29), (27, 12)], is_raised: true),
-      line([3], [(5, 40), (21, 40), (27, 34)]),
+      line([0], [(7, 6), (21, 6), (27, 12)]),
+      line([1], [(7, 17), (13, 17), (27, 34)]),
+      line([2], [(7, 29), (13, 29), (27, 12)], is_raised: true),
+      line([3], [(7, 40), (21, 40), (27, 34)]),
       line([0, 2], [(27, 12), (57, 12)]),
       line([1, 3], [(27, 34), (57, 34)]),
       line([0], [(57, 12), (63, 6), (72, 6)]),
@@ -47,6 +47,6 @@ pub fn two_bridges() -> Garden {
       line([1], [(57, 34), (62, 29), (72, 29)]),
       line([3], [(57, 34), (63, 40), (72, 40)]),
     ],
-    opening: [fold(18, 6), fold(22, 17), unfold(52, 12)],
+    opening: [fold(16, 6), fold(11, 29), unfold(52, 12)],
   }
 }

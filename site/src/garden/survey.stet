@@ -8,7 +8,7 @@ import ./river
 
 const pace: F32 = 0.25
 const bridge_footing: F32 = 0.8
-const socket_spacing: F32 = 8
+const socket_spacing: F32 = 13
 
 // A socket is at least this far from another line, from a bridge and from the ends of its own line.
 const press_room: F32 = 3.4
@@ -86,7 +86,7 @@ fn split_at_sockets(garden: Garden, span: Span) -> List<Span> {
   for (from, to) in clearings(garden, span) {
     count = 1 + ((to - from) / socket_spacing).to_int_clamped(0, 100)
     for k in 0..count {
-      end = (from + to) / 2 + (F32(k) - F32(count - 1) / 2) * socket_spacing
+      end = from + (to - from) * (F32(k) + 0.5) / F32(count)
       spans.push(Span { ..span, start, end, has_socket: true })
       start = end
     }

@@ -7,7 +7,7 @@ test "each ribbon's route is unbroken, from a spool on the left to a loom on the
   network = Mill(survey.legs(), []).network
   for ribbon in 0..survey.garden.motifs.size {
     var here = network.first_stretch(ribbon) else panic("a ribbon has no track")
-    expect survey.point_on(here, 0).x < 6
+    expect survey.point_on(here, 0).x == 7
     while network.next_stretch(here, ribbon) is some(next) {
       expect (survey.joint_at(here) - survey.point_on(next, 0)).length() < 0.01
       here = next
@@ -34,7 +34,7 @@ test "a socket is on plain dry track, with room for its press" {
     at = survey.joint_at(index)
     expect not mill.joints[index].is_merge() and not mill.joints[index].is_loom()
     expect river.distance_to_water(survey.garden.rivers, at) > 2.5
-    expect survey.sockets().count(other => (survey.joint_at(other) - at).length() < 4) == 1
+    expect survey.sockets().count(other => (survey.joint_at(other) - at).length() < 5) == 1
     expect survey.nearest_socket(at + shading.vec2(1, 1)) == index
   }
 }

@@ -20,7 +20,7 @@ const merge_clearance = 200
 
 // How many ticks a spool takes to thread a bead, and a loom to weave one. A loom weaves whatever
 // arrives, but it's slow to pick beads off a token.
-const threading_ticks = 11
+pub const threading_ticks = 11
 const weaving_ticks = 7
 const picking_ticks = 26
 
