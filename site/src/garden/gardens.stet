@@ -13,13 +13,18 @@ pub data Line { carries: List<RibbonId>, path: Path, is_raised: Bool }
 // A press in the socket that's nearest to a place.
 pub data Placement { kind: Kind, near: Vec2 }
 
-// `motifs` has one for each ribbon. A line has to come after all those that lead into it.
+// `motifs` has one for each ribbon, and a line has to come after all those that lead into it.
+// `presses` is how many the player has, of which `opening` are already in place. Each of the
+// `goals` is a number of beads to weave in a minute, and `answer` is one way to meet them all.
 pub data Garden {
   size: Vec2,
   rivers: List<River>,
   motifs: List<Motif>,
   lines: List<Line>,
-  opening: List<Placement> = [],
+  presses: Int,
+  goals: [Int; 3],
+  opening: List<Placement>,
+  answer: List<Placement>,
 }
 
 fn line(carries: List<RibbonId>, corners: [(F32, F32)], is_raised: Bool = false) -> Line {
@@ -47,6 +52,9 @@ pub fn two_bridges() -> Garden {
       line([1], [(57, 34), (62, 29), (72, 29)]),
       line([3], [(57, 34), (63, 40), (72, 40)]),
     ],
+    presses: 6,
+    goals: [900, 1000, 1120],
     opening: [fold(16, 6), fold(11, 29), unfold(52, 12)],
+    answer: [fold(16, 6), fold(11, 29), unfold(52, 12), fold(13, 17), fold(14, 40), unfold(52, 34)],
   }
 }

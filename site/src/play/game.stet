@@ -1,34 +1,88 @@
-// One garden in play.
+// One garden in play: its mill, the player's presses, and how well they're doing.
 import shading { Vec2, vec2 }
 import ../garden/gardens { Garden, Placement }
 import ../garden/survey { Survey }
 import ../rules/beads { RibbonId }
-import ../rules/mill { Mill }
+import ../rules/mill { Mill, ticks_per_second }
+import ../rules/patterns { Pattern }
+import ../rules/press { Kind }
+import ./meter { Meter }
 
 // A garden has been running for this long when it's opened, so that there's cloth on its looms.
-const head_start = 140 * mill.ticks_per_second
+const head_start = 130 * ticks_per_second
 
 pub const spool_radius: F32 = 3.6
 
-pub type Game { pub readonly survey: Survey, pub readonly mill: Mill }
+// A game becomes free play, and earns no more stars, once a ribbon's pattern has been changed.
+pub type Game {
+  pub readonly survey: Survey,
+  pub readonly mill: Mill,
+  pub readonly meter: Meter = Meter(),
+  pub readonly is_free_play: Bool = false,
+}
 
 pub fn Game.new(garden: Garden) -> Game {
   survey = Survey.of(garden)
   var game = Game { survey, mill: Mill(survey.legs(), garden.motifs.map(motif => motif.pattern())) }
-  game.arrange(garden.opening)
+  for placement in garden.opening { _ = game.toggle(game.socket_for(placement), placement.kind) }
   for _ in 0..head_start { game.step() }
   game
 }
 
-// Takes out every press, and puts in these.
-fn Game.arrange(edit self, placements: [Placement]) {
-  for socket in @survey.sockets() {
-    placement = placements.first_where(wanted => @survey.nearest_socket(wanted.near) == socket)
-    @mill.set_press(socket, placement?.kind)
+pub fn Game.step(edit self) {
+  @mill.step()
+  if @mill.tick % ticks_per_second == 0 {
+    @meter.record(@mill.network.ribbons.sum(ribbon => ribbon.woven.size))
   }
 }
 
-pub fn Game.step(edit self) { @mill.step() }
+// ## Presses
+
+pub fn Game.presses_in_hand(self) -> Int {
+  @survey.garden.presses - @mill.joints.count(joint => joint.press is not none)
+}
+
+pub fn Game.press_in(self, socket: Size) -> Kind? { @mill.joints[socket].press?.kind }
+
+// Puts a press in a socket, in place of one of the other kind, or takes back one of the same kind.
+// Returns false if that needs a press and there's none in hand.
+pub fn Game.toggle(edit self, socket: Size, kind: Kind) -> Bool {
+  if @press_in(socket) is none and @presses_in_hand() == 0 { return false }
+  @mill.set_press(socket, if @press_in(socket) == kind { none } else { kind })
+  true
+}
+
+// The presses of the garden's known answer that aren't in place, each with its socket.
+pub fn Game.hints(self) -> List<(Size, Kind)> {
+  @survey.garden.answer
+    .map(placement => (@socket_for(placement), placement.kind))
+    .filter(((socket, kind)) => @press_in(socket) != kind)
+}
+
+fn Game.socket_for(self, placement: Placement) -> Size {
+  @survey.nearest_socket(placement.near) else panic("a garden has no sockets")
+}
+
+// ## Ribbons
+
+pub fn Game.send(edit self, ribbon: RibbonId, pattern: Pattern) {
+  if pattern != @mill.spools[ribbon].pattern { @is_free_play = true }
+  @mill.set_pattern(ribbon, pattern)
+  @mill.set_running(ribbon, true)
+}
+
+pub fn Game.stop(edit self, ribbon: RibbonId) { @mill.set_running(ribbon, false) }
+
+// How many of the garden's goals the looms are meeting now.
+pub fn Game.stars(self) -> Int {
+  if @is_free_play {
+    0
+  } else {
+    @survey.garden.goals.count(goal => @meter.beads_a_minute() >= goal)
+  }
+}
+
+// ## Places
 
 // The middle of a ribbon's spool, whose edge just covers the start of its track.
 pub fn Game.spool_at(self, ribbon: RibbonId) -> Vec2 {

@@ -1,0 +1,54 @@
+import ../rules/patterns { Motif }
+
+fn run_for(edit game: Game, seconds: Int) {
+  for _ in 0..seconds * ticks_per_second { game.step() }
+}
+
+fn follow_hints(edit game: Game) {
+  for socket in game.survey.sockets() {
+    if game.press_in(socket) is some(kind) { expect game.toggle(socket, kind) }
+  }
+
+  for (socket, kind) in game.hints() { expect game.toggle(socket, kind) }
+}
+
+test "a press can be placed, swapped and taken back, but only while there's one in hand" {
+  var game = Game(gardens.two_bridges())
+  empty = game.survey.sockets().filter(socket => game.press_in(socket) is none)
+  expect game.presses_in_hand() == 3
+  for socket in empty[..3] { expect game.toggle(socket, :fold) }
+  expect not game.toggle(empty[3], :fold) and game.press_in(empty[3]) is none
+  expect game.toggle(empty[0], :unfold) and game.press_in(empty[0]) == :unfold
+  expect game.presses_in_hand() == 0
+  expect game.toggle(empty[0], :unfold) and game.press_in(empty[0]) is none
+  expect game.presses_in_hand() == 1
+}
+
+test "a garden earns no star as it opens, and all three with its answer" {
+  var game = Game(gardens.two_bridges())
+  for _ in 0..120 {
+    run_for(edit game, 1)
+    expect game.stars() == 0
+  }
+
+  follow_hints(edit game)
+  expect game.hints().is_empty()
+  var best = 0
+  for _ in 0..60 {
+    run_for(edit game, 1)
+    best = max(best, game.stars())
+  }
+
+  expect best == 3
+}
+
+test "an easier ribbon is woven like any other, but earns no stars" {
+  var game = Game(gardens.two_bridges())
+  follow_hints(edit game)
+  game.send(0, Motif.seven_and_three.pattern())
+  expect not game.is_free_play
+  game.send(0, [:pink])
+  run_for(edit game, 90)
+  expect game.mill.network.ribbons[0].woven.last() == :pink
+  expect game.meter.beads_a_minute() > 900 and game.stars() == 0
+}
