@@ -1,6 +1,6 @@
 import shading { vec2 }
 import test_tabs { open_tab }
-import ./garden/gardens
+import ./garden/levels { Level }
 import ./play/game { Game }
 import ./rules/patterns { Motif }
 import ./looking { brightness, color_at, hue, is_gravel, is_moss, is_water, open_garden }
@@ -28,7 +28,7 @@ test "the garden has gravel, moss, a river, and tracks that pinch in to cross it
 
 test "every bead and token is drawn where it is, in its own color and at its own length" {
   set_time_limit(2m)
-  (tab, game) = (open_garden(), Game(gardens.two_bridges()))
+  (tab, game) = (open_garden(), Game(Level.two_bridges.garden()))
   var beads_seen = 0, tokens_seen = 0
   for index, stretch in game.mill.network.stretches {
     for piece in stretch.pieces {
@@ -56,7 +56,7 @@ test "every bead and token is drawn where it is, in its own color and at its own
 
 test "a folding press is indigo, an unfolding one teal, and an empty socket is a gray flagstone" {
   set_time_limit(2m)
-  (tab, game) = (open_garden(), Game(gardens.two_bridges()))
+  (tab, game) = (open_garden(), Game(Level.two_bridges.garden()))
   var kinds = List<Text>()
   for socket in game.survey.sockets() {
     (at, heading) = (game.survey.joint_at(socket), game.survey.heading_at_joint(socket))
@@ -76,7 +76,7 @@ test "a folding press is indigo, an unfolding one teal, and an empty socket is a
 
 test "each loom's cloth shows its own ribbon's pattern, and each spool the bead that it sends next" {
   set_time_limit(2m)
-  (tab, game) = (open_garden(), Game(gardens.two_bridges()))
+  (tab, game) = (open_garden(), Game(Level.two_bridges.garden()))
   rows: [(F32, F32, Motif); 4] = [
     (6, 6, :seven_and_three), (17, 29, :hearts), (29, 17, :diamonds), (40, 40, :goldfish),
   ]

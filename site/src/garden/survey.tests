@@ -1,6 +1,7 @@
 import ../rules/mill { Mill }
+import ./levels { Level }
 
-fn surveys() -> List<Survey> { [Survey.of(gardens.two_bridges())] }
+fn surveys() -> List<Survey> { Level.all.map(level => Survey.of(level.garden())) }
 
 test "each ribbon's route is unbroken, from a spool on the left to a loom on the right" {
   survey = each(surveys())

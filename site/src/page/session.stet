@@ -1,8 +1,8 @@
 // The game that's on the screen.
-import ../garden/gardens
+import ../garden/levels { Level }
 import ../play/game { Game }
 
-pub var game = Game(gardens.two_bridges())
+pub var game = Game(Level.two_bridges.garden())
 pub var is_paused = Window.matches_media("(prefers-reduced-motion: reduce)")
 
 pub fn tick() {

@@ -1,3 +1,4 @@
+import ../garden/levels { Level }
 import ../rules/patterns { Motif }
 
 fn run_for(edit game: Game, seconds: Int) {
@@ -13,7 +14,7 @@ fn follow_hints(edit game: Game) {
 }
 
 test "a press can be placed, swapped and taken back, but only while there's one in hand" {
-  var game = Game(gardens.two_bridges())
+  var game = Game(Level.two_bridges.garden())
   empty = game.survey.sockets().filter(socket => game.press_in(socket) is none)
   expect game.presses_in_hand() == 3
   for socket in empty[..3] { expect game.toggle(socket, :fold) }
@@ -25,7 +26,8 @@ test "a press can be placed, swapped and taken back, but only while there's one 
 }
 
 test "a garden earns no star as it opens, and all three with its answer" {
-  var game = Game(gardens.two_bridges())
+  set_time_limit(2m)
+  var game = Game(each(Level.all).garden())
   for _ in 0..120 {
     run_for(edit game, 1)
     expect game.stars() == 0
@@ -34,7 +36,7 @@ test "a garden earns no star as it opens, and all three with its answer" {
   follow_hints(edit game)
   expect game.hints().is_empty()
   var best = 0
-  for _ in 0..60 {
+  for _ in 0..90 {
     run_for(edit game, 1)
     best = max(best, game.stars())
   }
@@ -43,7 +45,7 @@ test "a garden earns no star as it opens, and all three with its answer" {
 }
 
 test "an easier ribbon is woven like any other, but earns no stars" {
-  var game = Game(gardens.two_bridges())
+  var game = Game(Level.two_bridges.garden())
   follow_hints(edit game)
   game.send(0, Motif.seven_and_three.pattern())
   expect not game.is_free_play
@@ -51,4 +53,20 @@ test "an easier ribbon is woven like any other, but earns no stars" {
   run_for(edit game, 90)
   expect game.mill.network.ribbons[0].woven.last() == :pink
   expect game.meter.beads_a_minute() > 900 and game.stars() == 0
+}
+
+test "in every garden, once the spools stop, each loom weaves exactly the ribbon that was sent" {
+  set_time_limit(2m)
+  var game = Game(each(Level.all).garden())
+  follow_hints(edit game)
+  run_for(edit game, 30)
+  for ribbon in 0..game.mill.spools.size { game.stop(ribbon) }
+  run_for(edit game, 180)
+  for ribbon, motif in game.survey.garden.motifs {
+    sent = game.mill.network.ribbons[ribbon].sent.size
+    pattern = motif.pattern()
+    expect sent > 50
+    expect game.mill.network.ribbons[ribbon].woven
+      == List.filled_by(sent, k => pattern[k % pattern.size])
+  }
 }
