@@ -1,13 +1,14 @@
-// The page: it steps the game 60 times a second, and draws it on each frame.
+// The page: a canvas that the GPU draws the garden on, and the controls around it.
 import browser
 import gpu
 import graphics
-import shading { vec2 }
+import widgets/tabs
+import widgets/toasts
+import widgets/tooltips
 import ./draw/scene { Scene }
+import ./page/bars { BottomBar, TopBar }
+import ./page/overlay { Overlay }
 import ./page/session
-import ./play/viewport { Viewport }
-
-const tick_seconds = 1.0 / 60.0
 
 var screen: HTMLCanvasElement? = none
 var has_gpu: Bool? = none
@@ -25,36 +26,36 @@ task find_gpu {
   }
 }
 
-task play {
+task draw_frames {
   run while @has_gpu == true and @screen is some(canvas)
+  restart on session.level
 
   scene = Scene(session.game)
-  var last_frame = await Window.next_frame(), unspent = tick_seconds / 4.0
   loop {
-    now = await Window.next_frame()
-
-    // Ticks are all the same length. A hidden tab gets no frames, so the gap is limited.
-    unspent = min(unspent + (now - last_frame) / 1000.0, 4.25 * tick_seconds)
-    last_frame = now
-    while unspent >= tick_seconds {
-      session.tick()
-      unspent -= tick_seconds
-    }
-
+    _ = await Window.next_frame()
     graphics.resize_to_display(canvas)
-    (width, height) = Window.size()
-    viewport = Viewport.fitting(session.game.survey.garden.size, vec2(F32(width), F32(height)))
-    scene.draw(canvas, session.game, viewport.camera())
+    scene.draw(canvas, session.game, session.viewport.camera())
   }
 }
 
 view Page() {
-  <main>
-    <canvas
-      role="img"
-      aria-label="A garden where tracks carry ribbons of beads from spools, over narrow bridges, to looms."
-      on.mount={@screen = element}
-    ></canvas>
-    if @has_gpu == false { <p>"This page needs WebGPU."</p> }
+  <main class="dark">
+    <TopBar/>
+    <tabs.Panel id="gardens">
+      <canvas
+        role="img"
+        aria-label="A garden where tracks carry ribbons of beads from spools, over narrow bridges, to looms."
+        class.pointing={session.pointed is not none}
+        on.mount={@screen = element}
+        on.pointermove={session.point_at(session.spot_under(event))}
+        on.pointerleave={if not event.touch { session.point_at(none) }}
+        on.pointerup={if session.spot_under(event) is some(spot) { session.use(spot) }}
+      ></canvas>
+      <Overlay/>
+    </tabs.Panel>
+    if @has_gpu == false { <p class="panel no-gpu">"This page needs WebGPU."</p> }
+    <BottomBar/>
+    <tooltips.Tooltips/>
+    <toasts.ToastList/>
   </main>
 }

@@ -61,7 +61,7 @@ test "a folding press is indigo, an unfolding one teal, and an empty socket is a
   for socket in game.survey.sockets() {
     (at, heading) = (game.survey.joint_at(socket), game.survey.heading_at_joint(socket))
     if game.mill.joints[socket].press is some(press) {
-      enamel = color_at(tab, at + vec2(-0.45, -1.62))
+      enamel = color_at(tab, at + vec2(-0.45, -1.83))
       expect enamel.b > enamel.r + 40
       expect (enamel.g > enamel.b) == (press.kind == :unfold)
       kinds.push(press.kind.name)

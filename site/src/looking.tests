@@ -15,6 +15,25 @@ pub fn open_garden() -> BrowserTab {
   tab
 }
 
+// The same with no GPU, which is much quicker for a test that only reads the page.
+pub fn open_page() -> BrowserTab {
+  tab = open_blank_tab()
+  tab.resize(920, 608)
+  tab.visit("/")
+  tab.set_frame_rate(5)
+  tab
+}
+
+pub fn hover_at(tab: BrowserTab, place: Vec2) {
+  tab.point_at(css("canvas"), F64(place.x) * 10, 64 + F64(place.y) * 10)
+}
+
+pub fn click_at(tab: BrowserTab, place: Vec2) {
+  hover_at(tab, place)
+  tab.pointer_down()
+  tab.pointer_up()
+}
+
 pub fn color_at(tab: BrowserTab, place: Vec2) -> TestColor {
   tab.color_at(css("canvas"), F64(place.x) * 10, 64 + F64(place.y) * 10)
 }

@@ -79,10 +79,9 @@ pub Machine is Figure {
     var coat = Paint(at - @at, @heading, pixel_size)
     enamel = srgb(if @is_folding { fold_hex } else { unfold_hex })
     if @is_folding { @paint_rams(edit coat, enamel) } else { @paint_fans(edit coat, enamel) }
-    coat.solid(brass, 0.15, spot => disc(spot, 2.1))
-    coat.flat(disc(coat.at, 1.95), enamel * (0.9 + coat.at.dot(coat.sun) * 0.2))
+    coat.solid(brass, 0.15, spot => disc(spot, 2.2))
+    coat.flat(disc(coat.at, 2.08), enamel * (0.9 + coat.at.dot(coat.sun) * 0.2))
     if @is_folding { @paint_dial(edit coat, at - @at) }
-    coat.flat(disc(coat.at, 1.42), brass * 0.8)
     coat.flat(disc(coat.at, 1.33), srgb(0x14101a) + brass * (@stroke * 0.12))
     @held.paint_in_window(edit coat, at - @at)
     coat.color
@@ -91,7 +90,7 @@ pub Machine is Figure {
 
 // A folding press has two rams, which slam shut on a run.
 fn Machine.paint_rams(self, edit coat: Paint, enamel: Rgb) {
-  reach = 2.85 - @stroke * 0.6
+  reach = 2.95 - @stroke * 0.55
   coat.solid(
     srgb(0xb8bcc4),
     0.2,
@@ -118,7 +117,7 @@ fn Machine.paint_fans(self, edit coat: Paint, enamel: Rgb) {
 // The dial shows how long the press is willing to wait, and its bright part runs down as it waits.
 fn Machine.paint_dial(self, edit coat: Paint, upright: Vec2) {
   turn = modulo(upright.x.atan2(-upright.y) / tau, 1)
-  band = ring(upright, 1.68, 0.17)
-  coat.flat(max(band, (turn - @allowed) * 10), srgb(0x8794dc))
+  band = ring(upright, 1.53, 0.15)
+  coat.flat(max(band, (turn - @allowed) * 10), srgb(0x7f8fe8))
   coat.flat(max(band, (turn - @left) * 10), srgb(0xffe9a0))
 }

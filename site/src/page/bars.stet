@@ -1,0 +1,110 @@
+// The bars along the top and bottom of the window.
+import icons { Icon }
+import widgets/tabs
+import ../garden/levels { Level }
+import ../rules/ledger { Ledger }
+import ../rules/press { Kind }
+import ./session
+
+pub view TopBar() {
+  <header class="bar top">
+    <div class="panel">
+      <h1><span class="blue">"Seven Blue,"</span>" Then "<span class="red">"Three Red"</span></h1>
+      <tabs.Tabs
+        id="gardens"
+        aria-label="Gardens"
+        items={Level.all}
+        selected={session.level}
+        on.select={if value != session.level { session.open(value) }}
+      >
+        view label(level) { {level.title} }
+      </tabs.Tabs>
+    </div>
+    <Gauge/>
+  </header>
+}
+
+// The rate of weaving, on a scale that's marked with the garden's goals.
+view Gauge() {
+  live rate = session.game.meter.beads_a_minute()
+  live goals = session.game.survey.garden.goals
+  live full = @goals[2] * 11 / 10
+
+  <div class="panel gauge">
+    <p class="rate"><strong>{@rate.with_commas()}</strong>" beads a minute"</p>
+    <div class="scale">
+      <div class="level" style.width="{min(@rate * 100 / @full, 100)}%"></div>
+      for index, goal in @goals key index {
+        <span
+          class="goal"
+          class.met={index < session.game.stars()}
+          style.left="{goal * 100 / @full}%"
+          role="img"
+          aria-label="A star at {goal}"
+          data-tip="{goal} beads a minute"
+        >
+          "★"
+        </span>
+      }
+    </div>
+  </div>
+}
+
+pub view BottomBar() {
+  <footer class="bar bottom">
+    <Tools/>
+    <div class="panel story">
+      <p class="brief">{session.level.brief}</p>
+      <Count/>
+    </div>
+    <div class="panel controls">
+      <Control
+        label={if session.is_paused { "Play" } else { "Pause" }}
+        icon={if session.is_paused { icons.play } else { icons.pause }}
+        on.click={session.toggle_pause()}
+      />
+      <Control
+        label="Fast forward"
+        icon={icons.fast_forward}
+        aria-pressed={session.is_fast}
+        on.click={session.toggle_speed()}
+      />
+      <Control label="Start over" icon={icons.rotate_ccw} on.click={session.open(session.level)}/>
+    </div>
+  </footer>
+}
+
+view Tools() {
+  live in_hand = session.game.presses_in_hand()
+
+  <div class="panel tools">
+    <Tool kind={:fold} label="Fold" icon={icons.fold_horizontal}/>
+    <Tool kind={:unfold} label="Unfold" icon={icons.unfold_horizontal}/>
+    <p class="hand"><strong>"{@in_hand}"</strong>" in hand"</p>
+  </div>
+}
+
+view Tool(kind: Kind, label: Str, icon: icons.Drawing) {
+  <button
+    class="tool-{kind.name}"
+    aria-pressed={session.tool == kind}
+    on.click={session.pick_up(kind)}
+  >
+    <Icon name={icon}/>{label}
+  </button>
+}
+
+view Control(label: Str, icon: icons.Drawing, ...button) {
+  <button class="ghost icon" aria-label={label} data-tip={label} ...><Icon name={icon}/></button>
+}
+
+view Count() {
+  live count = Ledger.of(session.game.mill.network)
+
+  <p class="ledger">
+    <b>{@count.sent.with_commas()}</b>" sent = "
+    <b>{@count.loose.with_commas()}</b>" loose + "
+    <b>{@count.folded.with_commas()}</b>" on tokens + "
+    <b>{@count.woven.with_commas()}</b>" woven"
+  </p>
+}

@@ -1,0 +1,54 @@
+// What's drawn over the garden: a button on each spot, for the keyboard, and a card about the one
+// that's pointed at. The pointer goes through them to the canvas.
+import ../play/spots { Spot }
+import ./session
+
+pub view Overlay() {
+  <div class="overlay">
+    for index, spot in spots.all(session.game) key index { <Marker spot={spot}/> }
+    if session.pointed is some(spot) { <SpotCard spot={spot}/> }
+  </div>
+}
+
+view Marker(spot: Spot) {
+  live at = session.viewport.to_window(spot.place(session.game))
+  live size = spot.radius() * 2 * session.viewport.scale
+
+  <button
+    class="plain marker"
+    class.pointed={session.pointed == spot}
+    aria-label={spot.name(session.game)}
+    style.left="{@at.x}px"
+    style.top="{@at.y}px"
+    style.width="{@size}px"
+    on.focus={session.point_at(spot)}
+    on.blur={session.point_at(none)}
+    on.click={session.use(spot)}
+  ></button>
+}
+
+// The card goes on whichever side of its spot has more room.
+view SpotCard(spot: Spot) {
+  live at = session.viewport.to_window(spot.place(session.game))
+  live card = spot.card(session.game)
+  live is_low = @at.y > session.viewport.window.y / 2
+  live gap = (spot.radius() + 1.4) * session.viewport.scale
+
+  <aside
+    class="panel spot-card"
+    class.above={@is_low}
+    style.--x="{@at.x}px"
+    style.top="{if @is_low { @at.y - @gap } else { @at.y + @gap }}px"
+  >
+    <h2>{@card.title}</h2>
+    for index, line in @card.lines key index { <p>{line}</p> }
+    if spot is :socket(index) { <p class="muted">{prompt(index)}</p> }
+  </aside>
+}
+
+fn prompt(socket: Size) -> Text {
+  placed = session.game.press_in(socket)
+  if placed == session.tool { return "Click to take it back." }
+  if placed is none and session.game.presses_in_hand() == 0 { return "You have no press in hand." }
+  "Click to {session.tool.name} here."
+}

@@ -1,0 +1,80 @@
+import test_tabs { BrowserTab, css, wait }
+import ../looking { click_at, open_page, hover_at }
+
+with test_tabs
+
+fn numbers_in(tab: BrowserTab, selector: Str) -> List<Int> {
+  tab.texts(css(selector)).map(text => text.replace(",", "").to_int() else panic("not a number"))
+}
+
+test "the ledger on the page always adds up, and stands still during a pause" {
+  tab = open_page()
+  opening = numbers_in(tab, ".ledger b")
+  for _ in 0..10 {
+    wait(1s)
+    [sent, loose, folded, woven] = numbers_in(tab, ".ledger b") else panic("four numbers")
+    expect sent == loose + folded + woven and woven > loose > folded > 0
+  }
+
+  tab.click("Pause")
+  paused = numbers_in(tab, ".ledger b")
+  expect 100 < paused[0] - opening[0] < 170
+  wait(3s)
+  expect numbers_in(tab, ".ledger b") == paused
+
+  tab.click("Fast forward")
+  tab.click("Play")
+  wait(10s)
+  expect 480 < numbers_in(tab, ".ledger b")[0] - paused[0] < 600
+}
+
+test "clicking three sockets clears the jam, and earns the stars" {
+  set_time_limit(2m)
+  tab = open_page()
+  expect numbers_in(tab, ".rate strong")[0] < 900 and tab.count(css(".goal.met")) == 0
+  click_at(tab, vec2(13, 18))
+  click_at(tab, vec2(14, 40))
+  expect tab.texts(css(".spot-card h2")) == ["Folding press"]
+  tab.click("Unfold")
+  click_at(tab, vec2(53, 34))
+  expect tab.texts(css(".spot-card h2")) == ["Unfolding press"]
+  expect tab.texts(css(".hand")) == ["0 in hand"]
+
+  tab.click("Fast forward")
+  expect test_tabs.becomes_true(20s, () => tab.count(css(".goal.met")) == 3)
+  expect numbers_in(tab, ".rate strong")[0] >= 1120
+}
+
+test "with no press in hand the player is told so, and can take one back" {
+  tab = open_page()
+  for socket in ["Socket 2", "Socket 3", "Socket 4"] { tab.press_in(socket, "enter") }
+  refusal = "All your presses are out. Click one to take it back."
+  expect not tab.is_visible(refusal)
+  tab.press_in("Socket 6", "enter")
+  expect tab.is_visible(refusal) and tab.is_visible("You have no press in hand.")
+  tab.press_in("Socket 3", "enter")
+  expect tab.texts(css(".hand")) == ["1 in hand"]
+  tab.click("Start over")
+  expect tab.texts(css(".hand")) == ["3 in hand"]
+}
+
+test "pointing at a spot says what it is, and pointing away says nothing" {
+  tab = open_page()
+  hover_at(tab, vec2(31, 34))
+  expect tab.texts(css(".spot-card p"))
+    == ["2 ribbons are mixed together here.", "Click to fold here."]
+  hover_at(tab, vec2(4, 6))
+  expect tab.is_visible("Folded, this pattern takes 44% of the track.")
+  hover_at(tab, vec2(72, 29))
+  expect tab.texts(css(".spot-card h2")) == ["Loom for square beads"]
+  hover_at(tab, vec2(60, 23))
+  expect tab.count(css(".spot-card")) == 0
+}
+
+test "another garden has its own presses, goals and advice" {
+  tab = open_page()
+  tab.click("The Confluence")
+  expect tab.texts(css(".hand")) == ["5 in hand"]
+  expect tab.texts(css(".rate")) == ["240 beads a minute"]
+  expect tab.has_text(css(".brief"), "Four ribbons share one bridge")
+}

@@ -1,0 +1,37 @@
+import shading { vec2 }
+import ../garden/levels { Level }
+
+test "a click finds the spot that it's on or beside, and nothing out on the gravel" {
+  game = Game(each(Level.all).garden())
+  for spot in all(game) { expect near(game, spot.place(game) + vec2(1.2, -1)) == spot }
+  expect near(game, vec2(14, 0)) is none
+  expect Set.of(all(game).map(spot => spot.name(game))).size == all(game).size
+}
+
+test "a folding press says what it holds, why it's waiting and what it has saved" {
+  working = Press { kind: :fold, queue: 5, beads_out: 100, track_out: 4400 }
+  expect press_card(working, Run { ribbon: 0, color: :blue, count: 7 }).lines == [
+    "Holding 7 blue.",
+    "5 queued beyond it, so it waits 1.00 s for a run to go on.",
+    "What leaves it takes 44% of the track that loose beads would.",
+  ]
+
+  expect press_card(Press { kind: :fold, beads_out: 100, track_out: 10_000 }, none).lines == [
+    "Holding nothing.",
+    "The track beyond is clear, so it waits 0.25 s for a run to go on.",
+    "It's saving almost nothing, since hardly any runs reach it.",
+  ]
+}
+
+test "a loom complains when tokens reach it, and not otherwise" {
+  var game = Game(Level.two_bridges.garden())
+  expect loom_lines(game, 0).size == 1
+  _ = game.toggle(game.survey.nearest_socket(vec2(52, 12)) else 0, :unfold)
+  var complaints = 0
+  for _ in 0..600 {
+    game.step()
+    complaints += loom_lines(game, 0).size - 1
+  }
+
+  expect complaints > 300
+}
