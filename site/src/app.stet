@@ -8,6 +8,7 @@ import widgets/tooltips
 import ./draw/scene { Scene }
 import ./page/bars { BottomBar, TopBar }
 import ./page/overlay { Overlay }
+import ./page/pointer
 import ./page/session
 
 var screen: HTMLCanvasElement? = none
@@ -47,9 +48,12 @@ view Page() {
         aria-label="A garden where tracks carry ribbons of beads from spools, over narrow bridges, to looms."
         class.pointing={session.pointed is not none}
         on.mount={@screen = element}
-        on.pointermove={session.point_at(session.spot_under(event))}
-        on.pointerleave={if not event.touch { session.point_at(none) }}
-        on.pointerup={if session.spot_under(event) is some(spot) { session.use(spot) }}
+        on.pointerdown={pointer.press(event)}
+        on.pointermove={pointer.move(event)}
+        on.pointerup={pointer.lift(event)}
+        on.pointercancel={pointer.cancel(event)}
+        on.pointerleave={pointer.leave(event)}
+        on.wheel={pointer.wheel(event)}
       ></canvas>
       <Overlay/>
     </tabs.Panel>

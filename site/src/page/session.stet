@@ -1,5 +1,5 @@
 // The game that's on the screen, and all that the player can do to it.
-import shading { Vec2, vec2 }
+import shading { vec2 }
 import widgets/toasts
 import ../garden/levels { Level }
 import ../play/game { Game }
@@ -18,18 +18,17 @@ pub var tool = Kind.fold
 // What the pointer or the keyboard's focus is on.
 pub var pointed: Spot? = none
 
-var window_size = measure_window()
-pub live viewport = Viewport.fitting(@game.survey.garden.size, @window_size)
+pub var viewport = opening_view(Level.two_bridges)
 
-fn measure_window() -> Vec2 {
+fn opening_view(shown: Level) -> Viewport {
   (width, height) = Window.size()
-  vec2(F32(width), F32(height))
+  Viewport.opening(shown.garden().size, vec2(F32(width), F32(height)))
 }
 
 task follow_window {
   loop {
     await Window.wait_for(["resize"])
-    @window_size = measure_window()
+    @viewport = opening_view(@level)
   }
 }
 
@@ -54,6 +53,7 @@ pub fn open(chosen: Level) {
   @pointed = none
   @level = chosen
   @game = Game(chosen.garden())
+  @viewport = opening_view(chosen)
 }
 
 pub fn toggle_pause() { @is_paused = not @is_paused }
@@ -64,9 +64,7 @@ pub fn pick_up(kind: Kind) { @tool = kind }
 
 pub fn point_at(spot: Spot?) { @pointed = spot }
 
-pub fn spot_under(event: PointerEvent) -> Spot? {
-  spots.near(@game, @viewport.to_garden(vec2(F32(event.x), F32(event.y))))
-}
+pub fn look(moved: Viewport) { @viewport = moved }
 
 pub fn use(spot: Spot) {
   if spot is :socket(index) and not @game.toggle(index, @tool) {

@@ -1,16 +1,36 @@
 // Which part of a garden the window shows. Sizes in the window are in CSS pixels.
-import shading { Camera2d, Vec2, vec2 }
+import shading { Camera2d, Vec2, clamp, vec2 }
 
 // The page's bars cover this much of the window.
 const top_bar: F32 = 64
 const bottom_bar: F32 = 84
 
-// `scale` is pixels to a bead, and `middle` is the place that's midway between the bars.
-pub data Viewport { window: Vec2, scale: F32, middle: Vec2 }
+// A window that's too narrow to show beads at the least of these scales opens on the spools' side.
+const least_opening_scale: F32 = 8
+const greatest_scale: F32 = 60
 
-pub fn Viewport.fitting(garden: Vec2, window: Vec2) -> Viewport {
-  room = vec2(window.x, window.y - top_bar - bottom_bar).max(vec2(100, 100))
-  Viewport { window, scale: min(room.x / garden.x, room.y / garden.y), middle: garden / 2 }
+// `scale` is pixels to a bead, and `middle` is the place that's midway between the bars.
+pub data Viewport { garden: Vec2, window: Vec2, scale: F32, middle: Vec2 }
+
+pub fn Viewport.opening(garden: Vec2, window: Vec2) -> Viewport {
+  whole = Viewport { garden, window, scale: 0, middle: Vec2.zero() }
+  Viewport { ..whole, scale: if window.x < window.y { least_opening_scale } else { 0 } }.confined()
+}
+
+// Drags the garden by `shift`, and then zooms about the pixel where that ended.
+pub fn Viewport.moved(self, to: Vec2, shift: Vec2, zoom: F32) -> Viewport {
+  held = @to_garden(to - shift)
+  scale = Viewport { ..self, scale: @scale * zoom }.confined().scale
+  Viewport { ..self, scale, middle: held - (to - @middle_pixel()) / scale }.confined()
+}
+
+// Each way, the garden either fills the room between the bars or is in the middle of it.
+fn Viewport.confined(self) -> Viewport {
+  room = vec2(@window.x, @window.y - top_bar - bottom_bar).max(vec2(100, 100))
+  whole = min(room.x / @garden.x, room.y / @garden.y)
+  scale = clamp(@scale, whole, max(whole, greatest_scale))
+  margin = (room / scale).min(@garden) / 2
+  Viewport { ..self, scale, middle: @middle.max(margin).min(@garden - margin) }
 }
 
 fn Viewport.middle_pixel(self) -> Vec2 { (@window + vec2(0, top_bar - bottom_bar)) / 2 }

@@ -1,8 +1,22 @@
 test "a garden fits between the bars, whichever way the window is cramped" {
-  wide = Viewport.fitting(vec2(100, 50), vec2(2000, 648))
+  wide = Viewport.opening(vec2(100, 50), vec2(2000, 648))
   expect (wide.to_window(vec2(0, 0)), wide.to_window(vec2(100, 50)))
     == (vec2(500, 64), vec2(1500, 564))
-  tall = Viewport.fitting(vec2(100, 50), vec2(800, 1020))
+  tall = Viewport.opening(vec2(100, 50), vec2(800, 1020))
   expect (tall.to_window(vec2(0, 0)), tall.to_garden(vec2(800, 700)))
     == (vec2(0, 300), vec2(100, 50))
+}
+
+test "a phone opens close enough to read, on the spools' side" {
+  phone = Viewport.opening(vec2(100, 50), vec2(390, 800))
+  expect phone.scale == 8 and phone.to_window(vec2(0, 0)).x == 0
+}
+
+test "zooming keeps the place under the pointer, and dragging can't lose the garden" {
+  whole = Viewport.opening(vec2(100, 50), vec2(1000, 648))
+  close = whole.moved(vec2(300, 264), Vec2.zero(), 4)
+  expect close.scale == 40 and close.to_garden(vec2(300, 264)) == vec2(30, 20)
+  expect close.moved(vec2(380, 264), vec2(80, 0), 1).to_garden(vec2(380, 264)) == vec2(30, 20)
+  expect close.moved(vec2(0, 0), vec2(9000, 9000), 1).to_window(vec2(0, 0)) == vec2(0, 64)
+  expect close.moved(vec2(0, 0), Vec2.zero(), 0.01) == whole
 }

@@ -1,0 +1,39 @@
+import test_tabs { BrowserTab, css }
+import ../looking { open_page }
+
+with test_tabs
+
+fn middle_of(tab: BrowserTab, label: Str) -> (F64, F64) {
+  box = tab.bounding_box(label)
+  (box.x + box.width / 2, box.y + box.height / 2)
+}
+
+test "the wheel zooms in, a drag pans without placing a press, and a tap still finds its socket" {
+  set_time_limit(2m)
+  tab = open_page()
+  size_before = tab.bounding_box("Socket 11").width
+  tab.scroll_by(css("canvas"), 0.0, -200.0)
+  expect tab.bounding_box("Socket 11").width > size_before * 1.1
+
+  (x, y) = middle_of(tab, "Socket 11")
+  tab.point_at(css("canvas"), x, y)
+  tab.pointer_down()
+  tab.point_at(css("canvas"), x + 30, y)
+  tab.pointer_up()
+  expect (middle_of(tab, "Socket 11").0 - x - 30).abs() < 1
+  expect tab.texts(css(".hand")) == ["3 in hand"]
+
+  tab.finger_down(css("canvas"), x + 30, y)
+  tab.finger_up()
+  expect tab.texts(css(".hand")) == ["2 in hand"]
+}
+
+test "the controls fit a phone" {
+  set_time_limit(2m)
+  tab = open_page()
+  tab.resize(390, 800)
+  for box in tab.bounding_boxes(css(".bar > .panel")) {
+    expect box.x >= 0 and box.x + box.width <= 390
+    expect box.y + box.height < 200 or 600 < box.y < 800 - box.height
+  }
+}
