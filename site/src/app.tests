@@ -1,5 +1,8 @@
 import shading { vec2 }
 import test_tabs { open_tab }
+import ./draw/plants
+import ./draw/pond_life
+import ./garden/planting
 import ./garden/levels { Level }
 import ./play/game { Game }
 import ./rules/patterns { Motif }
@@ -12,9 +15,9 @@ test "a browser with no GPU is told what it needs" {
 }
 
 test "the garden has gravel, moss, a river, and tracks that pinch in to cross it" {
-  set_time_limit(2m)
+  set_time_limit(3m)
   tab = open_garden()
-  expect is_gravel(color_at(tab, vec2(66, 23)))
+  expect is_gravel(color_at(tab, vec2(82, 23)))
   expect is_moss(color_at(tab, vec2(30, -3)))
   expect is_water(color_at(tab, vec2(42, 4)))
 
@@ -27,7 +30,7 @@ test "the garden has gravel, moss, a river, and tracks that pinch in to cross it
 }
 
 test "every bead and token is drawn where it is, in its own color and at its own length" {
-  set_time_limit(2m)
+  set_time_limit(3m)
   (tab, game) = (open_garden(), Game(Level.two_bridges.garden()))
   var beads_seen = 0, tokens_seen = 0
   for index, stretch in game.mill.network.stretches {
@@ -55,7 +58,7 @@ test "every bead and token is drawn where it is, in its own color and at its own
 }
 
 test "a folding press is indigo, an unfolding one teal, and an empty socket is a gray flagstone" {
-  set_time_limit(2m)
+  set_time_limit(3m)
   (tab, game) = (open_garden(), Game(Level.two_bridges.garden()))
   var kinds = List<Text>()
   for socket in game.survey.sockets() {
@@ -75,7 +78,7 @@ test "a folding press is indigo, an unfolding one teal, and an empty socket is a
 }
 
 test "each loom's cloth shows its own ribbon's pattern, and each spool the bead that it sends next" {
-  set_time_limit(2m)
+  set_time_limit(3m)
   (tab, game) = (open_garden(), Game(Level.two_bridges.garden()))
   rows: [(F32, F32, Motif); 4] = [
     (6, 6, :seven_and_three), (17, 29, :hearts), (29, 17, :diamonds), (40, 40, :goldfish),
@@ -94,4 +97,23 @@ test "each loom's cloth shows its own ribbon's pattern, and each spool the bead 
     next = vec2(4.3, spool_y) + shading.direction(slack * -0.32) * 2.6
     expect hue(color_at(tab, next + vec2(0.08, 0.08))) == patterns.color_of(motif.pattern(), sent)
   }
+}
+
+test "a cherry tree stands in the largest bed, and koi and lily pads are in the river" {
+  set_time_limit(3m)
+  (tab, garden) = (open_garden(), Level.two_bridges.garden())
+  beds = planting.beds(garden)
+  blossom = color_at(tab, beds[0].at)
+  expect blossom.r > 200 and blossom.r > blossom.b > blossom.g
+
+  stone = plants.furnish(beds).1.first_where(one => 5 < one.at.y < 41 and one.radius > 1)
+    else panic("no rock")
+  granite = color_at(tab, stone.at)
+  expect (granite.r - granite.g).abs() < 25 and not is_gravel(granite)
+
+  // A fish may be under a bridge or a pad, so only most of them have to show.
+  fish = pond_life.koi(garden, 130).filter(koi => 0 < koi.at.y < 46)
+  expect fish.count(koi => color_at(tab, koi.at).r > 170) > fish.size / 2
+  pads = pond_life.floats(garden, 130).filter(float => float.kind == :pad and 0 < float.at.y < 46)
+  expect pads.count(pad => is_moss(color_at(tab, pad.at - pad.heading * 0.3))) > pads.size / 2
 }

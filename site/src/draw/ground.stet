@@ -1,15 +1,22 @@
 // The ground: a court of raked gravel, with moss around it and rivers through it.
 import math { tau }
 import shading { Rgb, Vec2, mix, noise, saturate, sin, smoothstep, srgb, vec2 }
+import ../garden/planting { Bed }
 import ../garden/river { River }
 import ./paint
 
 const rake_spacing: F32 = 0.8
 
-pub fn color_at(at: Vec2, size: Vec2, rivers: [River], time: F32, pixel_size: F32) -> Rgb {
+pub fn color_at(
+  at: Vec2,
+  size: Vec2,
+  rivers: [River],
+  beds: [Bed],
+  time: F32,
+  pixel_size: F32,
+) -> Rgb {
   to_water = river.distance_to_water(rivers, at) + (noise(at * 0.7) - 0.5) * 0.7
-  to_moss = paint.blend(-paint.slab(at - size / 2, size / 2 + vec2(0.5, 0.5), 7), to_water - 2.1, 4)
-    + (noise(at * 0.16) - 0.5) * 2.6
+  to_moss = distance_to_moss(at, size, beds, to_water)
   fringe = to_moss + (noise(at * 2.5) - 0.5) * 0.35
   land = gravel(at, to_moss, pixel_size)
     .mix(moss(at, to_moss), smoothstep(pixel_size, -pixel_size, fringe))
@@ -19,6 +26,16 @@ pub fn color_at(at: Vec2, size: Vec2, rivers: [River], time: F32, pixel_size: F3
   wet_bank.mix(water(at, -to_water, time), smoothstep(pixel_size, -pixel_size, to_water))
 }
 
+fn distance_to_moss(at: Vec2, size: Vec2, beds: [Bed], to_water: F32) -> F32 {
+  outside_court = -paint.slab(at - size / 2, size / 2 + vec2(1, 0.8), 7)
+  var nearest = paint.blend(outside_court, to_water - 2.1, 4)
+  for bed in beds {
+    nearest = paint.blend(nearest, paint.disc(at - bed.at, bed.radius + 0.2), 3)
+  }
+
+  nearest + (noise(at * 0.16) - 0.5) * 2
+}
+
 // The rake follows the edge of the moss for a few lines, and goes straight across the rest.
 fn gravel(at: Vec2, to_moss: F32, pixel_size: F32) -> Rgb {
   across = if to_moss < rake_spacing * 4 { to_moss } else { at.y + noise(at * 0.08) * 1.2 }
@@ -26,7 +43,7 @@ fn gravel(at: Vec2, to_moss: F32, pixel_size: F32) -> Rgb {
   grain = noise(at * 9) - 0.5
   foot = smoothstep(-0.3, 0.7, to_moss)
   srgb(0xd8cbb0).mix(srgb(0xe6dbc3), noise(at * 0.06))
-    * ((1 + furrow * 0.07 + grain * 0.1) * mix(0.55, 1, foot))
+    * ((1 + furrow * 0.09 + grain * 0.1) * mix(0.55, 1, foot))
 }
 
 fn moss(at: Vec2, to_moss: F32) -> Rgb {

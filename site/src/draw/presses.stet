@@ -82,7 +82,7 @@ pub Machine is Figure {
     coat.solid(brass, 0.15, spot => disc(spot, 2.2))
     coat.flat(disc(coat.at, 2.08), enamel * (0.9 + coat.at.dot(coat.sun) * 0.2))
     if @is_folding { @paint_dial(edit coat, at - @at) }
-    coat.flat(disc(coat.at, 1.33), srgb(0x14101a) + brass * (@stroke * 0.12))
+    coat.flat(disc(coat.at, 1.33), srgb(0x14101a) + enamel * (@stroke * 0.35))
     @held.paint_in_window(edit coat, at - @at)
     coat.color
   }

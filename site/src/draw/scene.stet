@@ -4,6 +4,7 @@ import browser
 import gpu
 import graphics { Fragment, Frame, RenderPass, Texture }
 import shading { Camera2d, Rgba, Vec2, black, direction, smoothstep, srgb, transparent }
+import ../garden/planting { Bed }
 import ../garden/river { River }
 import ../play/game { Game }
 import ./figure { draw }
@@ -11,6 +12,8 @@ import ./ground
 import ./looms
 import ./paint
 import ./pieces
+import ./plants { Spray, Stone }
+import ./pond_life
 import ./presses { Socket }
 import ./spools
 import ./tracks { Hub, Plank }
@@ -19,6 +22,9 @@ import ./tracks { Hub, Plank }
 pub type Scene {
   size: Vec2,
   rivers: gpu.Buffer<River>,
+  beds: gpu.Buffer<Bed>,
+  stones: gpu.Buffer<Stone>,
+  sprays: gpu.Buffer<Spray>,
   planks: gpu.Buffer<Plank>,
   raised_planks: gpu.Buffer<Plank>,
   hub_rims: gpu.Buffer<Hub>,
@@ -29,9 +35,15 @@ pub type Scene {
 pub fn Scene.new(game: Game) -> Scene {
   garden = game.survey.garden
   planks = tracks.planks(garden)
+  beds = planting.beds(garden)
+  (sprays, stones) = plants.furnish(beds)
+  woods = planting.woods(garden).flat_map(bed => plants.tree(bed, plants.wild_species(bed)))
   Scene {
     size: garden.size,
     rivers: gpu.Buffer.of(garden.rivers),
+    beds: gpu.Buffer.of(beds),
+    stones: gpu.Buffer.of(stones),
+    sprays: gpu.Buffer.of(woods + sprays),
     planks: gpu.Buffer.of(planks.filter(plank => not plank.is_raised)),
     raised_planks: gpu.Buffer.of(planks.filter(plank => plank.is_raised)),
     hub_rims: gpu.Buffer.of(tracks.hubs(game, false)),
@@ -46,6 +58,7 @@ pub fn Scene.draw(self, canvas: HTMLCanvasElement, game: Game, camera: Camera2d)
   pixel_size = camera.size.y / F32(frame.height)
   standing = frame.render_to_texture(frame.width, frame.height, transparent, (edit pass) => {
     pass.camera = camera
+    @draw_plants(edit pass, time, pixel_size)
     @draw_traffic(edit pass, game, pixel_size)
     draw_machines(edit pass, game, time, pixel_size)
   })
@@ -53,13 +66,32 @@ pub fn Scene.draw(self, canvas: HTMLCanvasElement, game: Game, camera: Camera2d)
   frame.render_to_screen(black, (edit pass) => {
     pass.camera = camera
     pass.fill(
-      pixel => ground.color_at(pixel.position_2d(), @size, @rivers.items(), time, pixel_size)
+      pixel => ground.color_at(
+        pixel.position_2d(),
+        @size,
+        @rivers.items(),
+        @beds.items(),
+        time,
+        pixel_size,
+      )
     )
+    draw(edit pass, gpu.Buffer.of(pond_life.koi(game.survey.garden, time)), pixel_size)
+    draw(edit pass, gpu.Buffer.of(pond_life.floats(game.survey.garden, time)), pixel_size)
     pass.fill_with_alpha(
       :premultiplied,
       pixel => with_shadow(pixel, standing, camera, @rivers.items()),
     )
   })
+}
+
+fn Scene.draw_plants(self, edit pass: RenderPass, time: F32, pixel_size: F32) {
+  draw(edit pass, @stones, pixel_size)
+  pass.draw_quads(
+    @sprays,
+    :premultiplied,
+    spray => spray.swayed(time).quad(),
+    (pixel, spray) => spray.swayed(time).color_at(pixel.position_2d(), pixel_size),
+  )
 }
 
 fn Scene.draw_traffic(self, edit pass: RenderPass, game: Game, pixel_size: F32) {
