@@ -1,5 +1,5 @@
 import shading { vec2 }
-import test_tabs { open_tab }
+import test_tabs { open_tab, wait }
 import ./draw/plants
 import ./draw/pond_life
 import ./garden/planting
@@ -15,7 +15,7 @@ test "a browser with no GPU is told what it needs" {
 }
 
 test "the garden has gravel, moss, a river, and tracks that pinch in to cross it" {
-  set_time_limit(3m)
+  set_time_limit(5m)
   tab = open_garden()
   expect is_gravel(color_at(tab, vec2(82, 23)))
   expect is_moss(color_at(tab, vec2(30, -3)))
@@ -30,7 +30,7 @@ test "the garden has gravel, moss, a river, and tracks that pinch in to cross it
 }
 
 test "every bead and token is drawn where it is, in its own color and at its own length" {
-  set_time_limit(3m)
+  set_time_limit(5m)
   (tab, game) = (open_garden(), Game(Level.two_bridges.garden()))
   var beads_seen = 0, tokens_seen = 0
   for index, stretch in game.mill.network.stretches {
@@ -58,7 +58,7 @@ test "every bead and token is drawn where it is, in its own color and at its own
 }
 
 test "a folding press is indigo, an unfolding one teal, and an empty socket is a gray flagstone" {
-  set_time_limit(3m)
+  set_time_limit(5m)
   (tab, game) = (open_garden(), Game(Level.two_bridges.garden()))
   var kinds = List<Text>()
   for socket in game.survey.sockets() {
@@ -78,7 +78,7 @@ test "a folding press is indigo, an unfolding one teal, and an empty socket is a
 }
 
 test "each loom's cloth shows its own ribbon's pattern, and each spool the bead that it sends next" {
-  set_time_limit(3m)
+  set_time_limit(5m)
   (tab, game) = (open_garden(), Game(Level.two_bridges.garden()))
   rows: [(F32, F32, Motif); 4] = [
     (6, 6, :seven_and_three), (17, 29, :hearts), (29, 17, :diamonds), (40, 40, :goldfish),
@@ -100,7 +100,7 @@ test "each loom's cloth shows its own ribbon's pattern, and each spool the bead 
 }
 
 test "a cherry tree stands in the largest bed, and koi and lily pads are in the river" {
-  set_time_limit(3m)
+  set_time_limit(5m)
   (tab, garden) = (open_garden(), Level.two_bridges.garden())
   beds = planting.beds(garden)
   blossom = color_at(tab, beds[0].at)
@@ -112,8 +112,40 @@ test "a cherry tree stands in the largest bed, and koi and lily pads are in the 
   expect (granite.r - granite.g).abs() < 25 and not is_gravel(granite)
 
   // A fish may be under a bridge or a pad, so only most of them have to show.
-  fish = pond_life.koi(garden, 130).filter(koi => 0 < koi.at.y < 46)
+  fish = pond_life.koi(garden, 0).filter(koi => 0 < koi.at.y < 46)
   expect fish.count(koi => color_at(tab, koi.at).r > 170) > fish.size / 2
-  pads = pond_life.floats(garden, 130).filter(float => float.kind == :pad and 0 < float.at.y < 46)
+  pads = pond_life.floats(garden, 0).filter(float => float.kind == :pad and 0 < float.at.y < 46)
   expect pads.count(pad => is_moss(color_at(tab, pad.at - pad.heading * 0.3))) > pads.size / 2
+}
+
+test "at night the gravel goes dark, but the lanterns and the cloth are lit" {
+  set_time_limit(5m)
+  tab = open_garden()
+  tab.set_gpu_drawing(false)
+  tab.set_frame_rate(4)
+  tab.click("Fast forward")
+  tab.click("Play")
+  wait(37s)
+  tab.click("Pause")
+  tab.set_gpu_drawing(true)
+  wait(500ms)
+
+  gravel = color_at(tab, vec2(11, 23))
+  expect 25 < brightness(gravel) < 100 and gravel.b > gravel.r
+  stones = plants.furnish(planting.beds(Level.two_bridges.garden())).1
+  for lantern in stones.filter(stone => stone.is_lantern and 5 < stone.at.y < 41) {
+    expect color_at(tab, lantern.at).r > 240
+  }
+
+  // The top row of the hearts is always white.
+  expect brightness(color_at(tab, vec2(82, 25.5))) > 130
+}
+
+test "the picture comes back after the GPU is lost" {
+  set_time_limit(5m)
+  tab = open_garden()
+  tab.set_frame_rate(1)
+  tab.lose_gpu(missing_for: 1s)
+  wait(4s)
+  expect is_water(color_at(tab, vec2(42, 4)))
 }

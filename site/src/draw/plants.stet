@@ -136,14 +136,14 @@ fn hexagon(at: Vec2, radius: F32) -> F32 {
   max(at.y.abs(), at.x.abs() * 0.866 + at.y.abs() * 0.5) - radius
 }
 
-// What stands in the beds. They take turns at having a tree, a lantern and plain rocks.
+// What stands in the beds. They take turns at having a tree and a lantern, if they have the room.
 pub fn furnish(beds: [Bed]) -> (List<Spray>, List<Stone>) {
   var sprays = List<Spray>(), stones = List<Stone>()
   for index, bed in beds {
     if index % 2 == 0 and bed.radius > 2.8 {
       sprays.append(tree(bed, if index % 4 == 0 { :cherry } else { :maple }))
     } else {
-      stones.append(rockery(bed, index % 3 != 2))
+      stones.append(rockery(bed, bed.radius > 2.2))
     }
   }
 

@@ -1,17 +1,18 @@
 // Draws a game. Everything that stands on the ground goes on a layer of its own, whose outline then
-// casts the shadows.
+// casts the shadows. Then the whole picture is tinted by the light that falls on it.
 import browser
 import gpu
 import graphics { Fragment, Frame, RenderPass, Texture }
-import shading { Camera2d, Rgba, Vec2, black, direction, smoothstep, srgb, transparent }
+import shading { Camera2d, Rgba, Vec2, black, direction, smoothstep, srgb, transparent, white }
 import ../garden/planting { Bed }
 import ../garden/river { River }
 import ../play/game { Game }
 import ./figure { draw }
 import ./ground
+import ./light { Sky }
 import ./looms
 import ./paint
-import ./pieces
+import ./pieces { Sprite }
 import ./plants { Spray, Stone }
 import ./pond_life
 import ./presses { Socket }
@@ -21,6 +22,7 @@ import ./tracks { Hub, Plank }
 // The parts of a garden that never move, which stay on the GPU.
 pub type Scene {
   size: Vec2,
+  lanterns: List<Vec2>,
   rivers: gpu.Buffer<River>,
   beds: gpu.Buffer<Bed>,
   stones: gpu.Buffer<Stone>,
@@ -40,6 +42,7 @@ pub fn Scene.new(game: Game) -> Scene {
   woods = planting.woods(garden).flat_map(bed => plants.tree(bed, plants.wild_species(bed)))
   Scene {
     size: garden.size,
+    lanterns: stones.filter(stone => stone.is_lantern).map(stone => stone.at),
     rivers: gpu.Buffer.of(garden.rivers),
     beds: gpu.Buffer.of(beds),
     stones: gpu.Buffer.of(stones),
@@ -53,35 +56,52 @@ pub fn Scene.new(game: Game) -> Scene {
 }
 
 pub fn Scene.draw(self, canvas: HTMLCanvasElement, game: Game, camera: Camera2d) {
-  time = F32(game.mill.tick) / 60
   var frame = Frame.new(canvas)
   pixel_size = camera.size.y / F32(frame.height)
+  (sky, sprites) = (Sky.at(game.seconds()), pieces.sprites(game))
   standing = frame.render_to_texture(frame.width, frame.height, transparent, (edit pass) => {
     pass.camera = camera
-    @draw_plants(edit pass, time, pixel_size)
-    @draw_traffic(edit pass, game, pixel_size)
-    draw_machines(edit pass, game, time, pixel_size)
+    @draw_plants(edit pass, sky.time, pixel_size)
+    @draw_traffic(edit pass, sprites, pixel_size)
+    draw_machines(edit pass, game, sky.time, pixel_size)
   })
+
+  lighting = frame.render_to_texture(
+    frame.width.ceil_div(3),
+    frame.height.ceil_div(3),
+    transparent,
+    (edit pass) => {
+      pass.camera = camera
+      pass.fill(pixel => sky.light_at(pixel.position_2d()))
+      draw(edit pass, gpu.Buffer.of(light.lamps(game, sky, @lanterns, sprites)), pixel_size)
+    },
+  )
 
   frame.render_to_screen(black, (edit pass) => {
     pass.camera = camera
-    pass.fill(
-      pixel => ground.color_at(
-        pixel.position_2d(),
-        @size,
-        @rivers.items(),
-        @beds.items(),
-        time,
-        pixel_size,
-      )
-    )
-    draw(edit pass, gpu.Buffer.of(pond_life.koi(game.survey.garden, time)), pixel_size)
-    draw(edit pass, gpu.Buffer.of(pond_life.floats(game.survey.garden, time)), pixel_size)
+    @draw_ground(edit pass, game, sky.time, pixel_size)
     pass.fill_with_alpha(
       :premultiplied,
       pixel => with_shadow(pixel, standing, camera, @rivers.items()),
     )
+    pass.fill_with_alpha(:multiply, pixel => lighting.sample(pixel.uv).rgb().min(white).opaque())
+    draw(edit pass, gpu.Buffer.of(light.sparks(game, sky, @lanterns, sprites)), pixel_size)
   })
+}
+
+fn Scene.draw_ground(self, edit pass: RenderPass, game: Game, time: F32, pixel_size: F32) {
+  pass.fill(
+    pixel => ground.color_at(
+      pixel.position_2d(),
+      @size,
+      @rivers.items(),
+      @beds.items(),
+      time,
+      pixel_size,
+    )
+  )
+  draw(edit pass, gpu.Buffer.of(pond_life.koi(game.survey.garden, time)), pixel_size)
+  draw(edit pass, gpu.Buffer.of(pond_life.floats(game.survey.garden, time)), pixel_size)
 }
 
 fn Scene.draw_plants(self, edit pass: RenderPass, time: F32, pixel_size: F32) {
@@ -94,8 +114,7 @@ fn Scene.draw_plants(self, edit pass: RenderPass, time: F32, pixel_size: F32) {
   )
 }
 
-fn Scene.draw_traffic(self, edit pass: RenderPass, game: Game, pixel_size: F32) {
-  sprites = pieces.sprites(game)
+fn Scene.draw_traffic(self, edit pass: RenderPass, sprites: [Sprite], pixel_size: F32) {
   draw(edit pass, @sockets, pixel_size)
   draw(edit pass, @hub_rims, pixel_size)
   draw(edit pass, @planks, pixel_size)

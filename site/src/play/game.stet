@@ -36,6 +36,9 @@ pub fn Game.step(edit self) {
   }
 }
 
+// How long the garden has been open, not counting pauses.
+pub fn Game.seconds(self) -> F32 { F32(@mill.tick - head_start) / ticks_per_second }
+
 // ## Presses
 
 pub fn Game.presses_in_hand(self) -> Int {
