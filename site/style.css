@@ -25,6 +25,8 @@ h1 .blue { color: #86b4ff; }
 h1 .red { color: #ff8a80; }
 [role=tablist] { border: 0; box-shadow: none; white-space: nowrap; }
 
+.earned { margin-left: 3px; font-size: 11px; color: #ffd75e; }
+
 .gauge { gap: 14px; white-space: nowrap; }
 .rate, .hand { color: #cdbfa5; font-size: 13px; }
 .rate strong, .hand strong { color: var(--gilt); font-size: 21px; font-variant-numeric: tabular-nums; }
@@ -48,6 +50,11 @@ h1 .red { color: #ff8a80; }
 .overlay { position: fixed; inset: 0; overflow: clip; pointer-events: none; }
 .marker { position: absolute; aspect-ratio: 1; height: auto; min-height: 0; padding: 0; translate: -50% -50%; border-radius: 50%; outline: none; }
 .marker.pointed { box-shadow: 0 0 0 2px #fff8e0, 0 0 14px 4px rgb(255 190 70 / 0.8); }
+.hint { position: absolute; aspect-ratio: 1; translate: -50% -50%; }
+.hint::before { content: ""; position: absolute; inset: 0; border-radius: 50%; border: 3px solid #ffd75e; box-shadow: 0 0 0 2px rgb(28 20 17 / 0.7), inset 0 0 0 2px rgb(28 20 17 / 0.7); }
+.hint span { position: absolute; left: 50%; bottom: calc(100% + 8px); translate: -50% 0; padding: 2px 10px; border-radius: 99px; white-space: nowrap; font-size: 13px; font-weight: 600; color: #2a1710; background: #ffd75e; box-shadow: 0 2px 6px rgb(0 0 0 / 0.5); }
+@media (prefers-reduced-motion: no-preference) { .hint::before { animation: beckon 0.8s ease-in-out infinite alternate; } }
+@keyframes beckon { to { scale: 1.15; } }
 .spot-card { position: absolute; left: clamp(8px, var(--x) - 135px, 100vw - 278px); width: 270px; display: block; padding: 9px 13px; font-size: 13px; line-height: 1.4; }
 .spot-card.above { translate: 0 -100%; }
 .spot-card h2 { font-size: 16px; color: var(--gilt); }

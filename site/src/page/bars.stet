@@ -2,8 +2,10 @@
 import icons { Icon }
 import widgets/tabs
 import ../garden/levels { Level }
+import ../play/advice
 import ../rules/ledger { Ledger }
 import ../rules/press { Kind }
+import ./progress
 import ./session
 
 pub view TopBar() {
@@ -17,7 +19,10 @@ pub view TopBar() {
         selected={session.level}
         on.select={if value != session.level { session.open(value) }}
       >
-        view label(level) { {level.title} }
+        view label(level) {
+          {level.title}
+          <span class="earned">{"★".repeat(progress.stars_in(level))}</span>
+        }
       </tabs.Tabs>
     </div>
     <Gauge/>
@@ -37,7 +42,7 @@ view Gauge() {
       for index, goal in @goals key index {
         <span
           class="goal"
-          class.met={index < session.game.stars()}
+          class.met={index < session.best}
           style.left="{goal * 100 / @full}%"
           role="img"
           aria-label="A star at {goal}"
@@ -54,10 +59,16 @@ pub view BottomBar() {
   <footer class="bar bottom">
     <Tools/>
     <div class="panel story">
-      <p class="brief">{session.level.brief}</p>
+      <p class="brief">{advice.line(session.game, session.level.brief, session.best)}</p>
       <Count/>
     </div>
     <div class="panel controls">
+      <Control
+        label="Hints"
+        icon={icons.lightbulb}
+        aria-pressed={session.shows_hints}
+        on.click={session.toggle_hints()}
+      />
       <Control
         label={if session.is_paused { "Play" } else { "Pause" }}
         icon={if session.is_paused { icons.play } else { icons.pause }}

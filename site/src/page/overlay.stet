@@ -1,11 +1,13 @@
 // What's drawn over the garden: a button on each spot, for the keyboard, and a card about the one
 // that's pointed at. The pointer goes through them to the canvas.
+import ../play/advice { Hint }
 import ../play/spots { Spot }
 import ./session
 
 pub view Overlay() {
   <div class="overlay">
     for index, spot in spots.all(session.game) key index { <Marker spot={spot}/> }
+    if session.shows_hints and advice.hint(session.game) is some(hint) { <HintFlag hint={hint}/> }
     if session.pointed is some(spot) { <SpotCard spot={spot}/> }
   </div>
 }
@@ -25,6 +27,19 @@ view Marker(spot: Spot) {
     on.blur={session.point_at(none)}
     on.click={session.use(spot)}
   ></button>
+}
+
+view HintFlag(hint: Hint) {
+  live at = session.viewport.to_window(session.game.survey.joint_at(hint.socket))
+
+  <div
+    class="hint"
+    style.left="{@at.x}px"
+    style.top="{@at.y}px"
+    style.width="{5 * session.viewport.scale}px"
+  >
+    <span>{hint.label}</span>
+  </div>
 }
 
 // The card goes on whichever side of its spot has more room.
@@ -50,5 +65,9 @@ fn prompt(socket: Size) -> Text {
   placed = session.game.press_in(socket)
   if placed == session.tool { return "Click to take it back." }
   if placed is none and session.game.presses_in_hand() == 0 { return "You have no press in hand." }
-  "Click to {session.tool.name} here."
+  if placed is none {
+    "Click to {session.tool.name} here."
+  } else {
+    "Click to make it {session.tool.name} instead."
+  }
 }

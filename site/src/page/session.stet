@@ -6,6 +6,7 @@ import ../play/game { Game }
 import ../play/spots { Spot }
 import ../play/viewport { Viewport }
 import ../rules/press { Kind }
+import ./progress
 
 const tick_ms = 1000.0 / 60.0
 
@@ -14,6 +15,12 @@ pub var game = Game(Level.two_bridges.garden())
 pub var is_paused = Window.matches_media("(prefers-reduced-motion: reduce)")
 pub var is_fast = false
 pub var tool = Kind.fold
+
+// Hints start on for someone who has never earned a star in the first garden.
+pub var shows_hints = progress.stars_in(:two_bridges) == 0
+
+// The most stars that this game has earned.
+pub var best = 0
 
 // What the pointer or the keyboard's focus is on.
 pub var pointed: Spot? = none
@@ -46,11 +53,23 @@ task keep_time {
       @game.step()
       unspent -= tick_ms
     }
+
+    if @game.stars() > @best { award(@game.stars()) }
   }
 }
 
+fn award(stars: Int) {
+  @best = stars
+  progress.record(@level, stars)
+  toasts.show(
+    "{"★".repeat(stars)} {@game.survey.garden.goals[stars - 1].with_commas()} beads a minute!",
+    kind: :success,
+  )
+}
+
 pub fn open(chosen: Level) {
-  @pointed = none
+  if chosen != @level { @shows_hints = false }
+  (@pointed, @best) = (none, 0)
   @level = chosen
   @game = Game(chosen.garden())
   @viewport = opening_view(chosen)
@@ -59,6 +78,8 @@ pub fn open(chosen: Level) {
 pub fn toggle_pause() { @is_paused = not @is_paused }
 
 pub fn toggle_speed() { @is_fast = not @is_fast }
+
+pub fn toggle_hints() { @shows_hints = not @shows_hints }
 
 pub fn pick_up(kind: Kind) { @tool = kind }
 

@@ -43,6 +43,12 @@ test "clicking three sockets clears the jam, and earns the stars" {
   tab.click("Fast forward")
   expect test_tabs.becomes_true(20s, () => tab.count(css(".goal.met")) == 3)
   expect numbers_in(tab, ".rate strong")[0] >= 1120
+  expect tab.is_visible("★★★ 1,120 beads a minute!")
+  expect tab.has_text(css(".brief"), "All three stars")
+
+  tab.reload()
+  expect tab.texts(css(".earned"))[0] == "★★★"
+  expect tab.count(css(".hint")) == 0
 }
 
 test "with no press in hand the player is told so, and can take one back" {
@@ -77,4 +83,15 @@ test "another garden has its own presses, goals and advice" {
   expect tab.texts(css(".hand")) == ["5 in hand"]
   expect tab.texts(css(".rate")) == ["240 beads a minute"]
   expect tab.has_text(css(".brief"), "Four ribbons share one bridge")
+}
+
+test "a newcomer is shown where to put each press, and can turn that off" {
+  set_time_limit(2m)
+  tab = open_page()
+  expect tab.texts(css(".hint")) == ["Fold here"]
+  expect tab.bounding_box(css(".hint")).overlaps(tab.bounding_box("Socket 3"))
+  for socket in ["Socket 3", "Socket 7"] { tab.press_in(socket, "enter") }
+  expect tab.texts(css(".hint")) == ["Unfold here"]
+  tab.click("Hints")
+  expect tab.count(css(".hint")) == 0
 }

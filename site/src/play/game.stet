@@ -55,11 +55,9 @@ pub fn Game.toggle(edit self, socket: Size, kind: Kind) -> Bool {
   true
 }
 
-// The presses of the garden's known answer that aren't in place, each with its socket.
-pub fn Game.hints(self) -> List<(Size, Kind)> {
-  @survey.garden.answer
-    .map(placement => (@socket_for(placement), placement.kind))
-    .filter(((socket, kind)) => @press_in(socket) != kind)
+// The garden's known answer, as a socket for each press.
+pub fn Game.answer(self) -> List<(Size, Kind)> {
+  @survey.garden.answer.map(placement => (@socket_for(placement), placement.kind))
 }
 
 fn Game.socket_for(self, placement: Placement) -> Size {

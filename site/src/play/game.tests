@@ -5,12 +5,12 @@ fn run_for(edit game: Game, seconds: Int) {
   for _ in 0..seconds * ticks_per_second { game.step() }
 }
 
-fn follow_hints(edit game: Game) {
+fn place_answer(edit game: Game) {
   for socket in game.survey.sockets() {
     if game.press_in(socket) is some(kind) { expect game.toggle(socket, kind) }
   }
 
-  for (socket, kind) in game.hints() { expect game.toggle(socket, kind) }
+  for (socket, kind) in game.answer() { expect game.toggle(socket, kind) }
 }
 
 test "a press can be placed, swapped and taken back, but only while there's one in hand" {
@@ -33,8 +33,7 @@ test "a garden earns no star as it opens, and all three with its answer" {
     expect game.stars() == 0
   }
 
-  follow_hints(edit game)
-  expect game.hints().is_empty()
+  place_answer(edit game)
   var best = 0
   for _ in 0..90 {
     run_for(edit game, 1)
@@ -46,7 +45,7 @@ test "a garden earns no star as it opens, and all three with its answer" {
 
 test "an easier ribbon is woven like any other, but earns no stars" {
   var game = Game(Level.two_bridges.garden())
-  follow_hints(edit game)
+  place_answer(edit game)
   game.send(0, Motif.seven_and_three.pattern())
   expect not game.is_free_play
   game.send(0, [:pink])
@@ -58,7 +57,7 @@ test "an easier ribbon is woven like any other, but earns no stars" {
 test "in every garden, once the spools stop, each loom weaves exactly the ribbon that was sent" {
   set_time_limit(2m)
   var game = Game(each(Level.all).garden())
-  follow_hints(edit game)
+  place_answer(edit game)
   run_for(edit game, 30)
   for ribbon in 0..game.mill.spools.size { game.stop(ribbon) }
   run_for(edit game, 180)

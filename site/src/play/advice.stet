@@ -1,0 +1,33 @@
+// The line of advice under the garden, and the hint that points at a socket.
+import ./game { Game }
+
+pub data Hint { socket: Size, label: Text }
+
+// The next step toward the garden's known answer. If that needs a press and there's none in hand,
+// it begins with taking one back.
+pub fn hint(game: Game) -> Hint? {
+  answer = game.answer()
+  (socket, kind) = try answer.first_where(((socket, kind)) => game.press_in(socket) != kind)
+  if game.press_in(socket) is not none or game.presses_in_hand() > 0 {
+    return Hint { socket, label: if kind == :fold { "Fold here" } else { "Unfold here" } }
+  }
+
+  spare = try game.survey.sockets().first_where(
+    other => game.press_in(other) is not none and answer.all(wanted => wanted.0 != other)
+  )
+  Hint { socket: spare, label: "Take this back" }
+}
+
+// `best` is the most stars that this game has earned so far.
+pub fn line(game: Game, brief: Str, best: Int) -> Text {
+  if game.is_free_play {
+    return "This is free play, with ribbons of your own choosing. Start over to play for stars."
+  }
+
+  if best == 0 { return brief }
+  if best == 3 {
+    return "All three stars! Try another garden, or click a spool and send a pattern of your own."
+  }
+
+  "The next star is at {game.survey.garden.goals[best].with_commas()} beads a minute. Look for where the queues begin, and for looms that get tokens."
+}

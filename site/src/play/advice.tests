@@ -1,0 +1,30 @@
+import ../garden/levels { Level }
+import ../rules/press { Kind }
+
+test "from any arrangement, doing as the hints say leads to the answer" {
+  var game = Game(each(Level.all).garden())
+  wrong = each(Kind.all)
+  for socket in game.survey.sockets().reversed() { _ = game.toggle(socket, wrong) }
+  for _ in 0..20 {
+    next = hint(game) else break
+    kind = match next.label {
+      "Fold here" => Kind.fold
+      "Unfold here" => Kind.unfold
+      else => game.press_in(next.socket) else panic("there's nothing to take back")
+    }
+
+    expect game.toggle(next.socket, kind)
+  }
+
+  expect hint(game) is none
+  expect game.answer().all(((socket, kind)) => game.press_in(socket) == kind)
+}
+
+test "the advice moves on as stars are earned" {
+  var game = Game(Level.two_bridges.garden())
+  expect line(game, "Begin.", 0) == "Begin."
+  expect line(game, "Begin.", 1).starts_with("The next star is at 1,000 beads")
+  expect line(game, "Begin.", 3).starts_with("All three stars")
+  game.send(0, [:pink])
+  expect line(game, "Begin.", 3).starts_with("This is free play")
+}
