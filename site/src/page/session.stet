@@ -60,6 +60,7 @@ task keep_time {
 
 fn award(stars: Int) {
   @best = stars
+  if stars == 3 { @shows_hints = false }
   progress.record(@level, stars)
   toasts.show(
     "{"★".repeat(stars)} {@game.survey.garden.goals[stars - 1].with_commas()} beads a minute!",

@@ -91,6 +91,8 @@ test "a newcomer is shown where to put each press, and can turn that off" {
   expect tab.texts(css(".hint")) == ["Fold here"]
   expect tab.bounding_box(css(".hint")).overlaps(tab.bounding_box("Socket 3"))
   for socket in ["Socket 3", "Socket 7"] { tab.press_in(socket, "enter") }
+  expect tab.texts(css(".hint")) == ["Pick Unfold, then click here"]
+  tab.click("Unfold")
   expect tab.texts(css(".hint")) == ["Unfold here"]
   tab.click("Hints")
   expect tab.count(css(".hint")) == 0

@@ -1,21 +1,27 @@
 // The line of advice under the garden, and the hint that points at a socket.
+import ../rules/press { Kind }
 import ./game { Game }
 
 pub data Hint { socket: Size, label: Text }
 
 // The next step toward the garden's known answer. If that needs a press and there's none in hand,
 // it begins with taking one back.
-pub fn hint(game: Game) -> Hint? {
+pub fn hint(game: Game, tool: Kind) -> Hint? {
   answer = game.answer()
   (socket, kind) = try answer.first_where(((socket, kind)) => game.press_in(socket) != kind)
   if game.press_in(socket) is not none or game.presses_in_hand() > 0 {
-    return Hint { socket, label: if kind == :fold { "Fold here" } else { "Unfold here" } }
+    return Hint { socket, label: invitation(kind, tool) }
   }
 
   spare = try game.survey.sockets().first_where(
     other => game.press_in(other) is not none and answer.all(wanted => wanted.0 != other)
   )
   Hint { socket: spare, label: "Take this back" }
+}
+
+fn invitation(kind: Kind, tool: Kind) -> Text {
+  name = if kind == :fold { "Fold" } else { "Unfold" }
+  if kind == tool { "{name} here" } else { "Pick {name}, then click here" }
 }
 
 // `best` is the most stars that this game has earned so far.

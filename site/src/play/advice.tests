@@ -1,22 +1,21 @@
 import ../garden/levels { Level }
-import ../rules/press { Kind }
 
 test "from any arrangement, doing as the hints say leads to the answer" {
   var game = Game(each(Level.all).garden())
   wrong = each(Kind.all)
   for socket in game.survey.sockets().reversed() { _ = game.toggle(socket, wrong) }
   for _ in 0..20 {
-    next = hint(game) else break
+    next = hint(game, :fold) else break
     kind = match next.label {
       "Fold here" => Kind.fold
-      "Unfold here" => Kind.unfold
+      "Pick Unfold, then click here" => Kind.unfold
       else => game.press_in(next.socket) else panic("there's nothing to take back")
     }
 
     expect game.toggle(next.socket, kind)
   }
 
-  expect hint(game) is none
+  expect hint(game, :fold) is none
   expect game.answer().all(((socket, kind)) => game.press_in(socket) == kind)
 }
 
