@@ -3,8 +3,8 @@
 
 :root { --radius: 10px; --font-heading: "Iowan Old Style", Palatino, Georgia, serif; --gilt: #f2cd7a; }
 html, body { height: 100%; overflow: hidden; background: #27402a; }
-canvas { position: fixed; inset: 0; width: 100%; height: 100%; touch-action: none; }
-canvas.pointing { cursor: pointer; }
+.picture, canvas { position: fixed; inset: 0; width: 100%; height: 100%; touch-action: none; }
+.pointing { cursor: pointer; }
 p, h1, h2 { margin: 0; }
 
 .panel {
@@ -58,6 +58,31 @@ h1 .red { color: #ff8a80; }
 .spot-card { position: absolute; left: clamp(8px, var(--x) - 135px, 100vw - 278px); width: 270px; display: block; padding: 9px 13px; font-size: 13px; line-height: 1.4; }
 .spot-card.above { translate: 0 -100%; }
 .spot-card h2 { font-size: 16px; color: var(--gilt); }
+
+/* The ribbon dialog. The beads' colors are also in draw/glass.stet. */
+.bead-blue { --bead: #2468f0; }
+.bead-red { --bead: #e5252e; }
+.bead-gold { --bead: #ffb81f; }
+.bead-green { --bead: #14a868; }
+.bead-white { --bead: #f6f1e6; }
+.bead-violet { --bead: #7b3fd4; }
+.bead-pink { --bead: #ff8fb8; }
+dialog.ribbon { width: min(760px, 100vw - 16px); max-width: none; font-size: 14px; }
+dialog.ribbon header { display: flex; flex-wrap: wrap; align-items: center; gap: 8px 16px; }
+dialog.ribbon h2 { flex-grow: 1; font-size: 18px; color: var(--gilt); }
+.choices { display: grid; grid-template-columns: repeat(auto-fit, minmax(270px, 1fr)); gap: 22px; margin-block: 14px; }
+.motifs { display: grid; grid-template-columns: repeat(3, 1fr); gap: 10px; align-content: start; }
+.motif { display: grid; gap: 4px; align-content: start; font-size: 12px; line-height: 1.2; text-align: center; }
+.motif svg { width: 100%; height: auto; border-radius: 6px; }
+.motif rect { fill: var(--bead); }
+.motif[aria-pressed=true] svg, .brushes [aria-pressed=true] { box-shadow: 0 0 0 2px #1c1411, 0 0 0 4px var(--gilt); }
+.easel { display: grid; gap: 8px; align-content: start; }
+.easel button { min-height: 0; padding: 0; background: radial-gradient(circle at 35% 30%, #fff8 0 8%, #fff0 24%), var(--bead); }
+.brushes { display: flex; gap: 10px; margin-bottom: 4px; }
+.brushes button { width: 28px; height: 28px; border-radius: 50%; }
+.cloth { display: grid; grid: repeat(11, 1fr) / auto-flow 1fr; direction: rtl; gap: 1px; height: 230px; touch-action: none; }
+.cloth button { width: auto; height: auto; border-radius: 4px; cursor: crosshair; }
+.saving strong { color: var(--gilt); }
 
 @media (max-width: 1100px) {
   .panel { font-size: 12px; }

@@ -9,6 +9,7 @@ import ./draw/scene { Scene }
 import ./page/bars { BottomBar, TopBar }
 import ./page/overlay { Overlay }
 import ./page/pointer
+import ./page/ribbon_dialog { RibbonDialog }
 import ./page/session
 
 var screen: HTMLCanvasElement? = none
@@ -43,23 +44,35 @@ view Page() {
   <main class="dark">
     <TopBar/>
     <tabs.Panel id="gardens">
-      <canvas
-        role="img"
-        aria-label="A garden where tracks carry ribbons of beads from spools, over narrow bridges, to looms."
-        class.pointing={session.pointed is not none}
-        on.mount={@screen = element}
-        on.pointerdown={pointer.press(event)}
-        on.pointermove={pointer.move(event)}
-        on.pointerup={pointer.lift(event)}
-        on.pointercancel={pointer.cancel(event)}
-        on.pointerleave={pointer.leave(event)}
-        on.wheel={pointer.wheel(event)}
-      ></canvas>
+      <Picture/>
       <Overlay/>
     </tabs.Panel>
     if @has_gpu == false { <p class="panel no-gpu">"This page needs WebGPU."</p> }
     <BottomBar/>
+    if session.open_ribbon is some(ribbon) { <RibbonDialog ribbon={ribbon}/> }
     <tooltips.Tooltips/>
     <toasts.ToastList/>
   </main>
+}
+
+// The overlay has a button for each thing that can be clicked here.
+view Picture() {
+  <div
+    class="picture"
+    class.pointing={session.pointed is not none}
+    role="presentation"
+    on.pointerdown={pointer.press(event)}
+    on.pointermove={pointer.move(event)}
+    on.pointerup={pointer.lift(event)}
+    on.click={pointer.click(event)}
+    on.pointercancel={pointer.cancel(event)}
+    on.pointerleave={pointer.leave(event)}
+    on.wheel={pointer.wheel(event)}
+  >
+    <canvas
+      role="img"
+      aria-label="A garden where tracks carry ribbons of beads from spools, over narrow bridges, to looms."
+      on.mount={@screen = element}
+    ></canvas>
+  </div>
 }

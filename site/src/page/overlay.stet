@@ -57,11 +57,12 @@ view SpotCard(spot: Spot) {
   >
     <h2>{@card.title}</h2>
     for index, line in @card.lines key index { <p>{line}</p> }
-    if spot is :socket(index) { <p class="muted">{prompt(index)}</p> }
+    <p class="muted">{prompt(spot)}</p>
   </aside>
 }
 
-fn prompt(socket: Size) -> Text {
+fn prompt(spot: Spot) -> Text {
+  :socket(socket) = spot else return "Click to choose its pattern."
   placed = session.game.press_in(socket)
   if placed == session.tool { return "Click to take it back." }
   if placed is none and session.game.presses_in_hand() == 0 { return "You have no press in hand." }

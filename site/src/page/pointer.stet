@@ -5,6 +5,7 @@ import ../play/spots { Spot }
 import ./session
 
 var pointers = Pointers()
+var was_tap = false
 
 pub fn press(event: PointerEvent) {
   if event.button == 0 { @pointers.press(event) }
@@ -18,8 +19,11 @@ pub fn move(event: PointerEvent) {
   }
 }
 
-pub fn lift(event: PointerEvent) {
-  if not @pointers.lift(event) { return }
+pub fn lift(event: PointerEvent) { @was_tap = @pointers.lift(event) }
+
+// A tap waits for its click. If it opened a dialog any sooner, a finger's click would land on that.
+pub fn click(event: PointerEvent) {
+  if not @was_tap { return }
   session.point_at(spot_under(event))
   if session.pointed is some(spot) { session.use(spot) }
 }

@@ -5,6 +5,8 @@ import ../garden/levels { Level }
 import ../play/game { Game }
 import ../play/spots { Spot }
 import ../play/viewport { Viewport }
+import ../rules/beads { RibbonId }
+import ../rules/patterns { Pattern }
 import ../rules/press { Kind }
 import ./progress
 
@@ -24,6 +26,9 @@ pub var best = 0
 
 // What the pointer or the keyboard's focus is on.
 pub var pointed: Spot? = none
+
+// The ribbon whose dialog is open.
+pub var open_ribbon: RibbonId? = none
 
 pub var viewport = opening_view(Level.two_bridges)
 
@@ -70,7 +75,7 @@ fn award(stars: Int) {
 
 pub fn open(chosen: Level) {
   if chosen != @level { @shows_hints = false }
-  (@pointed, @best) = (none, 0)
+  (@pointed, @open_ribbon, @best) = (none, none, 0)
   @level = chosen
   @game = Game(chosen.garden())
   @viewport = opening_view(chosen)
@@ -89,7 +94,16 @@ pub fn point_at(spot: Spot?) { @pointed = spot }
 pub fn look(moved: Viewport) { @viewport = moved }
 
 pub fn use(spot: Spot) {
-  if spot is :socket(index) and not @game.toggle(index, @tool) {
-    toasts.show("All your presses are out. Click one to take it back.")
+  match spot {
+    :socket(index) => if not @game.toggle(index, @tool) {
+      toasts.show("All your presses are out. Click one to take it back.")
+    }
+    :spool(ribbon) | :loom(ribbon) => (@open_ribbon, @pointed) = (ribbon, none)
   }
 }
+
+pub fn close_ribbon() { @open_ribbon = none }
+
+pub fn send(ribbon: RibbonId, pattern: Pattern) { @game.send(ribbon, pattern) }
+
+pub fn set_running(ribbon: RibbonId, is_running: Bool) { @game.set_running(ribbon, is_running) }

@@ -69,10 +69,9 @@ fn Game.socket_for(self, placement: Placement) -> Size {
 pub fn Game.send(edit self, ribbon: RibbonId, pattern: Pattern) {
   if pattern != @mill.spools[ribbon].pattern { @is_free_play = true }
   @mill.set_pattern(ribbon, pattern)
-  @mill.set_running(ribbon, true)
 }
 
-pub fn Game.stop(edit self, ribbon: RibbonId) { @mill.set_running(ribbon, false) }
+pub fn Game.set_running(edit self, ribbon: RibbonId, is_running: Bool) { @mill.set_running(ribbon, is_running) }
 
 // How many of the garden's goals the looms are meeting now.
 pub fn Game.stars(self) -> Int {

@@ -59,7 +59,7 @@ test "in every garden, once the spools stop, each loom weaves exactly the ribbon
   var game = Game(each(Level.all).garden())
   place_answer(edit game)
   run_for(edit game, 30)
-  for ribbon in 0..game.mill.spools.size { game.stop(ribbon) }
+  for ribbon in 0..game.mill.spools.size { game.set_running(ribbon, false) }
   run_for(edit game, 180)
   for ribbon, motif in game.survey.garden.motifs {
     sent = game.mill.network.ribbons[ribbon].sent.size

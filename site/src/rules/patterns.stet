@@ -36,6 +36,13 @@ pub fn Motif.pattern(self) -> Pattern {
 // The color of a ribbon's bead, counting from the first that was sent.
 pub fn color_of(pattern: Pattern, bead: Size) -> Color { pattern[bead % pattern.size] }
 
+// The same ribbon, repeated until it fills ten or more whole columns of cloth.
+pub fn as_cloth(pattern: Pattern) -> Pattern {
+  var size = pattern.size
+  while size % cloth_width != 0 or size < 10 * cloth_width { size += pattern.size }
+  List.filled_by(size, bead => color_of(pattern, bead))
+}
+
 // The track that a ribbon takes once every run is folded, as a percentage of what it takes loose.
 pub fn folded_percent(pattern: Pattern) -> Int {
   // A run can go on from the end of one repeat into the next, so start where the color changes.

@@ -26,3 +26,8 @@ test "folding never makes a ribbon longer" (pattern: Pattern) {
 }
 
 test "every motif has a pattern" { expect each(Motif.all).pattern().size >= 2 }
+
+test "a pattern that's laid out as cloth is still the same ribbon" (pattern: Pattern, bead: u16) {
+  expect as_cloth(pattern).size % cloth_width == 0
+  expect color_of(as_cloth(pattern), bead) == color_of(pattern, bead)
+}

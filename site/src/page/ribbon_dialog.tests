@@ -1,0 +1,61 @@
+import shading
+import test_tabs { css, wait }
+import ../looking { click_at, open_page }
+
+with test_tabs
+
+test "choosing another pattern says what it saves, and starts free play" {
+  tab = open_page()
+  tab.press_in("Spool of round beads", "enter")
+  expect tab.texts(css(".motif[aria-pressed=true]")) == ["Seven blue, three red"]
+  expect tab.texts(css(".saving")) == ["Folded, it takes 44% of the track."]
+  tab.click("Checks")
+  expect tab.texts(css(".saving")) == ["Folded, it takes 100% of the track."]
+  tab.click("Done")
+  expect tab.count(css("dialog")) == 0 and tab.has_text(css(".brief"), "free play")
+}
+
+test "a stroke across the easel paints the beads under it, and cuts their runs" {
+  set_time_limit(2m)
+  tab = open_page()
+  click_at(tab, shading.vec2(4, 6))
+  tab.click("gold")
+  cloth = tab.bounding_box(css(".cloth"))
+  for column in 0..3 {
+    tab.point_at(css(".cloth"), cloth.width * (9.5 - F64(column)) / 10, cloth.height * 1.5 / 11)
+    if column == 0 { tab.pointer_down() }
+  }
+
+  tab.pointer_up()
+  for label in ["Bead 2, gold", "Bead 13, gold", "Bead 24, gold"] { expect tab.is_visible(label) }
+  expect tab.count(css(".cloth .bead-gold")) == 3
+  expect tab.texts(css(".saving strong")) == ["51%"]
+}
+
+test "with every spool stopped, the tracks drain and all that was sent is woven" {
+  set_time_limit(2m)
+  tab = open_page()
+  for shape in ["round", "square", "diamond", "hexagon"] {
+    tab.press_in("Spool of {shape} beads", "enter")
+    tab.click("Sending")
+    tab.click("Done")
+  }
+
+  wait(40s)
+  [sent, loose, folded, woven] = tab.texts(css(".ledger b")) else panic("four numbers")
+  expect (loose, folded, woven) == ("0", "0", sent)
+}
+
+test "a finger's tap on a spool opens the dialog, and doesn't also land on it" {
+  set_time_limit(2m)
+  tab = open_page()
+  tab.resize(390, 800)
+  for shape in ["round", "square"] {
+    spool = tab.bounding_box("Spool of {shape} beads")
+    tab.finger_down(css("canvas"), spool.x + spool.width * 0.8, spool.y + spool.height / 2)
+    tab.finger_up()
+    wait(1s)
+    expect tab.count(css("dialog")) == 1 and not tab.has_text(css(".brief"), "free play")
+    tab.click("Done")
+  }
+}
