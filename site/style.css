@@ -59,6 +59,10 @@ h1 .red { color: #ff8a80; }
 .spot-card.above { translate: 0 -100%; }
 .spot-card h2 { font-size: 16px; color: var(--gilt); }
 
+dialog.help { width: min(600px, 100vw - 16px); max-width: none; font-size: 14px; }
+.help > p, .help li { margin-block: 8px; }
+.help b { color: var(--gilt); }
+
 /* The ribbon dialog. The beads' colors are also in draw/glass.stet. */
 .bead-blue { --bead: #2468f0; }
 .bead-red { --bead: #e5252e; }
@@ -68,8 +72,8 @@ h1 .red { color: #ff8a80; }
 .bead-violet { --bead: #7b3fd4; }
 .bead-pink { --bead: #ff8fb8; }
 dialog.ribbon { width: min(760px, 100vw - 16px); max-width: none; font-size: 14px; }
-dialog.ribbon header { display: flex; flex-wrap: wrap; align-items: center; gap: 8px 16px; }
-dialog.ribbon h2 { flex-grow: 1; font-size: 18px; color: var(--gilt); }
+dialog header { display: flex; flex-wrap: wrap; align-items: center; gap: 8px 16px; }
+dialog h2 { flex-grow: 1; font-size: 18px; color: var(--gilt); }
 .choices { display: grid; grid-template-columns: repeat(auto-fit, minmax(270px, 1fr)); gap: 22px; margin-block: 14px; }
 .motifs { display: grid; grid-template-columns: repeat(3, 1fr); gap: 10px; align-content: start; }
 .motif { display: grid; gap: 4px; align-content: start; font-size: 12px; line-height: 1.2; text-align: center; }

@@ -7,6 +7,7 @@ import widgets/toasts
 import widgets/tooltips
 import ./draw/scene { Scene }
 import ./page/bars { BottomBar, TopBar }
+import ./page/commands
 import ./page/overlay { Overlay }
 import ./page/pointer
 import ./page/ribbon_dialog { RibbonDialog }
@@ -41,7 +42,7 @@ task draw_frames {
 }
 
 view Page() {
-  <main class="dark">
+  <main class="dark" on.keydown={commands.press(event)}>
     <TopBar/>
     <tabs.Panel id="gardens">
       <Picture/>
@@ -50,6 +51,7 @@ view Page() {
     if @has_gpu == false { <p class="panel no-gpu">"This page needs WebGPU."</p> }
     <BottomBar/>
     if session.open_ribbon is some(ribbon) { <RibbonDialog ribbon={ribbon}/> }
+    if commands.shows_help { <commands.Help/> }
     <tooltips.Tooltips/>
     <toasts.ToastList/>
   </main>

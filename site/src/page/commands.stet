@@ -1,0 +1,62 @@
+// The keyboard's shortcuts, and the help sheet that lists them.
+import widgets/dialog
+import widgets/shortcuts { Command }
+import ./session
+
+type Action = fold | unfold | pause | fast_forward | hints | help
+
+const commands: List<Command<Action>> = [
+  Command { id: :fold, label: "Pick the folding press", keys: "f" },
+  Command { id: :unfold, label: "Pick the unfolding press", keys: "u" },
+  Command { id: :pause, label: "Pause or play", keys: "p" },
+  Command { id: :fast_forward, label: "Fast forward", keys: "q" },
+  Command { id: :hints, label: "Show or hide hints", keys: "h" },
+  Command { id: :help, label: "How to play", keys: "?" },
+]
+
+var listener = shortcuts.Listener()
+pub var shows_help = false
+
+pub fn open_help() { @shows_help = true }
+
+pub fn press(event: KeyEvent) {
+  chosen = @listener.press(event, commands) else return
+  match chosen {
+    :fold => session.pick_up(:fold)
+    :unfold => session.pick_up(:unfold)
+    :pause => session.toggle_pause()
+    :fast_forward => session.toggle_speed()
+    :hints => session.toggle_hints()
+    :help => open_help()
+  }
+}
+
+pub view Help() {
+  <dialog.Dialog class="help" aria-label="How to play" on.close={@shows_help = false}>
+    <header>
+      <h2>"How to play"</h2>
+      <button class="primary" on.click={@shows_help = false}>"Done"</button>
+    </header>
+    <p>
+      "A token saying seven blue takes less room than seven blue beads. The bridges are narrow, so room is what you're short of. Get as many beads to the looms as you can."
+    </p>
+    <ul>
+      <li>
+        <b>"Fold"</b>
+        " gathers a run of three or more into a token. Its dial shows how long it will wait for the run to go on, which is longer when there's a queue beyond it."
+      </li>
+      <li>
+        <b>"Merges"</b>
+        " take a piece from each track in turn, and that breaks up runs. So fold before them."
+      </li>
+      <li>
+        <b>"Unfold"</b>" turns tokens back into beads. A loom can do that by hand, but slowly."
+      </li>
+      <li>
+        <b>"Click"</b>
+        " a flagstone to place a press, a press to take it back, and a spool to change its ribbon. Drag to look around, and scroll or pinch to zoom."
+      </li>
+    </ul>
+    <shortcuts.Sheet commands={commands}/>
+  </dialog.Dialog>
+}
