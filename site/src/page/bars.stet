@@ -5,6 +5,7 @@ import ../garden/levels { Level }
 import ../play/advice
 import ../rules/ledger { Ledger }
 import ../rules/press { Kind }
+import ./chimes
 import ./commands
 import ./progress
 import ./session
@@ -81,6 +82,7 @@ pub view BottomBar() {
         aria-pressed={session.is_fast}
         on.click={session.toggle_speed()}
       />
+      <Control label="Sound" icon={if chimes.is_on { icons.volume_2 } else { icons.volume_x }} aria-pressed={chimes.is_on} on.click={chimes.toggle()}/>
       <Control label="Start over" icon={icons.rotate_ccw} on.click={session.open(session.level)}/>
       <Control label="How to play" icon={icons.circle_question_mark} on.click={commands.open_help()}/>
     </div>
