@@ -25,6 +25,7 @@ h1 .blue { color: #86b4ff; }
 h1 .red { color: #ff8a80; }
 [role=tablist] { border: 0; box-shadow: none; white-space: nowrap; }
 
+.earned:empty { display: none; }
 .earned { margin-left: 3px; font-size: 11px; color: #ffd75e; }
 
 .gauge { gap: 14px; white-space: nowrap; }
@@ -94,10 +95,20 @@ dialog h2 { flex-grow: 1; font-size: 18px; color: var(--gilt); }
   [role=tab] { font-size: 12px; }
 }
 
-@media (max-width: 880px) {
+@media (max-width: 880px) and (orientation: landscape) {
+  .bar { gap: 6px; inset-inline: 6px; }
+  .bar.top { top: 4px; min-height: 0; }
+  .bar.bottom { bottom: 4px; min-height: 0; }
+  .panel { padding-block: 3px; }
+  h1, .story { display: none; }
+}
+
+@media (max-width: 880px) and (orientation: portrait) {
   .bar { flex-wrap: wrap; gap: 6px; inset-inline: 6px; }
   .bar > * { flex-grow: 1; justify-content: center; }
   .top > :first-child { flex-wrap: wrap; gap: 0 10px; min-width: 0; padding-inline: 6px; }
   .story { order: -1; flex-basis: 100%; }
   .scale { flex-grow: 1; }
+  .controls { padding-block: 2px; }
+  .toasts { --toasts-inset: auto 6px 176px 6px; }
 }

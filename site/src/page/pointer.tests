@@ -28,12 +28,16 @@ test "the wheel zooms in, a drag pans without placing a press, and a tap still f
   expect tab.texts(css(".hand")) == ["2 in hand"]
 }
 
-test "the controls fit a phone" {
+test "whatever the window's shape, the bars fit in it and cover no socket" {
   set_time_limit(2m)
   tab = open_page()
-  tab.resize(390, 800)
-  for box in tab.bounding_boxes(css(".bar > .panel")) {
-    expect box.x >= 0 and box.x + box.width <= 390
-    expect box.y + box.height < 200 or 600 < box.y < 800 - box.height
+  for (width, height) in [(390, 800), (800, 380), (920, 608), (1600, 900)] {
+    tab.resize(width, height)
+    sockets = tab.bounding_boxes(css(".marker[aria-label^=Socket]"))
+    expect sockets.size == 16
+    for box in tab.bounding_boxes(css(".bar > .panel")) {
+      expect box.x >= 0 and box.x + box.width <= F64(width) and box.y + box.height <= F64(height)
+      expect not sockets.any(socket => socket.overlaps(box))
+    }
   }
 }

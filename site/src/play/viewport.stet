@@ -1,11 +1,7 @@
 // Which part of a garden the window shows. Sizes in the window are in CSS pixels.
 import shading { Camera2d, Vec2, clamp, vec2 }
 
-// The page's bars cover this much of the window.
-const top_bar: F32 = 64
-const bottom_bar: F32 = 84
-
-// A window that's too narrow to show beads at the least of these scales opens on the spools' side.
+// An upright window opens at no less than the first of these scales, on the spools' side.
 const least_opening_scale: F32 = 8
 const greatest_scale: F32 = 60
 
@@ -26,14 +22,19 @@ pub fn Viewport.moved(self, to: Vec2, shift: Vec2, zoom: F32) -> Viewport {
 
 // Each way, the garden either fills the room between the bars or is in the middle of it.
 fn Viewport.confined(self) -> Viewport {
-  room = vec2(@window.x, @window.y - top_bar - bottom_bar).max(vec2(100, 100))
+  room = vec2(@window.x, @window.y - @bars().0 - @bars().1).max(vec2(100, 100))
   whole = min(room.x / @garden.x, room.y / @garden.y)
   scale = clamp(@scale, whole, max(whole, greatest_scale))
   margin = (room / scale).min(@garden) / 2
   Viewport { ..self, scale, middle: @middle.max(margin).min(@garden - margin) }
 }
 
-fn Viewport.middle_pixel(self) -> Vec2 { (@window + vec2(0, top_bar - bottom_bar)) / 2 }
+// How much of the window the page's top and bottom bars cover, as style.css lays them out.
+fn Viewport.bars(self) -> (F32, F32) {
+  if @window.x > 880 { (64, 84) } else if @window.x < @window.y { (128, 170) } else { (52, 56) }
+}
+
+fn Viewport.middle_pixel(self) -> Vec2 { (@window + vec2(0, @bars().0 - @bars().1)) / 2 }
 
 pub fn Viewport.to_window(self, place: Vec2) -> Vec2 {
   @middle_pixel() + (place - @middle) * @scale
