@@ -29,14 +29,14 @@ h1 .red { color: #ff8a80; }
 .earned { margin-left: 3px; font-size: 11px; color: #ffd75e; }
 
 .gauge { gap: 14px; white-space: nowrap; }
-.rate, .hand { color: #cdbfa5; font-size: 13px; }
+.rate, .hand { white-space: nowrap; color: #cdbfa5; font-size: 13px; }
 .rate strong, .hand strong { color: var(--gilt); font-size: 21px; font-variant-numeric: tabular-nums; }
 .scale { position: relative; width: clamp(110px, 15vw, 240px); height: 8px; border-radius: 4px; background: rgb(255 255 255 / 0.14); }
 .level { height: 100%; border-radius: 4px; background: linear-gradient(90deg, #3f7df5, #f2cd7a); transition: width 1s linear; }
 .goal { position: absolute; top: 50%; translate: -50% -54%; font-size: 20px; line-height: 1; color: #85786a; text-shadow: 0 0 3px #000, 0 0 3px #000; transition: color 0.4s, scale 0.4s; cursor: default; }
 .goal.met { color: #ffd75e; scale: 1.3; }
 
-.tools { gap: 6px; padding-left: 10px; white-space: nowrap; }
+.tools { flex-shrink: 0; gap: 6px; padding-left: 10px; white-space: nowrap; }
 .tool-fold[aria-pressed=true] { background: #3c50b8; color: white; border-color: #a9b5f5; }
 .tool-unfold[aria-pressed=true] { background: #177a71; color: white; border-color: #8fe3d9; }
 .hand { margin-left: 6px; }

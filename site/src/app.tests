@@ -106,7 +106,8 @@ test "a cherry tree stands in the largest bed, and koi and lily pads are in the 
   blossom = color_at(tab, beds[0].at)
   expect blossom.r > 200 and blossom.r > blossom.b > blossom.g
 
-  stone = plants.furnish(beds).1.first_where(one => 5 < one.at.y < 41 and one.radius > 1)
+  stone = plants.furnish(beds).1
+      .first_where(one => 5 < one.at.y < 41 and one.radius > 1 and not one.is_lantern)
     else panic("no rock")
   granite = color_at(tab, stone.at)
   expect (granite.r - granite.g).abs() < 25 and not is_gravel(granite)

@@ -4,7 +4,7 @@ import ../rules/beads { Color }
 import ./digits
 import ./paint { Paint }
 
-pub table hex(color: Color) -> u32 {
+table hex(color: Color) -> u32 {
   :blue   => 0x2468f0
   :red    => 0xe5252e
   :gold   => 0xffb81f
@@ -14,7 +14,9 @@ pub table hex(color: Color) -> u32 {
   :pink   => 0xff8fb8
 }
 
-pub fn tint(color: Color) -> Rgb { srgb(hex(color)) }
+const tints: List<Rgb> = Color.all.map(color => srgb(hex(color)))
+
+pub fn tint(color: Color) -> Rgb { tints[Int(color)] }
 
 // Each ribbon's beads are cut to their own shape, so that they can be told apart after a merge.
 pub fn cut(at: Vec2, ribbon: u32, radius: F32) -> F32 {

@@ -28,7 +28,7 @@ pub fn color_at(
 
 fn distance_to_moss(at: Vec2, size: Vec2, beds: [Bed], to_water: F32) -> F32 {
   outside_court = -paint.slab(at - size / 2, size / 2 + vec2(1, 0.8), 7)
-  var nearest = paint.blend(outside_court, to_water - 2.1, 4)
+  var nearest = paint.blend(outside_court, to_water - 2.1, 7)
   for bed in beds {
     nearest = paint.blend(nearest, paint.disc(at - bed.at, bed.radius + 0.2), 3)
   }

@@ -7,8 +7,8 @@ import ./figure { Figure }
 import ./paint { Paint, disc, ring, slab }
 import ./pieces { Look }
 
-pub const fold_hex: u32 = 0x2f3f8f
-pub const unfold_hex: u32 = 0x1f8a80
+const fold_hex: u32 = 0x2f3f8f
+const unfold_hex: u32 = 0x1f8a80
 const brass = srgb(0xd9a94e)
 
 pub data Socket { at: Vec2, heading: Vec2 }

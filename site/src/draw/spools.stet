@@ -10,7 +10,7 @@ import ./glass
 import ./paint { Paint, disc }
 import ./pieces { Look, Sprite }
 
-const coil_beads = 27
+const coil_beads = 24
 const coil_radius: F32 = 2.6
 const coil_pitch: F32 = 0.86
 const coil_bead_size: F32 = 0.82

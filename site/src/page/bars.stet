@@ -35,17 +35,16 @@ pub view TopBar() {
 view Gauge() {
   live rate = session.game.meter.beads_a_minute()
   live goals = session.game.survey.garden.goals
-  live full = @goals[2] * 11 / 10
 
   <div class="panel gauge">
     <p class="rate"><strong>{@rate.with_commas()}</strong>" beads a minute"</p>
     <div class="scale">
-      <div class="level" style.width="{min(@rate * 100 / @full, 100)}%"></div>
+      <div class="level" style.width="{along_scale(@rate, @goals)}%"></div>
       for index, goal in @goals key index {
         <span
           class="goal"
           class.met={index < session.best}
-          style.left="{goal * 100 / @full}%"
+          style.left="{along_scale(goal, @goals)}%"
           role="img"
           aria-label="A star at {goal}"
           data-tip="{goal} beads a minute"
@@ -55,6 +54,12 @@ view Gauge() {
       }
     </div>
   </div>
+}
+
+// A percentage. The first goal is always at 45 and the last at 90, so that the stars are spread
+// out.
+fn along_scale(rate: Int, goals: [Int; 3]) -> Int {
+  (45 + (rate - goals[0]) * 45 / (goals[2] - goals[0])).clamp(2, 100)
 }
 
 pub view BottomBar() {
@@ -82,9 +87,18 @@ pub view BottomBar() {
         aria-pressed={session.is_fast}
         on.click={session.toggle_speed()}
       />
-      <Control label="Sound" icon={if chimes.is_on { icons.volume_2 } else { icons.volume_x }} aria-pressed={chimes.is_on} on.click={chimes.toggle()}/>
+      <Control
+        label="Sound"
+        icon={if chimes.is_on { icons.volume_2 } else { icons.volume_x }}
+        aria-pressed={chimes.is_on}
+        on.click={chimes.toggle()}
+      />
       <Control label="Start over" icon={icons.rotate_ccw} on.click={session.open(session.level)}/>
-      <Control label="How to play" icon={icons.circle_question_mark} on.click={commands.open_help()}/>
+      <Control
+        label="How to play"
+        icon={icons.circle_question_mark}
+        on.click={commands.open_help()}
+      />
     </div>
   </footer>
 }

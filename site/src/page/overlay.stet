@@ -7,7 +7,9 @@ import ./session
 pub view Overlay() {
   <div class="overlay">
     for index, spot in spots.all(session.game) key index { <Marker spot={spot}/> }
-    if session.shows_hints and advice.hint(session.game, session.tool) is some(hint) { <HintFlag hint={hint}/> }
+    if session.shows_hints and advice.hint(session.game, session.tool) is some(hint) {
+      <HintFlag hint={hint}/>
+    }
     if session.pointed is some(spot) { <SpotCard spot={spot}/> }
   </div>
 }

@@ -71,7 +71,9 @@ pub fn Game.send(edit self, ribbon: RibbonId, pattern: Pattern) {
   @mill.set_pattern(ribbon, pattern)
 }
 
-pub fn Game.set_running(edit self, ribbon: RibbonId, is_running: Bool) { @mill.set_running(ribbon, is_running) }
+pub fn Game.set_running(edit self, ribbon: RibbonId, is_running: Bool) {
+  @mill.set_running(ribbon, is_running)
+}
 
 // How many of the garden's goals the looms are meeting now.
 pub fn Game.stars(self) -> Int {
