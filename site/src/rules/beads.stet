@@ -14,6 +14,9 @@ pub data Run { ribbon: RibbonId, color: Color, count: Count = 1 }
 
 // How much track the run takes as one piece. A token needs more room for a second digit.
 pub fn Run.length(self) -> Int {
+  claim if @count == 1 { result == bead_length }
+  claim if @count >= 3 { bead_length < result < @count * bead_length }
+
   match @count {
     1 => bead_length
     2..=9 => 220

@@ -8,6 +8,8 @@ pub data Ledger { sent: Int, loose: Int, folded: Int, woven: Int }
 
 pub fn Ledger.of(network: Network) -> Ledger {
   claim result.loose + result.folded + result.woven == result.sent
+  claim result.sent == network.ribbons.sum(ribbon => ribbon.sent.size)
+  claim result.woven == network.ribbons.sum(ribbon => ribbon.woven.size)
 
   var loose = 0, folded = 0
   for index, stretch in network.stretches {

@@ -99,6 +99,12 @@ pub fn Network.release(edit self, index: Size, portion: Portion) -> Run? {
   require index < @stretches.size
   claim every id in 0..max_ribbons { @ribbons[id].sent == (old @ribbons)[id].sent }
 
+  // A run is only kept back while something is in its way.
+  claim if result is none and old @stretches[index].hopper is some(waiting) {
+    (old self).next_stretch(index, waiting.ribbon) is some(blocked)
+      and not (old @stretches)[blocked].pieces.is_empty()
+  }
+
   held = try @stretches[index].hopper
   bead = Run { ..held, count: 1 }
   next = @next_stretch(index, held.ribbon) else {

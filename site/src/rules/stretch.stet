@@ -21,9 +21,9 @@ pub type Stretch {
   // Nothing strays onto a stretch that isn't on its ribbon's route.
   claim every piece in @pieces { @carries.has(piece.run.ribbon) }
   claim if @hopper is some(run) { @carries.has(run.ribbon) }
-  // Each piece has all the track that it takes to itself.
+  // No piece overlaps the one in front.
   claim every k in 1..@pieces.size {
-    @pieces[k].at + spacing(@pieces[k].run, @pieces[k - 1].run) <= @pieces[k - 1].at
+    2 * (@pieces[k - 1].at - @pieces[k].at) >= @pieces[k - 1].run.length() + @pieces[k].run.length()
   }
 
 pub fn Stretch.new(length: Size, carries: List<RibbonId>) -> Stretch { Stretch { length, carries } }
