@@ -17,8 +17,6 @@ proof fn put_behind(before: [Stretch], after: [Stretch], index: Size, run: Run, 
   if index < last {
     put_behind(before[..last], after[..last], index, run, ribbon)
     if ribbon == run.ribbon { stays_on_route(before[last], run.ribbon) }
-  } else {
-    prove identical(before[..last], after[..last])
   }
 }
 
@@ -35,8 +33,6 @@ proof fn take_from_front(before: [Stretch], after: [Stretch], index: Size, run: 
   if index > 0 {
     take_from_front(before[1..], after[1..], index - 1, run, ribbon)
     if ribbon == run.ribbon { stays_on_route(before[0], run.ribbon) }
-  } else {
-    prove identical(before[1..], after[1..])
   }
 }
 
@@ -49,8 +45,6 @@ proof fn hand_on(before: [Stretch], after: [Stretch], from: Size, to: Size, run:
   require after[to].strand(ribbon) == before[to].strand(ribbon) + run.strand(ribbon)
   claim on_the_way(after, ribbon) == on_the_way(before, ribbon)
 
-  cut(before, from, ribbon)
-  cut(after, from, ribbon)
   put_behind(before[..from], after[..from], to, run, ribbon)
   take_from_front(before[from..], after[from..], 0, run, ribbon)
 }
@@ -59,8 +53,6 @@ proof fn cut(stretches: [Stretch], at: Size, ribbon: Int) {
   require at <= stretches.size
   claim on_the_way(stretches, ribbon)
     == on_the_way(stretches[..at], ribbon) + on_the_way(stretches[at..], ribbon)
-
-  flat_map_join(stretches[..at], stretches[at..], stretch => stretch.strand(ribbon))
 }
 
 proof fn stays_on_route(stretch: Stretch, ribbon: RibbonId) {
