@@ -1,5 +1,5 @@
 import shading { vec2 }
-import test_tabs { open_tab, wait }
+import test_tabs { TestColor, css, open_tab, wait }
 import ./draw/plants
 import ./draw/pond_life
 import ./garden/planting
@@ -9,6 +9,10 @@ import ./rules/patterns { Motif }
 import ./looking { brightness, color_at, hue, is_gravel, is_moss, is_water, open_garden }
 
 with test_tabs
+
+fn is_wood(color: TestColor) -> Bool {
+  color.r > color.g + 15 and color.g > color.b + 15 and 70 < color.r < 205
+}
 
 test "a browser with no GPU is told what it needs" {
   expect open_tab("/").is_visible("This page needs WebGPU.")
@@ -149,4 +153,43 @@ test "the picture comes back after the GPU is lost" {
   tab.lose_gpu(missing_for: 1s)
   wait(4s)
   expect is_water(color_at(tab, vec2(42, 4)))
+}
+
+test "the spools, hubs, overpass and loom frames stand where they should, and cast shadows" {
+  set_time_limit(5m)
+  tab = open_garden()
+  expect is_wood(color_at(tab, vec2(4.3, 9.35)))
+  expect is_wood(color_at(tab, vec2(73, 2.5)))
+
+  // A hub's floor is dark where the rims of its two branches would have met.
+  expect is_wood(color_at(tab, vec2(56.3, 35.72)))
+  expect brightness(color_at(tab, vec2(58.4, 34))) < 75
+
+  // Where the lines cross, the upper one's rim runs over the lower one's groove.
+  upper = Level.two_bridges.garden().lines[2].path
+  crossing = upper.point_at(13.4)
+  expect (crossing - vec2(17.9, 23)).length() < 0.5
+  expect is_wood(color_at(tab, crossing + upper.heading_at(13.4).perpendicular() * 0.93))
+
+  (shaded, sunlit) = (color_at(tab, vec2(82, 33.2)), color_at(tab, vec2(82, 34.6)))
+  expect brightness(shaded) < brightness(sunlit) - 25
+}
+
+test "another garden is drawn with its own rivers, and zooming moves the picture with its buttons" {
+  set_time_limit(5m)
+  tab = open_garden()
+  tab.click("The Island")
+  wait(50ms)
+
+  // This garden is 120 beads wide, so it's drawn smaller, and the first river is farther left.
+  expect is_water(tab.color_at(css("canvas"), 245.0, 294.0))
+  expect not is_water(tab.color_at(css("canvas"), 420.0, 104.0))
+
+  tab.scroll_by(css("canvas"), 0.0, -400.0)
+  tab.press_in("Socket 7", "enter")
+  wait(50ms)
+  box = tab.bounding_box("Socket 7")
+  expect box.width > 40
+  enamel = tab.color_at(css("canvas"), box.x + box.width / 2, box.y + box.height * (0.5 - 1.87 / 5))
+  expect enamel.b > enamel.r + 40
 }

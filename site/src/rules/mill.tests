@@ -63,6 +63,25 @@ test "a loom weaves tokens too, but slowly" {
   expect 240 < woven_with(before_merge, []) < woven_with(before_merge, [before_fork]) - 100
 }
 
+test "pieces don't overlap across a plain joint or a fork" {
+  var mill = one_bridge(), pairs = 0
+  for index in before_merge { mill.set_press(index, :fold) }
+  for _ in 0..3000 {
+    mill.step()
+    for index, joint in mill.joints {
+      front = mill.network.stretches[index].pieces.first() else continue
+      if joint.press is not none or joint.is_merge() { continue }
+      for next in joint.onward {
+        last = mill.network.stretches[next].pieces.last() else continue
+        expect 2 * (joint.leg.length - front.at + last.at) >= front.run.length() + last.run.length()
+        pairs += 1
+      }
+    }
+  }
+
+  expect pairs > 3000
+}
+
 type Socket = Int where 0 <= it < 6
 type Meddling = place(Socket, Kind?) | switch(is_second: Bool, Motif) | wait(u8)
 
