@@ -120,8 +120,8 @@ pub Stone is Figure {
     granite = srgb(0x7f8384).mix(srgb(0xaaa89e), noise(at * 1.4)) * (0.88 + noise(at * 7) * 0.24)
     if @is_lantern {
       coat.solid(granite * 1.2, 0.2, spot => hexagon(spot, @radius * 0.95))
-      coat.solid(granite * srgb(0x9fb4bd), @radius * 2, spot => hexagon(spot, @radius * 0.75))
-      coat.solid(srgb(0xe0b356), 0.3, spot => disc(spot, 0.3))
+      coat.solid(srgb(0xa8472f), @radius * 2, spot => hexagon(spot, @radius * 0.75))
+      coat.solid(granite * 1.5, 0.3, spot => disc(spot, 0.3))
     } else {
       lichen = smoothstep(0.62, 0.75, noise(at * 1.1 + vec2(9, 4))) * 0.7
       coat.solid(granite.mix(srgb(0x76903f), lichen), @radius * 0.9, spot => {

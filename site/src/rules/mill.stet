@@ -137,7 +137,7 @@ fn Mill.has_right_of_way(self, index: Size) -> Bool {
     )
 }
 
-pub fn Mill.is_crossing(self, index: Size) -> Bool {
+fn Mill.is_crossing(self, index: Size) -> Bool {
   stretch = @network.stretches[index]
   stretch.pieces.first() is some(front) and front.at > stretch.length - merge_clearance
 }
