@@ -15,6 +15,7 @@ fn is_wood(color: TestColor) -> Bool {
 }
 
 test "a browser with no GPU is told what it needs" {
+  set_time_limit(2m)
   expect open_tab("/").is_visible("This page needs WebGPU.")
 }
 

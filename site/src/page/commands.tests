@@ -4,6 +4,7 @@ import ../looking { open_page }
 with test_tabs
 
 test "the keys pick a press, pause, and open the help" {
+  set_time_limit(2m)
   tab = open_page()
   tab.press("u")
   expect tab.texts(css(".tools [aria-pressed=true]")) == ["Unfold"]

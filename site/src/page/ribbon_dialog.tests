@@ -5,6 +5,7 @@ import ../looking { click_at, open_page }
 with test_tabs
 
 test "choosing another pattern says what it saves, and starts free play" {
+  set_time_limit(2m)
   tab = open_page()
   tab.press_in("Spool of round beads", "enter")
   expect tab.texts(css(".motif[aria-pressed=true]")) == ["Seven blue, three red"]

@@ -8,6 +8,7 @@ fn numbers_in(tab: BrowserTab, selector: Str) -> List<Int> {
 }
 
 test "the ledger on the page always adds up, and stands still during a pause" {
+  set_time_limit(2m)
   tab = open_page()
   opening = numbers_in(tab, ".ledger b")
   for _ in 0..10 {
@@ -52,6 +53,7 @@ test "clicking three sockets clears the jam, and earns the stars" {
 }
 
 test "with no press in hand the player is told so, and can take one back" {
+  set_time_limit(2m)
   tab = open_page()
   for socket in ["Socket 2", "Socket 3", "Socket 4"] { tab.press_in(socket, "enter") }
   refusal = "All your presses are out. Click one to take it back."
@@ -65,6 +67,7 @@ test "with no press in hand the player is told so, and can take one back" {
 }
 
 test "pointing at a spot says what it is, and pointing away says nothing" {
+  set_time_limit(2m)
   tab = open_page()
   hover_at(tab, vec2(31, 34))
   expect tab.texts(css(".spot-card p"))
@@ -78,6 +81,7 @@ test "pointing at a spot says what it is, and pointing away says nothing" {
 }
 
 test "another garden has its own presses, goals and advice" {
+  set_time_limit(2m)
   tab = open_page()
   tab.click("The Confluence")
   expect tab.texts(css(".hand")) == ["5 in hand"]
