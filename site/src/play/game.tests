@@ -1,4 +1,5 @@
 import ../garden/levels { Level }
+import ../rules/overlap
 import ../rules/patterns { Motif }
 
 fn run_for(edit game: Game, seconds: Int) {
@@ -68,4 +69,25 @@ test "in every garden, once the spools stop, each loom weaves exactly the ribbon
     expect game.mill.network.ribbons[ribbon].woven
       == List.filled_by(sent, k => pattern[k % pattern.size])
   }
+}
+
+test "with a garden's answer in place, no pieces overlap at a merge, a fork or a plain joint" {
+  set_time_limit(2m)
+  var game = Game(each(Level.all).garden()), tokens_at_merges = 0
+  place_answer(edit game)
+  meetings =
+    overlap.meetings(game.mill.network).filter(meeting => game.press_in(meeting.ending[0]) is none)
+  for _ in 0..90 * ticks_per_second {
+    game.step()
+    for meeting in meetings {
+      expect meeting.overlap(game.mill.network) == none
+      near = meeting.neighbors(game.mill.network)
+      if meeting.ending.size > 1
+          and near.count(one => one.distance < 300 and one.length > 100) > 1 {
+        tokens_at_merges += 1
+      }
+    }
+  }
+
+  expect tokens_at_merges > 100
 }

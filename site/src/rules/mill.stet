@@ -15,8 +15,9 @@ pub table Gauge | speed: u8 {
   narrow        | 7
 }
 
-// Pieces wait for their turn this far short of a merge.
-const merge_clearance = 200
+// Pieces wait for their turn with their noses this far short of a merge. That's more than half of
+// the longest token, so they're clear of whatever goes through.
+const merge_clearance = 150
 
 // How many ticks a spool takes to thread a bead, and a loom to weave one. A loom weaves whatever
 // arrives, but it's slow to pick beads off a token.
@@ -104,14 +105,16 @@ pub fn Mill.step(edit self) {
 fn Mill.slide(edit self, index: Size) {
   front = @network.stretches[index].pieces.first() else return
   leg = @joints[index].leg
-  var front_stop = @stop_for(index, front.run), queue_stop = leg.length
+  var front_stop = @stop_for(index, front.run), stop_line = leg.length
   if @joints[index].is_merge() {
-    queue_stop -= merge_clearance
-    @joints[index].queued = if front.at == queue_stop { @joints[index].queued + 1 } else { 0 }
-    if not @has_right_of_way(index) { front_stop = min(front_stop, queue_stop) }
+    stop_line -= merge_clearance
+    @joints[index].queued = if front.nose() == stop_line { @joints[index].queued + 1 } else { 0 }
+    if not @has_right_of_way(index) {
+      front_stop = min(front_stop, stop_line - front.run.length() / 2)
+    }
   }
 
-  @network.slide(index, leg.gauge.speed, front_stop, queue_stop)
+  @network.slide(index, leg.gauge.speed, front_stop, stop_line)
 }
 
 // How far a front piece can go before it touches one that has just left. It can go right into a
@@ -139,7 +142,7 @@ fn Mill.has_right_of_way(self, index: Size) -> Bool {
 
 fn Mill.is_crossing(self, index: Size) -> Bool {
   stretch = @network.stretches[index]
-  stretch.pieces.first() is some(front) and front.at > stretch.length - merge_clearance
+  stretch.pieces.first() is some(front) and front.nose() > stretch.length - merge_clearance
 }
 
 fn Mill.work_joint(edit self, index: Size) -> Run? {

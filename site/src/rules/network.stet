@@ -76,11 +76,11 @@ pub fn Network.send(edit self, ribbon: RibbonId, color: Color) -> Bool {
   true
 }
 
-pub fn Network.slide(edit self, index: Size, speed: u8, front_stop: Int, queue_stop: Int) {
+pub fn Network.slide(edit self, index: Size, speed: u8, front_stop: Int, stop_line: Int) {
   require index < @stretches.size
   claim @ribbons == old @ribbons
 
-  @stretches[index].slide(speed, front_stop, queue_stop)
+  @stretches[index].slide(speed, front_stop, stop_line)
 }
 
 // Takes the piece at the end of a stretch into its hopper, if it can join what's there.

@@ -11,6 +11,9 @@ pub type Piece {
   // No token takes more track than the beads that it replaces.
   claim @run.length() <= @run.count * bead_length
 
+// How far its leading end has come.
+pub fn Piece.nose(self) -> Int { @at + @run.length() / 2 }
+
 // `carries` lists the ribbons that come this way, and `pieces` begins with the one in front.
 pub type Stretch {
   pub readonly length: Size,
@@ -66,8 +69,8 @@ pub fn Stretch.put(edit self, run: Run) {
 }
 
 // Moves each piece on by `speed`, or as far as it can go. The front piece stops at `front_stop`,
-// and the others at `queue_stop`. None ever moves back.
-pub fn Stretch.slide(edit self, speed: u8, front_stop: Int, queue_stop: Int) {
+// and the others with their noses at `stop_line`. None ever moves back.
+pub fn Stretch.slide(edit self, speed: u8, front_stop: Int, stop_line: Int) {
   claim every ribbon: Int { @strand(ribbon) == (old self).strand(ribbon) }
   claim @bead_count() == old @bead_count()
 
@@ -76,7 +79,10 @@ pub fn Stretch.slide(edit self, speed: u8, front_stop: Int, queue_stop: Int) {
     stop = if k == 0 {
       min(front_stop, @length)
     } else {
-      min(queue_stop, @pieces[k - 1].at - spacing(piece.run, @pieces[k - 1].run))
+      min(
+        stop_line - piece.run.length() / 2,
+        @pieces[k - 1].at - spacing(piece.run, @pieces[k - 1].run),
+      )
     }
 
     at = max(piece.at, min(piece.at + speed, stop))

@@ -18,6 +18,14 @@ test "pieces queue up end to end, and a token takes its own length" {
   expect stretch.pieces.map(piece => piece.is_held_up) == [false, true, true, true]
 }
 
+test "a piece that follows the front one stops with its nose at the line, whatever its length" {
+  (count, middle) = each((1, 650), (9, 590), (10, 560))
+  var stretch = queue_of([red])
+  stretch.put(Run { ..blue, count })
+  for _ in 0..50 { stretch.slide(20, 1000, 700) }
+  expect stretch.pieces.map(piece => Int(piece.at)) == [1000, middle]
+}
+
 test "a piece has to clear the near end before the next can enter" {
   var stretch = Stretch(1000, [0])
   stretch.put(blue)
