@@ -14,7 +14,10 @@ pub data Run { ribbon: RibbonId, color: Color, count: Count = 1 }
 
 // How much track the run takes as one piece. A token needs more room for a second digit.
 pub fn Run.length(self) -> Int {
+  // It's one bead, or 2.2 for a token, or 2.8 if the count has two digits.
   claim if @count == 1 { result == bead_length }
+  claim if 2 <= @count < 10 { 10 * result == 22 * bead_length }
+  claim if @count >= 10 { 10 * result == 28 * bead_length }
   claim if @count >= 3 { bead_length < result < @count * bead_length }
 
   match @count {
@@ -34,6 +37,8 @@ pub fn Run.is_compact(self) -> Bool {
 // Whether one token could stand for this run and the next. Beads of different ribbons never share
 // a token, even if their colors match, since they're bound for different looms.
 pub fn Run.can_join(self, next: Run) -> Bool {
+  claim result == (@ribbon == next.ribbon and @color == next.color and @count + next.count < 100)
+
   @ribbon == next.ribbon and @color == next.color and @count + next.count <= max_count
 }
 

@@ -5,6 +5,10 @@ test "a token saying seven blue takes less room than seven blue beads" {
   expect 7 * blue(1).length() == 700
 }
 
+test "a token grows where its count gains a digit, and nowhere else" {
+  expect [1, 3, 9, 10, 11, 99].map(count => blue(count).length()) == [100, 220, 220, 280, 280, 280]
+}
+
 test "a pair isn't worth a token, but three beads are" {
   expect not blue(2).is_compact()
   expect blue(3).is_compact()
