@@ -6,11 +6,12 @@ import ../play/game { Game }
 import ../play/spots { Spot }
 import ../play/viewport { Viewport }
 import ../rules/beads { RibbonId }
+import ../rules/mill { ticks_per_second }
 import ../rules/patterns { Pattern }
 import ../rules/press { Kind }
 import ./progress
 
-const tick_ms = 1000.0 / 60.0
+const tick_ms = 1000.0 / F64(ticks_per_second)
 
 pub var level = Level.two_bridges
 pub var game = Game(Level.two_bridges.garden())

@@ -1,8 +1,9 @@
 // Presses, which fold runs into tokens or unfold them again. Times are in ticks, 60 to a second.
 import ./beads { Run }
+import ./mill { ticks_per_second }
 import ./network { Network }
 
-pub const least_patience = 15
+const least_patience = 15
 pub const most_patience = 150
 const patience_per_piece = 9
 
@@ -25,14 +26,17 @@ pub data Press {
 // waiting is a tick that the track stands empty. Behind a queue, the token would have to wait
 // anyway.
 pub fn patience(queue: Size) -> Int {
-  claim least_patience <= result <= most_patience
+  // It's a quarter of a second, and 0.15 more for each piece, up to two and a half.
+  claim 100 * result == min(25 + 15 * queue, 250) * ticks_per_second
+  claim ticks_per_second <= 4 * result and 2 * result <= 5 * ticks_per_second
 
   min(least_patience + min(queue, most_patience) * patience_per_piece, most_patience)
 }
 
 pub proof fn a_longer_queue_means_more_patience(shorter: Size, longer: Size) {
   require shorter < longer
-  claim patience(shorter) < patience(longer) or patience(longer) == most_patience
+  claim patience(shorter) < patience(longer)
+    or 2 * patience(shorter) == 2 * patience(longer) == 5 * ticks_per_second
 }
 
 // Works for one tick at the end of a stretch, and returns what it passed on.

@@ -32,6 +32,15 @@ fn Bench.feed(edit self, color: Color, count: Int) {
 
 fn Bench.counts(self) -> List<Int> { @passed.map(run => Int(run.count)) }
 
+test patience {
+  0         => 15
+  1         => 24
+  14        => 141
+  15        => 150
+  16        => 150
+  1_000_000 => 150
+}
+
 test "seven blue, then three red, become two tokens" {
   var bench = Bench(:fold)
   bench.feed(:blue, 7)
