@@ -48,6 +48,8 @@ pub fn Network.new(plans: [Plan]) -> Network {
 // The stretch that a ribbon takes after this one, or none if it has reached its loom.
 pub fn Network.next_stretch(self, from: Size, ribbon: RibbonId) -> Size? {
   require from <= @stretches.size
+  claim if result is some(next) { next < from and @stretches[next].carries.has(ribbon) }
+  claim every k in (result else -1) + 1..from { not @stretches[k].carries.has(ribbon) }
 
   @stretches[..from].find_last_where(stretch => stretch.carries.has(ribbon))
 }
@@ -93,6 +95,16 @@ pub fn Network.gather(edit self, index: Size) -> Bool {
 
 pub type Portion = one_bead | whole_run
 
+// What should leave a hopper that holds this run: a token for three or more, if one is asked for
+// and has a track to go on, or else one bead. It's none if that would touch the last piece there.
+pub spec fn Network.outcome(self, index: Size, held: Run, portion: Portion) -> Run? {
+  bead = Run { ..held, count: 1 }
+  next = @next_stretch(index, held.ribbon) else return bead
+  piece = if portion == :whole_run and held.count >= 3 { held } else { bead }
+  last = @stretches[next].pieces.last() else return piece
+  if 2 * last.at >= piece.length() + last.run.length() { piece } else { none }
+}
+
 // Passes some of what's in a hopper on to the next stretch, or to the loom, and returns what went.
 // That's just one bead if a loom is next, or if a token would waste track.
 pub fn Network.release(edit self, index: Size, portion: Portion) -> Run? {
@@ -103,6 +115,11 @@ pub fn Network.release(edit self, index: Size, portion: Portion) -> Run? {
   claim if result is none and old @stretches[index].hopper is some(waiting) {
     (old self).next_stretch(index, waiting.ribbon) is some(blocked)
       and not (old @stretches)[blocked].pieces.is_empty()
+  }
+
+  claim match old @stretches[index].hopper {
+    some(waiting) => result == (old self).outcome(index, waiting, portion)
+    none => result is none
   }
 
   held = try @stretches[index].hopper

@@ -24,7 +24,8 @@ pub type Stretch {
   // Nothing strays onto a stretch that isn't on its ribbon's route.
   claim every piece in @pieces { @carries.has(piece.run.ribbon) }
   claim if @hopper is some(run) { @carries.has(run.ribbon) }
-  // No piece overlaps the one in front.
+  // No piece runs off the far end, or overlaps the one in front.
+  claim every piece in @pieces { piece.at <= @length }
   claim every k in 1..@pieces.size {
     2 * (@pieces[k - 1].at - @pieces[k].at) >= @pieces[k - 1].run.length() + @pieces[k].run.length()
   }
@@ -73,6 +74,27 @@ pub fn Stretch.put(edit self, run: Run) {
 pub fn Stretch.slide(edit self, speed: u8, front_stop: Int, stop_line: Int) {
   claim every ribbon: Int { @strand(ribbon) == (old self).strand(ribbon) }
   claim @bead_count() == old @bead_count()
+  claim @pieces.size == old @pieces.size
+
+  // A piece is held up if it goes less than its full speed, unless it has arrived.
+  claim every k, piece in @pieces {
+    was = (old @pieces)[k]
+    piece.run == was.run
+      and was.at <= piece.at <= was.at + speed
+      and piece.is_held_up == (piece.at - was.at < speed and piece.at != @length)
+  }
+
+  // It goes as far as it may, and no farther.
+  claim every k, piece in @pieces {
+    was = (old @pieces)[k]
+    room = if k == 0 {
+      min(front_stop, @length) - piece.at
+    } else {
+      min(stop_line, @pieces[k - 1].at - @pieces[k - 1].run.length() / 2) - piece.nose()
+    }
+
+    (piece.at == was.at or room >= 0) and (piece.at == was.at + speed or room <= 0)
+  }
 
   for k in 0..@pieces.size {
     piece = @pieces[k]
