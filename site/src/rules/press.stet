@@ -1,13 +1,16 @@
 // Presses, which fold runs into tokens or unfold them again. Times are in ticks, 60 to a second.
-import ./beads { Run }
+import ./beads { RibbonId, Run }
 import ./mill { ticks_per_second }
 import ./network { Network }
+import ./stretch { Stretch }
+
+part proofs/queue
 
 const least_patience = 15
 pub const most_patience = 150
 const patience_per_piece = 9
 
-// A press can see this far along the track beyond it.
+// A press can see all of each stretch that begins within this distance beyond it.
 const sight = 30 * beads.bead_length
 
 pub type Kind = fold | unfold
@@ -54,7 +57,7 @@ pub fn Press.work(edit self, edit network: Network, index: Size) -> Run? {
 fn Press.fold(edit self, edit network: Network, index: Size) -> Run? {
   @waited = if network.gather(index) { 0 } else { @waited + 1 }
   held = try network.stretches[index].hopper
-  @queue = queue_beyond(network, index, held)
+  @queue = queue_beyond(network, index, held.ribbon)
 
   // Whatever is still waiting at the door doesn't match, so the run is over.
   is_over = network.stretches[index].arrival() is some(next) and not held.can_join(next)
@@ -66,14 +69,23 @@ fn unfold(edit network: Network, index: Size) -> Run? {
   network.release(index, :one_bead)
 }
 
-// How many pieces are held up along the way that this run will go.
-fn queue_beyond(network: Network, index: Size, run: Run) -> Size {
+// How many pieces are held up along the way that this ribbon goes.
+fn queue_beyond(network: Network, index: Size, ribbon: RibbonId) -> Size {
+  require index < network.stretches.size
+  claim result == queue_in_sight(network, index, ribbon)
+
   var queue = 0, seen = 0, here = index
-  while seen < sight and network.next_stretch(here, run.ribbon) is some(next) {
+  while seen < sight and network.next_stretch(here, ribbon) is some(next) {
+    invariant here <= index
+      and queue + held_up(network.stretches[..here], ribbon, sight - seen)
+        == queue_in_sight(network, index, ribbon)
+
+    proof skip_other_branches(network.stretches[..here], next + 1, ribbon, sight - seen)
     queue += network.stretches[next].pieces.count(piece => piece.is_held_up)
     seen += network.stretches[next].length
     here = next
   }
 
+  proof skip_other_branches(network.stretches[..here], 0, ribbon, sight - seen)
   queue
 }

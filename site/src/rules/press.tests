@@ -95,3 +95,62 @@ test "an unfolding press lets a run out one bead at a time" {
   bench.idle(10)
   expect bench.counts() == [1, 1, 1, 1, 1]
 }
+
+// A press at the end of stretch 4, before a shared stretch and then a fork. Ribbon 0's branch is
+// stretch 2. Ribbon 1's is stretch 1 and then stretch 0, which begins `far` from the press.
+fn before_a_fork(far: Size) -> Network {
+  Network([
+    Plan { length: 1000, carries: [1] },
+    Plan { length: far - 1000, carries: [1] },
+    Plan { length: 1000, carries: [0] },
+    Plan { length: 1000, carries: [0, 1] },
+    Plan { length: 100, carries: [0, 1] },
+  ])
+}
+
+// Sends a bead as far as it can go on one of its ribbon's stretches, short of the very end.
+fn park(edit network: Network, ribbon: RibbonId, index: Size) {
+  expect network.send(ribbon, :white)
+  var here: Size = 4
+  while here != index {
+    for _ in 0..10 { network.slide(here, 250, 10_000, 10_000) }
+    expect network.gather(here) and network.release(here, :one_bead) is not none
+    here = network.next_stretch(here, ribbon) else panic("that isn't on its route")
+  }
+
+  for _ in 0..10 { network.slide(index, 250, 900, 900) }
+}
+
+// Ribbon 0's branch has a queue of 2, ribbon 1's has 8 and then 4, and the shared stretch has 1.
+fn with_queues(far: Size) -> Network {
+  var network = before_a_fork(far)
+  for (ribbon, index, count) in [(1, 0, 4), (1, 1, 8), (0, 2, 2), (0, 3, 1)] {
+    for _ in 0..count { park(edit network, ribbon, index) }
+  }
+
+  network
+}
+
+fn queue_seen(take network: Network, ribbon: RibbonId) -> Int {
+  var press = Press { kind: :fold }
+  expect network.send(ribbon, :blue)
+  network.slide(4, 100, 100, 100)
+  expect press.work(edit network, 4) is none
+  press.queue
+}
+
+test "a press before a fork counts the shared track and its run's own branch, and not the other" {
+  expect queue_seen(with_queues(2000), 0) == 1 + 2
+  expect queue_seen(with_queues(2000), 1) == 1 + 8 + 4
+}
+
+test "a press sees each stretch that begins less than thirty beads beyond it, and no farther" {
+  expect queue_seen(with_queues(2999), 1) == 1 + 8 + 4
+  expect queue_seen(with_queues(3000), 1) == 1 + 8
+}
+
+test "pieces that are moving freely aren't a queue" {
+  var network = with_queues(2000)
+  network.slide(1, 20, 10_000, 10_000)
+  expect queue_seen(network, 1) == 1 + 4
+}
