@@ -35,3 +35,40 @@ test "a loom complains when tokens reach it, and not otherwise" {
 
   expect complaints > 300
 }
+
+// The wait that a folding press's card gives, in hundredths of a second.
+fn wait_on_card(game: Game, socket: Size) -> Int {
+  line = Spot.socket(socket).card(game).lines[1]
+  figure = line.words().list().first_where(word => word.has('.')) else panic("no wait is given")
+  (figure.utf8_lossy().replace(".", "")).to_int() else panic("that isn't a number")
+}
+
+test "in a jammed garden, a press whose spool stops waits just as long as its card says" {
+  var game = Game(Level.two_bridges.garden()), waits = Set<Int>()
+  socket = game.survey.nearest_socket(vec2(14, 40)) else panic("no socket")
+  expect game.toggle(socket, :fold)
+  game.send(3, [:gold])
+  game.set_running(3, false)
+  for _ in 0..20 * ticks_per_second { game.step() }
+
+  // Now that its old beads have gone, this spool sends short runs. The other keeps the bridge
+  // jammed at first, and then lets it clear.
+  for round in 0..12 {
+    game.set_running(1, round < 6)
+    var idle_ticks = 0
+    for tick in 0..300 {
+      game.set_running(3, tick < 45)
+      before = game.mill.network.stretches[socket].hopper?.count else 0
+      game.step()
+      after = game.mill.network.stretches[socket].hopper?.count else 0
+      idle_ticks = if after > before { 0 } else { idle_ticks + 1 }
+      if before < 3 { continue }
+
+      wait = wait_on_card(game, socket)
+      expect (after == 0) == (idle_ticks * 100 >= wait * ticks_per_second)
+      if after == 0 { waits.add(wait) }
+    }
+  }
+
+  expect waits.has(25) and waits.keys().any(wait => wait >= 130)
+}

@@ -44,6 +44,30 @@ pub proof fn a_longer_queue_means_more_patience(shorter: Size, longer: Size) {
 
 // Works for one tick at the end of a stretch, and returns what it passed on.
 pub fn Press.work(edit self, edit network: Network, index: Size) -> Run? {
+  require index < network.stretches.size
+  spec door = (old network).stretches[index]
+  claim @kind == old @kind
+
+  // A folding press lets its run go when a piece that can't join it has arrived, or when it has
+  // waited as long as the queue on that run's route calls for. It's never sooner, and it's only
+  // later if there's no room.
+  claim if @kind == :fold {
+    @waited == (if door.can_gather() { 0 } else { old @waited + 1 })
+  }
+
+  claim if @kind == :fold and door.gathered() is some(held) {
+    is_broken = door.arrival() is not none and not door.can_gather()
+    is_due = is_broken or @waited >= patience(@queue)
+    @queue == queue_in_sight(old network, index, held.ribbon)
+      and result == (if is_due { (old network).outcome(index, held, :whole_run) } else { none })
+  }
+
+  // An unfolding press lets out one bead whenever it has one, and there's room.
+  spec unfolding = if door.hopper is none { door.arrival() } else { door.hopper }
+  claim if @kind == :unfold and unfolding is some(held) {
+    result == (old network).outcome(index, held, :one_bead)
+  }
+
   run = try match @kind {
     :fold => @fold(edit network, index)
     :unfold => unfold(edit network, index)

@@ -61,6 +61,29 @@ test "with a clear track beyond, a press waits a quarter of a second" {
   expect bench.counts() == [4]
 }
 
+test "each piece in the queue adds 0.15 s to the wait, up to 2.5 s" {
+  queue = each(0..=20)
+  var bench = Bench(:fold, queue: queue)
+  bench.feed(:blue, 4)
+
+  // The last bead went in a tick ago.
+  var ticks = 1
+  while bench.passed.is_empty() and ticks < 1000 {
+    bench.idle(1)
+    ticks += 1
+  }
+
+  expect bench.counts() == [4] and bench.press.queue == queue
+  expect ticks * 100 == min(25 + 15 * queue, 250) * 60
+}
+
+test "a piece that can't join the run ends it at once, however long the queue" {
+  var bench = Bench(:fold, queue: 20)
+  bench.feed(:blue, 4)
+  bench.feed(:red, 1)
+  expect bench.counts() == [4]
+}
+
 test "behind a queue, a press waits out a pause that would have split the run" {
   queue = each(0, 6)
   var bench = Bench(:fold, queue: queue)

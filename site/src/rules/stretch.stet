@@ -112,10 +112,23 @@ pub fn Stretch.slide(edit self, speed: u8, front_stop: Int, stop_line: Int) {
   }
 }
 
+// Whether a piece has arrived that can go into the hopper.
+pub spec fn Stretch.can_gather(self) -> Bool {
+  front = @pieces.first() else return false
+  front.at == @length and (@hopper is none or @hopper is some(held) and held.can_join(front.run))
+}
+
+// What the hopper holds once it has taken that piece, if there is one.
+pub spec fn Stretch.gathered(self) -> Run? {
+  if not @can_gather() { return @hopper }
+  Run { ..@pieces[0].run, count: @pieces[0].run.count + (@hopper?.count else 0) }
+}
+
 // Takes the piece that has arrived into the hopper, unless it doesn't match what's there already.
 pub fn Stretch.gather(edit self) -> Bool {
   claim every ribbon: Int { @strand(ribbon) == (old self).strand(ribbon) }
   claim @bead_count() == old @bead_count()
+  claim result == (old self).can_gather() and @hopper == (old self).gathered()
 
   run = @arrival() else return false
   if @hopper is some(held) {
