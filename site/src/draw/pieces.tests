@@ -57,9 +57,16 @@ test "a press appears where it's clicked, and its dial is longer for the queue b
   ram = color_at(tab, socket + vec2(0, -2.95))
   expect ram.b > ram.r + 60
 
-  // The new press hasn't looked ahead yet, so its dial is short. The top one sees a jam.
+  // The new press sees a jam, as the top one does. Beyond the river the track is clear, so the dial
+  // of a press there is short.
   (early, late) = (shading.direction(-1.3) * 1.53, vec2(0, 1.53))
-  expect brightness(color_at(tab, socket + early)) > 140
-  expect brightness(color_at(tab, socket + late)) < 110
+  expect brightness(color_at(tab, socket + late)) > 140
   expect brightness(color_at(tab, vec2(14.3, 6) + late)) > 140
+
+  survey = Game(Level.two_bridges.garden()).survey
+  beyond = survey.joint_at(survey.nearest_socket(vec2(52, 34)) else panic("no socket"))
+  click_at(tab, beyond)
+  test_tabs.wait(50ms)
+  expect brightness(color_at(tab, beyond + early)) > 140
+  expect brightness(color_at(tab, beyond + late)) < 110
 }

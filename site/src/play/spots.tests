@@ -72,3 +72,17 @@ test "in a jammed garden, a press whose spool stops waits just as long as its ca
 
   expect waits.has(25) and waits.keys().any(wait => wait >= 130)
 }
+
+test "a press that holds nothing still says what's beyond it, from the moment that it's placed" {
+  var game = Game(Level.two_bridges.garden())
+  socket = game.survey.nearest_socket(vec2(14, 40)) else panic("no socket")
+  expect game.toggle(socket, :fold)
+  expect Spot.socket(socket).card(game).lines[0] == "Holding nothing."
+  expect wait_on_card(game, socket) == 250
+
+  for ribbon in 0..4 { game.set_running(ribbon, false) }
+  for _ in 0..60 * ticks_per_second { game.step() }
+  for index in game.survey.sockets().filter(index => game.press_in(index) == :fold) {
+    expect Spot.socket(index).card(game).lines[1].starts_with("The track beyond is clear")
+  }
+}

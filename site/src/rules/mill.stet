@@ -80,7 +80,7 @@ pub fn Joint.is_merge(self) -> Bool { not @rivals.is_empty() }
 pub fn Mill.set_press(edit self, index: Size, kind: Kind?) {
   require @joints[index].leg.has_socket
 
-  @joints[index].press = kind.map(chosen => Press { kind: chosen })
+  @joints[index].press = kind.map(chosen => Press(chosen, @network, index))
 }
 
 pub fn Mill.set_pattern(edit self, ribbon: RibbonId, pattern: Pattern) {

@@ -15,8 +15,8 @@ const sight = 30 * beads.bead_length
 
 pub type Kind = fold | unfold
 
-// `waited` is the time since the run in its hopper last grew, and `queue` is how many pieces it saw
-// held up beyond it. `beads_out` and `track_out` add up all that it has passed on.
+// `waited` is the time since the run in its hopper last grew, and `queue` is how many pieces it
+// sees held up beyond it. `beads_out` and `track_out` add up all that it has passed on.
 pub data Press {
   kind: Kind,
   waited: Size = 0,
@@ -42,6 +42,14 @@ pub proof fn a_longer_queue_means_more_patience(shorter: Size, longer: Size) {
     or 2 * patience(shorter) == 2 * patience(longer) == 5 * ticks_per_second
 }
 
+// A press for the end of a stretch. It has already looked ahead, since the game may be paused.
+pub fn Press.new(kind: Kind, network: Network, index: Size) -> Press {
+  require index < network.stretches.size
+  claim result.kind == kind
+
+  Press { kind, queue: look_ahead(network, index) }
+}
+
 // Works for one tick at the end of a stretch, and returns what it passed on.
 pub fn Press.work(edit self, edit network: Network, index: Size) -> Run? {
   require index < network.stretches.size
@@ -62,6 +70,13 @@ pub fn Press.work(edit self, edit network: Network, index: Size) -> Run? {
       and result == (if is_due { (old network).outcome(index, held, :whole_run) } else { none })
   }
 
+  // While it's empty, it shows the longest queue that its next run could meet.
+  claim if @kind == :fold and door.gathered() is none {
+    every id in door.carries { @queue >= queue_in_sight(old network, index, id) }
+      and (@queue == 0
+        or any id in door.carries { @queue == queue_in_sight(old network, index, id) })
+  }
+
   // An unfolding press lets out one bead whenever it has one, and there's room.
   spec unfolding = if door.hopper is none { door.arrival() } else { door.hopper }
   claim if @kind == :unfold and unfolding is some(held) {
@@ -80,8 +95,8 @@ pub fn Press.work(edit self, edit network: Network, index: Size) -> Run? {
 
 fn Press.fold(edit self, edit network: Network, index: Size) -> Run? {
   @waited = if network.gather(index) { 0 } else { @waited + 1 }
+  @queue = look_ahead(network, index)
   held = try network.stretches[index].hopper
-  @queue = queue_beyond(network, index, held.ribbon)
 
   // Whatever is still waiting at the door doesn't match, so the run is over.
   is_over = network.stretches[index].arrival() is some(next) and not held.can_join(next)
@@ -91,6 +106,16 @@ fn Press.fold(edit self, edit network: Network, index: Size) -> Run? {
 fn unfold(edit network: Network, index: Size) -> Run? {
   if network.stretches[index].hopper is none { _ = network.gather(index) }
   network.release(index, :one_bead)
+}
+
+// The queue on the way that a press's run will go. While it has none, it's the longest that the
+// next run could meet.
+fn look_ahead(network: Network, index: Size) -> Size {
+  require index < network.stretches.size
+
+  stretch = network.stretches[index]
+  if stretch.hopper is some(held) { return queue_beyond(network, index, held.ribbon) }
+  stretch.carries.map(ribbon => queue_beyond(network, index, ribbon)).max() else 0
 }
 
 // How many pieces are held up along the way that this ribbon goes.

@@ -90,8 +90,8 @@ test "behind a queue, a press waits out a pause that would have split the run" {
   bench.feed(:blue, 4)
   bench.idle(60)
   bench.feed(:blue, 3)
-  bench.idle(most_patience)
   expect bench.press.queue == queue
+  bench.idle(most_patience)
   expect bench.counts() == (if queue == 0 { [4, 3] } else { [7] })
 }
 
@@ -170,6 +170,14 @@ test "a press before a fork counts the shared track and its run's own branch, an
 test "a press sees each stretch that begins less than thirty beads beyond it, and no farther" {
   expect queue_seen(with_queues(2999), 1) == 1 + 8 + 4
   expect queue_seen(with_queues(3000), 1) == 1 + 8
+}
+
+test "an empty press before a fork sees the longer queue, and a new one the queue for its hopper" {
+  var network = with_queues(2000), press = Press { kind: :fold }
+  expect press.work(edit network, 4) is none and press.queue == 1 + 8 + 4
+  expect network.send(0, :blue)
+  network.slide(4, 100, 100, 100)
+  expect network.gather(4) and Press(:fold, network, 4).queue == 1 + 2
 }
 
 test "pieces that are moving freely aren't a queue" {
