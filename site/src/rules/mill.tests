@@ -1,4 +1,6 @@
+import ./beads { Color }
 import ./ledger { Ledger }
+import ./overlap
 import ./patterns { Motif }
 
 // Two ribbons merge, cross a narrow bridge and part again. These are the sockets on the way.
@@ -80,6 +82,81 @@ test "pieces don't overlap across a plain joint or a fork" {
   }
 
   expect pairs > 3000
+}
+
+// Three ribbons meet at one place, by stretches 2, 3 and 4, and cross a bridge. A press after each
+// spool folds its runs, which are all of the length that's given for it.
+fn three_ways(runs: [Size; 3]) -> Mill {
+  legs = [
+    Leg { length: 90_000, carries: [0, 1, 2], gauge: :narrow },
+    Leg { length: 600, carries: [0, 1, 2] },
+    Leg { length: 600, carries: [0] },
+    Leg { length: 610, carries: [1] },
+    Leg { length: 737, carries: [2] },
+    Leg { length: 400, carries: [0], has_socket: true },
+    Leg { length: 400, carries: [1], has_socket: true },
+    Leg { length: 400, carries: [2], has_socket: true },
+  ]
+
+  var mill = Mill(legs, runs.map(run => List.filled(run, Color.blue) + List.filled(run, Color.red)))
+  for socket in 5..8 { mill.set_press(socket, :fold) }
+  mill
+}
+
+// How far a stretch's front piece has its nose past the line where it would wait to merge.
+fn past_the_line(mill: Mill, index: Size) -> Int? {
+  front = try mill.network.stretches[index].pieces.first()
+  front.at + front.run.length() / 2 - (mill.network.stretches[index].length - 150)
+}
+
+test "three busy tracks take strict turns at a merge" {
+  var mill = three_ways([1, 1, 1])
+  run_for(edit mill, 40)
+  ribbons = mill.network.stretches[0].pieces.map(piece => piece.run.ribbon)
+  expect ribbons.size > 120
+  for k in 30..ribbons.size { expect ribbons[k - 2..=k].sorted() == [0, 1, 2] }
+}
+
+test "at a three-way merge, one piece crosses at a time, and none gets ahead of one that was waiting" {
+  var mill = three_ways([each(1, 3, 10), each(1, 3, 10), each(1, 3, 10)])
+  var waiting_since: List<Int?> = [none, none, none], crossings = [0, 0, 0]
+  merge = overlap.Meeting { ending: [2, 3, 4], beginning: [1] }
+  for tick in 0..30 * ticks_per_second {
+    before = List.filled_by(3, k => past_the_line(mill, k + 2) else -1)
+    mill.step()
+    after = List.filled_by(3, k => past_the_line(mill, k + 2) else -1)
+    expect after.count(past => past > 0) <= 1
+    expect merge.overlap(mill.network) == none
+    for k in 0..3 {
+      if before[k] > 0 or after[k] <= 0 { continue }
+      crossings[k] += 1
+
+      // Pieces that came to the line within a tick of each other may go in either order.
+      expect waiting_since.all(other => (other else tick) >= (waiting_since[k] else tick) - 1)
+    }
+
+    for k in 0..3 {
+      waiting_since[k] = if after[k] == 0 { waiting_since[k] else tick } else { none }
+    }
+  }
+
+  expect crossings.all(count => count >= 10)
+}
+
+test "a track doesn't wait at a merge for others that have emptied" {
+  ribbon = each(0..3)
+  var mill = three_ways([10, 10, 10])
+  run_for(edit mill, 20)
+  for other in 0..3 { mill.set_running(other, other == ribbon) }
+  run_for(edit mill, 20)
+  crossed = mill.network.stretches[0].pieces.size
+  for _ in 0..30 * ticks_per_second {
+    was_at_line = past_the_line(mill, ribbon + 2) == 0
+    mill.step()
+    expect not (was_at_line and past_the_line(mill, ribbon + 2) == 0)
+  }
+
+  expect mill.network.stretches[0].pieces.size > crossed + 10
 }
 
 type Socket = Int where 0 <= it < 6

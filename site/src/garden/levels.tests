@@ -1,0 +1,62 @@
+import random
+import ../rules/mill { Mill, ticks_per_second }
+import ../rules/overlap
+import ../rules/patterns { Motif }
+import ../rules/press { Kind }
+import ./survey { Survey }
+
+type Meddling =
+  | place(socket: u8, Kind?)
+  | switch(ribbon: u8, Motif)
+  | stop(ribbon: u8, Bool)
+  | wait(u8)
+
+type Meddlings = List<Meddling> where it.size <= 30
+
+// Pieces run right into a press, so they may overlap at a socket that has had one.
+fn run_for(edit mill: Mill, ticks: Int, used_sockets: [Size]) {
+  meetings = overlap.meetings(mill.network).filter(one => not used_sockets.has(one.ending[0]))
+  for _ in 0..ticks {
+    mill.step()
+    for meeting in meetings { expect meeting.overlap(mill.network) == none }
+  }
+}
+
+test "however a garden is played, no pieces overlap, and all that was sent is woven" (
+  level: Level,
+  seed: u16,
+  steps: Meddlings,
+) {
+  set_time_limit(5m)
+  survey = Survey.of(level.garden())
+  (sockets, patterns) = (survey.sockets(), survey.garden.motifs.map(motif => motif.pattern()))
+  var mill = Mill(survey.legs(), patterns), rng = random.new(seed), used = List<Size>()
+  for socket in sockets {
+    if rng.below(3) > 0 { continue }
+    mill.set_press(socket, if rng.below(3) == 0 { Kind.unfold } else { Kind.fold })
+    used.push(socket)
+  }
+
+  run_for(edit mill, 12 * ticks_per_second, used)
+  for step in steps {
+    match step {
+      :place(socket, kind) => {
+        used.push(sockets[socket % sockets.size])
+        mill.set_press(sockets[socket % sockets.size], kind)
+      }
+      :switch(ribbon, motif) => mill.set_pattern(ribbon % patterns.size, motif.pattern())
+      :stop(ribbon, is_stopped) => mill.set_running(ribbon % patterns.size, not is_stopped)
+      :wait(ticks) => run_for(edit mill, ticks, used)
+    }
+  }
+
+  for ribbon in 0..patterns.size { mill.set_running(ribbon, false) }
+  for _ in 0..600 {
+    if mill.network.ribbons.all(ribbon => ribbon.woven.size == ribbon.sent.size) { break }
+    run_for(edit mill, ticks_per_second, used)
+  }
+
+  for ribbon in mill.network.ribbons[..patterns.size] {
+    expect ribbon.sent.size > 10 and ribbon.woven == ribbon.sent
+  }
+}
