@@ -2,10 +2,12 @@
 // chooses among the network's moves, so nothing here can lose a bead or put one out of order.
 import random
 import ./beads { RibbonId, Run }
-import ./network { Network, Plan }
+import ./network { Network, Plan, has_passed_on }
 import ./patterns { Pattern }
 import ./press { Kind, Press }
-import ./stretch
+import ./stretch { Stretch }
+
+part proofs/joints
 
 pub const ticks_per_second = 60
 
@@ -18,6 +20,9 @@ pub table Gauge | speed: u8 {
 // Pieces wait for their turn with their noses this far short of a merge. That's more than half of
 // the longest token, so they're clear of whatever goes through.
 const merge_clearance = 150
+
+// This leaves room for the longest token to wait, with its middle at the near end.
+const shortest_stretch = merge_clearance + 140
 
 // How many ticks a spool takes to thread a bead, and a loom to weave one. A loom weaves whatever
 // arrives, but it's slow to pick beads off a token.
@@ -56,8 +61,30 @@ pub type Mill {
   pub readonly tick: Size = 0,
   rng: random.Rng,
 }
+  claim is_wired(@network, @joints)
+  // Pieces don't overlap across a joint that isn't a socket, and cross a merge one at a time.
+  claim is_orderly(@network.stretches, @joints)
+  // A press is only ever in a socket, and a plain joint holds nothing back.
+  claim every index, joint in @joints {
+    joint.leg.has_socket
+      or (joint.press is none and (joint.is_loom() or @network.stretches[index].hopper is none))
+  }
 
-// `legs` runs from the looms back to the spools, and there's a pattern for each ribbon.
+// Nor do two pieces overlap as they come to a merge by different stretches.
+pub proof fn merging_pieces_are_apart(mill: Mill, index: Size, rival: Size) {
+  require index < mill.joints.size and mill.joints[index].rivals.has(rival)
+
+  spec one = mill.network.stretches[index]
+  spec other = mill.network.stretches[rival]
+  claim every a in one.pieces {
+    every b in other.pieces {
+      2 * (one.length - a.at + other.length - b.at) >= a.run.length() + b.run.length()
+    }
+  }
+}
+
+// `legs` runs from the looms back to the spools, and there's a pattern for each ribbon. This panics
+// if the layout could make pieces overlap.
 pub fn Mill.new(legs: [Leg], patterns: [Pattern]) -> Mill {
   network = Network(legs.map(leg => Plan { length: leg.length, carries: leg.carries }))
   onward =
@@ -69,7 +96,48 @@ pub fn Mill.new(legs: [Leg], patterns: [Pattern]) -> Mill {
     Joint { leg: legs[k], onward: onward[k], rivals }
   })
 
+  if not has_room_at_joints(network, joints) { panic("a layout leaves no room for pieces to pass") }
+
+  // These are the parts of `is_wired`, one at a time.
+  prove every k, joint in joints { joint.leg == legs[k] and joint.onward == onward[k] }
+  prove every k, joint in joints {
+    every next in joint.onward { next < k }
+  }
+
+  prove every k, joint in joints {
+    every rival in joint.rivals {
+      rival < legs.size and rival != k and any next in onward[k] { onward[rival].has(next) }
+    }
+  }
+
+  prove every k, joint in joints {
+    every other in 0..legs.size {
+      every next in onward[k] {
+        if other != k and onward[other].has(next) { joint.rivals.has(other) }
+      }
+    }
+  }
+
+  prove every k in 0..legs.size {
+    every id in legs[k].carries {
+      if network.next_stretch(k, id) is some(next) { onward[k].has(next) }
+    }
+  }
+
+  prove are_linked(network.stretches, joints)
   Mill { network, joints, spools: patterns.map(pattern => Spool { pattern }), rng: random.new(73) }
+}
+
+// No stretch is too short, no socket is at a merge, and no spool feeds a stretch that another
+// stretch does. In any of those places, one piece could be put down on another.
+fn has_room_at_joints(network: Network, joints: [Joint]) -> Bool {
+  joints.all(
+    joint => joint.leg.length >= shortest_stretch
+      and not (joint.leg.has_socket and joint.is_merge())
+  )
+    and every id in 0..beads.max_ribbons {
+      joints.all(joint => joint.onward.all(next => network.first_stretch(id) != next))
+    }
 }
 
 pub fn Joint.is_loom(self) -> Bool { @onward.is_empty() }
@@ -96,7 +164,7 @@ pub fn Mill.step(edit self) {
   @tick += 1
   for index in 0..@joints.size {
     @slide(index)
-    if @work_joint(index) is some(run) { @joints[index].passed = Passing { run, tick: @tick } }
+    @work_joint(index)
   }
 
   for ribbon in 0..@spools.size { @thread(ribbon) }
@@ -115,11 +183,19 @@ fn Mill.slide(edit self, index: Size) {
   }
 
   @network.slide(index, leg.gauge.speed, front_stop, stop_line)
+  proof sliding_is_orderly(old @network.stretches, @network.stretches, old @joints, index)
+  proof same_joints(old @network, @network, old @joints, @joints)
 }
 
 // How far a front piece can go before it touches one that has just left. It can go right into a
 // press.
 fn Mill.stop_for(self, index: Size, run: Run) -> Int {
+  claim @joints[index].press is not none or every next in @joints[index].onward {
+    if @network.stretches[next].pieces.last() is some(last) {
+      2 * (@joints[index].leg.length - result + last.at) >= run.length() + last.run.length()
+    }
+  }
+
   joint = @joints[index]
   var stop = joint.leg.length
   if joint.press is not none { return stop }
@@ -145,31 +221,47 @@ fn Mill.is_crossing(self, index: Size) -> Bool {
   stretch.pieces.first() is some(front) and front.nose() > stretch.length - merge_clearance
 }
 
-fn Mill.work_joint(edit self, index: Size) -> Run? {
-  if edit @joints[index].press is some(press) { return press.work(edit @network, index) }
-  if @joints[index].is_loom() { @weave(index) } else { @let_through(index) }
+fn Mill.work_joint(edit self, index: Size) {
+  run = @joints[index].work(edit @network, index)
+  if run is some(passed) { @joints[index].passed = Passing { run: passed, tick: @tick } }
+  proof handing_over_is_orderly(old @network, @network, old @joints, index, run)
+  proof same_joints(old @network, @network, old @joints, @joints)
 }
 
-fn Mill.let_through(edit self, index: Size) -> Run? {
+fn Joint.work(edit self, edit network: Network, index: Size) -> Run? {
+  if edit @press is some(press) { return press.work(edit network, index) }
+  if @is_loom() { @weave(edit network, index) } else { let_through(edit network, index) }
+}
+
+fn let_through(edit network: Network, index: Size) -> Run? {
+  require index < network.stretches.size
+  claim has_passed_on(old network, network, index, result)
+  claim if old network.stretches[index].hopper is none {
+    (was, now) = ((old network).stretches[index], network.stretches[index])
+    now.hopper is none and (result is none or (result == was.arrival() and now.has_lost_front(was)))
+  }
+
   // A press that was taken out may have left a run behind.
-  if @network.stretches[index].hopper is not none { return @network.release(index, :one_bead) }
+  if network.stretches[index].hopper is not none { return network.release(index, :one_bead) }
 
-  run = try @network.stretches[index].arrival()
-  next = try @network.next_stretch(index, run.ribbon)
-  if not @network.stretches[next].has_room_for(run) { return none }
-  _ = @network.gather(index)
-  @network.release(index, :whole_run)
+  run = try network.stretches[index].arrival()
+  next = try network.next_stretch(index, run.ribbon)
+  if not network.stretches[next].has_room_for(run) { return none }
+  _ = network.gather(index)
+  network.release(index, :whole_run)
 }
 
-fn Mill.weave(edit self, index: Size) -> Run? {
-  edit busy = @joints[index].busy
-  if busy > 0 { busy -= 1 }
-  if busy > 0 { return none }
+fn Joint.weave(edit self, edit network: Network, index: Size) -> Run? {
+  require index < network.stretches.size
+  claim has_passed_on(old network, network, index, result)
 
-  if @network.stretches[index].hopper is none { _ = @network.gather(index) }
-  held = try @network.stretches[index].hopper
-  busy = if held.count > 1 { picking_ticks } else { weaving_ticks }
-  @network.release(index, :one_bead)
+  if @busy > 0 { @busy -= 1 }
+  if @busy > 0 { return none }
+
+  if network.stretches[index].hopper is none { _ = network.gather(index) }
+  held = try network.stretches[index].hopper
+  @busy = if held.count > 1 { picking_ticks } else { weaving_ticks }
+  network.release(index, :one_bead)
 }
 
 // Beads are threaded by hand, so now and then there's a pause, and a press can't tell it from the
@@ -181,5 +273,13 @@ fn Mill.thread(edit self, ribbon: RibbonId) {
 
   color = patterns.color_of(spool.pattern, @network.ribbons[ribbon].sent.size)
   if not @network.send(ribbon, color) { return }
+  proof sending_is_orderly(
+    old @network.stretches,
+    @network.stretches,
+    old @joints,
+    (old @network).first_stretch(ribbon) else 0,
+    Run { ribbon, color },
+  )
+  proof same_joints(old @network, @network, old @joints, old @joints)
   spool.busy = threading_ticks + (if @rng.below(16) == 0 { @rng.between(10, 40) } else { 0 })
 }

@@ -19,6 +19,37 @@ pub type Network { pub readonly stretches: List<Stretch>, pub readonly ribbons: 
   // No bead is ever made or lost.
   claim @ribbons.sum(ribbon => ribbon.sent.size)
     == @ribbons.sum(ribbon => ribbon.woven.size) + @stretches.sum(stretch => stretch.bead_count())
+  // The track is never laid again, so no ribbon's route changes.
+  claim every method { has_same_track(old self, self) }
+
+pub spec fn has_same_track(before: Network, after: Network) -> Bool {
+  after.stretches.size == before.stretches.size
+    and every k, stretch in after.stretches {
+      stretch.length == before.stretches[k].length
+        and stretch.carries == before.stretches[k].carries
+    }
+    and every from in 0..=after.stretches.size {
+      every id in 0..max_ribbons {
+        after.next_stretch(from, id) == before.next_stretch(from, id)
+      }
+    }
+}
+
+// Whether all that happened is that the end of one stretch may have taken in the piece that had
+// arrived, and that this run, if any, went on from there along its route.
+pub spec fn has_passed_on(before: Network, after: Network, index: Size, run: Run?) -> Bool {
+  (was, now) = (before.stretches[index], after.stretches[index])
+  has_same_track(before, after)
+    and (now.pieces == was.pieces or now.has_lost_front(was))
+    and (if run is some(sent) { was.carries.has(sent.ribbon) })
+    and every k, stretch in after.stretches {
+      if run is some(sent) and before.next_stretch(index, sent.ribbon) == k {
+        stretch.has_gained(before.stretches[k], sent)
+      } else {
+        k == index or identical(stretch, before.stretches[k])
+      }
+    }
+}
 
 // Whatever happens on the way, a loom's cloth is the start of the ribbon that was sent to it, and
 // is all of that ribbon once the tracks are clear.
@@ -110,6 +141,9 @@ pub spec fn Network.outcome(self, index: Size, held: Run, portion: Portion) -> R
 pub fn Network.release(edit self, index: Size, portion: Portion) -> Run? {
   require index < @stretches.size
   claim every id in 0..max_ribbons { @ribbons[id].sent == (old @ribbons)[id].sent }
+
+  claim has_passed_on(old self, self, index, result)
+  claim @stretches[index].pieces == old @stretches[index].pieces
 
   // A run is only kept back while something is in its way.
   claim if result is none and old @stretches[index].hopper is some(waiting) {

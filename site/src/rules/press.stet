@@ -1,7 +1,7 @@
 // Presses, which fold runs into tokens or unfold them again. Times are in ticks, 60 to a second.
 import ./beads { RibbonId, Run }
 import ./mill { ticks_per_second }
-import ./network { Network }
+import ./network { Network, has_passed_on }
 import ./stretch { Stretch }
 
 part proofs/queue
@@ -54,7 +54,7 @@ pub fn Press.new(kind: Kind, network: Network, index: Size) -> Press {
 pub fn Press.work(edit self, edit network: Network, index: Size) -> Run? {
   require index < network.stretches.size
   spec door = (old network).stretches[index]
-  claim @kind == old @kind
+  claim @kind == old @kind and has_passed_on(old network, network, index, result)
 
   // A folding press lets its run go when a piece that can't join it has arrived, or when it has
   // waited as long as the queue on that run's route calls for. It's never sooner, and it's only

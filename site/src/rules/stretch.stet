@@ -46,6 +46,23 @@ pub spec fn Stretch.bead_count(self) -> Int {
   (@hopper?.count else 0) + @pieces.sum(piece => piece.run.count)
 }
 
+// Whether this is what a stretch becomes when a piece is put at its near end.
+pub spec fn Stretch.has_gained(self, was: Stretch, run: Run) -> Bool {
+  @length == was.length
+    and @hopper == was.hopper
+    and @pieces.size == was.pieces.size + 1
+    and @pieces[was.pieces.size].run == run
+    and @pieces[was.pieces.size].at == 0
+    and every k, piece in was.pieces { @pieces[k] == piece }
+}
+
+// Whether these are a stretch's pieces once the one that had arrived has gone.
+pub spec fn Stretch.has_lost_front(self, was: Stretch) -> Bool {
+  was.arrival() is not none
+    and @pieces.size == was.pieces.size - 1
+    and every k, piece in @pieces { was.pieces[k + 1] == piece }
+}
+
 pub fn Stretch.has_room_for(self, run: Run) -> Bool {
   last = @pieces.last() else return true
   last.at >= spacing(run, last.run)
