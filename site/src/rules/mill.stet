@@ -171,6 +171,25 @@ pub fn Mill.step(edit self) {
 }
 
 fn Mill.slide(edit self, index: Size) {
+  spec was = (old @network).stretches[index]
+
+  // A piece goes over the line at a merge only when no other is crossing or has waited longer.
+  claim if is_behind_line(was) and not is_behind_line(@network.stretches[index]) {
+    is_turn_of(self, index)
+  }
+
+  claim if @joints[index].is_merge() and was.pieces.first() is some(waiting) {
+    @joints[index].queued
+      == (if waiting.nose() == was.length - 150 { old @joints[index].queued + 1 } else { 0 })
+  }
+
+  // And nothing else holds a front piece up, but for one that it has caught up with.
+  claim if @network.stretches[index].pieces.first() is some(held) and held.is_held_up {
+    (is_behind_line(was) and not is_turn_of(self, index)) or any next in @joints[index].onward {
+      is_touching(@network.stretches[index], @network.stretches[next])
+    }
+  }
+
   front = @network.stretches[index].pieces.first() else return
   leg = @joints[index].leg
   var front_stop = @stop_for(index, front.run), stop_line = leg.length
@@ -194,6 +213,11 @@ fn Mill.stop_for(self, index: Size, run: Run) -> Int {
     if @network.stretches[next].pieces.last() is some(last) {
       2 * (@joints[index].leg.length - result + last.at) >= run.length() + last.run.length()
     }
+  }
+
+  claim result == @joints[index].leg.length or any next in @joints[index].onward {
+    @network.stretches[next].pieces.last() is some(last)
+      and 2 * (@joints[index].leg.length - result + last.at) == run.length() + last.run.length()
   }
 
   joint = @joints[index]
@@ -241,6 +265,13 @@ fn let_through(edit network: Network, index: Size) -> Run? {
     now.hopper is none and (result is none or (result == was.arrival() and now.has_lost_front(was)))
   }
 
+  // Whatever has arrived goes on just as it is, as soon as there's room.
+  claim if old network.stretches[index].hopper is none
+      and (old network).stretches[index].arrival() is some(arrived)
+      and (old network).next_stretch(index, arrived.ribbon) is not none {
+    result == (old network).outcome(index, arrived, :whole_run)
+  }
+
   // A press that was taken out may have left a run behind.
   if network.stretches[index].hopper is not none { return network.release(index, :one_bead) }
 
@@ -267,6 +298,13 @@ fn Joint.weave(edit self, edit network: Network, index: Size) -> Run? {
 // Beads are threaded by hand, so now and then there's a pause, and a press can't tell it from the
 // end of a run.
 fn Mill.thread(edit self, ribbon: RibbonId) {
+  // A spool sends nothing but the next bead of its pattern, and only while it's running.
+  spec sent = (old @network).ribbons[ribbon].sent
+  spec pattern = (old @spools)[ribbon].pattern
+  claim @network.ribbons[ribbon].sent == sent
+    or (@spools[ribbon].is_running
+      and @network.ribbons[ribbon].sent == sent + [pattern[sent.size % pattern.size]])
+
   edit spool = @spools[ribbon]
   if spool.busy > 0 { spool.busy -= 1 }
   if spool.busy > 0 or not spool.is_running { return }

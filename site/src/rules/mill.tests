@@ -187,3 +187,48 @@ test "however it's meddled with, it never seizes up, and weaves all that was sen
     expect ribbon.sent.size > 0 and ribbon.woven == ribbon.sent
   }
 }
+
+test "a loom takes 26 ticks to pick a bead off a token, and 7 for one that's loose" {
+  var network = Network([Plan { length: 1000, carries: [0] }, Plan { length: 100, carries: [0] }])
+  for count in [3, 1, 1, 1] {
+    for _ in 0..count {
+      expect network.send(0, :blue)
+      network.slide(1, 100, 100, 100)
+      expect network.gather(1)
+    }
+
+    expect network.release(1, :whole_run)?.count == count
+    network.slide(0, 250, 1000, 1000)
+  }
+
+  var loom = Joint { leg: Leg { length: 1000, carries: [0] }, onward: [], rivals: [] }
+  var times = List<Int>()
+  for tick in 0..200 {
+    network.slide(0, 250, 1000, 1000)
+    if loom.work(edit network, 0) is not none { times.push(tick) }
+  }
+
+  expect times == [0, 26, 52, 59, 66, 73]
+}
+
+test "a piece goes 12 beads a second on land, and 4.2 on a bridge" {
+  (gauge, distance) = each((Gauge.wide, 1200), (Gauge.narrow, 420))
+  var mill = Mill([Leg { length: 3000, carries: [0], gauge }], [[:blue]])
+  mill.step()
+  run_for(edit mill, 1)
+  expect mill.network.stretches[0].pieces[0].at == distance
+}
+
+test "a press that's taken away lets what it held roll on as loose beads" {
+  legs = [Leg { length: 90_000, carries: [0] }, Leg { length: 300, carries: [0], has_socket: true }]
+  var mill = Mill(legs, [[:blue]])
+  mill.set_press(1, :fold)
+  while mill.network.stretches[1].hopper?.count != 5 and mill.tick < 1000 { mill.step() }
+  mill.set_running(0, false)
+  held = mill.network.stretches[1].hopper?.count else 0
+  mill.set_press(1, none)
+  run_for(edit mill, 1)
+  expect held == 5 and mill.network.stretches[1].hopper is none
+  expect mill.network.stretches[0].pieces.map(piece => Int(piece.run.count))
+    == List.filled(mill.network.ribbons[0].sent.size, 1)
+}

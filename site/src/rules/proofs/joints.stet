@@ -23,6 +23,19 @@ spec fn are_apart(behind: Stretch, ahead: Stretch) -> Bool {
   2 * (behind.length - front.at + last.at) >= front.run.length() + last.run.length()
 }
 
+spec fn is_touching(behind: Stretch, ahead: Stretch) -> Bool {
+  front = behind.pieces.first() else return false
+  last = ahead.pieces.last() else return false
+  2 * (behind.length - front.at + last.at) <= front.run.length() + last.run.length()
+}
+
+spec fn is_turn_of(mill: Mill, index: Size) -> Bool {
+  every rival in mill.joints[index].rivals {
+    is_behind_line(mill.network.stretches[rival])
+      and mill.joints[rival].queued <= mill.joints[index].queued
+  }
+}
+
 spec fn is_behind_line(stretch: Stretch) -> Bool {
   front = stretch.pieces.first() else return true
   front.nose() <= stretch.length - 150
