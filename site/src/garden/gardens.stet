@@ -20,7 +20,7 @@ pub data Garden {
   rivers: List<River>,
   motifs: List<Motif>,
   lines: List<Line>,
-  presses: Int,
+  presses: Size,
   goals: [Int; 3],
   opening: List<Placement> = [],
   answer: List<Placement>,

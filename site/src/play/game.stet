@@ -20,6 +20,12 @@ pub type Game {
   pub readonly meter: Meter = Meter(),
   pub readonly is_free_play: Bool = false,
 }
+  // No more presses are ever out than the garden gives the player.
+  claim @mill.presses().count(kind => kind is not none) <= @survey.garden.presses
+  // Once a pattern has been changed, it's free play for good.
+  claim every method {
+    @is_free_play or (not old @is_free_play and @mill.patterns() == (old @mill).patterns())
+  }
 
 pub fn Game.new(garden: Garden) -> Game {
   survey = Survey.of(garden)
@@ -42,6 +48,8 @@ pub fn Game.seconds(self) -> F32 { F32(@mill.tick - head_start) / ticks_per_seco
 // ## Presses
 
 pub fn Game.presses_in_hand(self) -> Int {
+  claim 0 <= result == @survey.garden.presses - @mill.presses().count(kind => kind is not none)
+
   @survey.garden.presses - @mill.joints.count(joint => joint.press is not none)
 }
 
@@ -50,6 +58,20 @@ pub fn Game.press_in(self, socket: Size) -> Kind? { @mill.joints[socket].press?.
 // Puts a press in a socket, in place of one of the other kind, or takes back one of the same kind.
 // Returns false if that needs a press and there's none in hand.
 pub fn Game.toggle(edit self, socket: Size, kind: Kind) -> Bool {
+  spec was = (old @mill).presses()
+  claim result
+    == (was[socket] is not none or was.count(one => one is not none) < @survey.garden.presses)
+  claim @mill.presses().size == was.size and every k, now in @mill.presses() {
+    now
+      == (if k != socket or not result {
+        was[k]
+      } else if was[k] == kind {
+        none
+      } else {
+        some(kind)
+      })
+  }
+
   if @press_in(socket) is none and @presses_in_hand() == 0 { return false }
   @mill.set_press(socket, if @press_in(socket) == kind { none } else { kind })
   true
@@ -77,6 +99,8 @@ pub fn Game.set_running(edit self, ribbon: RibbonId, is_running: Bool) {
 
 // How many of the garden's goals the looms are meeting now.
 pub fn Game.stars(self) -> Int {
+  claim 0 <= result <= 3 and (result == 0 or not @is_free_play)
+
   if @is_free_play {
     0
   } else {

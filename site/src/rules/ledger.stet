@@ -1,6 +1,7 @@
 // The count of where every bead is, which the page shows.
 import ./beads { Run }
 import ./network { Network }
+import ./stretch { Stretch }
 
 // `folded` is the sum of the counts on the tokens. A run of two or more in a hopper is a token in
 // the making, or in the unmaking, and is counted as one.
@@ -10,10 +11,12 @@ pub fn Ledger.of(network: Network) -> Ledger {
   claim result.loose + result.folded + result.woven == result.sent
   claim result.sent == network.ribbons.sum(ribbon => ribbon.sent.size)
   claim result.woven == network.ribbons.sum(ribbon => ribbon.woven.size)
+  claim result.loose == network.stretches.sum(stretch => loose_on(stretch))
 
   var loose = 0, folded = 0
   for index, stretch in network.stretches {
     invariant loose + folded == network.stretches[..index].sum(stretch => stretch.bead_count())
+    invariant loose == network.stretches[..index].sum(stretch => loose_on(stretch))
 
     if stretch.hopper is some(run) { count_in(run, edit loose, edit folded) }
     for piece in stretch.pieces { count_in(piece.run, edit loose, edit folded) }
@@ -25,6 +28,12 @@ pub fn Ledger.of(network: Network) -> Ledger {
     folded,
     woven: network.ribbons.sum(ribbon => ribbon.woven.size),
   }
+}
+
+// How many beads on a stretch are on their own, whether on its track or in its hopper.
+spec fn loose_on(stretch: Stretch) -> Int {
+  stretch.pieces.count(piece => piece.run.count == 1)
+    + (if stretch.hopper?.count == 1 { 1 } else { 0 })
 }
 
 fn count_in(run: Run, edit loose: Int, edit folded: Int) {

@@ -69,6 +69,14 @@ pub type Mill {
     joint.leg.has_socket
       or (joint.press is none and (joint.is_loom() or @network.stretches[index].hopper is none))
   }
+  // Only the player moves a press, or changes a pattern.
+  claim every method except [set_press] { @presses() == (old self).presses() }
+  claim every method except [set_pattern] { @patterns() == (old self).patterns() }
+
+pub spec fn Mill.patterns(self) -> List<Pattern> { @spools.map(spool => spool.pattern) }
+
+// The kind of press, if any, at each joint.
+pub spec fn Mill.presses(self) -> List<Kind?> { @joints.map(joint => joint.press?.kind) }
 
 // Nor do two pieces overlap as they come to a merge by different stretches.
 pub proof fn merging_pieces_are_apart(mill: Mill, index: Size, rival: Size) {
@@ -86,6 +94,8 @@ pub proof fn merging_pieces_are_apart(mill: Mill, index: Size, rival: Size) {
 // `legs` runs from the looms back to the spools, and there's a pattern for each ribbon. This panics
 // if the layout could make pieces overlap.
 pub fn Mill.new(legs: [Leg], patterns: [Pattern]) -> Mill {
+  claim result.presses().all(kind => kind is none)
+
   network = Network(legs.map(leg => Plan { length: leg.length, carries: leg.carries }))
   onward =
     List.filled_by(legs.size, k => legs[k].carries.filter_map(id => network.next_stretch(k, id)))
