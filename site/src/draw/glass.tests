@@ -1,4 +1,6 @@
 // These run the shaders' own code on the CPU, so that they can try every count.
+import ../garden/levels { Level }
+import ../play/game { Game }
 import ../rules/beads { Run, max_count, max_ribbons }
 import ./pieces { Look, Sprite }
 
@@ -36,4 +38,26 @@ test "every token shows its own count, and all of that fits inside its rim" {
       }
     }
   }
+}
+
+test "in every garden, each piece has one sprite, on its own place and with its own count" {
+  var game = Game(each(Level.all).garden())
+  for (socket, kind) in game.answer() {
+    if game.press_in(socket) is none { expect game.toggle(socket, kind) }
+  }
+
+  for _ in 0..1800 { game.step() }
+  var unmatched = pieces.sprites(game)
+  expect unmatched.any(sprite => sprite.look.count >= 10)
+  for index, stretch in game.mill.network.stretches {
+    for piece in stretch.pieces {
+      at = game.survey.point_on(index, F32(piece.at) / 100)
+      found = unmatched.find_where(
+        sprite => (sprite.at - at).length() < 0.01 and sprite.look == Look.of(piece.run)
+      ) else panic("a piece isn't drawn")
+      _ = unmatched.remove(found)
+    }
+  }
+
+  expect unmatched.is_empty()
 }

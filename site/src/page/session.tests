@@ -1,4 +1,5 @@
 import test_tabs { BrowserTab, css, wait }
+import ../rules/ledger { Ledger }
 import ../looking { click_at, open_page, hover_at }
 
 with test_tabs
@@ -27,6 +28,25 @@ test "the ledger on the page always adds up, and stands still during a pause" {
   tab.click("Play")
   wait(10s)
   expect 480 < numbers_in(tab, ".ledger b")[0] - paused[0] < 600
+}
+
+test "the page runs sixty ticks a second, and its ledger is the game's own" {
+  set_time_limit(2m)
+  tab = open_page()
+  wait(30s)
+  tab.click("Pause")
+
+  // A frame is a fifth of a second here, and the first one only starts the clock.
+  var model = Game(Level.two_bridges.garden()), ledgers = List<List<Int>>()
+  for tick in 1..=1800 {
+    model.step()
+    count = Ledger.of(model.mill.network)
+    if tick >= 1800 - 24 {
+      ledgers.push([count.sent, count.loose, count.folded, count.woven])
+    }
+  }
+
+  expect ledgers.has(numbers_in(tab, ".ledger b"))
 }
 
 test "clicking three sockets clears the jam, and earns the stars" {
@@ -100,4 +120,24 @@ test "a newcomer is shown where to put each press, and can turn that off" {
   expect tab.texts(css(".hint")) == ["Unfold here"]
   tab.click("Hints")
   expect tab.count(css(".hint")) == 0
+}
+
+test "stars are kept for the garden that earned them, and a worse game takes none away" {
+  set_time_limit(5m)
+  (tab, island) = (open_page(), Game(Level.island.garden()))
+  tab.click("The Island")
+  tab.click("Fast forward")
+  for stars in [3, 1] {
+    tab.click("Start over")
+    for (socket, kind) in island.answer() {
+      tab.click(if kind == :fold { "Fold" } else { "Unfold" })
+      tab.press_in(Spot.socket(socket).name(island), "enter")
+    }
+
+    expect test_tabs.becomes_true(30s, () => tab.count(css(".goal.met")) == stars)
+  }
+
+  tab.reload()
+  expect tab.texts(css("[role=tab]")).map(label => label.contains("★★★"))
+    == [false, false, true, false]
 }
