@@ -101,6 +101,14 @@ pub fn Game.set_running(edit self, ribbon: RibbonId, is_running: Bool) {
 pub fn Game.stars(self) -> Int {
   claim 0 <= result <= 3 and (result == 0 or not @is_free_play)
 
+  // A garden's goals rise, which a test checks.
+  claim if not @is_free_play
+      and @survey.garden.goals[0] < @survey.garden.goals[1] < @survey.garden.goals[2] {
+    every k in 0..3 {
+      (result > k) == (@meter.beads_a_minute() >= @survey.garden.goals[k])
+    }
+  }
+
   if @is_free_play {
     0
   } else {

@@ -86,3 +86,17 @@ test "a press that holds nothing still says what's beyond it, from the moment th
     expect Spot.socket(index).card(game).lines[1].starts_with("The track beyond is clear")
   }
 }
+
+test "the cards of a spool, a loom and an unfolding press give their own ribbon's counts" {
+  game = Game(Level.two_bridges.garden())
+  for ribbon, record in game.mill.network.ribbons[..4] {
+    (sent, woven) = (record.sent.size, record.woven.size)
+    expect 0 < woven < sent < 1000
+    expect Spot.spool(ribbon).card(game).lines[0] == "{sent} sent."
+    expect Spot.loom(ribbon).card(game).lines[0] == "{woven} woven, and {sent - woven} on the way."
+  }
+
+  unfolding = Press { kind: :unfold, beads_out: 12, track_out: 1200 }
+  expect press_card(unfolding, Run { ribbon: 0, color: :red, count: 3 }).lines
+    == ["Holding 3 red.", "12 beads let out so far."]
+}

@@ -31,3 +31,13 @@ test "a pattern that's laid out as cloth is still the same ribbon" (pattern: Pat
   expect as_cloth(pattern).size % cloth_width == 0
   expect color_of(as_cloth(pattern), bead) == color_of(pattern, bead)
 }
+
+test "two runs fold to the length of their tokens, or stay loose" {
+  lengths = [(1, 100), (2, 200), (3, 220), (9, 220), (10, 280), (99, 280), (100, 380), (102, 500)]
+  for (blues, blue_track) in lengths {
+    for (reds, red_track) in lengths {
+      pattern = stripes([(:blue, blues), (:red, reds)])
+      expect folded_percent(pattern) == (blue_track + red_track) / (blues + reds)
+    }
+  }
+}

@@ -55,6 +55,8 @@ pub fn Press.work(edit self, edit network: Network, index: Size) -> Run? {
   require index < network.stretches.size
   spec door = (old network).stretches[index]
   claim @kind == old @kind and has_passed_on(old network, network, index, result)
+  claim @beads_out == old @beads_out + (result?.count else 0)
+  claim @track_out == old @track_out + (if result is some(run) { run.length() } else { 0 })
 
   // A folding press lets its run go when a piece that can't join it has arrived, or when it has
   // waited as long as the queue on that run's route calls for. It's never sooner, and it's only
