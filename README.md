@@ -16,27 +16,45 @@ To run it, you need a browser that has WebGPU.
 ## The rules
 A loose bead takes one bead's length of track. A token takes 2.2, or 2.8 if its count has two digits, and counts up to 99. So a pair is never folded. A bridge is about a third as fast as other track. A loom can pick a token apart by itself, but slowly.
 
-**These are proved,** for any network and any order of moves. They're claims on the types in site/src/rules, so no other code can break them.
-- **No bead is made or lost.** The beads sent equal the loose beads, plus the counts on tokens, plus the beads already woven. That includes what's inside a press, even one that's taken away. The four numbers that are worked out for the page's ledger add up in the same way.
-- **Each ribbon is rebuilt in its original order.** A loom's cloth is always the start of what its spool sent, and is all of it once the tracks are clear.
-- **No token on a track takes more of it than the beads that it replaces.** Within a stretch of track, pieces of those lengths never overlap.
+A folding press waits 0.25 seconds for a run to go on, and 0.15 more for each piece that's held up beyond it, up to 2.5. It counts them along its run's own route, on every stretch that begins less than 30 beads away. While it's empty, it shows the longest queue that its next run could meet. At a merge, pieces wait with their noses 1.5 beads short of it.
 
-It's also proved that the wait which a folding press works out is from 0.25 to 2.5 seconds, and grows with the queue that it's given until it reaches that limit.
+### Proved of every game
+These are claims on the types Network, Stretch, Piece, Mill and Game, so no other code can break them.
+- **No bead is made or lost.** The beads sent equal the loose beads, plus the counts on tokens, plus the beads already woven. That includes what's inside a press, even one that's taken away.
+- **Each ribbon is rebuilt in its original order.** A loom's cloth is always the start of what its spool sent, and is all of it once the tracks are clear. The record of what was sent is never rewritten.
+- **No token on a track takes more of it than the beads that it replaces,** at the lengths given above.
+- **No piece overlaps the one in front,** within a stretch or across a plain joint, a fork or a merge. One piece crosses a merge at a time, clear of those that wait. Distances are along the track, so corners may touch on a bend. Sockets are left out: pieces run right into a press, and may overlap for a moment where one has just been taken away.
+- **No more presses are out than the garden gives you,** and each is in a socket.
+- **Once a pattern is changed, the game is free play for good.**
 
-**These are only tested.**
-- A press counts the queue beyond it, waits that long, and really does fold and unfold.
-- Traffic keeps moving, and everything that's sent arrives in the end. The proofs would hold of a network that stood still.
-- Merges take turns, and pieces don't overlap across a plain joint or a fork.
-- The ledger splits the beads on the way correctly between loose and folded.
-- You can't place more presses than you have, and each garden's three stars can be earned.
-- The picture matches the rules. Tests open the page on a software GPU, and look for the beads, tokens and their numerals, presses, dials, spools, cloth, tracks, scenery and nightfall. Others read the page's text.
+### Proved of one step
+These are claims on single functions. That a game takes each step once a tick, and that the page shows the results, is only tested.
+- **A press counts the queue, and works out its wait, just as described above.**
+- **A folding press lets its run go when that wait is up, or when a piece arrives that can't join it.** It's never sooner, and it's only later if there's no room. Three or more beads leave as one token. An unfolding press lets out a bead whenever it has one and there's room.
+- **At a merge, a piece goes only when no other is crossing or has waited longer.** The front piece of a stretch is held up only by that, or by a piece that it has caught up with.
+- **A spool sends only the next bead of its pattern,** and only while it's running.
+- **The ledger's four numbers are the real ones.** Two or more beads inside a press or a loom count as on a token.
+- **A game has a star for each goal that its measured rate meets,** and none in free play.
+
+The proofs say nothing of a call that panics or never ends.
+
+### Checked when a garden opens
+The proof about overlaps needs every stretch to be at least 2.9 beads long, no socket at a merge, and no spool that feeds the middle of another track. A layout that breaks one of those panics, and the tests open all four.
+
+### Only tested
+- Traffic keeps moving, and everything that's sent arrives in the end. That's tried on all four gardens, with random presses, patterns and stops.
+- Busy tracks take strict turns at a merge, and pieces don't overlap on the two branches of a fork.
+- The speeds of tracks and looms, the measuring of the rate, and the page's sixty ticks a second.
+- A press's card and dial give the wait that it really keeps.
+- Each garden's three stars can be earned, and a worse game takes no saved star away.
+- The picture matches the rules. Tests open the page on a software GPU, and look for the beads, tokens and their numerals, presses, dials, spools, cloth, tracks, scenery and nightfall. Others run the shaders on the CPU for every count of token, or read the page's text.
 
 It hasn't been run on a real GPU or a real phone, and nobody has listened to the sound. A game keeps the color of every bead that it has sent, so its memory grows slowly until you start over.
 
 ## The code
 | In site/src | |
 |-|-|
-| rules/ | The simulation, in whole numbers. Start with network.stet, which has the claims. mill.stet and press.stet direct the traffic. |
+| rules/ | The simulation, in whole numbers. Start with network.stet, which has the claims. mill.stet and press.stet direct the traffic. proofs/ has the lemmas, and the terms that the claims use. |
 | garden/ | The four layouts, and the survey that finds their bridges and sockets. |
 | play/ | A game: the hand of presses, goals, hints and what the page says. |
 | draw/ | The shaders, from scene.stet down. There are no images or fonts in the picture. |
