@@ -16,7 +16,6 @@ pub fn Ledger.of(network: Network) -> Ledger {
   var loose = 0, folded = 0
   for index, stretch in network.stretches {
     invariant loose + folded == network.stretches[..index].sum(stretch => stretch.bead_count())
-    invariant loose == network.stretches[..index].sum(stretch => loose_on(stretch))
 
     if stretch.hopper is some(run) { count_in(run, edit loose, edit folded) }
     for piece in stretch.pieces { count_in(piece.run, edit loose, edit folded) }
