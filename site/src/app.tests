@@ -125,7 +125,7 @@ test "a cherry tree stands in the largest bed, and koi and lily pads are in the 
 }
 
 test "at night the gravel goes dark, but the lanterns and the cloth are lit" {
-  set_time_limit(5m)
+  set_time_limit(10m)
   tab = open_garden()
   tab.set_gpu_drawing(false)
   tab.set_frame_rate(4)

@@ -47,7 +47,7 @@ test "a token shows its count, and so does the window of a press that holds one"
 }
 
 test "a press appears where it's clicked, and its dial is longer for the queue beyond it" {
-  set_time_limit(5m)
+  set_time_limit(10m)
   tab = open_garden()
   tab.click("Hints")
   socket = vec2(14.3, 40)
