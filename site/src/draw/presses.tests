@@ -1,4 +1,6 @@
 import ../garden/levels { Level }
+import ../rules/overlap { Meeting, Neighbor }
+import ./looms
 
 test "each press's dial shows its wait and what's left of that, and its window what it holds" {
   var game = Game(Level.two_bridges.garden()), running_down = 0
@@ -23,4 +25,44 @@ test "each press's dial shows its wait and what's left of that, and its window w
   }
 
   expect running_down > 100
+}
+
+// How many beads the picture shows on the tracks, and in the windows of machines and looms.
+fn beads_shown(game: Game) -> Int {
+  pieces.sprites(game).sum(sprite => Int(sprite.look.count))
+    + machines(game).sum(machine => Int(machine.held.count))
+    + looms.looms(game, true).sum(loom => Int(loom.held.count))
+}
+
+fn beads_on_the_way(game: Game) -> Int {
+  game.mill.network.ribbons.sum(ribbon => ribbon.sent.size - ribbon.woven.size)
+}
+
+// Two pieces that overlap at a joint where no machine is drawn over them.
+fn overlap_in_view(game: Game, meetings: [Meeting]) -> (Neighbor, Neighbor)? {
+  covered = machines(game).map(machine => machine.at)
+  meetings
+    .filter(meeting => not covered.has(game.survey.joint_at(meeting.ending[0])))
+    .filter_map(meeting => meeting.overlap(game.mill.network))
+    .first()
+}
+
+test "a press that's taken from a jam leaves no bead out of sight, and no pile on the track" {
+  var game = Game(Level.confluence.garden())
+  socket = game.survey.nearest_socket(vec2(32, 43)) else panic("no socket")
+  expect game.toggle(socket, :fold)
+  while game.mill.network.stretches[socket].hopper?.count != 22 and game.seconds() < 60 {
+    game.step()
+  }
+
+  expect game.mill.network.stretches[socket].hopper?.count == 22
+  expect game.toggle(socket, :fold) and game.presses_in_hand() == 5
+  meetings = overlap.meetings(game.mill.network)
+  for _ in 0..30 * 60 {
+    expect beads_shown(game) == beads_on_the_way(game)
+    expect overlap_in_view(game, meetings) == none
+    game.step()
+  }
+
+  expect machines(game).is_empty()
 }
