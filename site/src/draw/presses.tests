@@ -1,5 +1,7 @@
+import ../garden/gardens { Garden }
 import ../garden/levels { Level }
 import ../rules/overlap { Meeting, Neighbor }
+import ../rules/press { Kind }
 import ./looms
 
 test "each press's dial shows its wait and what's left of that, and its window what it holds" {
@@ -65,4 +67,25 @@ test "a press that's taken from a jam leaves no bead out of sight, and no pile o
   }
 
   expect machines(game).is_empty()
+}
+
+data Click { socket: u8, kind: Kind, ticks_after: u8 }
+type Clicks = List<Click> where it.size <= 6
+
+test "however presses come and go, the picture has every bead, and no two pieces overlap in it" (
+  level: Level,
+  clicks: Clicks,
+) {
+  set_time_limit(5m)
+  garden = level.garden()
+  var game = Game(Garden { ..garden, opening: garden.answer })
+  (meetings, sockets) = (overlap.meetings(game.mill.network), game.answer().map(one => one.0))
+  for click in clicks {
+    _ = game.toggle(sockets[click.socket % sockets.size], click.kind)
+    for _ in 0..=click.ticks_after / 8 {
+      expect beads_shown(game) == beads_on_the_way(game)
+      expect overlap_in_view(game, meetings) == none
+      for _ in 0..8 { game.step() }
+    }
+  }
 }

@@ -13,12 +13,13 @@ type Meddling =
 
 type Meddlings = List<Meddling> where it.size <= 30
 
-// Pieces run right into a press, so they may overlap at a socket that has had one.
-fn run_for(edit mill: Mill, ticks: Int, used_sockets: [Size]) {
-  meetings = overlap.meetings(mill.network).filter(one => not used_sockets.has(one.ending[0]))
+fn run_for(edit mill: Mill, ticks: Int) {
+  meetings = overlap.meetings(mill.network)
   for _ in 0..ticks {
     mill.step()
-    for meeting in meetings { expect meeting.overlap(mill.network) == none }
+    for meeting in meetings {
+      expect mill.joints[meeting.ending[0]].has_machine() or meeting.overlap(mill.network) == none
+    }
   }
 }
 
@@ -30,30 +31,26 @@ test "however a garden is played, no pieces overlap, and all that was sent is wo
   set_time_limit(5m)
   survey = Survey.of(level.garden())
   (sockets, patterns) = (survey.sockets(), survey.garden.motifs.map(motif => motif.pattern()))
-  var mill = Mill(survey.legs(), patterns), rng = random.new(seed), used = List<Size>()
+  var mill = Mill(survey.legs(), patterns), rng = random.new(seed)
   for socket in sockets {
     if rng.below(3) > 0 { continue }
     mill.set_press(socket, if rng.below(3) == 0 { Kind.unfold } else { Kind.fold })
-    used.push(socket)
   }
 
-  run_for(edit mill, 12 * ticks_per_second, used)
+  run_for(edit mill, 12 * ticks_per_second)
   for step in steps {
     match step {
-      :place(socket, kind) => {
-        used.push(sockets[socket % sockets.size])
-        mill.set_press(sockets[socket % sockets.size], kind)
-      }
+      :place(socket, kind) => mill.set_press(sockets[socket % sockets.size], kind)
       :switch(ribbon, motif) => mill.set_pattern(ribbon % patterns.size, motif.pattern())
       :stop(ribbon, is_stopped) => mill.set_running(ribbon % patterns.size, not is_stopped)
-      :wait(ticks) => run_for(edit mill, ticks, used)
+      :wait(ticks) => run_for(edit mill, ticks)
     }
   }
 
   for ribbon in 0..patterns.size { mill.set_running(ribbon, false) }
   for _ in 0..600 {
     if mill.network.ribbons.all(ribbon => ribbon.woven.size == ribbon.sent.size) { break }
-    run_for(edit mill, ticks_per_second, used)
+    run_for(edit mill, ticks_per_second)
   }
 
   for ribbon in mill.network.ribbons[..patterns.size] {

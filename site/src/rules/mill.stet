@@ -62,12 +62,13 @@ pub type Mill {
   rng: random.Rng,
 }
   claim is_wired(@network, @joints)
-  // Pieces don't overlap across a joint that isn't a socket, and cross a merge one at a time.
+  // Pieces only overlap inside a machine, and cross a merge one at a time.
   claim is_orderly(@network.stretches, @joints)
-  // A press is only ever in a socket, and a plain joint holds nothing back.
+  // A machine is only ever in a socket.
+  claim every joint in @joints { joint.leg.has_socket or not joint.has_machine() }
+  // Beads are only held inside a machine or a loom, which has a window to show them.
   claim every index, joint in @joints {
-    joint.leg.has_socket
-      or (joint.press is none and (joint.is_loom() or @network.stretches[index].hopper is none))
+    joint.has_machine() or joint.is_loom() or @network.stretches[index].hopper is none
   }
   // Only the player moves a press, or changes a pattern.
   claim every method except [set_press] { @presses() == (old self).presses() }
@@ -151,6 +152,8 @@ fn has_room_at_joints(network: Network, joints: [Joint]) -> Bool {
 }
 
 pub fn Joint.is_loom(self) -> Bool { @onward.is_empty() }
+
+pub fn Joint.has_machine(self) -> Bool { @press is not none }
 
 pub fn Joint.is_merge(self) -> Bool { not @rivals.is_empty() }
 

@@ -7,7 +7,7 @@ part of mill
 
 spec fn is_orderly(stretches: [Stretch], joints: [Joint]) -> Bool {
   every index, joint in joints {
-    (joint.leg.has_socket
+    (joint.has_machine()
         or every next in joint.onward { are_apart(stretches[index], stretches[next]) })
       and every rival in joint.rivals {
         is_queue_behind_line(stretches[index])
@@ -89,7 +89,7 @@ proof fn sliding_is_orderly(before: [Stretch], after: [Stretch], joints: [Joint]
     piece.run == was.pieces[k].run and piece.at >= was.pieces[k].at
   }
 
-  require joint.leg.has_socket or every next in joint.onward { are_apart(now, before[next]) }
+  require joint.has_machine() or every next in joint.onward { are_apart(now, before[next]) }
   require every rival in joint.rivals {
     is_queue_behind_line(now) and (is_behind_line(now) or is_behind_line(before[rival]))
   }
@@ -113,7 +113,7 @@ proof fn sending_is_orderly(
   claim is_orderly(after, joints)
 }
 
-// A socket may pass on anything, but any other joint only passes on the piece that has reached it.
+// A machine may pass on anything, but any other joint only passes on the piece that has reached it.
 proof fn handing_over_is_orderly(
   before: Network,
   after: Network,
@@ -126,7 +126,7 @@ proof fn handing_over_is_orderly(
 
   spec (was, now, joint) = (before.stretches[index], after.stretches[index], joints[index])
 
-  require joint.leg.has_socket
+  require (joint.has_machine() and joint.leg.has_socket)
     or joint.is_loom()
     or run is none
     or (run == was.arrival() and now.has_lost_front(was))
@@ -138,7 +138,10 @@ proof fn same_joints(before: Network, after: Network, was: [Joint], now: [Joint]
   require is_wired(before, was) and is_orderly(after.stretches, was)
   require network.has_same_track(before, after)
   require now.size == was.size and every k, joint in now {
-    joint.leg == was[k].leg and joint.onward == was[k].onward and joint.rivals == was[k].rivals
+    joint.leg == was[k].leg
+      and joint.onward == was[k].onward
+      and joint.rivals == was[k].rivals
+      and joint.has_machine() == was[k].has_machine()
   }
 
   claim is_wired(after, now) and is_orderly(after.stretches, now)
