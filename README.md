@@ -18,12 +18,15 @@ A loose bead takes one bead's length of track. A token takes 2.2, or 2.8 if its 
 
 A folding press waits 0.25 seconds for a run to go on, and 0.15 more for each piece that's held up beyond it, up to 2.5. It counts them along its run's own route, on every stretch that begins less than 30 beads away. While it's empty, it shows the longest queue that its next run could meet. At a merge, pieces wait with their noses 1.5 beads short of it.
 
+A press that's taken back is in your hand at once. It leaves a gray tray, from which its beads roll on loose, and which goes when it's clear.
+
 ### Proved of every game
 These are claims on the types Network, Stretch, Piece, Mill and Game, so no other code can break them.
 - **No bead is made or lost.** The beads sent equal the loose beads, plus the counts on tokens, plus the beads already woven. That includes what's inside a press, even one that's taken away.
 - **Each ribbon is rebuilt in its original order.** A loom's cloth is always the start of what its spool sent, and is all of it once the tracks are clear. The record of what was sent is never rewritten.
 - **No token on a track takes more of it than the beads that it replaces,** at the lengths given above.
-- **No piece overlaps the one in front,** within a stretch or across a plain joint, a fork or a merge. One piece crosses a merge at a time, clear of those that wait. Distances are along the track, so corners may touch on a bend. Sockets are left out: pieces run right into a press, and may overlap for a moment where one has just been taken away.
+- **No piece overlaps the one in front,** within a stretch or across a plain joint, a fork or a merge. One piece crosses a merge at a time, clear of those that wait. Distances are along the track, so corners may touch on a bend. The one exception is inside a press or its tray, which pieces run right into.
+- **Beads are only held inside a press, a tray or a loom.**
 - **No more presses are out than the garden gives you,** and each is in a socket.
 - **Once a pattern is changed, the game is free play for good.**
 

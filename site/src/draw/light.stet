@@ -57,7 +57,7 @@ pub fn lamps(game: Game, sky: Sky, lanterns: [Vec2], sprites: [Sprite]) -> List<
   }
 
   for index, joint in game.mill.joints {
-    if joint.press is not none {
+    if joint.has_machine() {
       all.push(Glow { at: game.survey.joint_at(index), radius: 6, color: rgb(0.9, 0.8, 0.7) })
     }
 

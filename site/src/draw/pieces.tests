@@ -46,6 +46,21 @@ test "a token shows its count, and so does the window of a press that holds one"
   expect on_bridge >= 3 and in_presses >= 1
 }
 
+test "a press that's taken back leaves a gray tray, whose window shows what it held" {
+  set_time_limit(5m)
+  (tab, game) = (open_garden(), Game(Level.two_bridges.garden()))
+  socket = game.survey.sockets().first_where(
+    index => game.press_in(index) == :fold
+      and (game.mill.network.stretches[index].hopper?.count else 0) >= 3
+  ) else panic("no press holds a token")
+  at = game.survey.joint_at(socket)
+  click_at(tab, at)
+  test_tabs.wait(50ms)
+  enamel = color_at(tab, at + vec2(-0.45, -1.83))
+  expect (enamel.r - enamel.b).abs() < 20 and 80 < brightness(enamel) < 140
+  expect_count(tab, at, game.mill.network.stretches[socket].hopper else panic("it's empty"))
+}
+
 test "a press appears where it's clicked, and its dial is longer for the queue beyond it" {
   set_time_limit(10m)
   tab = open_garden()

@@ -7,8 +7,6 @@ import ./figure { Figure }
 import ./paint { Paint, disc, ring, slab }
 import ./pieces { Look }
 
-const fold_hex: u32 = 0x2f3f8f
-const unfold_hex: u32 = 0x1f8a80
 const brass = srgb(0xd9a94e)
 
 pub data Socket { at: Vec2, heading: Vec2 }
@@ -36,12 +34,21 @@ pub Socket is Figure {
   }
 }
 
+// A tray is what's left of a press that has been taken away, while it empties.
+pub type Model = folder | unfolder | tray
+
+table enamel_hex(model: Model) -> u32 {
+  :folder   => 0x2f3f8f
+  :unfolder => 0x1f8a80
+  :tray     => 0x6d6660
+}
+
 // `stroke` is 1 as the press lets something go, and then fades. `allowed` is how long it would wait
 // for its run to go on, and `left` is how much of that remains, as shares of the longest wait.
 pub data Machine {
   at: Vec2,
   heading: Vec2,
-  is_folding: Bool,
+  model: Model,
   held: Look,
   stroke: F32,
   allowed: F32,
@@ -51,13 +58,19 @@ pub data Machine {
 pub fn machines(game: Game) -> List<Machine> {
   var all = List<Machine>()
   for index, joint in game.mill.joints {
-    working = joint.press else continue
+    if not joint.has_machine() { continue }
     hopper = game.mill.network.stretches[index].hopper
-    allowed = press.patience(working.queue)
+    (model, allowed, waited): (Model, Int, Int) = match joint.press {
+      some(working) if working.kind == :fold =>
+        (:folder, press.patience(working.queue), working.waited)
+      some(_) => (:unfolder, 0, 0)
+      none => (:tray, 0, 0)
+    }
+
     all.push(Machine {
       at: game.survey.joint_at(index),
       heading: game.survey.heading_at_joint(index),
-      is_folding: working.kind == :fold,
+      model,
       held: Look.of_hopper(hopper),
       stroke: if joint.passed is some(passed) {
         exp(F32(passed.tick - game.mill.tick) / 7)
@@ -65,7 +78,7 @@ pub fn machines(game: Game) -> List<Machine> {
         0
       },
       allowed: F32(allowed) / most_patience,
-      left: if hopper is none { 0 } else { F32(max(allowed - working.waited, 0)) / most_patience },
+      left: if hopper is none { 0 } else { F32(max(allowed - waited, 0)) / most_patience },
     })
   }
 
@@ -77,11 +90,12 @@ pub Machine is Figure {
 
   fn color_at(self, at: Vec2, pixel_size: F32) -> Rgba {
     var coat = Paint(at - @at, @heading, pixel_size)
-    enamel = srgb(if @is_folding { fold_hex } else { unfold_hex })
-    if @is_folding { @paint_rams(edit coat, enamel) } else { @paint_fans(edit coat, enamel) }
+    enamel = srgb(enamel_hex(@model))
+    if @model == :folder { @paint_rams(edit coat, enamel) }
+    if @model == :unfolder { @paint_fans(edit coat, enamel) }
     coat.solid(brass, 0.15, spot => disc(spot, 2.2))
     coat.flat(disc(coat.at, 2.08), enamel * (0.9 + coat.at.dot(coat.sun) * 0.2))
-    if @is_folding { @paint_dial(edit coat, at - @at) }
+    if @model == :folder { @paint_dial(edit coat, at - @at) }
     coat.flat(disc(coat.at, 1.33), srgb(0x14101a) + enamel * (@stroke * 0.35))
     @held.paint_in_window(edit coat, at - @at)
     coat.color

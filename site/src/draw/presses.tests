@@ -1,5 +1,6 @@
 import ../garden/gardens { Garden }
 import ../garden/levels { Level }
+import ../play/spots { Spot }
 import ../rules/overlap { Meeting, Neighbor }
 import ../rules/press { Kind }
 import ./looms
@@ -14,7 +15,8 @@ test "each press's dial shows its wait and what's left of that, and its window w
       socket = game.survey.nearest_socket(machine.at) else panic("no socket")
       working = game.mill.joints[socket].press else panic("no press")
       held = game.mill.network.stretches[socket].hopper?.count else 0
-      expect Int(machine.held.count) == held and machine.is_folding == (working.kind == :fold)
+      expect Int(machine.held.count) == held
+        and machine.model == (if working.kind == :fold { Model.folder } else { Model.unfolder })
       if working.kind == :unfold { continue }
 
       // The whole dial is two and a half seconds.
@@ -59,6 +61,8 @@ test "a press that's taken from a jam leaves no bead out of sight, and no pile o
 
   expect game.mill.network.stretches[socket].hopper?.count == 22
   expect game.toggle(socket, :fold) and game.presses_in_hand() == 5
+  expect machines(game).map(machine => machine.model) == [:tray]
+  expect Spot.socket(socket).card(game).lines[0].starts_with("Holding 22 ")
   meetings = overlap.meetings(game.mill.network)
   for _ in 0..30 * 60 {
     expect beads_shown(game) == beads_on_the_way(game)

@@ -55,6 +55,13 @@ pub fn Spot.card(self, game: Game) -> Card {
   match self {
     :socket(index) => match game.mill.joints[index].press {
       some(working) => press_card(working, game.mill.network.stretches[index].hopper)
+      none if game.mill.joints[index].has_tray => Card {
+        title: "Emptying tray",
+        lines: [
+          holding(game.mill.network.stretches[index].hopper),
+          "Its press has gone, and it will too once it's clear.",
+        ],
+      }
       none => Card {
         title: "Empty socket",
         lines: [passing_by(game.mill.joints[index].leg.carries)],
@@ -70,12 +77,15 @@ fn passing_by(ribbons: [RibbonId]) -> Text {
   "{ribbons.size} ribbons are mixed together here."
 }
 
+fn holding(hopper: Run?) -> Text {
+  hopper.map(run => "Holding {run.count} {run.color.name}.") else "Holding nothing."
+}
+
 fn press_card(working: Press, hopper: Run?) -> Card {
-  holding = hopper.map(run => "Holding {run.count} {run.color.name}.") else "Holding nothing."
   if working.kind == :unfold {
     return Card {
       title: "Unfolding press",
-      lines: [holding, "{working.beads_out.with_noun("bead", "beads")} let out so far."],
+      lines: [holding(hopper), "{working.beads_out.with_noun("bead", "beads")} let out so far."],
     }
   }
 
@@ -88,7 +98,11 @@ fn press_card(working: Press, hopper: Run?) -> Card {
 
   Card {
     title: "Folding press",
-    lines: [holding, "{beyond}, so it waits {seconds} s for a run to go on.", verdict(working)],
+    lines: [
+      holding(hopper),
+      "{beyond}, so it waits {seconds} s for a run to go on.",
+      verdict(working),
+    ],
   }
 }
 

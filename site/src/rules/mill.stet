@@ -39,12 +39,14 @@ pub data Leg {
 
 // The far end of a stretch. `onward` lists the stretches that leave it, and `rivals` the others
 // that end there. `queued` is how long the front piece has waited to merge, and `busy` how long a
-// loom will be at its last bead. `passed` is the last thing that went through, and when.
+// loom will be at its last bead. `passed` is the last thing that went through, and when. A press
+// that's taken away leaves its tray, until all that was inside it has rolled on.
 pub data Joint {
   leg: Leg,
   onward: List<Size>,
   rivals: List<Size>,
   press: Press? = none,
+  has_tray: Bool = false,
   queued: Size = 0,
   busy: Size = 0,
   passed: Passing? = none,
@@ -153,7 +155,7 @@ fn has_room_at_joints(network: Network, joints: [Joint]) -> Bool {
 
 pub fn Joint.is_loom(self) -> Bool { @onward.is_empty() }
 
-pub fn Joint.has_machine(self) -> Bool { @press is not none }
+pub fn Joint.has_machine(self) -> Bool { @press is not none or @has_tray }
 
 pub fn Joint.is_merge(self) -> Bool { not @rivals.is_empty() }
 
@@ -161,7 +163,23 @@ pub fn Joint.is_merge(self) -> Bool { not @rivals.is_empty() }
 pub fn Mill.set_press(edit self, index: Size, kind: Kind?) {
   require @joints[index].leg.has_socket
 
-  @joints[index].press = kind.map(chosen => Press(chosen, @network, index))
+  joint = Joint {
+    ..@joints[index],
+    press: kind.map(chosen => Press(chosen, @network, index)),
+    has_tray: kind is none and @needs_cover(index),
+  }
+
+  @joints[index] = joint
+  proof covering_is_orderly(@network, old @joints, @joints, index)
+}
+
+// Whether a joint has beads in its hopper, or a piece that has run up onto the one beyond it.
+fn Mill.needs_cover(self, index: Size) -> Bool {
+  claim result == not is_clear(@network.stretches, @joints[index], index)
+
+  stretch = @network.stretches[index]
+  stretch.hopper is not none
+    or (stretch.pieces.first() is some(front) and front.at > @stop_for(index, front.run))
 }
 
 pub fn Mill.set_pattern(edit self, ribbon: RibbonId, pattern: Pattern) {
@@ -178,6 +196,7 @@ pub fn Mill.step(edit self) {
   for index in 0..@joints.size {
     @slide(index)
     @work_joint(index)
+    @lift_tray(index)
   }
 
   for ribbon in 0..@spools.size { @thread(ribbon) }
@@ -205,7 +224,10 @@ fn Mill.slide(edit self, index: Size) {
 
   front = @network.stretches[index].pieces.first() else return
   leg = @joints[index].leg
-  var front_stop = @stop_for(index, front.run), stop_line = leg.length
+
+  // A piece can go right into a press.
+  var front_stop = leg.length, stop_line = leg.length
+  if @joints[index].press is none { front_stop = @stop_for(index, front.run) }
   if @joints[index].is_merge() {
     stop_line -= merge_clearance
     @joints[index].queued = if front.nose() == stop_line { @joints[index].queued + 1 } else { 0 }
@@ -219,10 +241,9 @@ fn Mill.slide(edit self, index: Size) {
   proof same_joints(old @network, @network, old @joints, @joints)
 }
 
-// How far a front piece can go before it touches one that has just left. It can go right into a
-// press.
+// How far a front piece can go before it touches one that has just left.
 fn Mill.stop_for(self, index: Size, run: Run) -> Int {
-  claim @joints[index].press is not none or every next in @joints[index].onward {
+  claim result <= @joints[index].leg.length and every next in @joints[index].onward {
     if @network.stretches[next].pieces.last() is some(last) {
       2 * (@joints[index].leg.length - result + last.at) >= run.length() + last.run.length()
     }
@@ -235,7 +256,6 @@ fn Mill.stop_for(self, index: Size, run: Run) -> Int {
 
   joint = @joints[index]
   var stop = joint.leg.length
-  if joint.press is not none { return stop }
   for next in joint.onward {
     last = @network.stretches[next].pieces.last() else continue
     stop = min(stop, joint.leg.length + last.at - stretch.spacing(run, last.run))
@@ -263,6 +283,16 @@ fn Mill.work_joint(edit self, index: Size) {
   if run is some(passed) { @joints[index].passed = Passing { run: passed, tick: @tick } }
   proof handing_over_is_orderly(old @network, @network, old @joints, index, run)
   proof same_joints(old @network, @network, old @joints, @joints)
+}
+
+fn Mill.lift_tray(edit self, index: Size) {
+  // A tray goes as soon as there's nothing left for it to cover.
+  claim @joints[index].has_tray
+    == (old @joints[index].has_tray and not is_clear(@network.stretches, @joints[index], index))
+
+  if not @joints[index].has_tray or @needs_cover(index) { return }
+  @joints[index].has_tray = false
+  proof covering_is_orderly(@network, old @joints, @joints, index)
 }
 
 fn Joint.work(edit self, edit network: Network, index: Size) -> Run? {

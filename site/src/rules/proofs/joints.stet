@@ -16,6 +16,11 @@ spec fn is_orderly(stretches: [Stretch], joints: [Joint]) -> Bool {
   }
 }
 
+spec fn is_clear(stretches: [Stretch], joint: Joint, index: Size) -> Bool {
+  stretches[index].hopper is none
+    and every next in joint.onward { are_apart(stretches[index], stretches[next]) }
+}
+
 // Whether the front piece on one stretch is clear of the last piece on the next.
 spec fn are_apart(behind: Stretch, ahead: Stretch) -> Bool {
   front = behind.pieces.first() else return true
@@ -132,6 +137,21 @@ proof fn handing_over_is_orderly(
     or (run == was.arrival() and now.has_lost_front(was))
 
   claim is_orderly(after.stretches, joints)
+}
+
+proof fn covering_is_orderly(network: Network, was: [Joint], now: [Joint], index: Size) {
+  require index < now.size == was.size
+    and is_wired(network, was)
+    and is_orderly(network.stretches, was)
+  require every k in 0..now.size { k == index or identical(now[k], was[k]) }
+  require identical(now[index], Joint {
+    ..was[index],
+    press: now[index].press,
+    has_tray: now[index].has_tray,
+  })
+
+  require now[index].has_machine() or is_clear(network.stretches, was[index], index)
+  claim is_wired(network, now) and is_orderly(network.stretches, now)
 }
 
 proof fn same_joints(before: Network, after: Network, was: [Joint], now: [Joint]) {
