@@ -100,3 +100,20 @@ test "the cards of a spool, a loom and an unfolding press give their own ribbon'
   expect press_card(unfolding, Run { ribbon: 0, color: :red, count: 3 }).lines
     == ["Holding 3 red.", "12 beads let out so far."]
 }
+
+test "a press doesn't call the track clear while a piece stands waiting at the loom beyond it" {
+  var game = Game(Level.two_bridges.garden()), ticks_stood = 0
+  (socket, loom) =
+    (game.survey.nearest_socket(vec2(67, 6)) else panic("no socket"), game.loom_stretch(0))
+  expect game.toggle(socket, :fold)
+  for _ in 0..20 * ticks_per_second {
+    before = copy game.mill.network.stretches[loom].pieces
+    game.step()
+    after = game.mill.network.stretches[loom].pieces
+    if after.size != before.size or after.is_empty() or after[0].at != before[0].at { continue }
+    expect not Spot.socket(socket).card(game).lines[1].starts_with("The track beyond is clear")
+    ticks_stood += 1
+  }
+
+  expect ticks_stood > 60
+}
