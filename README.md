@@ -16,7 +16,7 @@ To run it, you need a browser that has WebGPU.
 ## The rules
 A loose bead takes one bead's length of track. A token takes 2.2, or 2.8 if its count has two digits, and counts up to 99. So a pair is never folded. A bridge is about a third as fast as other track. A loom can pick a token apart by itself, but slowly.
 
-A folding press waits 0.25 seconds for a run to go on, and 0.15 more for each piece that's held up beyond it, up to 2.5. It counts them along its run's own route, on every stretch that begins less than 30 beads away. While it's empty, it shows the longest queue that its next run could meet. At a merge, pieces wait with their noses 1.5 beads short of it.
+A folding press waits 0.25 seconds for a run to go on, and 0.15 more for each piece that's held up beyond it, up to 2.5. That's any piece that's slowed or standing, even at the door of a loom or a press. It counts them along its run's own route, on every stretch that begins less than 30 beads away. While it's empty, it shows the longest queue that its next run could meet. At a merge, pieces wait with their noses 1.5 beads short of it.
 
 A press that's taken back is in your hand at once. It leaves a gray tray, from which its beads roll on loose, and which goes when it's clear.
 
@@ -34,7 +34,7 @@ These are claims on the types Network, Stretch, Piece, Mill and Game, so no othe
 These are claims on single functions. That a game takes each step once a tick, and that the page shows the results, is only tested.
 - **A press counts the queue, and works out its wait, just as described above.**
 - **A folding press lets its run go when that wait is up, or when a piece arrives that can't join it.** It's never sooner, and it's only later if there's no room. Three or more beads leave as one token. An unfolding press lets out a bead whenever it has one and there's room.
-- **At a merge, a piece goes only when no other is crossing or has waited longer.** The front piece of a stretch is held up only by that, or by a piece that it has caught up with.
+- **At a merge, a piece goes only when no other is crossing or has waited longer.** The front piece of a stretch is held up only by that, by the end of its stretch, or by a piece that it has caught up with.
 - **A spool sends only the next bead of its pattern,** and only while it's running.
 - **The ledger's four numbers are the real ones.** Two or more beads inside a press or a loom count as on a token.
 - **A game has a star for each goal that its measured rate meets,** and none in free play.

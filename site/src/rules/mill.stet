@@ -215,11 +215,14 @@ fn Mill.slide(edit self, index: Size) {
       == (if waiting.nose() == was.length - 150 { old @joints[index].queued + 1 } else { 0 })
   }
 
-  // And nothing else holds a front piece up, but for one that it has caught up with.
+  // And nothing else holds a front piece up, but for the end of its stretch, or a piece that it
+  // has caught up with.
   claim if @network.stretches[index].pieces.first() is some(held) and held.is_held_up {
-    (is_behind_line(was) and not is_turn_of(self, index)) or any next in @joints[index].onward {
-      is_touching(@network.stretches[index], @network.stretches[next])
-    }
+    was.arrival() is not none
+      or (is_behind_line(was) and not is_turn_of(self, index))
+      or any next in @joints[index].onward {
+        is_touching(@network.stretches[index], @network.stretches[next])
+      }
   }
 
   front = @network.stretches[index].pieces.first() else return

@@ -93,12 +93,12 @@ pub fn Stretch.slide(edit self, speed: u8, front_stop: Int, stop_line: Int) {
   claim @bead_count() == old @bead_count()
   claim @pieces.size == old @pieces.size
 
-  // A piece is held up if it goes less than its full speed, unless it has arrived.
+  // A piece is held up if it goes less than its full speed, unless it has only just arrived.
   claim every k, piece in @pieces {
     was = (old @pieces)[k]
     piece.run == was.run
       and was.at <= piece.at <= was.at + speed
-      and piece.is_held_up == (piece.at - was.at < speed and piece.at != @length)
+      and piece.is_held_up == (piece.at - was.at < speed and not (was.at < piece.at == @length))
   }
 
   // Wherever it is, a piece that stands still is part of a queue.
@@ -130,7 +130,8 @@ pub fn Stretch.slide(edit self, speed: u8, front_stop: Int, stop_line: Int) {
     }
 
     at = max(piece.at, min(piece.at + speed, stop))
-    @pieces[k] = Piece { run: piece.run, at, is_held_up: at < piece.at + speed and at < @length }
+    is_arriving = piece.at < at and at == @length
+    @pieces[k] = Piece { run: piece.run, at, is_held_up: at < piece.at + speed and not is_arriving }
   }
 }
 

@@ -15,7 +15,7 @@ fn queue_of(runs: [Run]) -> Stretch {
 test "pieces queue up end to end, and a token takes its own length" {
   stretch = queue_of([red, Run { ..blue, count: 7 }, red, red])
   expect stretch.pieces.map(piece => piece.at) == [1000, 840, 680, 580]
-  expect stretch.pieces.map(piece => piece.is_held_up) == [false, true, true, true]
+  expect stretch.pieces.map(piece => piece.is_held_up) == [true, true, true, true]
 }
 
 test "a piece that follows the front one stops with its nose at the line, whatever its length" {
