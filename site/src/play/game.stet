@@ -4,6 +4,7 @@ import ../garden/gardens { Garden, Placement }
 import ../garden/survey { Survey }
 import ../rules/beads { RibbonId }
 import ../rules/mill { Mill, ticks_per_second }
+import ../rules/network { keeps_history }
 import ../rules/patterns { Pattern }
 import ../rules/press { Kind }
 import ./meter { Meter }
@@ -22,6 +23,8 @@ pub type Game {
 }
   // No more presses are ever out than the garden gives the player.
   claim @mill.presses().count(kind => kind is not none) <= @survey.garden.presses
+  // Its mill is never swapped for another, which would lose every bead.
+  claim every method { keeps_history(old @mill.network, @mill.network) }
   // Once a pattern has been changed, it's free play for good.
   claim every method {
     @is_free_play or (not old @is_free_play and @mill.patterns() == (old @mill).patterns())

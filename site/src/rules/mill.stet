@@ -2,7 +2,7 @@
 // chooses among the network's moves, so nothing here can lose a bead or put one out of order.
 import random
 import ./beads { RibbonId, Run }
-import ./network { Network, Plan, has_passed_on }
+import ./network { Network, Plan, has_passed_on, keeps_history }
 import ./patterns { Pattern }
 import ./press { Kind, Press }
 import ./stretch { Stretch }
@@ -72,6 +72,8 @@ pub type Mill {
   claim every index, joint in @joints {
     joint.has_machine() or joint.is_loom() or @network.stretches[index].hopper is none
   }
+  // Its network is never swapped for another, which would lose every bead.
+  claim every method { keeps_history(old @network, @network) }
   // Only the player moves a press, or changes a pattern.
   claim every method except [set_press] { @presses() == (old self).presses() }
   claim every method except [set_pattern] { @patterns() == (old self).patterns() }

@@ -21,15 +21,17 @@ pub type Network { pub readonly stretches: List<Stretch>, pub readonly ribbons: 
     == @ribbons.sum(ribbon => ribbon.woven.size) + @stretches.sum(stretch => stretch.bead_count())
   // The track is never laid again, so no ribbon's route changes.
   claim every method { has_same_track(old self, self) }
-  // The record of what was sent is never rewritten, and cloth is never unpicked.
-  claim every method {
-    every id in 0..max_ribbons {
-      (was, now) = ((old @ribbons)[id], @ribbons[id])
-      now.sent.size >= was.sent.size
-        and now.sent[..was.sent.size] == was.sent
-        and now.woven.size >= was.woven.size
-    }
+  claim every method { keeps_history(old self, self) }
+
+// The record of what was sent is never rewritten, and cloth is never unpicked.
+pub spec fn keeps_history(before: Network, after: Network) -> Bool {
+  every id in 0..max_ribbons {
+    (was, now) = (before.ribbons[id], after.ribbons[id])
+    now.sent.size >= was.sent.size
+      and now.sent[..was.sent.size] == was.sent
+      and now.woven.size >= was.woven.size
   }
+}
 
 pub spec fn has_same_track(before: Network, after: Network) -> Bool {
   after.stretches.size == before.stretches.size
