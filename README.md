@@ -34,8 +34,9 @@ These are claims on the types Network, Stretch, Piece, Mill and Game, so no othe
 These are claims on single functions. That a game takes each step once a tick, and that the page shows the results, is only tested.
 - **A press counts the queue, and works out its wait, just as described above.**
 - **A folding press lets its run go when that wait is up, or when a piece arrives that can't join it.** It's never sooner, and it's only later if there's no room. Three or more beads leave as one token. An unfolding press lets out a bead whenever it has one and there's room.
-- **At a merge, a piece goes only when no other is crossing or has waited longer.** The front piece of a stretch is held up only by that, by the end of its stretch, or by a piece that it has caught up with.
-- **A spool sends only the next bead of its pattern,** and only while it's running.
+- **At a merge, a piece goes only when no other is crossing or has waited longer.** Two that reach the line within a tick of each other may go in either order. The front piece of a stretch is held up only by that, by the end of its stretch, or by a piece that it has caught up with.
+- **A spool sends only the next bead of its pattern,** and only while it's running. It sends one as soon as it's threaded and there's room, and threading takes 11 to 51 ticks.
+- **A loom takes the next bead as soon as it's free.**
 - **The ledger's four numbers are the real ones.** Two or more beads inside a press or a loom count as on a token.
 - **A game has a star for each goal that its measured rate meets,** and none in free play.
 

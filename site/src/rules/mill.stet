@@ -334,6 +334,15 @@ fn Joint.weave(edit self, edit network: Network, index: Size) -> Run? {
   require index < network.stretches.size
   claim has_passed_on(old network, network, index, result)
 
+  // A loom takes the next bead as soon as it's free, and is never busy for more than 26 ticks.
+  spec door = (old network).stretches[index]
+  spec next = if door.hopper is none { door.arrival() } else { door.hopper }
+  claim if old @busy <= 1 and next is some(run) {
+    result == (old network).outcome(index, run, :one_bead) and @busy <= 26
+  } else {
+    result is none and @busy == max(old @busy - 1, 0)
+  }
+
   if @busy > 0 { @busy -= 1 }
   if @busy > 0 { return none }
 
@@ -352,6 +361,16 @@ fn Mill.thread(edit self, ribbon: RibbonId) {
   claim @network.ribbons[ribbon].sent == sent
     or (@spools[ribbon].is_running
       and @network.ribbons[ribbon].sent == sent + [pattern[sent.size % pattern.size]])
+
+  // It sends one as soon as it's threaded and there's room, and the next takes 11 to 51 ticks.
+  spec was = (old @spools)[ribbon]
+  spec is_due = was.is_running and was.busy <= 1 and (old @network).has_room_at_spool(ribbon)
+  claim (@network.ribbons[ribbon].sent.size > sent.size) == is_due
+  claim if is_due {
+    11 <= @spools[ribbon].busy <= 51
+  } else {
+    @spools[ribbon].busy == max(was.busy - 1, 0)
+  }
 
   edit spool = @spools[ribbon]
   if spool.busy > 0 { spool.busy -= 1 }

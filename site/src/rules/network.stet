@@ -101,8 +101,16 @@ pub fn Network.first_stretch(self, ribbon: RibbonId) -> Size? {
   @next_stretch(@stretches.size, ribbon)
 }
 
+// Whether a bead from a ribbon's spool would be clear of the last piece on its track.
+pub spec fn Network.has_room_at_spool(self, ribbon: RibbonId) -> Bool {
+  first = @first_stretch(ribbon) else return false
+  last = @stretches[first].pieces.last() else return true
+  2 * last.at >= beads.bead_length + last.run.length()
+}
+
 // Sends one bead from a ribbon's spool, if there's room for it.
 pub fn Network.send(edit self, ribbon: RibbonId, color: Color) -> Bool {
+  claim result == (old self).has_room_at_spool(ribbon)
   claim @ribbons[ribbon].sent == old @ribbons[ribbon].sent + (if result { [color] } else { [] })
   claim every id in 0..max_ribbons { id == ribbon or @ribbons[id] == (old @ribbons)[id] }
 
