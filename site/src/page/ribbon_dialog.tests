@@ -60,3 +60,15 @@ test "a finger's tap on a spool opens the dialog, and doesn't also land on it" {
     tab.click("Done")
   }
 }
+
+test "a look at another pattern doesn't throw away a painting" {
+  set_time_limit(2m)
+  tab = open_page()
+  tab.press_in("Spool of round beads", "enter")
+  tab.click("gold")
+  tab.press_in("Bead 2, blue", "enter")
+  tab.click("Hearts")
+  expect not tab.is_visible("Bead 2, gold")
+  tab.click("Painting 1")
+  expect tab.is_visible("Bead 2, gold")
+}

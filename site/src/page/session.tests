@@ -141,3 +141,13 @@ test "stars are kept for the garden that earned them, and a worse game takes non
   expect tab.texts(css("[role=tab]")).map(label => label.contains("★★★"))
     == [false, false, true, false]
 }
+
+test "a look at another garden doesn't throw away the presses in this one" {
+  set_time_limit(2m)
+  tab = open_page()
+  for socket in ["Socket 3", "Socket 7"] { tab.press_in(socket, "enter") }
+  tab.press_in("Two Bridges", "right")
+  expect tab.has_text(css(".brief"), "Four ribbons share one bridge")
+  tab.press("left")
+  expect tab.texts(css(".hand")) == ["1 in hand"]
+}
