@@ -1,0 +1,58 @@
+import test_tabs { BrowserTab, css }
+import ../looking { open_page }
+
+with test_tabs
+
+// Each is something that a player may do in between, without meaning to lose any work.
+type Detour = reload | other_garden | other_pattern | other_painting
+
+fn go_on(tab: BrowserTab, detour: Detour) {
+  match detour {
+    :reload => tab.reload()
+    :other_garden => {
+      tab.click("The Island")
+      tab.press_in("Socket 2", "enter")
+      tab.click("Two Bridges")
+    }
+    :other_pattern | :other_painting => {
+      tab.press_in("Spool of round beads", "enter")
+      tab.click("Checks")
+      if detour == :other_painting { tab.press_in("Bead 1, violet", "enter") }
+      tab.click("Done")
+    }
+  }
+}
+
+// The first garden's presses, as their cards name them.
+fn presses(tab: BrowserTab) -> List<Text> {
+  var found = List<Text>()
+  for number in 1..=16 {
+    tab.focus("Socket {number}")
+    title = tab.texts(css(".spot-card h2"))[0]
+    if title.ends_with("press") { found.push("{title} in {number}") }
+  }
+
+  found
+}
+
+test "whatever the player does in between, their presses and their painting are still there" {
+  set_time_limit(5m)
+  tab = open_page()
+  tab.click("Pause")
+  for socket in ["Socket 1", "Socket 3"] { tab.press_in(socket, "enter") }
+  tab.click("Unfold")
+  tab.press_in("Socket 16", "enter")
+  placed = presses(tab)
+  expect placed.size == 4
+
+  tab.press_in("Spool of round beads", "enter")
+  tab.click("gold")
+  for bead in ["Bead 2, blue", "Bead 9, red"] { tab.press_in(bead, "enter") }
+  tab.click("Done")
+
+  for detour in [each(Detour.all), each(Detour.all)] { go_on(tab, detour) }
+  expect presses(tab) == placed
+  tab.press_in("Spool of round beads", "enter")
+  tab.click("Painting 1")
+  expect tab.is_visible("Bead 2, gold") and tab.is_visible("Bead 9, gold")
+}
