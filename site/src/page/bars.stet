@@ -93,7 +93,7 @@ pub view BottomBar() {
         aria-pressed={chimes.is_on}
         on.click={chimes.toggle()}
       />
-      <Control label="Start over" icon={icons.rotate_ccw} on.click={session.open(session.level)}/>
+      <Control label="Start over" icon={icons.rotate_ccw} on.click={session.start_over()}/>
       <Control
         label="How to play"
         icon={icons.circle_question_mark}

@@ -1,7 +1,12 @@
-// The stars that have been earned in each garden, which the browser keeps.
+// What the browser keeps of the player's work: the stars and the presses in each garden.
 import json { Json }
+import shading { vec2 }
 import storage
+import ../garden/gardens { Garden, Placement }
 import ../garden/levels { Level }
+import ../rules/press { Kind }
+
+// ## Stars
 
 type Stars = Int where 0 <= it <= 3
 
@@ -15,4 +20,28 @@ pub fn stars_in(level: Level) -> Int { @saved.value.stars.get(level.name) else 0
 
 pub fn record(level: Level, stars: Int) {
   @saved.change(it => it.stars[level.name] = max(it.stars.get(level.name) else 0, stars))
+}
+
+// ## Presses
+
+// A press is kept by its place, since a later release may number the sockets differently.
+data Placed { kind: Kind, x: F32, y: F32 }
+Placed is Json
+
+// The key is a level's name.
+data Layouts { presses: Map<Text, List<Placed>> = Map() }
+Layouts is Json
+
+live layouts = storage.slot("layouts", Layouts {})
+
+// A level's garden, which opens with the presses where the player left them.
+pub fn garden_as_left(level: Level) -> Garden {
+  kept = @layouts.value.presses.get(level.name) else return level.garden()
+  opening = kept.map(one => Placement { kind: one.kind, near: vec2(one.x, one.y) })
+  Garden { ..level.garden(), opening }
+}
+
+pub fn keep_presses(level: Level, placements: [Placement]) {
+  kept = placements.map(one => Placed { kind: one.kind, x: one.near.x, y: one.near.y })
+  @layouts.change(it => it.presses[level.name] = copy kept)
 }

@@ -56,3 +56,29 @@ test "whatever the player does in between, their presses and their painting are 
   tab.click("Painting 1")
   expect tab.is_visible("Bead 2, gold") and tab.is_visible("Bead 9, gold")
 }
+
+test "starting over forgets this garden's presses for good, and no other garden's" {
+  set_time_limit(2m)
+  tab = open_page()
+  tab.click("The Island")
+  tab.press_in("Socket 2", "enter")
+  tab.click("Two Bridges")
+  opening = presses(tab)
+  tab.press_in("Socket 3", "enter")
+  tab.click("Start over")
+  expect presses(tab) == opening
+  tab.reload()
+  expect presses(tab) == opening
+  tab.click("The Island")
+  expect tab.texts(css(".hand")) == ["5 in hand"]
+}
+
+test "saved presses that have been tampered with give no more than the garden's six" {
+  set_time_limit(2m)
+  tab = open_page()
+  many =
+    List.filled_by(30, k => `{"kind":"fold","x":` + "{k * 7 - 50}" + `,"y":` + "{k % 5 * 10}" + "}")
+  tab.store(:local, "layouts", `{"presses":{"two_bridges":[` + many.join(",") + "]}}")
+  tab.reload()
+  expect 3 < presses(tab).size <= 6
+}

@@ -14,7 +14,7 @@ import ./progress
 const tick_ms = 1000.0 / F64(ticks_per_second)
 
 pub var level = Level.two_bridges
-pub var game = Game(Level.two_bridges.garden())
+pub var game = Game(progress.garden_as_left(:two_bridges))
 pub var is_paused = Window.matches_media("(prefers-reduced-motion: reduce)")
 pub var is_fast = false
 pub var tool = Kind.fold
@@ -78,8 +78,13 @@ pub fn open(chosen: Level) {
   if chosen != @level { @shows_hints = false }
   (@pointed, @open_ribbon, @best) = (none, none, 0)
   @level = chosen
-  @game = Game(chosen.garden())
+  @game = Game(progress.garden_as_left(chosen))
   @viewport = opening_view(chosen)
+}
+
+pub fn start_over() {
+  progress.keep_presses(@level, @level.garden().opening)
+  open(@level)
 }
 
 pub fn toggle_pause() { @is_paused = not @is_paused }
@@ -96,7 +101,9 @@ pub fn look(moved: Viewport) { @viewport = moved }
 
 pub fn use(spot: Spot) {
   match spot {
-    :socket(index) => if not @game.toggle(index, @tool) {
+    :socket(index) => if @game.toggle(index, @tool) {
+      progress.keep_presses(@level, @game.placements())
+    } else {
       toasts.show("All your presses are out. Click one to take it back.")
     }
     :spool(ribbon) | :loom(ribbon) => (@open_ribbon, @pointed) = (ribbon, none)

@@ -80,6 +80,11 @@ pub fn Game.toggle(edit self, socket: Size, kind: Kind) -> Bool {
   true
 }
 
+pub fn Game.placements(self) -> List<Placement> {
+  @survey.sockets().filter_map(socket => @press_in(socket)
+    .map(kind => Placement { kind, near: @survey.joint_at(socket) }))
+}
+
 // The garden's known answer, as a socket for each press.
 pub fn Game.answer(self) -> List<(Size, Kind)> {
   @survey.garden.answer.map(placement => (@socket_for(placement), placement.kind))
