@@ -73,7 +73,9 @@ dialog.help { width: min(600px, 100vw - 16px); max-width: none; font-size: 14px;
 .bead-violet { --bead: #7b3fd4; }
 .bead-pink { --bead: #ff8fb8; }
 dialog.ribbon { width: min(760px, 100vw - 16px); max-width: none; font-size: 14px; }
-dialog header { display: flex; flex-wrap: wrap; align-items: center; gap: 8px 16px; }
+dialog.ribbon footer { margin-top: 0; }
+dialog footer p { flex-grow: 1; }
+dialog header, dialog footer { display: flex; flex-wrap: wrap; align-items: center; gap: 8px 16px; }
 dialog h2 { flex-grow: 1; font-size: 18px; color: var(--gilt); }
 .choices { display: grid; grid-template-columns: repeat(auto-fit, minmax(270px, 1fr)); gap: 22px; margin-block: 14px; }
 .motifs { display: grid; grid-template-columns: repeat(3, 1fr); gap: 10px; align-content: start; }
@@ -81,6 +83,9 @@ dialog h2 { flex-grow: 1; font-size: 18px; color: var(--gilt); }
 .motif svg { width: 100%; height: auto; border-radius: 6px; }
 .motif rect { fill: var(--bead); }
 .motif[aria-pressed=true] svg, .brushes [aria-pressed=true] { box-shadow: 0 0 0 2px #1c1411, 0 0 0 4px var(--gilt); }
+/* Its height is fixed, so that a new painting doesn't move the easel in the middle of a stroke. */
+.gallery { display: flex; align-items: center; gap: 12px; height: 84px; padding-inline: 5px; overflow: auto hidden; }
+.gallery .motif { flex: 0 0 64px; }
 .easel { display: grid; gap: 8px; align-content: start; }
 .easel button { min-height: 0; padding: 0; background: radial-gradient(circle at 35% 30%, #fff8 0 8%, #fff0 24%), var(--bead); }
 .brushes { display: flex; gap: 10px; margin-bottom: 4px; }

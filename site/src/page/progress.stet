@@ -1,9 +1,10 @@
-// What the browser keeps of the player's work: the stars and the presses in each garden.
+// What the browser keeps of the player's work: each garden's stars and presses, and the paintings.
 import json { Json }
 import shading { vec2 }
 import storage
 import ../garden/gardens { Garden, Placement }
 import ../garden/levels { Level }
+import ../rules/patterns { Pattern }
 import ../rules/press { Kind }
 
 // ## Stars
@@ -44,4 +45,27 @@ pub fn garden_as_left(level: Level) -> Garden {
 pub fn keep_presses(level: Level, placements: [Placement]) {
   kept = placements.map(one => Placed { kind: one.kind, x: one.near.x, y: one.near.y })
   @layouts.change(it => it.presses[level.name] = copy kept)
+}
+
+// ## Paintings
+
+data Gallery { paintings: List<Pattern> = [] }
+Gallery is Json
+
+live gallery = storage.slot("gallery", Gallery {})
+pub live paintings = @gallery.value.paintings
+
+// Painting on a painting changes it, and painting on any other pattern begins a new one.
+pub fn keep_painting(before: Pattern, after: Pattern) {
+  @gallery.change(it => {
+    if it.paintings.find(before) is some(index) {
+      it.paintings[index] = copy after
+    } else {
+      it.paintings.push(copy after)
+    }
+  })
+}
+
+pub fn forget_painting(painting: Pattern) {
+  @gallery.change(it => it.paintings.retain(other => other != painting))
 }

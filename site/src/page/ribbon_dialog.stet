@@ -4,6 +4,7 @@ import widgets/dialog
 import ../play/spots
 import ../rules/beads { Color, RibbonId }
 import ../rules/patterns { Motif, Pattern, cloth_width }
+import ./progress
 import ./session
 
 pub view RibbonDialog(ribbon: RibbonId) {
@@ -27,21 +28,39 @@ pub view RibbonDialog(ribbon: RibbonId) {
     <div class="choices">
       <div class="motifs">
         for motif in Motif.all {
-          <button
-            class="plain motif"
-            aria-label={motif.title}
-            aria-pressed={motif.pattern() == @pattern}
-            on.click={session.send(ribbon, motif.pattern())}
-          >
-            <Swatch pattern={motif.pattern()}/>
-            <span>{motif.title}</span>
-          </button>
+          <Choice ribbon={ribbon} title={motif.title} pattern={motif.pattern()}/>
         }
       </div>
-      <Easel pattern={@pattern} on.paint={session.send(ribbon, value)}/>
+      <Easel pattern={@pattern} on.paint={session.paint(ribbon, value)}/>
     </div>
-    <p class="muted">"Changing a pattern starts free play, which earns no stars."</p>
+    <div class="gallery" role="group" aria-label="Your paintings">
+      if progress.paintings.is_empty() { <p class="muted">"What you paint is kept here."</p> }
+      for index, painting in progress.paintings key index {
+        <Choice ribbon={ribbon} title="Painting {index + 1}" pattern={painting}/>
+      }
+    </div>
+    <footer>
+      <p class="muted">"Changing a pattern starts free play, which earns no stars."</p>
+      <button
+        disabled={not progress.paintings.has(@pattern)}
+        on.click={progress.forget_painting(@pattern)}
+      >
+        "Forget this painting"
+      </button>
+    </footer>
   </dialog.Dialog>
+}
+
+view Choice(ribbon: RibbonId, title: Str, pattern: Pattern) {
+  <button
+    class="plain motif"
+    aria-label={title}
+    aria-pressed={pattern == session.game.mill.spools[ribbon].pattern}
+    on.click={session.send(ribbon, pattern)}
+  >
+    <Swatch pattern={pattern}/>
+    <span>{title}</span>
+  </button>
 }
 
 view Swatch(pattern: Pattern) {

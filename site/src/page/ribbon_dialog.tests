@@ -28,6 +28,7 @@ test "a stroke across the easel paints the beads under it, and cuts their runs" 
   }
 
   tab.pointer_up()
+  expect tab.bounding_box(css(".cloth")) == cloth
   for label in ["Bead 2, gold", "Bead 13, gold", "Bead 24, gold"] { expect tab.is_visible(label) }
   expect tab.count(css(".cloth .bead-gold")) == 3
   expect tab.texts(css(".saving strong")) == ["51%"]
@@ -71,4 +72,22 @@ test "a look at another pattern doesn't throw away a painting" {
   expect not tab.is_visible("Bead 2, gold")
   tab.click("Painting 1")
   expect tab.is_visible("Bead 2, gold")
+}
+
+test "each painting is listed once however long it's worked on, and only the chosen one is forgotten" {
+  set_time_limit(2m)
+  tab = open_page()
+  tab.press_in("Spool of round beads", "enter")
+  expect tab.is_disabled("Forget this painting")
+  tab.click("gold")
+  for bead in ["Bead 1, blue", "Bead 2, blue"] { tab.press_in(bead, "enter") }
+  tab.click("Checks")
+  tab.press_in("Bead 3, violet", "enter")
+  expect tab.texts(css(".gallery .motif")) == ["Painting 1", "Painting 2"]
+
+  tab.click("Painting 1")
+  tab.click("Forget this painting")
+  expect tab.texts(css(".gallery .motif")) == ["Painting 1"]
+  tab.click("Painting 1")
+  expect tab.is_visible("Bead 1, violet") and tab.is_visible("Bead 3, gold")
 }

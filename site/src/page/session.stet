@@ -114,4 +114,9 @@ pub fn close_ribbon() { @open_ribbon = none }
 
 pub fn send(ribbon: RibbonId, pattern: Pattern) { @game.send(ribbon, pattern) }
 
+pub fn paint(ribbon: RibbonId, painted: Pattern) {
+  progress.keep_painting(@game.mill.spools[ribbon].pattern, painted)
+  @game.send(ribbon, painted)
+}
+
 pub fn set_running(ribbon: RibbonId, is_running: Bool) { @game.set_running(ribbon, is_running) }
