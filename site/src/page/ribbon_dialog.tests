@@ -91,3 +91,23 @@ test "each painting is listed once however long it's worked on, and only the cho
   tab.click("Painting 1")
   expect tab.is_visible("Bead 1, violet") and tab.is_visible("Bead 3, gold")
 }
+
+test "a right click on the easel paints nothing, and doesn't end the game for stars" {
+  set_time_limit(2m)
+  tab = open_page()
+  tab.press_in("Spool of round beads", "enter")
+  tab.right_click("Bead 2, blue")
+  expect tab.is_visible("Bead 2, blue") and not tab.has_text(css(".brief"), "free play")
+}
+
+test "a stroke that runs off the top of the easel stops painting" {
+  set_time_limit(2m)
+  tab = open_page()
+  tab.press_in("Spool of round beads", "enter")
+  tab.click("gold")
+  tab.point_at(css(".cloth"), 10.0, 10.0)
+  tab.pointer_down()
+  for x in [10.0, 100.0, 200.0] { tab.point_at(css(".cloth"), x, -30.0) }
+  tab.pointer_up()
+  expect tab.count(css(".cloth .bead-gold")) == 1
+}
