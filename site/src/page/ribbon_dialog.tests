@@ -1,3 +1,4 @@
+import random
 import shading
 import test_tabs { css, wait }
 import ../looking { click_at, open_page }
@@ -110,4 +111,26 @@ test "a stroke that runs off the top of the easel stops painting" {
   for x in [10.0, 100.0, 200.0] { tab.point_at(css(".cloth"), x, -30.0) }
   tab.pointer_up()
   expect tab.count(css(".cloth .bead-gold")) == 1
+}
+
+test "wherever a stroke wanders, it paints just the beads that it touches" {
+  set_time_limit(2m)
+  tab = open_page()
+  tab.press_in("Spool of round beads", "enter")
+  tab.click("gold")
+  cloth = tab.bounding_box(css(".cloth"))
+  var rng = random.new(each(1, 2, 3)), touched = Set<Int>()
+
+  // The cloth has ten columns, from right to left, and eleven rows.
+  for step in 0..20 {
+    (column, row) = if step == 0 { (5, 5) } else { (rng.between(-2, 11), rng.between(-2, 12)) }
+    (x, y) = ((9.5 - F64(column)) / 10, (F64(row) + 0.5) / 11)
+    tab.point_at(css(".cloth"), x * cloth.width, y * cloth.height)
+    if step == 0 { tab.pointer_down() }
+    if 0 <= column < 10 and 0 <= row < 11 { touched.add(column * 11 + row + 1) }
+  }
+
+  tab.pointer_up()
+  expect tab.count(css(".cloth .bead-gold")) == touched.size
+  for bead in touched { expect tab.is_visible("Bead {bead}, gold") }
 }
