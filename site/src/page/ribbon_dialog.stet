@@ -92,9 +92,13 @@ view Easel(pattern: Pattern, on.paint: Pattern) {
   }
 
   fn paint_under(event: PointerEvent) {
+    if not (@is_painting and 0 <= event.x <= event.width and 0 <= event.y <= event.height) {
+      return
+    }
+
     column = ((1 - event.x / event.width) * F64(@columns)).to_int_clamped(0, @columns - 1)
     row = (event.y / event.height * cloth_width).to_int_clamped(0, cloth_width - 1)
-    if @is_painting { paint(column * cloth_width + row) }
+    paint(column * cloth_width + row)
   }
 
   <div class="easel">
@@ -111,7 +115,7 @@ view Easel(pattern: Pattern, on.paint: Pattern) {
     <div
       class="cloth"
       on.pointerdown={
-        @is_painting = true
+        @is_painting = event.button == 0
         paint_under(event)
       }
       on.pointermove={paint_under(event)}
