@@ -62,3 +62,29 @@ test "the keyboard can find out what the first star takes" {
   test_tabs.wait(1s)
   expect tab.is_visible("900 beads a minute")
 }
+
+test "whichever spot has the focus is in view and clear of the bars, however far in the view is" {
+  set_time_limit(5m)
+  tab = open_page()
+  tab.click("Pause")
+  tab.click("The Delta")
+  (width, height) = each((390, 800), (920, 608))
+  tab.resize(width, height)
+  tab.scroll_by(css("canvas"), 0.0, -400.0)
+  panels = tab.bounding_boxes(css(".bar > .panel"))
+  tab.focus("Spool of round beads")
+  for _ in 0..tab.count(css(".marker")) {
+    spot = tab.bounding_box(css(".marker:focus"))
+    expect spot.x >= 0 and spot.x + spot.width <= F64(width)
+    expect spot.y >= 0 and spot.y + spot.height <= F64(height)
+    expect not panels.any(panel => panel.overlaps(spot))
+    tab.press("tab")
+  }
+}
+
+test "whatever has a tooltip can have the focus" {
+  set_time_limit(2m)
+  tab = open_page()
+  expect tab.count(css("[data-tip]")) > 0
+  expect tab.count(css("[data-tip]:not(button):not([tabindex='0'])")) == 0
+}
