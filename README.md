@@ -6,7 +6,7 @@ A garden of bead tracks, written in Stet and drawn in the browser by WebGPU. Spo
 - Weave enough beads a minute to earn three stars in each of four gardens. The bulb gives hints.
 - Click a spool to stop it, choose another pattern or paint your own. Changing a pattern starts free play, which earns no stars. Paintings are kept below the ready-made patterns, for any spool in any garden, until you forget them.
 - The browser keeps your stars and each garden's presses. When you come back, the presses are where you left them, and the spools are running their usual patterns. Start over puts the presses back as they first were.
-- Drag to look around, and scroll or pinch to zoom. Turn the sound on to hear each token as a note. Night falls every four minutes.
+- Drag to look around, and scroll or pinch to zoom. The arrow keys, + and - do the same, and Tab brings each spot into view. Turn the sound on to hear each token as a note. Night falls every four minutes.
 
 To run it, you need a browser that has WebGPU.
 

@@ -46,6 +46,7 @@ view Gauge() {
           class.met={index < session.best}
           style.left="{along_scale(goal, @goals)}%"
           role="img"
+          tabindex="0"
           aria-label="A star at {goal}"
           data-tip="{goal} beads a minute"
         >

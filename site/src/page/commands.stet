@@ -1,9 +1,18 @@
 // The keyboard's shortcuts, and the help sheet that lists them.
+import shading { vec2 }
 import widgets/dialog
 import widgets/shortcuts { Command }
 import ./session
 
-type Action = fold | unfold | pause | fast_forward | hints | help
+type Action =
+  | fold
+  | unfold
+  | pause
+  | fast_forward
+  | hints
+  | help
+  | look(across: F32, down: F32)
+  | zoom(F32)
 
 const commands: List<Command<Action>> = [
   Command { id: :fold, label: "Pick the folding press", keys: "f" },
@@ -11,6 +20,12 @@ const commands: List<Command<Action>> = [
   Command { id: :pause, label: "Pause or play", keys: "p" },
   Command { id: :fast_forward, label: "Fast forward", keys: "q" },
   Command { id: :hints, label: "Show or hide hints", keys: "h" },
+  Command { id: :look(-0.1, 0), label: "Look left", keys: "left" },
+  Command { id: :look(0.1, 0), label: "Look right", keys: "right" },
+  Command { id: :look(0, -0.1), label: "Look up", keys: "up" },
+  Command { id: :look(0, 0.1), label: "Look down", keys: "down" },
+  Command { id: :zoom(1.25), label: "Zoom in", keys: "plus" },
+  Command { id: :zoom(0.8), label: "Zoom out", keys: "-" },
   Command { id: :help, label: "How to play", keys: "?" },
 ]
 
@@ -28,6 +43,8 @@ pub fn press(event: KeyEvent) {
     :fast_forward => session.toggle_speed()
     :hints => session.toggle_hints()
     :help => open_help()
+    :look(across, down) => session.look(session.viewport.nudged(vec2(across, down), 1))
+    :zoom(factor) => session.look(session.viewport.nudged(vec2(0, 0), factor))
   }
 }
 

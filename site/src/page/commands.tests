@@ -39,7 +39,13 @@ test "the keys zoom and look around, as the wheel and a drag do" {
   tab = open_page()
   tab.focus("Socket 11")
   whole = tab.bounding_box("Socket 11")
-  for _ in 0..3 { tab.press("+") }
+
+  // `press` would take a plus for the joint in a chord such as "ctrl+z".
+  for _ in 0..3 {
+    tab.key_down("+")
+    tab.key_up("+")
+  }
+
   close = tab.bounding_box("Socket 11")
   expect close.width > whole.width * 1.3
   for (key, back) in [("right", "left"), ("down", "up")] {
@@ -87,4 +93,13 @@ test "whatever has a tooltip can have the focus" {
   tab = open_page()
   expect tab.count(css("[data-tip]")) > 0
   expect tab.count(css("[data-tip]:not(button):not([tabindex='0'])")) == 0
+}
+
+test "an arrow key on the tabs changes the garden, and doesn't also look around in it" {
+  set_time_limit(2m)
+  tab = open_page()
+  tab.resize(390, 800)
+  tab.press_in("Two Bridges", "right")
+  expect tab.has_text(css(".brief"), "Four ribbons share one bridge")
+  expect tab.bounding_box("Spool of round beads").x >= 0
 }

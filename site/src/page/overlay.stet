@@ -25,7 +25,7 @@ view Marker(spot: Spot) {
     style.left="{@at.x}px"
     style.top="{@at.y}px"
     style.width="{@size}px"
-    on.focus={session.point_at(spot)}
+    on.focus={session.focus_on(spot)}
     on.blur={session.point_at(none)}
     on.click={session.use(spot)}
   ></button>

@@ -97,6 +97,11 @@ pub fn pick_up(kind: Kind) { @tool = kind }
 
 pub fn point_at(spot: Spot?) { @pointed = spot }
 
+pub fn focus_on(spot: Spot) {
+  @pointed = spot
+  @viewport = @viewport.showing(spot.place(@game), spot.radius() + 1)
+}
+
 pub fn look(moved: Viewport) { @viewport = moved }
 
 pub fn use(spot: Spot) {

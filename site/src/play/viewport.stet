@@ -20,13 +20,28 @@ pub fn Viewport.moved(self, to: Vec2, shift: Vec2, zoom: F32) -> Viewport {
   Viewport { ..self, scale, middle: held - (to - @middle_pixel()) / scale }.confined()
 }
 
+// Zooms about the middle of the view, and looks across by this share of the window.
+pub fn Viewport.nudged(self, across: Vec2, zoom: F32) -> Viewport {
+  @moved(@middle_pixel(), -across * @window, zoom)
+}
+
+// Looks across just far enough to show all that's within `reach` of a place.
+pub fn Viewport.showing(self, place: Vec2, reach: F32) -> Viewport {
+  slack = (@room() / @scale / 2 - vec2(reach, reach)).max(Vec2.zero())
+  Viewport { ..self, middle: @middle.max(place - slack).min(place + slack) }.confined()
+}
+
 // Each way, the garden either fills the room between the bars or is in the middle of it.
 fn Viewport.confined(self) -> Viewport {
-  room = vec2(@window.x, @window.y - @bars().0 - @bars().1).max(vec2(100, 100))
+  room = @room()
   whole = min(room.x / @garden.x, room.y / @garden.y)
   scale = clamp(@scale, whole, max(whole, greatest_scale))
   margin = (room / scale).min(@garden) / 2
   Viewport { ..self, scale, middle: @middle.max(margin).min(@garden - margin) }
+}
+
+fn Viewport.room(self) -> Vec2 {
+  vec2(@window.x, @window.y - @bars().0 - @bars().1).max(vec2(100, 100))
 }
 
 // How much of the window the page's top and bottom bars cover, as style.css lays them out.
