@@ -1,4 +1,4 @@
-import test_tabs { BrowserTab, css }
+import test_tabs { BoundingBox, BrowserTab, css }
 import ../looking { open_page }
 
 with test_tabs
@@ -40,4 +40,23 @@ test "whatever the window's shape, the bars fit in it and cover no socket" {
       expect not sockets.any(socket => socket.overlaps(box))
     }
   }
+}
+
+fn earn_every_star(tab: BrowserTab) {
+  tab.store(:local, "progress", `{"stars":{"two_bridges":3,"confluence":3,"island":3,"delta":3}}`)
+  expect tab.texts(css(".earned")) == ["★★★", "★★★", "★★★", "★★★"]
+}
+
+fn is_in_window(box: BoundingBox, width: Int, height: Int) -> Bool {
+  box.x >= 0
+    and box.y >= 0
+    and box.x + box.width <= F64(width)
+    and box.y + box.height <= F64(height)
+}
+
+test "earning stars doesn't push the gauge out of the window" {
+  set_time_limit(2m)
+  tab = open_page()
+  earn_every_star(tab)
+  expect is_in_window(tab.bounding_box(css(".gauge")), 920, 608)
 }
