@@ -60,3 +60,20 @@ test "earning stars doesn't push the gauge out of the window" {
   earn_every_star(tab)
   expect is_in_window(tab.bounding_box(css(".gauge")), 920, 608)
 }
+
+test "at any width from a small phone's up, with stars or none, every control is in the window" {
+  set_time_limit(5m)
+  tab = open_page()
+  tab.click("Pause")
+  if each(false, true) { earn_every_star(tab) }
+
+  // These are each side of every width at which the styles change.
+  upright = [320, 360, 390, 480, 481, 700, 880].map(width => (width, width * 2))
+  sideways = [568, 640, 641, 740, 880, 881, 1000, 1100, 1101, 1280].map(width => (width, width / 2))
+  for (width, height) in upright + sideways {
+    tab.resize(width, height)
+    boxes = tab.bounding_boxes(css(".bar > .panel, .bar button, .goal, .earned:not(:empty)"))
+    expect boxes.size >= 19
+    expect (width, boxes.filter(box => not is_in_window(box, width, height))) == (width, [])
+  }
+}
