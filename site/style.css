@@ -25,10 +25,11 @@ h1 .blue { color: #86b4ff; }
 h1 .red { color: #ff8a80; }
 [role=tablist] { border: 0; box-shadow: none; white-space: nowrap; }
 
-.earned:empty { display: none; }
-.earned { margin-left: 3px; font-size: 11px; color: #ffd75e; }
+/* Stars sit above a tab's title and take no room, so that earning them moves nothing. */
+[role=tab] { position: relative; }
+.earned { position: absolute; inset: 0 0 auto; text-align: center; font-size: 10px; line-height: 1; color: #ffd75e; }
 
-.gauge { gap: 14px; white-space: nowrap; }
+.gauge { min-width: 0; gap: 14px; white-space: nowrap; }
 .rate, .hand { white-space: nowrap; color: #cdbfa5; font-size: 13px; }
 .rate strong, .hand strong { color: var(--gilt); font-size: 21px; font-variant-numeric: tabular-nums; }
 .scale { position: relative; width: clamp(110px, 15vw, 240px); height: 8px; border-radius: 4px; background: rgb(255 255 255 / 0.14); }
@@ -106,6 +107,15 @@ dialog h2 { flex-grow: 1; font-size: 18px; color: var(--gilt); }
   .bar.bottom { bottom: 4px; min-height: 0; }
   .panel { padding-block: 3px; }
   h1, .story { display: none; }
+}
+
+@media (max-width: 640px) and (orientation: landscape) {
+  [role=tablist] { gap: 8px; }
+  .top > .panel { gap: 8px; padding-inline: 8px; }
+}
+
+@media (max-width: 480px) and (orientation: portrait) {
+  [role=tablist] { gap: 10px; }
 }
 
 @media (max-width: 880px) and (orientation: portrait) {

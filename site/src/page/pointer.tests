@@ -1,5 +1,6 @@
+import shading
 import test_tabs { BoundingBox, BrowserTab, css }
-import ../looking { open_page }
+import ../looking { click_at, open_page }
 
 with test_tabs
 
@@ -64,8 +65,17 @@ test "earning stars doesn't push the gauge out of the window" {
 test "at any width from a small phone's up, with stars or none, every control is in the window" {
   set_time_limit(5m)
   tab = open_page()
+  if each(false, true) {
+    // A good player's rate has four digits, which widens the gauge.
+    for socket in ["Socket 3", "Socket 7"] { tab.press_in(socket, "enter") }
+    tab.click("Unfold")
+    click_at(tab, shading.vec2(53, 34))
+    tab.reload()
+    expect tab.has_text(css(".rate"), "1,")
+    earn_every_star(tab)
+  }
+
   tab.click("Pause")
-  if each(false, true) { earn_every_star(tab) }
 
   // These are each side of every width at which the styles change.
   upright = [320, 360, 390, 480, 481, 700, 880].map(width => (width, width * 2))
