@@ -151,3 +151,13 @@ test "a look at another garden doesn't throw away the presses in this one" {
   tab.press("left")
   expect tab.texts(css(".hand")) == ["1 in hand"]
 }
+
+test "a hint to take a press back says when the other kind has to be picked first" {
+  set_time_limit(2m)
+  tab = open_page()
+  tab.click("Unfold")
+  for socket in ["Socket 2", "Socket 4", "Socket 6"] { tab.press_in(socket, "enter") }
+  expect tab.texts(css(".hint")) == ["Take this back"]
+  tab.click("Fold")
+  expect tab.texts(css(".hint")) == ["Pick Unfold, then take this back"]
+}
