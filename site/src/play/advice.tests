@@ -4,15 +4,16 @@ test "from any arrangement, doing as the hints say leads to the answer" {
   var game = Game(each(Level.all).garden())
   wrong = each(Kind.all)
   for socket in game.survey.sockets().reversed() { _ = game.toggle(socket, wrong) }
-  for _ in 0..20 {
-    next = hint(game, :fold) else break
-    kind = match next.label {
-      "Fold here" => Kind.fold
-      "Pick Unfold, then click here" => Kind.unfold
-      else => game.press_in(next.socket) else panic("there's nothing to take back")
-    }
 
-    expect game.toggle(next.socket, kind)
+  // The player only picks another kind when they're told to, and each click does what was said.
+  var tool = each(Kind.all)
+  for _ in 0..20 {
+    next = hint(game, tool) else break
+    if next.label.starts_with("Pick Fold,") { tool = :fold }
+    if next.label.starts_with("Pick Unfold,") { tool = :unfold }
+    expect game.toggle(next.socket, tool)
+    expect game.press_in(next.socket)
+      == (if next.label.ends_with("back") { none } else { some(tool) })
   }
 
   expect hint(game, :fold) is none
