@@ -71,7 +71,7 @@ pub view Help() {
       </li>
       <li>
         <b>"Click"</b>
-        " a flagstone to place a press, a press to take it back, and a spool to change its ribbon. Drag to look around, and scroll or pinch to zoom."
+        " a flagstone to place a press, and a spool to change its ribbon. Click a press to take it back, or to swap it if you've picked the other kind. Drag to look around, and scroll or pinch to zoom."
       </li>
     </ul>
     <shortcuts.Sheet commands={commands}/>

@@ -109,7 +109,7 @@ pub fn use(spot: Spot) {
     :socket(index) => if @game.toggle(index, @tool) {
       progress.keep_presses(@level, @game.placements())
     } else {
-      toasts.show("All your presses are out. Click one to take it back.")
+      toasts.show("All your presses are out. To take one back, pick its kind and click it.")
     }
     :spool(ribbon) | :loom(ribbon) => (@open_ribbon, @pointed) = (ribbon, none)
   }

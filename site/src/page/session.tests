@@ -76,7 +76,7 @@ test "with no press in hand the player is told so, and can take one back" {
   set_time_limit(2m)
   tab = open_page()
   for socket in ["Socket 2", "Socket 3", "Socket 4"] { tab.press_in(socket, "enter") }
-  refusal = "All your presses are out. Click one to take it back."
+  refusal = "All your presses are out. To take one back, pick its kind and click it."
   expect not tab.is_visible(refusal)
   tab.press_in("Socket 6", "enter")
   expect tab.is_visible(refusal) and tab.is_visible("You have no press in hand.")

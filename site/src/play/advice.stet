@@ -16,12 +16,21 @@ pub fn hint(game: Game, tool: Kind) -> Hint? {
   spare = try game.survey.sockets().first_where(
     other => game.press_in(other) is not none and answer.all(wanted => wanted.0 != other)
   )
-  Hint { socket: spare, label: "Take this back" }
+  placed = game.press_in(spare) else panic("a spare press is in its socket")
+  Hint { socket: spare, label: recall(placed, tool) }
 }
 
 fn invitation(kind: Kind, tool: Kind) -> Text {
-  name = if kind == :fold { "Fold" } else { "Unfold" }
-  if kind == tool { "{name} here" } else { "Pick {name}, then click here" }
+  if kind == tool { "{name_of(kind)} here" } else { "Pick {name_of(kind)}, then click here" }
+}
+
+// A click with the other kind would swap the press, and not take it back.
+fn recall(kind: Kind, tool: Kind) -> Text {
+  if kind == tool { "Take this back" } else { "Pick {name_of(kind)}, then take this back" }
+}
+
+fn name_of(kind: Kind) -> Str {
+  if kind == :fold { "Fold" } else { "Unfold" }
 }
 
 // `best` is the most stars that this game has earned so far.
