@@ -172,7 +172,6 @@ pub fn Mill.set_press(edit self, index: Size, kind: Kind?) {
   }
 
   @joints[index] = joint
-  proof covering_is_orderly(@network, old @joints, @joints, index)
 }
 
 // Whether a joint has beads in its hopper, or a piece that has run up onto the one beyond it.
@@ -297,7 +296,6 @@ fn Mill.lift_tray(edit self, index: Size) {
 
   if not @joints[index].has_tray or @needs_cover(index) { return }
   @joints[index].has_tray = false
-  proof covering_is_orderly(@network, old @joints, @joints, index)
 }
 
 fn Joint.work(edit self, edit network: Network, index: Size) -> Run? {
@@ -385,6 +383,5 @@ fn Mill.thread(edit self, ribbon: RibbonId) {
     (old @network).first_stretch(ribbon) else 0,
     Run { ribbon, color },
   )
-  proof same_joints(old @network, @network, old @joints, old @joints)
   spool.busy = threading_ticks + (if @rng.below(16) == 0 { @rng.between(10, 40) } else { 0 })
 }

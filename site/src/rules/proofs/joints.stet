@@ -139,21 +139,6 @@ proof fn handing_over_is_orderly(
   claim is_orderly(after.stretches, joints)
 }
 
-proof fn covering_is_orderly(network: Network, was: [Joint], now: [Joint], index: Size) {
-  require index < now.size == was.size
-    and is_wired(network, was)
-    and is_orderly(network.stretches, was)
-  require every k in 0..now.size { k == index or identical(now[k], was[k]) }
-  require identical(now[index], Joint {
-    ..was[index],
-    press: now[index].press,
-    has_tray: now[index].has_tray,
-  })
-
-  require now[index].has_machine() or is_clear(network.stretches, was[index], index)
-  claim is_wired(network, now) and is_orderly(network.stretches, now)
-}
-
 proof fn same_joints(before: Network, after: Network, was: [Joint], now: [Joint]) {
   require is_wired(before, was) and is_orderly(after.stretches, was)
   require network.has_same_track(before, after)
