@@ -165,13 +165,9 @@ pub fn Joint.is_merge(self) -> Bool { not @rivals.is_empty() }
 pub fn Mill.set_press(edit self, index: Size, kind: Kind?) {
   require @joints[index].leg.has_socket
 
-  joint = Joint {
-    ..@joints[index],
-    press: kind.map(chosen => Press(chosen, @network, index)),
-    has_tray: kind is none and @needs_cover(index),
-  }
-
-  @joints[index] = joint
+  has_tray = kind is none and @needs_cover(index)
+  @joints[index].press = kind.map(chosen => Press(chosen, @network, index))
+  @joints[index].has_tray = has_tray
 }
 
 // Whether a joint has beads in its hopper, or a piece that has run up onto the one beyond it.
