@@ -14,6 +14,12 @@ To run it, you need a browser that has WebGPU.
     stet prove
     stet test     # needs Chromium, and takes a few minutes
 
+## Open questions
+The spec doesn't settle these.
+- **Should a star take a whole minute's weaving?** The rate is the last 20 seconds' beads times three, and a star is kept once that touches its goal. The hints' answer earns all three within about 90 seconds, but over twenty minutes it averages 1,021 in The Island, whose goal is 1,040, and 697 in The Confluence, whose goal is 700. A longer window would need lower goals.
+- **Should stopping a spool start free play?** It doesn't, and The Confluence's three stars can be earned with one loom idle.
+- **Is a pair of beads inside a machine loose?** The ledger counts them as on a token, though the window shows two beads. The ledger also has a fourth number, for beads that are already woven.
+
 ## The rules
 A loose bead takes one bead's length of track. A token takes 2.2, or 2.8 if its count has two digits, and counts up to 99. So a pair is never folded. A bridge is about a third as fast as other track. A loom can pick a token apart by itself, but slowly.
 
@@ -37,9 +43,10 @@ These are claims on single functions. That a game takes each step once a tick, a
 - **A folding press lets its run go when that wait is up, or when a piece arrives that can't join it.** It's never sooner, and it's only later if there's no room. Three or more beads leave as one token. An unfolding press lets out a bead whenever it has one and there's room.
 - **At a merge, a piece goes only when no other is crossing or has waited longer.** Two that reach the line within a tick of each other may go in either order. The front piece of a stretch is held up only by that, by the end of its stretch, or by a piece that it has caught up with.
 - **A spool sends only the next bead of its pattern,** and only while it's running. It sends one as soon as it's threaded and there's room, and threading takes 11 to 51 ticks.
-- **A loom takes the next bead as soon as it's free.**
+- **A loom takes the next bead as soon as it's free,** which is within 26 ticks of the last.
+- **A tray goes as soon as it's empty and the pieces in it are apart.**
 - **The ledger's four numbers are the real ones.** Two or more beads inside a press or a loom count as on a token.
-- **A game has a star for each goal that its measured rate meets,** and none in free play.
+- **A game has a star for each goal that its measured rate meets,** and none in free play. That needs a garden's goals to rise, which is tested.
 
 The proofs say nothing of a call that panics or never ends.
 
@@ -47,14 +54,16 @@ The proofs say nothing of a call that panics or never ends.
 The proof about overlaps needs every stretch to be at least 2.9 beads long, no socket at a merge, and no spool that feeds the middle of another track. A layout that breaks one of those panics, and the tests open all four.
 
 ### Only tested
-- Traffic keeps moving, and everything that's sent arrives in the end. That's tried on all four gardens, with random presses, patterns and stops.
+- Traffic keeps moving from end to end, and everything that's sent arrives in the end. That's tried on all four gardens, with random presses, patterns and stops.
 - Busy tracks take strict turns at a merge, and pieces don't overlap on the two branches of a fork.
 - The speeds of tracks and looms, the measuring of the rate, and the page's sixty ticks a second.
 - A press's card and dial give the wait that it really keeps.
 - Each garden's three stars can be earned, and a worse game takes no saved star away.
-- The picture matches the rules. Tests open the page on a software GPU, and look for the beads, tokens and their numerals, presses, dials, spools, cloth, tracks, scenery and nightfall. Others run the shaders on the CPU for every count of token, or read the page's text.
+- Presses and paintings outlast a reload, another garden and another pattern.
+- The keyboard can reach and see every spot, and the controls fit windows from 320 pixels wide.
+- The picture matches the rules, and shows every bead that's on its way. Tests open the page on a software GPU, and look for the beads, tokens and their numerals, presses, trays, dials, spools, cloth, tracks, scenery and nightfall. Others run the shaders on the CPU for every count of token, or read the page's text.
 
-It hasn't been run on a real GPU or a real phone, and nobody has listened to the sound. A game keeps the color of every bead that it has sent, so its memory grows slowly until you start over.
+It hasn't been run on a real GPU or a real phone, and nobody has listened to the sound. A game keeps the color of every bead that it has sent, so its memory grows by about 0.6 MB an hour until you start over.
 
 ## The code
 | In site/src | |
@@ -63,6 +72,6 @@ It hasn't been run on a real GPU or a real phone, and nobody has listened to the
 | garden/ | The four layouts, and the survey that finds their bridges and sockets. |
 | play/ | A game: the hand of presses, goals, hints and what the page says. |
 | draw/ | The shaders, from scene.stet down. There are no images or fonts in the picture. |
-| page/ | The controls, and the state that's on the screen. |
+| page/ | The controls, the state that's on the screen, and what the browser keeps. |
 
 The page uses Stet's look, icons, tabs, dialog, toasts, tooltips, shortcuts and extra/gestures. It leaves extra/zoomable, which scales markup: here the GPU has to redraw the garden sharply at each zoom, and beyond its edges.
