@@ -6,7 +6,8 @@ A garden of bead tracks, written in Stet and drawn in the browser by WebGPU. Spo
 - Weave enough beads a minute to earn three stars in each of four gardens. The bulb gives hints.
 - Click a spool to stop it, choose another pattern or paint your own. Changing a pattern starts free play, which earns no stars. Paintings are kept below the ready-made patterns, for any spool in any garden, until you forget them.
 - The browser keeps your stars and each garden's presses. When you come back, the presses are where you left them, and the spools are running their usual patterns. Start over puts the presses back as they first were.
-- Drag to look around, and scroll or pinch to zoom. The arrow keys, + and - do the same, and Tab brings each spot into view. Turn the sound on to hear each token as a note. Night falls every four minutes.
+- Drag to look around, and scroll or pinch to zoom. The arrow keys, + and - do the same, and Tab brings each spot into view. Once any of those has moved the view, resizing the window keeps your zoom and the place that's midway between the bars, as far as the limits on zooming and dragging allow. Until then it fits the garden. Opening a garden or starting over resets the view.
+- Turn the sound on to hear each token as a note. Night falls every four minutes.
 
 To run it, you need a browser that has WebGPU.
 
@@ -60,6 +61,7 @@ The proof about overlaps needs every stretch to be at least 2.9 beads long, no s
 - A press's card and dial give the wait that it really keeps.
 - Each garden's three stars can be earned, and a worse game takes no saved star away.
 - Presses and paintings outlast a reload, another garden and another pattern.
+- A resize keeps a view that the player has moved, by any means, and fits one that they haven't.
 - The keyboard can reach and see every spot, and the controls fit windows from 320 pixels wide.
 - The picture matches the rules, and shows every bead that's on its way. Tests open the page on a software GPU, and look for the beads, tokens and their numerals, presses, trays, dials, spools, cloth, tracks, scenery and nightfall. Others run the shaders on the CPU for every count of token, or read the page's text.
 

@@ -1,5 +1,5 @@
 // The game that's on the screen, and all that the player can do to it.
-import shading { vec2 }
+import shading { Vec2, vec2 }
 import widgets/toasts
 import ../garden/levels { Level }
 import ../play/game { Game }
@@ -33,15 +33,20 @@ pub var open_ribbon: RibbonId? = none
 
 pub var viewport = opening_view(Level.two_bridges)
 
-fn opening_view(shown: Level) -> Viewport {
+// Whether the player has zoomed or looked around since the garden opened.
+var has_looked = false
+
+fn window_size() -> Vec2 {
   (width, height) = Window.size()
-  Viewport.opening(shown.garden().size, vec2(F32(width), F32(height)))
+  vec2(F32(width), F32(height))
 }
+
+fn opening_view(shown: Level) -> Viewport { Viewport.opening(shown.garden().size, window_size()) }
 
 task follow_window {
   loop {
     await Window.wait_for(["resize"])
-    @viewport = opening_view(@level)
+    @viewport = if @has_looked { @viewport.resized(window_size()) } else { opening_view(@level) }
   }
 }
 
@@ -79,7 +84,7 @@ pub fn open(chosen: Level) {
   (@pointed, @open_ribbon, @best) = (none, none, 0)
   @level = chosen
   @game = Game(progress.garden_as_left(chosen))
-  @viewport = opening_view(chosen)
+  (@viewport, @has_looked) = (opening_view(chosen), false)
 }
 
 pub fn start_over() {
@@ -99,10 +104,14 @@ pub fn point_at(spot: Spot?) { @pointed = spot }
 
 pub fn focus_on(spot: Spot) {
   @pointed = spot
-  @viewport = @viewport.showing(spot.place(@game), spot.radius() + 1)
+  look(@viewport.showing(spot.place(@game), spot.radius() + 1))
 }
 
-pub fn look(moved: Viewport) { @viewport = moved }
+// It isn't looking around if nothing moves, as when the focus goes to a spot that's in view.
+pub fn look(moved: Viewport) {
+  if moved.has_moved_from(@viewport) { @has_looked = true }
+  @viewport = moved
+}
 
 pub fn use(spot: Spot) {
   match spot {

@@ -31,6 +31,14 @@ pub fn Viewport.showing(self, place: Vec2, reach: F32) -> Viewport {
   Viewport { ..self, middle: @middle.max(place - slack).min(place + slack) }.confined()
 }
 
+// The same zoom and the same middle in another window, as far as the limits allow.
+pub fn Viewport.resized(self, window: Vec2) -> Viewport { Viewport { ..self, window }.confined() }
+
+// Rounding can shift a view that's at its limits, but by far less than a hundredth of a pixel.
+pub fn Viewport.has_moved_from(self, before: Viewport) -> Bool {
+  @scale != before.scale or (@middle - before.middle).length() * @scale > 0.01
+}
+
 // Each way, the garden either fills the room between the bars or is in the middle of it.
 fn Viewport.confined(self) -> Viewport {
   room = @room()
