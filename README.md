@@ -15,18 +15,20 @@ To run it, you need a browser that has WebGPU.
     stet prove
     stet test     # needs Chromium, and takes a few minutes
 
-## Open questions
-The spec doesn't settle these.
-- **Should a star take a whole minute's weaving?** The rate is the last 20 seconds' beads times three, and a star is kept once that touches its goal. The hints' answer earns all three within about 90 seconds, but over twenty minutes it averages 1,021 in The Island, whose goal is 1,040, and 697 in The Confluence, whose goal is 700. A longer window would need lower goals.
-- **Should stopping a spool start free play?** It doesn't, and The Confluence's three stars can be earned with one loom idle.
-- **Is a pair of beads inside a machine loose?** The ledger counts them as on a token, though the window shows two beads. The ledger also has a fourth number, for beads that are already woven.
-
 ## The rules
 A loose bead takes one bead's length of track. A token takes 2.2, or 2.8 if its count has two digits, and counts up to 99. So a pair is never folded. A bridge is about a third as fast as other track. A loom can pick a token apart by itself, but slowly.
 
 A folding press waits 0.25 seconds for a run to go on, and 0.15 more for each piece that's held up beyond it, up to 2.5. That's any piece that's slowed or standing, even at the door of a loom or a press. It counts them along its run's own route, on every stretch that begins less than 30 beads away. While it's empty, it shows the longest queue that its next run could meet. At a merge, pieces wait with their noses 1.5 beads short of it.
 
 A press that's taken back is in your hand at once. It leaves a gray tray, from which its beads roll on loose, and which goes when it's clear.
+
+**A star takes a whole minute.** The gauge's number and bar are the beads woven in the last 60 seconds of play, brought up to date once a second. A star is earned when that number meets its goal, even exactly. The time that a garden runs before it opens counts. The smaller figure, marked "just now", is the last 20 seconds' beads times three, and earns nothing.
+
+**Stopping a spool holds back stars,** but doesn't start free play. No star is earned while any spool is stopped, or until the gauge's whole minute has had every spool running. That's 60 seconds of play, and up to one more until the gauge is next brought up to date. Paused time counts neither way, so a spool that's stopped and started within one pause costs nothing. A spool that's waiting behind a queue is running. Meanwhile the gauge goes on measuring, and the line of advice says that a spool is stopped or how many seconds are left, unless it's free play or all three stars are earned.
+
+**A pair inside a machine is loose.** The window of a press, a tray or a loom shows it as two beads, and the ledger counts it so. Three or more count as on a token. The ledger's fourth number is the beads that are already woven.
+
+The owner accepts that a game's memory grows, and that a layout which no player can make panics. Tests are enough for traffic that keeps moving, and for the branches of a fork.
 
 ### Proved of every game
 These are claims on the types Network, Stretch, Piece, Mill and Game, so no other code can break them.
