@@ -48,7 +48,7 @@ These are claims on single functions. That a game takes each step once a tick, a
 - **A spool sends only the next bead of its pattern,** and only while it's running. It sends one as soon as it's threaded and there's room, and threading takes 11 to 51 ticks.
 - **A loom takes the next bead as soon as it's free,** which is within 26 ticks of the last.
 - **A tray goes as soon as it's empty and the pieces in it are apart.**
-- **The ledger's four numbers are the real ones.** Two or more beads inside a press or a loom count as on a token.
+- **The ledger's four numbers are the real ones.** One or two beads inside a press, a tray or a loom are loose, and more are on a token.
 - **A game has a star for each goal that its measured rate meets,** and none in free play. That needs a garden's goals to rise, which is tested.
 
 The proofs say nothing of a call that panics or never ends.
@@ -65,7 +65,7 @@ The proof about overlaps needs every stretch to be at least 2.9 beads long, no s
 - Presses and paintings outlast a reload, another garden and another pattern.
 - A resize keeps a view that the player has moved, by any means, and fits one that they haven't.
 - The keyboard can reach and see every spot, and the controls fit windows from 320 pixels wide.
-- The picture matches the rules, and shows every bead that's on its way. Tests open the page on a software GPU, and look for the beads, tokens and their numerals, presses, trays, dials, spools, cloth, tracks, scenery and nightfall. Others run the shaders on the CPU for every count of token, or read the page's text.
+- The picture matches the rules, and shows every bead that's on its way, loose or on a token just as the ledger counts it. Tests open the page on a software GPU, and look for the beads, tokens and their numerals, presses, trays, dials, spools, cloth, tracks, scenery and nightfall. Others run the shaders on the CPU for every count of token, or read the page's text.
 
 It hasn't been run on a real GPU or a real phone, and nobody has listened to the sound. A game keeps the color of every bead that it has sent, so its memory grows by about 0.6 MB an hour until you start over.
 

@@ -1,6 +1,7 @@
 import ../garden/gardens { Garden }
 import ../garden/levels { Level }
 import ../play/spots { Spot }
+import ../rules/ledger { Ledger }
 import ../rules/overlap { Meeting, Neighbor }
 import ../rules/press { Kind }
 import ./looms
@@ -36,6 +37,30 @@ fn beads_shown(game: Game) -> Int {
   pieces.sprites(game).sum(sprite => Int(sprite.look.count))
     + machines(game).sum(machine => Int(machine.held.count))
     + looms.looms(game, true).sum(loom => Int(loom.held.count))
+}
+
+// Whether a window's shader paints a token, which is wider than a bead and has no waist as a pair
+// has.
+fn shows_token(held: Look) -> Bool {
+  [vec2(0.8, 0), vec2(0, 0.6)].all(at => {
+    var coat = Paint(at, vec2(1, 0), 0.01)
+    held.paint_in_window(edit coat, at)
+    coat.color.a > 0.5
+  })
+}
+
+// How many of the beads in the picture are on tokens.
+fn beads_shown_on_tokens(game: Game) -> Int {
+  windows =
+    machines(game).map(machine => machine.held) + looms.looms(game, true).map(loom => loom.held)
+  tokens = pieces.sprites(game).map(sprite => sprite.look).filter(look => look.length > 1)
+    + windows.filter(shows_token)
+  tokens.sum(look => Int(look.count))
+}
+
+fn expect_ledger_to_match_picture(game: Game) {
+  (ledger, on_tokens) = (Ledger.of(game.mill.network), beads_shown_on_tokens(game))
+  expect (ledger.loose, ledger.folded) == (beads_shown(game) - on_tokens, on_tokens)
 }
 
 fn beads_on_the_way(game: Game) -> Int {
@@ -88,8 +113,31 @@ test "however presses come and go, the picture has every bead, and no two pieces
     _ = game.toggle(sockets[click.socket % sockets.size], click.kind)
     for _ in 0..=click.ticks_after / 8 {
       expect beads_shown(game) == beads_on_the_way(game)
+      expect_ledger_to_match_picture(game)
       expect overlap_in_view(game, meetings) == none
       for _ in 0..8 { game.step() }
     }
   }
+}
+
+test "the ledger agrees with the picture while a pair is in a press, a tray or a loom" {
+  var game = Game(Level.two_bridges.garden()), models = Set<Model>(), in_looms = 0
+  while game.seconds() < 60 {
+    game.step()
+
+    // After half a minute, each press is taken back as soon as it holds a pair.
+    for socket in game.survey.sockets() {
+      kind = game.press_in(socket) else continue
+      held = game.mill.network.stretches[socket].hopper
+      if game.seconds() > 30 and held?.count == 2 { expect game.toggle(socket, kind) }
+    }
+
+    expect_ledger_to_match_picture(game)
+    in_looms += looms.looms(game, true).count(loom => loom.held.count == 2)
+    for machine in machines(game) {
+      if machine.held.count == 2 { models.add(machine.model) }
+    }
+  }
+
+  expect models.size == 3 and in_looms > 0
 }

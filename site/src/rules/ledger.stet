@@ -3,8 +3,8 @@ import ./beads { Run }
 import ./network { Network }
 import ./stretch { Stretch }
 
-// `folded` is the sum of the counts on the tokens. A run of two or more in a hopper is a token in
-// the making, or in the unmaking, and is counted as one.
+// `folded` is the sum of the counts on the tokens. A run of three or more in a hopper is a token in
+// the making, or in the unmaking, and is counted as one. A pair there is two loose beads.
 pub data Ledger { sent: Int, loose: Int, folded: Int, woven: Int }
 
 pub fn Ledger.of(network: Network) -> Ledger {
@@ -29,12 +29,13 @@ pub fn Ledger.of(network: Network) -> Ledger {
   }
 }
 
-// How many beads on a stretch are on their own, whether on its track or in its hopper.
+// How many beads on a stretch are loose: those on their own on its track, and one or two in its
+// hopper.
 spec fn loose_on(stretch: Stretch) -> Int {
   stretch.pieces.count(piece => piece.run.count == 1)
-    + (if stretch.hopper?.count == 1 { 1 } else { 0 })
+    + (if stretch.hopper is some(held) and held.count <= 2 { held.count } else { 0 })
 }
 
 fn count_in(run: Run, edit loose: Int, edit folded: Int) {
-  if run.count == 1 { loose += 1 } else { folded += run.count }
+  if run.count < 3 { loose += run.count } else { folded += run.count }
 }
