@@ -3,7 +3,7 @@
 A garden of bead tracks, written in Stet and drawn in the browser by WebGPU. Spools send patterned ribbons over narrow bridges to looms, which weave whatever arrives. A token saying seven blue takes less room than seven blue beads, so you have a few presses that fold runs into tokens and unfold them again. Merges interleave ribbons and break up their runs, so where you put a press matters.
 
 - Click a flagstone to place a press, and click the press to take it back, or to swap it if you've picked the other kind. Point at one to see what it holds and how long it will wait.
-- Weave enough beads a minute to earn three stars in each of four gardens. The bulb gives hints.
+- Weave enough beads in a whole minute to earn three stars in each of four gardens. The bulb gives hints.
 - Click a spool to stop it, choose another pattern or paint your own. Changing a pattern starts free play, which earns no stars. Paintings are kept below the ready-made patterns, for any spool in any garden, until you forget them.
 - The browser keeps your stars and each garden's presses. When you come back, the presses are where you left them, and the spools are running their usual patterns. Start over puts the presses back as they first were.
 - Drag to look around, and scroll or pinch to zoom. The arrow keys, + and - do the same, and Tab brings each spot into view. Once any of those has moved the view, resizing the window keeps your zoom and the place that's midway between the bars, as far as the limits on zooming and dragging allow. Until then it fits the garden. Opening a garden or starting over resets the view.

@@ -74,7 +74,7 @@ fn confluence() -> Garden {
       line([1], [(74, 12), (80, 18), (88, 18)]),
     ],
     presses: 5,
-    goals: [400, 560, 700],
+    goals: [400, 560, 690],
     answer: [fold(21, 7), fold(22, 30), fold(32, 43), unfold(81, 44), unfold(81, 31)],
   }
 }
@@ -106,7 +106,7 @@ fn island() -> Garden {
       line([3], [(88, 39), (94, 45), (100, 45)]),
     ],
     presses: 6,
-    goals: [700, 900, 1040],
+    goals: [700, 900, 1000],
     answer: [fold(15, 8), fold(15, 18), fold(15, 34), fold(49, 45), unfold(84, 13), unfold(84, 39)],
   }
 }
@@ -138,7 +138,7 @@ fn delta() -> Garden {
       line([4], [(93, 46), (99, 52), (106, 52)]),
     ],
     presses: 7,
-    goals: [850, 1100, 1270],
+    goals: [850, 1100, 1250],
     answer: [
       fold(22, 32), fold(22, 18), fold(17, 41), fold(15, 52), fold(30, 12), unfold(89, 23),
       unfold(88, 46),

@@ -63,3 +63,6 @@ test "a garden's goals rise, and its answer takes no more presses than the playe
   expect 0 < garden.goals[0] < garden.goals[1] < garden.goals[2]
   expect garden.opening.size <= garden.answer.size <= garden.presses
 }
+
+expect Level.all.map(level => level.garden().goals)
+  == [[900, 1000, 1120], [400, 560, 690], [700, 900, 1000], [850, 1100, 1250]]

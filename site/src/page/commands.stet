@@ -70,6 +70,10 @@ pub view Help() {
         <b>"Unfold"</b>" turns tokens back into beads. A loom can do that by hand, but slowly."
       </li>
       <li>
+        <b>"Stars"</b>
+        " go by the beads woven in the last 60 seconds of play, which is the gauge's large number."
+      </li>
+      <li>
         <b>"Click"</b>
         " a flagstone to place a press, and a spool to change its ribbon. Click a press to take it back, or to swap it if you've picked the other kind. Drag to look around, and scroll or pinch to zoom."
       </li>

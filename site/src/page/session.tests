@@ -109,6 +109,18 @@ test "another garden has its own presses, goals and advice" {
   expect tab.has_text(css(".brief"), "Four ribbons share one bridge")
 }
 
+test "The Island reads 480 from its first frame, and earns nothing by itself" {
+  set_time_limit(2m)
+  tab = open_page()
+  tab.click("The Island")
+  for goal in [700, 900, 1000] { expect tab.is_visible("A star at {goal}") }
+  tab.click("Fast forward")
+  for _ in 0..20 {
+    expect tab.texts(css(".rate")) == ["480 beads a minute"] and tab.count(css(".goal.met")) == 0
+    wait(1s)
+  }
+}
+
 test "a newcomer is shown where to put each press, and can turn that off" {
   set_time_limit(2m)
   tab = open_page()

@@ -1,9 +1,25 @@
 import ../garden/levels { Level }
 import ../rules/overlap
 import ../rules/patterns { Motif }
+import ./spots { Spot }
 
 fn run_for(edit game: Game, seconds: Int) {
   for _ in 0..seconds * ticks_per_second { game.step() }
+}
+
+fn most_stars_in(edit game: Game, seconds: Int) -> Int {
+  var best = 0
+  for _ in 0..seconds * ticks_per_second {
+    game.step()
+    best = max(best, game.stars())
+  }
+
+  best
+}
+
+fn socket_numbered(game: Game, number: Int) -> Size {
+  game.survey.sockets().first_where(socket => Spot.socket(socket).name(game) == "Socket {number}")
+    else panic("no such socket")
 }
 
 fn place_answer(edit game: Game) {
@@ -35,13 +51,37 @@ test "a garden earns no star as it opens, and all three with its answer" {
   }
 
   place_answer(edit game)
-  var best = 0
-  for _ in 0..90 {
-    run_for(edit game, 1)
-    best = max(best, game.stars())
+  expect most_stars_in(edit game, 150) == 3
+}
+
+test "the hints' answer earns all three stars from the moment that a garden opens, too" {
+  set_time_limit(2m)
+  var game = Game(each(Level.all).garden())
+  for (socket, kind) in game.answer() {
+    if game.press_in(socket) != kind { expect game.toggle(socket, kind) }
   }
 
-  expect best == 3
+  expect most_stars_in(edit game, 150) == 3
+}
+
+test "in The Confluence, a lucky twenty seconds doesn't earn the third star" {
+  set_time_limit(2m)
+  var game = Game(Level.confluence.garden()), best = 0, luckiest = 0
+  for number in [2, 10, 14] { expect game.toggle(socket_numbered(game, number), :fold) }
+  expect game.toggle(socket_numbered(game, 18), :unfold)
+  for _ in 0..600 {
+    best = max(best, most_stars_in(edit game, 1))
+    luckiest = max(luckiest, game.meter.rate_just_now())
+    expect game.meter.beads_a_minute() < 690
+  }
+
+  expect best == 2 and luckiest >= 690
+}
+
+test "a minute that meets a goal exactly earns its star" {
+  island = Level.island.garden()
+  game = Game(Garden { ..island, goals: [479, 480, 481] })
+  expect game.meter.beads_a_minute() == 480 and game.stars() == 2
 }
 
 test "an easier ribbon is woven like any other, but earns no stars" {
