@@ -22,7 +22,7 @@ A folding press waits 0.25 seconds for a run to go on, and 0.15 more for each pi
 
 A press that's taken back is in your hand at once. It leaves a gray tray, from which its beads roll on loose, and which goes when it's clear.
 
-**A star takes a whole minute.** The gauge's number and bar are the beads woven in the last 60 seconds of play, brought up to date once a second. A star is earned when that number meets its goal, even exactly. The time that a garden runs before it opens counts. The smaller figure, marked "just now", is the last 20 seconds' beads times three, and earns nothing.
+**A star takes a whole minute.** The gauge's number and bar are the beads woven in the last 60 seconds of play, brought up to date once a second. A star is earned when that number meets its goal, even exactly. The time that a garden runs before it opens counts. The smaller figure, marked as the rate just now, is the last 20 seconds' beads times three, and earns nothing.
 
 **Stopping a spool holds back stars,** but doesn't start free play. No star is earned while any spool is stopped, or until the gauge's whole minute has had every spool running. That's 60 seconds of play, and up to one more until the gauge is next brought up to date. Paused time counts neither way, so a spool that's stopped and started within one pause costs nothing. A spool that's waiting behind a queue is running. Meanwhile the gauge goes on measuring, and the line of advice says that a spool is stopped or how many seconds are left, unless it's free play or all three stars are earned.
 

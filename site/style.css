@@ -32,6 +32,9 @@ h1 .red { color: #ff8a80; }
 .gauge { min-width: 0; gap: 14px; white-space: nowrap; }
 .rate, .hand { white-space: nowrap; color: #cdbfa5; font-size: 13px; }
 .rate strong, .hand strong { color: var(--gilt); font-size: 21px; font-variant-numeric: tabular-nums; }
+/* Its two lines fit in the height of one, so that the top bar doesn't grow. */
+.readings { margin-block: -2px; line-height: 1; }
+.just-now { margin-top: 2px; color: #cdbfa5; font-size: 11px; font-variant-numeric: tabular-nums; }
 .scale { position: relative; width: clamp(110px, 15vw, 240px); height: 8px; border-radius: 4px; background: rgb(255 255 255 / 0.14); }
 .level { height: 100%; border-radius: 4px; background: linear-gradient(90deg, #3f7df5, #f2cd7a); transition: width 1s linear; }
 .goal { position: absolute; top: 50%; translate: -50% -54%; font-size: 20px; line-height: 1; color: #85786a; text-shadow: 0 0 3px #000, 0 0 3px #000; transition: color 0.4s, scale 0.4s; cursor: default; }

@@ -31,13 +31,17 @@ pub view TopBar() {
   </header>
 }
 
-// The rate of weaving, on a scale that's marked with the garden's goals.
+// The last minute's weaving, on a scale that's marked with the garden's goals.
 view Gauge() {
   live rate = session.game.meter.beads_a_minute()
+  live just_now = session.game.meter.rate_just_now()
   live goals = session.game.survey.garden.goals
 
   <div class="panel gauge">
-    <p class="rate"><strong>{@rate.with_commas()}</strong>" beads a minute"</p>
+    <div class="readings">
+      <p class="rate"><strong>{@rate.with_commas()}</strong>" beads a minute"</p>
+      <p class="just-now">"Rate just now: "<b>{@just_now.with_commas()}</b></p>
+    </div>
     <div class="scale">
       <div class="level" style.width="{along_scale(@rate, @goals)}%"></div>
       for index, goal in @goals key index {

@@ -71,7 +71,7 @@ pub view Help() {
       </li>
       <li>
         <b>"Stars"</b>
-        " go by the beads woven in the last 60 seconds of play, which is the gauge's large number."
+        " go by the beads woven in the last 60 seconds of play, which is the gauge's large number. The small one is the rate just now, over the last 20. It's quicker to show whether a move helped, but earns nothing."
       </li>
       <li>
         <b>"Click"</b>

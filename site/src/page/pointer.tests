@@ -71,7 +71,7 @@ test "at any width from a small phone's up, with stars or none, every control is
     tab.click("Unfold")
     click_at(tab, shading.vec2(53, 34))
     tab.reload()
-    expect tab.has_text(css(".rate"), "1,")
+    expect tab.has_text(css(".rate"), "1,") and tab.has_text(css(".just-now"), "1,")
     earn_every_star(tab)
   }
 
@@ -85,5 +85,13 @@ test "at any width from a small phone's up, with stars or none, every control is
     boxes = tab.bounding_boxes(css(".bar > .panel, .bar button, .goal, .earned:not(:empty)"))
     expect boxes.size >= 19
     expect (width, boxes.filter(box => not is_in_window(box, width, height))) == (width, [])
+
+    // Both of the gauge's figures are inside it, clear of each other and of the scale.
+    gauge = tab.bounding_box(css(".gauge"))
+    [rate, just_now, scale] =
+      tab.bounding_boxes(css(".rate, .just-now, .scale")) else panic("three parts")
+    expect gauge.y <= rate.y and rate.y + rate.height <= just_now.y
+    expect just_now.y + just_now.height <= gauge.y + gauge.height
+    expect gauge.x <= just_now.x and just_now.x + just_now.width <= scale.x
   }
 }

@@ -1,9 +1,15 @@
 import random
 import shading
-import test_tabs { css, wait }
+import test_tabs { BrowserTab, css, wait }
 import ../looking { click_at, open_page }
 
 with test_tabs
+
+fn switch_spool(tab: BrowserTab, shape: Str) {
+  tab.press_in("Spool of {shape} beads", "enter")
+  tab.click("Sending")
+  tab.click("Done")
+}
 
 test "choosing another pattern says what it saves, and starts free play" {
   set_time_limit(2m)
@@ -38,15 +44,22 @@ test "a stroke across the easel paints the beads under it, and cuts their runs" 
 test "with every spool stopped, the tracks drain and all that was sent is woven" {
   set_time_limit(2m)
   tab = open_page()
-  for shape in ["round", "square", "diamond", "hexagon"] {
-    tab.press_in("Spool of {shape} beads", "enter")
-    tab.click("Sending")
-    tab.click("Done")
-  }
-
+  for shape in ["round", "square", "diamond", "hexagon"] { switch_spool(tab, shape) }
   wait(40s)
   [sent, loose, folded, woven] = tab.texts(css(".ledger b")) else panic("four numbers")
   expect (loose, folded, woven) == ("0", "0", sent)
+}
+
+test "with every spool stopped, the rate just now falls to 0 before the minute's does" {
+  set_time_limit(2m)
+  tab = open_page()
+  for shape in ["round", "square", "diamond", "hexagon"] { switch_spool(tab, shape) }
+  wait(45s)
+  expect tab.texts(css(".just-now")) == ["Rate just now: 0"]
+  expect 350 <= (tab.texts(css(".rate strong"))[0].to_int() else panic("not a number")) <= 450
+  wait(75s)
+  expect tab.texts(css(".rate, .just-now")) == ["0 beads a minute", "Rate just now: 0"]
+  expect not tab.has_text(css(".brief"), "free play")
 }
 
 test "a finger's tap on a spool opens the dialog, and doesn't also land on it" {
