@@ -4,7 +4,7 @@ A garden of bead tracks, written in Stet and drawn in the browser by WebGPU. Spo
 
 - Click a flagstone to place a press, and click the press to take it back, or to swap it if you've picked the other kind. Point at one to see what it holds and how long it will wait.
 - Weave enough beads in a whole minute to earn three stars in each of four gardens. The bulb gives hints.
-- Click a spool to stop it, choose another pattern or paint your own. Changing a pattern starts free play, which earns no stars. Paintings are kept below the ready-made patterns, for any spool in any garden, until you forget them.
+- Click a spool to stop it, choose another pattern or paint your own. Stopping it holds back stars, and changing a pattern starts free play, which earns none. Paintings are kept below the ready-made patterns, for any spool in any garden, until you forget them.
 - The browser keeps your stars and each garden's presses. When you come back, the presses are where you left them, and the spools are running their usual patterns. Start over puts the presses back as they first were.
 - Drag to look around, and scroll or pinch to zoom. The arrow keys, + and - do the same, and Tab brings each spot into view. Once any of those has moved the view, resizing the window keeps your zoom and the place that's midway between the bars, as far as the limits on zooming and dragging allow. Until then it fits the garden. Opening a garden or starting over resets the view.
 - Turn the sound on to hear each token as a note. Night falls every four minutes.

@@ -81,6 +81,7 @@ dialog.ribbon footer { margin-top: 0; }
 dialog footer p { flex-grow: 1; }
 dialog header, dialog footer { display: flex; flex-wrap: wrap; align-items: center; gap: 8px 16px; }
 dialog h2 { flex-grow: 1; font-size: 18px; color: var(--gilt); }
+.sending { display: flex; flex-wrap: wrap; align-items: center; gap: 0 10px; }
 .choices { display: grid; grid-template-columns: repeat(auto-fit, minmax(270px, 1fr)); gap: 22px; margin-block: 14px; }
 .motifs { display: grid; grid-template-columns: repeat(3, 1fr); gap: 10px; align-content: start; }
 .motif { display: grid; gap: 4px; align-content: start; font-size: 12px; line-height: 1.2; text-align: center; }

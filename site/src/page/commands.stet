@@ -60,7 +60,7 @@ pub view Help() {
     <ul>
       <li>
         <b>"Fold"</b>
-        " gathers a run of three or more into a token. Its dial shows how long it will wait for the run to go on, which is longer when there's a queue beyond it."
+        " gathers a run of three or more into a token. Its dial shows how long it will wait for the run to go on, which is longer when there's a queue beyond it. A pair inside a machine is still two loose beads."
       </li>
       <li>
         <b>"Merges"</b>
@@ -71,11 +71,11 @@ pub view Help() {
       </li>
       <li>
         <b>"Stars"</b>
-        " go by the beads woven in the last 60 seconds of play, which is the gauge's large number. The small one is the rate just now, over the last 20. It's quicker to show whether a move helped, but earns nothing."
+        " go by the beads woven in the last 60 seconds of play, which is the gauge's large number. The small one is the rate just now, over the last 20. It's quicker to show whether a move helped, but earns nothing. Stopping a spool holds back stars, until every spool has run for a minute again."
       </li>
       <li>
         <b>"Click"</b>
-        " a flagstone to place a press, and a spool to change its ribbon. Click a press to take it back, or to swap it if you've picked the other kind. Drag to look around, and scroll or pinch to zoom."
+        " a flagstone to place a press, and a spool to stop it or change its ribbon. Click a press to take it back, or to swap it if you've picked the other kind. Drag to look around, and scroll or pinch to zoom. Start over resets the view."
       </li>
     </ul>
     <shortcuts.Sheet commands={commands}/>

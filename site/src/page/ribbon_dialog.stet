@@ -14,15 +14,19 @@ pub view RibbonDialog(ribbon: RibbonId) {
   <dialog.Dialog class="ribbon" aria-label="Choose a ribbon" on.close={session.close_ribbon()}>
     <header>
       <h2>"The ribbon of {spots.shapes[ribbon]} beads"</h2>
-      <label>
-        <input
-          type="checkbox"
-          role="switch"
-          checked={@is_running}
-          on.change={session.set_running(ribbon, checked)}
-        />
-        "Sending"
-      </label>
+      <div class="sending">
+        <label>
+          <input
+            type="checkbox"
+            role="switch"
+            aria-describedby="stopping"
+            checked={@is_running}
+            on.change={session.set_running(ribbon, checked)}
+          />
+          "Sending"
+        </label>
+        <p id="stopping" class="muted">"Stopping holds back stars."</p>
+      </div>
       <button class="primary" on.click={session.close_ribbon()}>"Done"</button>
     </header>
     <div class="choices">

@@ -62,6 +62,58 @@ test "with every spool stopped, the rate just now falls to 0 before the minute's
   expect not tab.has_text(css(".brief"), "free play")
 }
 
+fn clear_the_jam(tab: BrowserTab) {
+  for socket in ["Socket 3", "Socket 7"] { tab.press_in(socket, "enter") }
+  tab.click("Unfold")
+  tab.press_in("Socket 12", "enter")
+}
+
+test "no star comes while a spool is stopped, or for a minute of play after it starts" {
+  set_time_limit(5m)
+  tab = open_page()
+  tab.press_in("Spool of round beads", "enter")
+  expect tab.texts(css(".sending p")) == ["Stopping holds back stars."]
+  tab.click("Sending")
+  tab.click("Done")
+  clear_the_jam(tab)
+  for _ in 0..12 {
+    wait(10s)
+    expect tab.count(css(".goal.met")) == 0 and tab.has_text(css(".brief"), "A spool is stopped")
+  }
+
+  switch_spool(tab, "round")
+  expect tab.has_text(css(".brief"), ": 60 seconds left.")
+  wait(30s)
+  tab.press("p")
+  paused = tab.texts(css(".brief"))
+  wait(5m)
+  expect tab.texts(css(".brief")) == paused
+  tab.press("p")
+
+  // The first frame after a pause only starts the clock.
+  wait(29s + 200ms)
+  expect tab.count(css(".goal.met")) == 0 and tab.texts(css(".earned"))[0] == ""
+  wait(3s)
+  expect tab.count(css(".goal.met")) >= 2
+}
+
+test "a spool that's stopped and started within one pause costs nothing" {
+  set_time_limit(2m)
+  tab = open_page()
+  clear_the_jam(tab)
+  wait(10s)
+  tab.press("p")
+  usual = tab.texts(css(".brief"))
+  switch_spool(tab, "round")
+  wait(10s)
+  expect tab.has_text(css(".brief"), "A spool is stopped")
+  switch_spool(tab, "round")
+  expect tab.texts(css(".brief")) == usual and tab.count(css(".goal.met")) == 0
+  tab.press("p")
+  wait(40s)
+  expect tab.count(css(".goal.met")) > 0
+}
+
 test "a finger's tap on a spool opens the dialog, and doesn't also land on it" {
   set_time_limit(2m)
   tab = open_page()

@@ -39,10 +39,19 @@ pub fn line(game: Game, brief: Str, best: Int) -> Text {
     return "This is free play, with ribbons of your own choosing. Start over to play for stars."
   }
 
-  if best == 0 { return brief }
   if best == 3 {
     return "All three stars! Try another garden, or click a spool and send a pattern of your own."
   }
 
+  if game.has_stopped_spool() {
+    return "A spool is stopped, which holds back stars. Click it, and switch Sending on."
+  }
+
+  if game.seconds_held_back() > 0 {
+    left = game.seconds_held_back().with_noun("second", "seconds")
+    return "Stars are held back until every spool has run for a minute: {left} left."
+  }
+
+  if best == 0 { return brief }
   "The next star is at {game.survey.garden.goals[best].with_commas()} beads a minute. Look for where the queues begin, and for looms that get tokens."
 }

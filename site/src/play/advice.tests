@@ -28,3 +28,26 @@ test "the advice moves on as stars are earned" {
   game.send(0, [:pink])
   expect line(game, "Begin.", 3).starts_with("This is free play")
 }
+
+test "a stopped spool and then a countdown come before all advice but free play's and three stars'" {
+  var game = Game(Level.two_bridges.garden())
+  best = each(0, 1, 2)
+  usual = line(game, "Begin.", best)
+  game.set_running(2, false)
+  expect line(game, "Begin.", best).starts_with("A spool is stopped")
+  expect line(game, "Begin.", 3).starts_with("All three stars")
+  for _ in 0..60 { game.step() }
+
+  game.set_running(2, true)
+  expect line(game, "Begin.", 3).starts_with("All three stars")
+  for left in reverse 1..=60 {
+    expect line(game, "Begin.", best)
+      .ends_with(if left == 1 { ": 1 second left." } else { ": {left} seconds left." })
+    for _ in 0..60 { game.step() }
+  }
+
+  expect line(game, "Begin.", best) == usual
+  game.set_running(2, false)
+  game.send(0, [:pink])
+  expect line(game, "Begin.", best).starts_with("This is free play")
+}

@@ -15,11 +15,13 @@ const head_start = 130 * ticks_per_second
 pub const spool_radius: F32 = 3.6
 
 // A game becomes free play, and earns no more stars, once a ribbon's pattern has been changed.
+// `last_stop` is the last tick that went by with a spool stopped, or 0.
 pub type Game {
   pub readonly survey: Survey,
   pub readonly mill: Mill,
   pub readonly meter: Meter = Meter(),
   pub readonly is_free_play: Bool = false,
+  last_stop: Size = 0,
 }
   // No more presses are ever out than the garden gives the player.
   claim @mill.presses().count(kind => kind is not none) <= @survey.garden.presses
@@ -40,6 +42,7 @@ pub fn Game.new(garden: Garden) -> Game {
 
 pub fn Game.step(edit self) {
   @mill.step()
+  if @has_stopped_spool() { @last_stop = @mill.tick }
   if @mill.tick % ticks_per_second == 0 {
     @meter.record(@mill.network.ribbons.sum(ribbon => ribbon.woven.size))
   }
@@ -105,23 +108,35 @@ pub fn Game.set_running(edit self, ribbon: RibbonId, is_running: Bool) {
   @mill.set_running(ribbon, is_running)
 }
 
+pub fn Game.has_stopped_spool(self) -> Bool { @mill.spools.any(spool => not spool.is_running) }
+
+// ## Stars
+
+// How many more whole seconds the spools have to run, before the meter's minute has no stop in it.
+// A second that they ran for only part of doesn't count.
+pub fn Game.seconds_held_back(self) -> Int {
+  unbroken = max(@mill.tick / ticks_per_second - @last_stop.ceil_div(ticks_per_second), 0)
+  max(meter.window - unbroken, 0)
+}
+
+fn Game.can_earn_stars(self) -> Bool {
+  not @is_free_play and not @has_stopped_spool() and @seconds_held_back() == 0
+}
+
 // How many of the garden's goals the looms are meeting now.
 pub fn Game.stars(self) -> Int {
   claim 0 <= result <= 3 and (result == 0 or not @is_free_play)
 
   // A garden's goals rise, which a test checks.
-  claim if not @is_free_play
+  claim if @can_earn_stars()
       and @survey.garden.goals[0] < @survey.garden.goals[1] < @survey.garden.goals[2] {
     every k in 0..3 {
       (result > k) == (@meter.beads_a_minute() >= @survey.garden.goals[k])
     }
   }
 
-  if @is_free_play {
-    0
-  } else {
-    @survey.garden.goals.count(goal => @meter.beads_a_minute() >= goal)
-  }
+  if not @can_earn_stars() { return 0 }
+  @survey.garden.goals.count(goal => @meter.beads_a_minute() >= goal)
 }
 
 // ## Places

@@ -1,4 +1,5 @@
 import ../garden/levels { Level }
+import ../rules/ledger { Ledger }
 import ../rules/overlap
 import ../rules/patterns { Motif }
 import ./spots { Spot }
@@ -130,4 +131,79 @@ test "with a garden's answer in place, no pieces overlap at a merge, a fork or a
   }
 
   expect tokens_at_merges > 100
+}
+
+// A `blink` stops a spool for a few ticks, or for none, as within a pause.
+type Move =
+  | switch(ribbon: u8)
+  | blink(ribbon: u8, ticks: u8)
+  | start_all
+  | wait(ticks: u8)
+  | wait_long
+
+type Moves = List<Move> where it.size <= 8
+
+// What an onlooker notes after each tick.
+data Note { woven: Int, did_all_run: Bool }
+
+fn all_run(game: Game) -> Bool { game.mill.spools.all(spool => spool.is_running) }
+
+// Plays on, and compares the gauge and the stars with a plain count of the notes. Those begin as
+// the garden opens, which is on a whole second.
+fn watch(edit game: Game, edit notes: List<Note>, ticks: Int) {
+  for tick in 0..=ticks {
+    if tick > 0 {
+      did_all_run = all_run(game)
+      game.step()
+      notes.push(Note { woven: Ledger.of(game.mill.network).woven, did_all_run })
+    }
+
+    end = (notes.size - 1) / 60 * 60
+    if end < 3600 { continue }
+    woven = notes[end].woven - notes[end - 3600].woven
+    expect game.meter.beads_a_minute() == woven
+    expect game.meter.rate_just_now() == 3 * (notes[end].woven - notes[end - 1200].woven)
+
+    is_fair = all_run(game) and notes[end - 3599..].all(note => note.did_all_run)
+    met = game.survey.garden.goals.count(goal => woven >= goal)
+    expect game.stars() == (if is_fair { met } else { 0 }) and not game.is_free_play
+  }
+}
+
+test "however spools stop and start, the gauge and the stars are those of a plain count" (
+  moves: Moves,
+) {
+  set_time_limit(5m)
+
+  // The first goal is so low that only a stop can hold it back.
+  garden = Level.two_bridges.garden()
+  var game = Game(Garden { ..garden, opening: garden.answer, goals: [1, 1100, 1140] })
+  var notes: List<Note> = [Note { woven: Ledger.of(game.mill.network).woven, did_all_run: true }]
+  watch(edit game, edit notes, 3600)
+  for move in moves + [:start_all, :wait_long] {
+    match move {
+      :switch(ribbon) => game.set_running(ribbon % 4, not game.mill.spools[ribbon % 4].is_running)
+      :blink(ribbon, ticks) => {
+        game.set_running(ribbon % 4, false)
+        watch(edit game, edit notes, ticks % 3)
+        game.set_running(ribbon % 4, true)
+      }
+      :start_all => for ribbon in 0..4 { game.set_running(ribbon, true) }
+      :wait(ticks) => watch(edit game, edit notes, ticks)
+      :wait_long => watch(edit game, edit notes, 61 * 60)
+    }
+  }
+
+  expect game.stars() > 0
+}
+
+test "a spool that's only waiting behind a queue holds no star back" {
+  var game = Game(Garden { ..Level.confluence.garden(), goals: [100, 200, 300] }), blocked = 0
+  for _ in 0..600 {
+    game.step()
+    blocked += game.mill.spools.count(spool => spool.busy == 0)
+    expect game.stars() == 2
+  }
+
+  expect blocked > 600
 }
