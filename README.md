@@ -39,6 +39,9 @@ These are claims on the types Network, Stretch, Piece, Mill and Game, so no othe
 - **Beads are only held inside a press, a tray or a loom.**
 - **No more presses are out than the garden gives you,** and each is in a socket.
 - **Once a pattern is changed, the game is free play for good.**
+- **The gauge's two figures are what the looms really wove** in the last 60 and the last 20 seconds of play, up to the last whole second.
+- **A game has a star only if the looms wove its goal in those 60 seconds,** with every spool running throughout and ever since, outside free play. And then it has a star for each goal that's met. Both need a garden's goals to rise, which is tested.
+- **Only the player stops a spool.** A queue never does.
 
 ### Proved of one step
 These are claims on single functions. That a game takes each step once a tick, and that the page shows the results, is only tested.
@@ -49,7 +52,6 @@ These are claims on single functions. That a game takes each step once a tick, a
 - **A loom takes the next bead as soon as it's free,** which is within 26 ticks of the last.
 - **A tray goes as soon as it's empty and the pieces in it are apart.**
 - **The ledger's four numbers are the real ones.** One or two beads inside a press, a tray or a loom are loose, and more are on a token.
-- **A game has a star for each goal that its measured rate meets,** and none in free play. That needs a garden's goals to rise, which is tested.
 
 The proofs say nothing of a call that panics or never ends.
 
@@ -59,9 +61,10 @@ The proof about overlaps needs every stretch to be at least 2.9 beads long, no s
 ### Only tested
 - Traffic keeps moving from end to end, and everything that's sent arrives in the end. That's tried on all four gardens, with random presses, patterns and stops.
 - Busy tracks take strict turns at a merge, and pieces don't overlap on the two branches of a fork.
-- The speeds of tracks and looms, the measuring of the rate, and the page's sixty ticks a second.
+- The speeds of tracks and looms, and the page's sixty ticks a second, with none during a pause.
+- The page shows the gauge's figures, and awards and saves just the stars that the game has. Its advice names a stopped spool, and counts down the seconds left.
 - A press's card and dial give the wait that it really keeps.
-- Each garden's three stars can be earned, and a worse game takes no saved star away.
+- The hints' answer earns each garden's three stars within 150 seconds, and a worse game takes no saved star away.
 - Presses and paintings outlast a reload, another garden and another pattern.
 - A resize keeps a view that the player has moved, by any means, and fits one that they haven't.
 - The keyboard can reach and see every spot, and the controls fit windows from 320 pixels wide.
@@ -74,7 +77,7 @@ It hasn't been run on a real GPU or a real phone, and nobody has listened to the
 |-|-|
 | rules/ | The simulation, in whole numbers. Start with network.stet, which has the claims. mill.stet and press.stet direct the traffic. proofs/ has the lemmas, and the terms that the claims use. |
 | garden/ | The four layouts, and the survey that finds their bridges and sockets. |
-| play/ | A game: the hand of presses, goals, hints and what the page says. |
+| play/ | A game: the hand of presses, goals, hints and what the page says. proofs/ has the history that the gauge and the stars are proved against. |
 | draw/ | The shaders, from scene.stet down. There are no images or fonts in the picture. |
 | page/ | The controls, the state that's on the screen, and what the browser keeps. |
 

@@ -9,19 +9,23 @@ import ../rules/patterns { Pattern }
 import ../rules/press { Kind }
 import ./meter { Meter }
 
+part proofs/history
+
 // A garden has been running for this long when it's opened, so that there's cloth on its looms.
 const head_start = 130 * ticks_per_second
 
 pub const spool_radius: F32 = 3.6
 
 // A game becomes free play, and earns no more stars, once a ribbon's pattern has been changed.
-// `last_stop` is the last tick that went by with a spool stopped, or 0.
+// `last_stop` is the last tick that went by with a spool stopped, or 0. `history` is only for
+// the proofs, and takes no memory.
 pub type Game {
   pub readonly survey: Survey,
   pub readonly mill: Mill,
   pub readonly meter: Meter = Meter(),
   pub readonly is_free_play: Bool = false,
   last_stop: Size = 0,
+  history: ProofOnly<List<Tick>> = proof_only([Tick { woven: 0, did_all_run: true }]),
 }
   // No more presses are ever out than the garden gives the player.
   claim @mill.presses().count(kind => kind is not none) <= @survey.garden.presses
@@ -31,6 +35,17 @@ pub type Game {
   claim every method {
     @is_free_play or (not old @is_free_play and @mill.patterns() == (old @mill).patterns())
   }
+  // The history has an entry for the start and for each tick, which says what really happened.
+  claim @history.size == @mill.tick + 1 and @history[@mill.tick].woven == total_woven(@mill)
+  claim every method {
+    @history == old @history
+      or @history
+        == old @history
+          + [Tick { woven: total_woven(@mill), did_all_run: are_all_running(old @mill) }]
+  }
+  // The meter and the last stop agree with it.
+  claim is_metered(@history, @meter.totals)
+  claim is_last_stop(@history, @last_stop)
 
 pub fn Game.new(garden: Garden) -> Game {
   survey = Survey.of(garden)
@@ -41,8 +56,10 @@ pub fn Game.new(garden: Garden) -> Game {
 }
 
 pub fn Game.step(edit self) {
+  did_all_run = not @has_stopped_spool()
   @mill.step()
-  if @has_stopped_spool() { @last_stop = @mill.tick }
+  @history = proof_only(@history + [Tick { woven: total_woven(@mill), did_all_run }])
+  if not did_all_run { @last_stop = @mill.tick }
   if @mill.tick % ticks_per_second == 0 {
     @meter.record(@mill.network.ribbons.sum(ribbon => ribbon.woven.size))
   }
@@ -115,27 +132,29 @@ pub fn Game.has_stopped_spool(self) -> Bool { @mill.spools.any(spool => not spoo
 // How many more whole seconds the spools have to run, before the meter's minute has no stop in it.
 // A second that they ran for only part of doesn't count.
 pub fn Game.seconds_held_back(self) -> Int {
+  claim 0 <= result <= 60 and (result == 0) == has_unbroken_minute(@history)
+
   unbroken = max(@mill.tick / ticks_per_second - @last_stop.ceil_div(ticks_per_second), 0)
   max(meter.window - unbroken, 0)
 }
 
-fn Game.can_earn_stars(self) -> Bool {
-  not @is_free_play and not @has_stopped_spool() and @seconds_held_back() == 0
-}
-
-// How many of the garden's goals the looms are meeting now.
+// How many of the garden's goals the last minute's weaving meets, unless stars are held back.
 pub fn Game.stars(self) -> Int {
   claim 0 <= result <= 3 and (result == 0 or not @is_free_play)
 
-  // A garden's goals rise, which a test checks.
-  claim if @can_earn_stars()
-      and @survey.garden.goals[0] < @survey.garden.goals[1] < @survey.garden.goals[2] {
+  // No star is given for beads that weren't woven within one minute, with every spool running.
+  spec is_fair = not @is_free_play and are_all_running(@mill) and has_unbroken_minute(@history)
+  claim result == 0 or is_fair
+  claim result <= @survey.garden.goals.count(goal => woven_in_last(@history, 60) >= goal)
+
+  // A fair minute gets every star that it meets. A garden's goals rise, which a test checks.
+  claim if is_fair and @survey.garden.goals[0] < @survey.garden.goals[1] < @survey.garden.goals[2] {
     every k in 0..3 {
       (result > k) == (@meter.beads_a_minute() >= @survey.garden.goals[k])
     }
   }
 
-  if not @can_earn_stars() { return 0 }
+  if @is_free_play or @has_stopped_spool() or @seconds_held_back() > 0 { return 0 }
   @survey.garden.goals.count(goal => @meter.beads_a_minute() >= goal)
 }
 

@@ -7,7 +7,7 @@ pub const window = 60
 const short_window = 20
 
 // The total that had been woven at each of the last few whole seconds, oldest first.
-pub type Meter { totals: List<Int> = [0] } where totals.size > 0
+pub type Meter { pub readonly totals: List<Int> = [0] } where totals.size > 0
 
 pub fn Meter.new() -> Meter { Meter {} }
 

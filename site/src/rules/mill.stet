@@ -74,11 +74,16 @@ pub type Mill {
   }
   // Its network is never swapped for another, which would lose every bead.
   claim every method { keeps_history(old @network, @network) }
-  // Only the player moves a press, or changes a pattern.
+  // Only the player moves a press, changes a pattern or stops a spool.
   claim every method except [set_press] { @presses() == (old self).presses() }
   claim every method except [set_pattern] { @patterns() == (old self).patterns() }
+  claim every method except [set_running] { @switches() == (old self).switches() }
+  // Only a step takes time, and it takes one tick.
+  claim every method except [step] { @tick == old @tick }
 
 pub spec fn Mill.patterns(self) -> List<Pattern> { @spools.map(spool => spool.pattern) }
+
+pub spec fn Mill.switches(self) -> List<Bool> { @spools.map(spool => spool.is_running) }
 
 // The kind of press, if any, at each joint.
 pub spec fn Mill.presses(self) -> List<Kind?> { @joints.map(joint => joint.press?.kind) }
@@ -189,6 +194,8 @@ pub fn Mill.set_running(edit self, ribbon: RibbonId, is_running: Bool) {
 
 // The stretches nearest the looms move first, which makes room for those behind them.
 pub fn Mill.step(edit self) {
+  claim @tick == old @tick + 1
+
   @tick += 1
   for index in 0..@joints.size {
     @slide(index)
