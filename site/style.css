@@ -120,6 +120,7 @@ dialog h2 { flex-grow: 1; font-size: 18px; color: var(--gilt); }
 
 @media (max-width: 480px) and (orientation: portrait) {
   [role=tablist] { gap: 10px; }
+  .sending { display: grid; }
 }
 
 @media (max-width: 880px) and (orientation: portrait) {
