@@ -35,6 +35,8 @@ pub type Game {
   claim every method {
     @is_free_play or (not old @is_free_play and @mill.patterns() == (old @mill).patterns())
   }
+  // Only the player stops or starts a spool.
+  claim every method except [set_running] { @mill.switches() == (old @mill).switches() }
   // The history has an entry for the start and for each tick, which says what really happened.
   claim @history.size == @mill.tick + 1 and @history[@mill.tick].woven == total_woven(@mill)
   claim every method {
