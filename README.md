@@ -20,11 +20,33 @@ A loose bead takes one bead's length of track. A token takes 2.2, or 2.8 if its 
 
 A folding press waits 0.25 seconds for a run to go on, and 0.15 more for each piece that's held up beyond it, up to 2.5. That's any piece that's slowed or standing, even at the door of a loom or a press. It counts them along its run's own route, on every stretch that begins less than 30 beads away. While it's empty, it shows the longest queue that its next run could meet. At a merge, pieces wait with their noses 1.5 beads short of it.
 
+**A merge has a setting,** which a click steps through in this order, and round again. That costs no press, and doesn't start free play.
+- *Take turns* gives each track one piece a turn. Every merge starts so.
+- *Keep runs* lets a turn go on while that track's next piece has the same ribbon and color as the one that just crossed, up to twelve pieces.
+- *Favor* lets one track's turn go on for up to three pieces, and the others get one. It comes once for each incoming track, in the order of their topmost spools.
+
+A token is one piece. A turn goes on only if the next piece is already waiting at the line when the last finishes crossing. Otherwise it ends, and the longest waiter goes. A new setting applies the next time a piece finishes crossing, and the turn's earlier pieces still count. **No track is shut out:** while a piece waits at the line, at most twelve from each other track cross it first, however the settings change.
+
 A press that's taken back is in your hand at once. It leaves a gray tray, from which its beads roll on loose, and which goes when it's clear.
 
 **A star takes a whole minute.** The gauge's number and bar are the beads woven in the last 60 seconds of play, brought up to date once a second. A star is earned when that number meets its goal, even exactly. The time that a garden runs before it opens counts. The smaller figure, marked as the rate just now, is the last 20 seconds' beads times three, and earns nothing.
 
 **Stopping a spool holds back stars,** but doesn't start free play. No star is earned while any spool is stopped, or until the gauge's whole minute has had every spool running. That's 60 seconds of play, and up to one more until the gauge is next brought up to date. Paused time counts neither way, so a spool that's stopped and started within one pause costs nothing. A spool that's waiting behind a queue is running. Meanwhile the gauge goes on measuring, and the line of advice says that a spool is stopped or how many seconds are left, unless it's free play or all three stars are earned.
+
+**Each loom shows the beads that it wove in the gauge's minute,** beside it and on its card. They add up to the gauge's number, and one that's short of the rosette's goal is marked.
+
+**A rosette takes a minute in which every loom meets its goal,** even exactly, with few presses out. A tray isn't a press.
+
+| Garden | Every loom | Presses at most |
+|-|-|-|
+| Two Bridges | 165 | 4 |
+| The Confluence | 65 | 4 |
+| The Island | 140 | 3 |
+| The Delta | 165 | 6 |
+
+Too many presses hold it back just as a stopped spool holds back stars, until the gauge's whole minute is clear of them. Stopped spools and free play bar it as they bar stars. It needs no stars first, and is never taken away.
+
+**Once a garden's three stars are saved, the hints lead to its rosette,** with its merges, and with spare presses taken back. Before that they lead to the stars, with every merge taking turns. From then until the rosette is saved, the advice gives the first of these that applies: free play, a stopped spool, too many presses, the seconds left, or the rosette's terms and the slowest loom.
 
 **A pair inside a machine is loose.** The window of a press, a tray or a loom shows it as two beads, and the ledger counts it so. Three or more count as on a token. The ledger's fourth number is the beads that are already woven.
 
