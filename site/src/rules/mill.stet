@@ -2,6 +2,7 @@
 // chooses among the network's moves, so nothing here can lose a bead or put one out of order.
 import random
 import ./beads { RibbonId, Run }
+import ./merge { Setting }
 import ./network { Network, Plan, has_passed_on, keeps_history }
 import ./patterns { Pattern }
 import ./press { Kind, Press }
@@ -39,8 +40,9 @@ pub data Leg {
 
 // The far end of a stretch. `onward` lists the stretches that leave it, and `rivals` the others
 // that end there. `queued` is how long the front piece has waited to merge, and `busy` how long a
-// loom will be at its last bead. `passed` is the last thing that went through, and when. A press
-// that's taken away leaves its tray, until all that was inside it has rolled on.
+// loom will be at its last bead. `turn` is how many pieces have merged in a turn that's going on,
+// or 0. `passed` is the last thing that went through, and when. A press that's taken away leaves
+// its tray, until all that was inside it has rolled on.
 pub data Joint {
   leg: Leg,
   onward: List<Size>,
@@ -48,6 +50,7 @@ pub data Joint {
   press: Press? = none,
   has_tray: Bool = false,
   queued: Size = 0,
+  turn: Size = 0,
   busy: Size = 0,
   passed: Passing? = none,
 }
@@ -56,9 +59,11 @@ pub data Passing { run: Run, tick: Size }
 
 pub data Spool { pattern: Pattern, is_running: Bool = true, busy: Size = 0 }
 
+// A merge is known by the stretch that leaves it, and `settings` has a place for every stretch.
 pub type Mill {
   pub readonly network: Network,
   pub readonly joints: List<Joint>,
+  pub readonly settings: List<Setting>,
   pub readonly spools: List<Spool>,
   pub readonly tick: Size = 0,
   rng: random.Rng,
@@ -145,7 +150,13 @@ pub fn Mill.new(legs: [Leg], patterns: [Pattern]) -> Mill {
   }
 
   prove are_linked(network.stretches, joints)
-  Mill { network, joints, spools: patterns.map(pattern => Spool { pattern }), rng: random.new(73) }
+  Mill {
+    network,
+    joints,
+    settings: List.filled(legs.size, Setting.take_turns),
+    spools: patterns.map(pattern => Spool { pattern }),
+    rng: random.new(73),
+  }
 }
 
 // No stretch is too short, no socket is at a merge, and no spool feeds a stretch that another
@@ -183,6 +194,8 @@ fn Mill.needs_cover(self, index: Size) -> Bool {
   stretch.hopper is not none
     or (stretch.pieces.first() is some(front) and front.at > @stop_for(index, front.run))
 }
+
+pub fn Mill.steer(edit self, onward: Size, setting: Setting) { @settings[onward] = setting }
 
 pub fn Mill.set_pattern(edit self, ribbon: RibbonId, pattern: Pattern) {
   @spools[ribbon].pattern = pattern
@@ -271,23 +284,44 @@ fn Mill.stop_for(self, index: Size, run: Run) -> Int {
   stop
 }
 
-// One piece crosses a merge at a time, and the one that has waited longest goes next. So two busy
-// tracks interleave piece by piece, which is what breaks up their runs.
+// One track has a merge at a time, and when its turn ends, the piece that has waited longest goes.
+// So two busy tracks that take turns interleave piece by piece, which is what breaks up their runs.
 fn Mill.has_right_of_way(self, index: Size) -> Bool {
-  @is_crossing(index)
+  @is_having_turn(index)
     or @joints[index].rivals.all(
-      rival => not @is_crossing(rival) and @joints[rival].queued <= @joints[index].queued
+      rival => not @is_having_turn(rival) and @joints[rival].queued <= @joints[index].queued
     )
 }
 
-fn Mill.is_crossing(self, index: Size) -> Bool {
+fn Mill.is_having_turn(self, index: Size) -> Bool {
   stretch = @network.stretches[index]
-  stretch.pieces.first() is some(front) and front.nose() > stretch.length - merge_clearance
+  @joints[index].turn > 0
+    or (stretch.pieces.first() is some(front) and front.nose() > stretch.length - merge_clearance)
+}
+
+// What a joint's `turn` becomes, now that this run has finished crossing its merge. A merge never
+// waits for a piece that hasn't come to the line.
+fn turn_after(run: Run, joint: Joint, stretch: Stretch, setting: Setting) -> Size {
+  next = stretch.pieces.first() else return 0
+  is_waiting = next.nose() == stretch.length - merge_clearance
+  crossed = joint.turn + 1
+  if is_waiting and setting.lets_follow(stretch.carries, crossed, run, next.run) {
+    crossed
+  } else {
+    0
+  }
 }
 
 fn Mill.work_joint(edit self, index: Size) {
   run = @joints[index].work(edit @network, index)
-  if run is some(passed) { @joints[index].passed = Passing { run: passed, tick: @tick } }
+  if run is some(passed) {
+    edit joint = @joints[index]
+    joint.passed = Passing { run: passed, tick: @tick }
+    if joint.is_merge() {
+      joint.turn = turn_after(passed, joint, @network.stretches[index], @settings[joint.onward[0]])
+    }
+  }
+
   proof handing_over_is_orderly(old @network, @network, old @joints, index, run)
   proof same_joints(old @network, @network, old @joints, @joints)
 }

@@ -159,6 +159,105 @@ test "a track doesn't wait at a merge for others that have emptied" {
   expect mill.network.stretches[0].pieces.size > crossed + 10
 }
 
+// The lengths of the turns that a track has at a three-way merge, once the queues have built up.
+fn turns_of(ribbon: RibbonId, runs: [Size; 3], setting: Setting) -> List<Int> {
+  var mill = three_ways(runs)
+  mill.steer(1, setting)
+  run_for(edit mill, 120)
+
+  var lengths = Set<Int>(), length = 0
+  for k, piece in mill.network.stretches[0].pieces {
+    if piece.run.ribbon == ribbon {
+      length += 1
+    } else if length > 0 {
+      if k > 40 { lengths.add(length) }
+      length = 0
+    }
+  }
+
+  lengths.keys().sorted()
+}
+
+test "a favored track gets three pieces a turn and the others one, whether beads or tokens" {
+  (favored, ribbon, run) = (each(0..3), each(0..3), each(1, 3))
+  expect turns_of(ribbon, [run; 3], :favor(favored)) == [if ribbon == favored { 3 } else { 1 }]
+}
+
+test "a merge that keeps runs ends a turn when the color changes" {
+  expect List.filled_by(3, ribbon => turns_of(ribbon, [1, 2, 5], :keep_runs)) == [[1], [2], [1]]
+}
+
+// The player chooses a setting, stops or starts a spool, and lets a few ticks go by.
+data Steer { setting: Setting, ribbon: u8, is_running: Bool, ticks: u8 }
+type Steers = List<Steer> where it.size <= 20
+
+// What an onlooker knows of a three-way merge. `following` is the track whose turn goes on, and
+// `overtaken` counts the pieces from each track that have crossed while each one has waited.
+data Onlooker { following: Int? = none, crossed: Int = 0, overtaken: [[Int; 3]; 3] = [[0; 3]; 3] }
+
+// Steps the mill, checks it against the ticket's words, and returns the most that have overtaken.
+fn Onlooker.watch(edit self, edit mill: Mill, setting: Setting) -> Int {
+  before = List.filled_by(3, k => past_the_line(mill, k + 2) else -1)
+  mill.step()
+  after = List.filled_by(3, k => past_the_line(mill, k + 2) else -1)
+  expect overlap.Meeting { ending: [2, 3, 4], beginning: [1] }.overlap(mill.network) == none
+
+  // A turn that goes on does so at once.
+  if @following.take() is some(track) { expect after[track] > 0 }
+  for k in 0..3 {
+    if after[k] != 0 { @overtaken[k] = [0; 3] }
+    for other in 0..3 {
+      if before[k] == 0 and after[k] == 0 and before[other] <= 0 < after[other] {
+        @overtaken[k][other] += 1
+      }
+    }
+
+    last = mill.joints[k + 2].passed else continue
+    if last.tick != mill.tick { continue }
+    @crossed += 1
+    most = match setting {
+      :keep_runs if mill.network.stretches[k + 2].pieces.first()?.run.color == last.run.color => 12
+      :favor(ribbon) if ribbon == k => 3
+      else => 1
+    }
+
+    if after[k] == 0 and @crossed < most { @following = k } else { @crossed = 0 }
+    expect mill.joints[k + 2].turn == @crossed
+  }
+
+  @overtaken.flat_map(counts => counts[..]).max() else 0
+}
+
+test "however a merge is steered, its turns keep the rules, and no track is shut out" (
+  steers: Steers,
+  folding: [Bool; 3],
+) {
+  set_time_limit(2m)
+  var mill = three_ways([40, 7, 300]), onlooker = Onlooker {}
+  for k in 0..3 {
+    if not folding[k] { mill.set_press(5 + k, none) }
+  }
+
+  for steer in [Steer { setting: :keep_runs, ribbon: 0, is_running: true, ticks: 255 }] + steers {
+    mill.steer(1, steer.setting)
+    mill.set_running(steer.ribbon % 3, steer.is_running)
+    for _ in 0..steer.ticks { expect onlooker.watch(edit mill, steer.setting) <= 12 }
+  }
+}
+
+test "twelve pieces get past one that waits, and no more, however often the setting changes" {
+  var mill = three_ways([300, 300, 300]), onlooker = Onlooker {}, most = 0
+  for socket in 5..8 { mill.set_press(socket, none) }
+  period = each(1, 7, 100)
+  for tick in 0..60 * ticks_per_second {
+    setting: Setting = if tick / period % 32 == 7 { :favor(tick % 3) } else { :keep_runs }
+    mill.steer(1, setting)
+    most = max(most, onlooker.watch(edit mill, setting))
+  }
+
+  expect most == 12
+}
+
 type Socket = Int where 0 <= it < 6
 type Meddling = place(Socket, Kind?) | switch(is_second: Bool, Motif) | wait(u8)
 
