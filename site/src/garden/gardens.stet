@@ -1,6 +1,7 @@
 // What a garden is made of. It has spools on the left, looms on the right, and water between.
 import shading { Vec2 }
 import ../rules/beads { RibbonId }
+import ../rules/merge { Setting }
 import ../rules/patterns { Motif }
 import ../rules/press { Kind }
 import ./path { Path }
@@ -12,9 +13,13 @@ pub data Line { carries: List<RibbonId>, path: Path, is_raised: Bool }
 // A press in the socket that's nearest to a place.
 pub data Placement { kind: Kind, near: Vec2 }
 
+// A setting for the merge that's nearest to a place.
+pub data Steering { setting: Setting, near: Vec2 }
+
 // `motifs` has one for each ribbon, and a line has to come after all those that lead into it.
 // `presses` is how many the player has, of which `opening` are already in place. Each of the
 // `goals` is a number of beads to weave in a minute, and `answer` is one way to meet them all.
+// Any merge that isn't in `steering` opens taking turns.
 pub data Garden {
   size: Vec2,
   rivers: List<River>,
@@ -23,5 +28,6 @@ pub data Garden {
   presses: Size,
   goals: [Int; 3],
   opening: List<Placement> = [],
+  steering: List<Steering> = [],
   answer: List<Placement>,
 }

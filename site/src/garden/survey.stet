@@ -1,7 +1,9 @@
 // Cuts a garden's lines into the stretches that the mill runs on. Track is narrow wherever it's
 // over water, and has sockets wherever there's room for a press.
-import shading { Vec2 }
-import ../rules/beads { bead_length }
+import math { tau }
+import shading { Vec2, direction }
+import ../rules/beads { RibbonId, bead_length }
+import ../rules/merge { Setting }
 import ../rules/mill { Gauge, Leg }
 import ./gardens { Garden }
 import ./river
@@ -13,11 +15,22 @@ const socket_spacing: F32 = 13
 // A socket is at least this far from another line, from a bridge and from the ends of its own line.
 const press_room: F32 = 3.4
 
+// A merge's sign stands this far from its middle.
+const sign_reach: F32 = 3.9
+
 // Where a stretch lies: from `start` to `end` along one of the garden's lines.
 pub data Span { line: Size, start: F32, end: F32, gauge: Gauge, has_socket: Bool = false }
 
-// `spans` is in the mill's order, from the looms back to the spools.
-pub type Survey { pub readonly garden: Garden, pub readonly spans: List<Span> }
+// `tracks` are the stretches that end at a merge, in the order of their topmost spools, and
+// `onward` is the one that leaves it. `sign_at` is the place for the sign that shows its setting.
+pub data Merge { at: Vec2, sign_at: Vec2, tracks: List<Size>, onward: Size }
+
+// `spans` is in the mill's order, from the looms back to the spools, and `merges` is the other way.
+pub type Survey {
+  pub readonly garden: Garden,
+  pub readonly spans: List<Span>,
+  pub readonly merges: List<Merge> = [],
+}
 
 pub fn Survey.of(garden: Garden) -> Survey {
   var spans = List<Span>()
@@ -25,7 +38,12 @@ pub fn Survey.of(garden: Garden) -> Survey {
     for span in split_at_banks(garden, line) { spans.append(split_at_sockets(garden, span)) }
   }
 
-  Survey { garden, spans: spans.reversed() }
+  var survey = Survey { garden, spans: spans.reversed() }
+  for onward in reverse 0..spans.size {
+    if survey.merge_into(onward) is some(found) { survey.merges.push(found) }
+  }
+
+  survey
 }
 
 pub fn Survey.legs(self) -> List<Leg> {
@@ -61,6 +79,53 @@ pub fn Survey.sockets(self) -> List<Size> {
 
 pub fn Survey.nearest_socket(self, at: Vec2) -> Size? {
   @sockets().min_by(index => (@joint_at(index) - at).length())
+}
+
+pub fn Survey.nearest_merge(self, at: Vec2) -> Size? {
+  List
+    .filled_by(@merges.size, merge => Size(merge))
+    .min_by(merge => (@merges[merge].at - at).length())
+}
+
+pub fn Survey.ribbons_on(self, index: Size) -> read List<RibbonId> {
+  @garden.lines[@spans[index].line].carries
+}
+
+// Ribbons are numbered from the top spool down.
+fn Survey.top_ribbon(self, index: Size) -> RibbonId {
+  @ribbons_on(index).min() else panic("a line carries no ribbon")
+}
+
+// The settings that a merge can have, in the order that clicks step through them.
+pub fn Survey.settings_for(self, merge: Size) -> List<Setting> {
+  [Setting.take_turns, :keep_runs]
+    + @merges[merge].tracks.map(track => Setting.favor(@top_ribbon(track)))
+}
+
+// The stretch that a merge favors when it has this setting.
+pub fn Survey.favored_track(self, merge: Size, setting: Setting) -> Size? {
+  :favor(ribbon) = setting else return none
+  @merges[merge].tracks.first_where(track => @ribbons_on(track).has(ribbon))
+}
+
+fn Survey.merge_into(self, onward: Size) -> Merge? {
+  at = @point_on(onward, 0)
+  tracks = List
+    .filled_by(@spans.size, index => Size(index))
+    .filter(index => (@joint_at(index) - at).length() < 0.01)
+    .sorted_by(index => @top_ribbon(index))
+  if tracks.size < 2 { return none }
+
+  around = List.filled_by(48, k => at + direction(F32(k) * tau / 48) * sign_reach)
+  Merge { at, sign_at: try around.max_by(place => @room_for_sign(place)), tracks, onward }
+}
+
+// A sign keeps away from the tracks, and farther from the sockets, where a press may stand.
+fn Survey.room_for_sign(self, at: Vec2) -> F32 {
+  var room = sign_reach
+  for line in @garden.lines { room = min(room, line.path.distance_to(at)) }
+  for socket in @sockets() { room = min(room, (@joint_at(socket) - at).length() - 2.5) }
+  room
 }
 
 fn split_at_banks(garden: Garden, line: Size) -> List<Span> {

@@ -39,3 +39,31 @@ test "a socket is on plain dry track, with room for its press" {
     expect survey.nearest_socket(at + shading.vec2(1, 1)) == index
   }
 }
+
+test "the merges are just the mill's, with their tracks in the order of their topmost spools" {
+  survey = each(surveys())
+  mill = Mill(survey.legs(), [])
+  expect survey.merges.sum(merge => merge.tracks.size)
+    == mill.joints.count(joint => joint.is_merge())
+  for merge in survey.merges {
+    for track in merge.tracks {
+      expect mill.joints[track].is_merge()
+      expect mill.joints[track].onward.all(next => next == merge.onward)
+    }
+
+    heights = merge.tracks.map(track => {
+      firsts = survey.ribbons_on(track).filter_map(ribbon => mill.network.first_stretch(ribbon))
+      firsts.map(first => survey.point_on(first, 0).y).min() else panic("no spool")
+    })
+
+    expect heights == heights.sorted()
+  }
+}
+
+test "a merge's sign stands clear of the tracks, and out of every flagstone's reach" {
+  survey = each(surveys())
+  for merge in survey.merges {
+    expect survey.garden.lines.all(line => line.path.distance_to(merge.sign_at) > 2.5)
+    expect survey.sockets().all(socket => (survey.joint_at(socket) - merge.sign_at).length() > 5)
+  }
+}

@@ -1,8 +1,9 @@
 // One garden in play: its mill, the player's presses, and how well they're doing.
 import shading { Vec2, vec2 }
-import ../garden/gardens { Garden, Placement }
+import ../garden/gardens { Garden, Placement, Steering }
 import ../garden/survey { Survey }
 import ../rules/beads { RibbonId }
+import ../rules/merge { Setting }
 import ../rules/mill { Mill, ticks_per_second }
 import ../rules/network { keeps_history }
 import ../rules/patterns { Pattern }
@@ -53,6 +54,7 @@ pub fn Game.new(garden: Garden) -> Game {
   survey = Survey.of(garden)
   var game = Game { survey, mill: Mill(survey.legs(), garden.motifs.map(motif => motif.pattern())) }
   for placement in garden.opening { _ = game.toggle(game.socket_for(placement), placement.kind) }
+  for steering in garden.steering { game.steer(game.merge_for(steering), steering.setting) }
   for _ in 0..head_start { game.step() }
   game
 }
@@ -114,6 +116,31 @@ pub fn Game.answer(self) -> List<(Size, Kind)> {
 
 fn Game.socket_for(self, placement: Placement) -> Size {
   @survey.nearest_socket(placement.near) else panic("a garden has no sockets")
+}
+
+// ## Merges
+
+// `merge` is a position in the survey's list.
+pub fn Game.setting_of(self, merge: Size) -> Setting { @mill.settings[@survey.merges[merge].onward] }
+
+// The setting that a click would give it.
+pub fn Game.next_setting(self, merge: Size) -> Setting {
+  settings = @survey.settings_for(merge)
+  now = settings.find(@setting_of(merge)) else panic("a merge has one of its own settings")
+  settings[(now + 1) % settings.size]
+}
+
+// A saved setting may favor a track that this merge doesn't have, and is then ignored.
+pub fn Game.steer(edit self, merge: Size, setting: Setting) {
+  if @survey.settings_for(merge).has(setting) { @mill.steer(@survey.merges[merge].onward, setting) }
+}
+
+pub fn Game.steering(self) -> List<Steering> {
+  List.filled_by(@survey.merges.size, merge => Steering { setting: @setting_of(merge), near: @survey.merges[merge].at })
+}
+
+fn Game.merge_for(self, steering: Steering) -> Size {
+  @survey.nearest_merge(steering.near) else panic("a garden has no merges")
 }
 
 // ## Ribbons

@@ -1,0 +1,145 @@
+// What the settings of a merge do in Two Bridges, with no presses out.
+import ../garden/gardens { Garden }
+import ../garden/levels { Level }
+import ../rules/beads { Color, Run }
+import ../rules/merge { Setting }
+import ./game { Game }
+
+const top = 0
+const round = 0
+const diamond = 2
+
+fn run_for(edit game: Game, seconds: Int) {
+  for _ in 0..seconds * 60 { game.step() }
+}
+
+fn click(edit game: Game) { game.steer(top, game.next_setting(top)) }
+
+fn settled_keeping_runs() -> Game {
+  var game = Game(Level.two_bridges.garden())
+  for socket in game.survey.sockets() {
+    if game.press_in(socket) is some(kind) { expect game.toggle(socket, kind) }
+  }
+
+  click(edit game)
+  expect game.survey.merges[top].at.y == 12 and game.setting_of(top) == :keep_runs
+  run_for(edit game, 120)
+  game
+}
+
+// The piece whose nose is over the line at the top merge.
+fn crossing(game: Game) -> Run? {
+  for track in game.survey.merges[top].tracks {
+    stretch = game.mill.network.stretches[track]
+    front = stretch.pieces.first() else continue
+    if front.nose() > stretch.length - 150 { return front.run }
+  }
+
+  none
+}
+
+// Plays until another piece has gone over the line, and returns it.
+fn next_over(edit game: Game) -> Run {
+  tracks = copy game.survey.merges[top].tracks
+  loop {
+    was_clear = crossing(game) is none
+    game.step()
+    has_left = tracks.any(track => game.mill.joints[track].passed?.tick == game.mill.tick)
+    if (was_clear or has_left) and crossing(game) is some(run) { return run }
+  }
+}
+
+// The next pieces over the line, gathered into runs, but for the first and the last.
+fn runs_over(edit game: Game, pieces: Int) -> List<Run> {
+  var runs = List<Run>()
+  for _ in 0..pieces {
+    bead = next_over(edit game)
+    if runs.last() is some(last) and last.can_join(bead) {
+      runs[runs.size - 1].count += 1
+    } else {
+      runs.push(bead)
+    }
+  }
+
+  runs[1..runs.size - 1]
+}
+
+fn woven_in_a_minute(edit game: Game) -> List<Int> {
+  before = game.mill.network.ribbons.map(ribbon => ribbon.woven.size)
+  run_for(edit game, 60)
+  List.filled_by(4, ribbon => game.mill.network.ribbons[ribbon].woven.size - before[ribbon])
+}
+
+test "a merge that keeps runs lets seven blue over together, and cuts violet after twelve" {
+  var game = settled_keeping_runs()
+  expect game.meter.beads_a_minute() == 480 and not game.is_free_play
+  expect game.presses_in_hand() == 6
+
+  runs = runs_over(edit game, 600)
+  for k in 1..runs.size { expect runs[k].ribbon != runs[k - 1].ribbon }
+  rounds = runs.filter(run => run.ribbon == round).map(run => (run.color, Int(run.count)))
+  expect Set.of(rounds) == Set.of([(Color.blue, 7), (Color.red, 3)])
+  diamonds = runs.filter(run => run.ribbon == diamond)
+  expect diamonds.all(run => run.count <= 12)
+  expect diamonds.count(run => run.color == :violet and run.count == 12) >= 2
+}
+
+test "a favored ribbon gets three quarters of the bridge, and the other all of it once that stops" {
+  var game = settled_keeping_runs()
+  click(edit game)
+  expect game.setting_of(top) == :favor(round)
+  run_for(edit game, 60)
+  expect woven_in_a_minute(edit game) == [180, 120, 60, 120]
+
+  game.set_running(round, false)
+  run_for(edit game, 60)
+  expect woven_in_a_minute(edit game) == [0, 120, 240, 120]
+}
+
+test "clicking all the way round doesn't give a turn twelve more pieces" {
+  var game = settled_keeping_runs(), violets = 0
+  violet = Run { ribbon: diamond, color: :violet }
+  track = game.survey.merges[top].tracks[1]
+
+  // A long run is one that has three more violet diamonds behind the tenth.
+  while violets != 10
+      or not game.mill.network.stretches[track].pieces[..4].all(piece => piece.run == violet) {
+    violets = if next_over(edit game) == violet { violets + 1 } else { 0 }
+    expect game.seconds() < 300
+  }
+
+  for _ in 0..4 { click(edit game) }
+  expect game.setting_of(top) == :keep_runs
+  expect List.filled_by(3, _ => Int(next_over(edit game).ribbon)) == [diamond, diamond, round]
+}
+
+test "a new setting ends a turn that's already too long for it, once its piece has crossed" {
+  var game = settled_keeping_runs(), blues = 0
+  (setting, crossed, more) = each(
+    (Setting.take_turns, 1, 0),
+    (Setting.favor(round), 1, 2),
+    (Setting.favor(round), 5, 0),
+    (Setting.favor(diamond), 2, 0),
+  )
+  while next_over(edit game).ribbon == round {}
+  while blues < crossed {
+    blues = if next_over(edit game).color == :blue { blues + 1 } else { 0 }
+  }
+
+  game.steer(top, setting)
+  for _ in 0..more { expect next_over(edit game).ribbon == round }
+  expect next_over(edit game).ribbon == diamond
+}
+
+test "a garden runs with its merges' settings before it opens, and ignores one that can't be" {
+  var game = settled_keeping_runs()
+  click(edit game)
+  garden = Garden { ..Level.two_bridges.garden(), opening: [], steering: game.steering() }
+  reopened = Game(garden)
+  expect reopened.steering() == game.steering()
+  expect reopened.mill.network.ribbons[round].woven.size
+    > 2 * reopened.mill.network.ribbons[diamond].woven.size
+
+  game.steer(top, :favor(1))
+  expect game.setting_of(top) == :favor(round)
+}
