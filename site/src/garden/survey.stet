@@ -17,6 +17,7 @@ const press_room: F32 = 3.4
 
 // A merge's sign stands this far from its middle.
 const sign_reach: F32 = 3.9
+pub const sign_radius: F32 = 1.5
 
 // Where a stretch lies: from `start` to `end` along one of the garden's lines.
 pub data Span { line: Size, start: F32, end: F32, gauge: Gauge, has_socket: Bool = false }

@@ -64,6 +64,10 @@ view SpotCard(spot: Spot) {
 }
 
 fn prompt(spot: Spot) -> Text {
+  if spot is :merge(merge) {
+    return "Click, and it {spots.conduct(session.game, merge, session.game.next_setting(merge))}."
+  }
+
   :socket(socket) = spot else return "Click to choose its pattern."
   placed = session.game.press_in(socket)
   if placed == session.tool { return "Click to take it back." }

@@ -1,9 +1,11 @@
-// What the browser keeps of the player's work: each garden's stars and presses, and the paintings.
+// What the browser keeps of the player's work: each garden's stars, presses and merges, and the
+// paintings.
 import json { Json }
 import shading { vec2 }
 import storage
-import ../garden/gardens { Garden, Placement }
+import ../garden/gardens { Garden, Placement, Steering }
 import ../garden/levels { Level }
+import ../rules/merge { Setting }
 import ../rules/patterns { Pattern }
 import ../rules/press { Kind }
 
@@ -23,7 +25,7 @@ pub fn record(level: Level, stars: Int) {
   @saved.change(it => it.stars[level.name] = max(it.stars.get(level.name) else 0, stars))
 }
 
-// ## Presses
+// ## Presses and merges
 
 // A press is kept by its place, since a later release may number the sockets differently.
 data Placed { kind: Kind, x: F32, y: F32 }
@@ -35,16 +37,38 @@ Layouts is Json
 
 live layouts = storage.slot("layouts", Layouts {})
 
-// A level's garden, which opens with the presses where the player left them.
+// So is a merge.
+data Steered { setting: Setting, x: F32, y: F32 }
+Steered is Json
+
+// The key is a level's name.
+data Merges { settings: Map<Text, List<Steered>> = Map() }
+Merges is Json
+
+live merges = storage.slot("merges", Merges {})
+
+// A level's garden, which opens with the presses and the merges as the player left them.
 pub fn garden_as_left(level: Level) -> Garden {
-  kept = @layouts.value.presses.get(level.name) else return level.garden()
-  opening = kept.map(one => Placement { kind: one.kind, near: vec2(one.x, one.y) })
-  Garden { ..level.garden(), opening }
+  var garden = level.garden()
+  if @layouts.value.presses.get(level.name) is some(kept) {
+    garden.opening = kept.map(one => Placement { kind: one.kind, near: vec2(one.x, one.y) })
+  }
+
+  if @merges.value.settings.get(level.name) is some(kept) {
+    garden.steering = kept.map(one => Steering { setting: one.setting, near: vec2(one.x, one.y) })
+  }
+
+  garden
 }
 
 pub fn keep_presses(level: Level, placements: [Placement]) {
   kept = placements.map(one => Placed { kind: one.kind, x: one.near.x, y: one.near.y })
   @layouts.change(it => it.presses[level.name] = copy kept)
+}
+
+pub fn keep_steering(level: Level, steering: [Steering]) {
+  kept = steering.map(one => Steered { setting: one.setting, x: one.near.x, y: one.near.y })
+  @merges.change(it => it.settings[level.name] = copy kept)
 }
 
 // ## Paintings

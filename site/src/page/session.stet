@@ -89,6 +89,7 @@ pub fn open(chosen: Level) {
 
 pub fn start_over() {
   progress.keep_presses(@level, @level.garden().opening)
+  progress.keep_steering(@level, [])
   open(@level)
 }
 
@@ -119,6 +120,10 @@ pub fn use(spot: Spot) {
       progress.keep_presses(@level, @game.placements())
     } else {
       toasts.show("All your presses are out. To take one back, pick its kind and click it.")
+    }
+    :merge(merge) => {
+      @game.steer(merge, @game.next_setting(merge))
+      progress.keep_steering(@level, @game.steering())
     }
     :spool(ribbon) | :loom(ribbon) => (@open_ribbon, @pointed) = (ribbon, none)
   }

@@ -8,6 +8,33 @@ test "a click finds the spot that it's on or beside, and nothing out on the grav
   expect Set.of(all(game).map(spot => spot.name(game))).size == all(game).size
 }
 
+test "a flagstone has all of its old reach, but for the very middle of a merge" {
+  set_time_limit(2m)
+  game = Game(each(Level.all).garden())
+  for index, merge in game.survey.merges {
+    for across in -20..=20 {
+      for down in -20..=20 {
+        offset = vec2(F32(across), F32(down)) * 0.21
+        socket = game.survey.nearest_socket(merge.at + offset) else panic("no socket")
+        to_socket = (game.survey.joint_at(socket) - merge.at - offset).length()
+        found = near(game, merge.at + offset)
+        if to_socket <= 2.5 or (to_socket < 3.5 and offset.length() >= 0.8) {
+          expect found == :socket(socket)
+        } else if offset.length() < 3 {
+          expect found == :merge(index)
+        }
+      }
+    }
+  }
+}
+
+test "a track that carries several ribbons is favored once, and named for them all" {
+  game = Game(Level.confluence.garden())
+  expect Spot.merge(2).name(game) == "Merge of round, square, diamond and hexagon beads"
+  expect game.survey.settings_for(2).map(setting => conduct(game, 2, setting))
+    == ["takes turns", "keeps runs", "favors round, square and diamond", "favors hexagon"]
+}
+
 test "a folding press says what it holds, why it's waiting and what it has saved" {
   working = Press { kind: :fold, queue: 5, beads_out: 100, track_out: 4400 }
   expect press_card(working, Run { ribbon: 0, color: :blue, count: 7 }).lines == [

@@ -1,0 +1,77 @@
+// Steering the merges from the page, and what the browser keeps of that.
+import shading { vec2 }
+import test_tabs { BrowserTab, css }
+import ../garden/levels { Level }
+import ../garden/survey { Survey }
+import ../looking { click_at, open_page }
+
+with test_tabs
+
+const three_tracks = "Merge of square, hexagon and clover beads"
+const top_merge = "Merge of round and diamond beads"
+
+// What a merge's card says that it does.
+fn conduct_of(tab: BrowserTab, merge: Str) -> Text {
+  tab.focus("Socket 1")
+  tab.focus(merge)
+  expect tab.texts(css(".spot-card h2")) == [merge]
+  tab.texts(css(".spot-card p"))[0].cut(':').0
+}
+
+test "clicks step a merge through its settings and round again, for no press and no free play" {
+  set_time_limit(2m)
+  tab = open_page()
+  tab.click("The Delta")
+  expect conduct_of(tab, three_tracks) == "It takes turns"
+  for next in ["keeps runs", "favors square", "favors hexagon", "favors clover", "takes turns"] {
+    expect tab.is_visible("Click, and it {next}.")
+    tab.press_in(three_tracks, "enter")
+    expect conduct_of(tab, top_merge) == "It takes turns"
+    expect conduct_of(tab, three_tracks) == "It {next}"
+  }
+
+  expect tab.texts(css(".hand")) == ["7 in hand"]
+  expect tab.has_text(css(".brief"), "Five ribbons and five bridges")
+}
+
+test "the pointer steers a merge by its middle or its sign, and still finds the flagstone beside it" {
+  set_time_limit(2m)
+  tab = open_page()
+  click_at(tab, vec2(27, 12))
+  expect tab.has_text(css(".spot-card"), "It keeps runs")
+  click_at(tab, Survey.of(Level.two_bridges.garden()).merges[0].sign_at)
+  expect tab.has_text(css(".spot-card"), "It favors round")
+  click_at(tab, vec2(28.2, 12))
+  expect tab.texts(css(".hand")) == ["2 in hand"]
+  expect conduct_of(tab, top_merge) == "It favors round"
+}
+
+test "a setting outlasts a reload and another garden, until its own garden starts over" {
+  set_time_limit(2m)
+  tab = open_page()
+  tab.press_in(top_merge, "enter")
+  tab.click("The Delta")
+  expect conduct_of(tab, top_merge) == "It takes turns"
+  for _ in 0..2 { tab.press_in(top_merge, "enter") }
+  tab.reload()
+  expect conduct_of(tab, top_merge) == "It keeps runs" and tab.texts(css(".hand")) == ["3 in hand"]
+
+  tab.click("Start over")
+  expect conduct_of(tab, top_merge) == "It takes turns"
+  tab.reload()
+  expect conduct_of(tab, top_merge) == "It takes turns"
+  tab.click("The Delta")
+  expect conduct_of(tab, top_merge) == "It favors round"
+}
+
+test "a save from before merges had settings opens with its presses, and every merge taking turns" {
+  set_time_limit(2m)
+  tab = open_page()
+  tab.store(:local, "progress", `{"stars":{"two_bridges":2}}`)
+  tab.store(:local, "layouts", `{"presses":{"two_bridges":[{"kind":"fold","x":14,"y":6}]}}`)
+  tab.reload()
+  expect tab.texts(css(".hand")) == ["5 in hand"] and tab.texts(css(".earned"))[0] == "★★"
+  for merge in [top_merge, "Merge of square and hexagon beads"] {
+    expect conduct_of(tab, merge) == "It takes turns"
+  }
+}
