@@ -1,9 +1,10 @@
-import shading { vec2 }
-import test_tabs { TestColor, css, open_tab, wait }
+import shading { Vec2, vec2 }
+import test_tabs { BrowserTab, TestColor, css, open_tab, wait }
 import ./draw/plants
 import ./draw/pond_life
 import ./garden/planting
 import ./garden/levels { Level }
+import ./garden/survey { Survey }
 import ./play/game { Game }
 import ./rules/patterns { Motif }
 import ./looking { brightness, color_at, hue, is_gravel, is_moss, is_water, open_garden }
@@ -124,7 +125,7 @@ test "a cherry tree stands in the largest bed, and koi and lily pads are in the 
   expect pads.count(pad => is_moss(color_at(tab, pad.at - pad.heading * 0.3))) > pads.size / 2
 }
 
-test "at night the gravel goes dark, but the lanterns and the cloth are lit" {
+test "at night the gravel goes dark, but the lanterns, cloth, flagstones and signs are lit" {
   set_time_limit(10m)
   tab = open_garden()
   tab.set_gpu_drawing(false)
@@ -145,6 +146,53 @@ test "at night the gravel goes dark, but the lanterns and the cloth are lit" {
 
   // The top row of the hearts is always white.
   expect brightness(color_at(tab, vec2(82, 25.5))) > 130
+
+  // Both ends of an empty flagstone are about as bright as they are by day.
+  game = Game(Level.two_bridges.garden())
+  for socket in game.survey.sockets().filter(socket => game.press_in(socket) is none) {
+    for end in [vec2(0.6, 1.55), vec2(-0.6, -1.55)] {
+      at = game.survey.joint_at(socket) + end.rotate(game.survey.heading_at_joint(socket))
+      expect brightness(color_at(tab, at)) > 105
+    }
+  }
+
+  expect_each_setting_to_show(tab)
+}
+
+fn is_lacquer(color: TestColor) -> Bool { color.r > 150 and color.r > 2 * color.g }
+
+// Whether there are arrowheads on both sides of a track that comes to a merge.
+fn has_chevrons(tab: BrowserTab, at: Vec2, heading: Vec2) -> Bool {
+  [1.4, -1.4].all(side => [2.7, 3.65].all(back => {
+    is_lacquer(color_at(tab, at + vec2(F32(-back), F32(side)).rotate(heading)))
+  }))
+}
+
+// Clicks the top merge all the way round, and looks at its sign and its tracks each time.
+fn expect_each_setting_to_show(tab: BrowserTab) {
+  survey = Survey.of(Level.two_bridges.garden())
+  merge = survey.merges[0]
+  for clicks in 1..=4 {
+    tab.set_gpu_drawing(false)
+    tab.press_in("Merge of round and diamond beads", "enter")
+    tab.focus(test_tabs.role(:button, "Hints"))
+    tab.set_gpu_drawing(true)
+    wait(500ms)
+
+    enamel = color_at(tab, merge.sign_at + vec2(-0.5, if clicks == 3 { -0.9 } else { 0.9 }))
+    expect (is_moss(enamel), is_lacquer(enamel)) == (clicks == 1, clicks is 2 | 3)
+    expect (brightness(color_at(tab, merge.sign_at)) > 200) == (clicks != 4)
+    for k, track in merge.tracks {
+      expect has_chevrons(tab, merge.at, survey.heading_at_joint(track)) == (clicks == k + 2)
+    }
+  }
+}
+
+test "a merge's sign shows each setting, and arrowheads line the track that's favored" {
+  set_time_limit(10m)
+  tab = open_garden()
+  tab.set_frame_rate(4)
+  expect_each_setting_to_show(tab)
 }
 
 test "the picture comes back after the GPU is lost" {

@@ -6,6 +6,7 @@ import shading {
 import ../play/game { Game }
 import ./figure { Figure }
 import ./pieces { Sprite }
+import ./signs
 
 const day_seconds: F32 = 240
 const lamplight = rgb(1, 0.62, 0.26)
@@ -42,7 +43,8 @@ pub Glow is Figure {
   }
 }
 
-// What lights the garden at night: its lanterns, a lamp at each machine, and the beads themselves.
+// What lights the garden at night: its lanterns, a lamp at each machine, flagstone and sign, and
+// the beads themselves.
 pub fn lamps(game: Game, sky: Sky, lanterns: [Vec2], sprites: [Sprite]) -> List<Glow> {
   var all = lanterns.map(at => Glow { at, radius: 11, color: lamplight * flicker(at, sky.time) })
   for ribbon in 0..game.mill.spools.size {
@@ -62,8 +64,23 @@ pub fn lamps(game: Game, sky: Sky, lanterns: [Vec2], sprites: [Sprite]) -> List<
     }
 
     if joint.leg.has_socket {
-      all.push(Glow { at: game.survey.joint_at(index), radius: 3.2, color: lamplight * 0.2 })
+      stone = game.survey.heading_at_joint(index).perpendicular() * 1.6
+      for side in [stone, -stone] {
+        all.push(Glow {
+          at: game.survey.joint_at(index) + side,
+          radius: 2,
+          color: rgb(1.5, 1.3, 0.9),
+        })
+      }
     }
+  }
+
+  for merge in game.survey.merges {
+    all.push(Glow { at: merge.sign_at, radius: 3, color: white })
+  }
+
+  for chevron in signs.chevrons(game) {
+    all.push(Glow { at: chevron.at, radius: 4, color: white })
   }
 
   for sprite in sprites {

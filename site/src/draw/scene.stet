@@ -16,6 +16,7 @@ import ./pieces { Sprite }
 import ./plants { Spray, Stone }
 import ./pond_life
 import ./presses { Socket }
+import ./signs
 import ./spools
 import ./tracks { Hub, Plank }
 
@@ -125,6 +126,8 @@ fn Scene.draw_traffic(self, edit pass: RenderPass, sprites: [Sprite], pixel_size
 }
 
 fn draw_machines(edit pass: RenderPass, game: Game, time: F32, pixel_size: F32) {
+  draw(edit pass, gpu.Buffer.of(signs.chevrons(game)), pixel_size)
+  draw(edit pass, gpu.Buffer.of(signs.signs(game)), pixel_size)
   draw(edit pass, gpu.Buffer.of(spools.wheels(game)), pixel_size)
   draw(edit pass, gpu.Buffer.of(spools.coils(game)), pixel_size)
   draw(edit pass, gpu.Buffer.of(looms.looms(game, false)), pixel_size)

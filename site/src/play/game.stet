@@ -121,7 +121,9 @@ fn Game.socket_for(self, placement: Placement) -> Size {
 // ## Merges
 
 // `merge` is a position in the survey's list.
-pub fn Game.setting_of(self, merge: Size) -> Setting { @mill.settings[@survey.merges[merge].onward] }
+pub fn Game.setting_of(self, merge: Size) -> Setting {
+  @mill.settings[@survey.merges[merge].onward]
+}
 
 // The setting that a click would give it.
 pub fn Game.next_setting(self, merge: Size) -> Setting {
@@ -136,7 +138,10 @@ pub fn Game.steer(edit self, merge: Size, setting: Setting) {
 }
 
 pub fn Game.steering(self) -> List<Steering> {
-  List.filled_by(@survey.merges.size, merge => Steering { setting: @setting_of(merge), near: @survey.merges[merge].at })
+  List.filled_by(@survey.merges.size, merge => Steering {
+    setting: @setting_of(merge),
+    near: @survey.merges[merge].at,
+  })
 }
 
 fn Game.merge_for(self, steering: Steering) -> Size {
