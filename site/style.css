@@ -55,6 +55,9 @@ h1 .red { color: #ff8a80; }
 .overlay { position: fixed; inset: 0; overflow: clip; pointer-events: none; }
 .marker { position: absolute; aspect-ratio: 1; height: auto; min-height: 0; padding: 0; translate: -50% -50%; border-radius: 50%; outline: none; }
 .marker.pointed { box-shadow: 0 0 0 2px #fff8e0, 0 0 14px 4px rgb(255 190 70 / 0.8); }
+.loom-rate { position: absolute; translate: -100% -100%; padding: 0 5px; border: 1px solid var(--gilt); border-radius: 99px; white-space: nowrap; font-size: 12px; line-height: 16px; font-variant-numeric: tabular-nums; color: var(--gilt); background: rgb(28 20 17 / 0.92); }
+.loom-rate.short { border: 1px dashed #ffb0a6; border-radius: 3px; color: #ffb0a6; }
+.loom-rate small { margin-right: 2px; font-size: 9px; color: inherit; }
 .hint { position: absolute; aspect-ratio: 1; translate: -50% -50%; }
 .hint::before { content: ""; position: absolute; inset: 0; border-radius: 50%; border: 3px solid #ffd75e; box-shadow: 0 0 0 2px rgb(28 20 17 / 0.7), inset 0 0 0 2px rgb(28 20 17 / 0.7); }
 .hint span { position: absolute; left: 50%; bottom: calc(100% + 8px); translate: -50% 0; padding: 2px 10px; border-radius: 99px; white-space: nowrap; font-size: 13px; font-weight: 600; color: #2a1710; background: #ffd75e; box-shadow: 0 2px 6px rgb(0 0 0 / 0.5); }

@@ -34,6 +34,10 @@ pub fn click_at(tab: BrowserTab, place: Vec2) {
   tab.pointer_up()
 }
 
+pub fn numbers_in(tab: BrowserTab, selector: Str) -> List<Int> {
+  tab.texts(css(selector)).map(text => text.replace(",", "").to_int() else panic("not a number"))
+}
+
 pub fn color_at(tab: BrowserTab, place: Vec2) -> TestColor {
   tab.color_at(css("canvas"), F64(place.x) * 10, 64 + F64(place.y) * 10)
 }

@@ -79,9 +79,7 @@ pub fn lamps(game: Game, sky: Sky, lanterns: [Vec2], sprites: [Sprite]) -> List<
     all.push(Glow { at: merge.sign_at, radius: 3, color: white })
   }
 
-  for chevron in signs.chevrons(game) {
-    all.push(Glow { at: chevron.at, radius: 4, color: white })
-  }
+  for chevron in signs.chevrons(game) { all.push(Glow { at: chevron.at, radius: 4, color: white }) }
 
   for sprite in sprites {
     all.push(Glow { at: sprite.at, radius: sprite.look.length * 0.8 + 0.3, color: white })

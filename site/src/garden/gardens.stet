@@ -16,6 +16,10 @@ pub data Placement { kind: Kind, near: Vec2 }
 // A setting for the merge that's nearest to a place.
 pub data Steering { setting: Setting, near: Vec2 }
 
+// A rosette is for a minute in which every loom weaves `goal` beads, with no more than `presses`
+// out.
+pub data Rosette { goal: Int, presses: Size }
+
 // `motifs` has one for each ribbon, and a line has to come after all those that lead into it.
 // `presses` is how many the player has, of which `opening` are already in place. Each of the
 // `goals` is a number of beads to weave in a minute, and `answer` is one way to meet them all.
@@ -30,4 +34,5 @@ pub data Garden {
   opening: List<Placement> = [],
   steering: List<Steering> = [],
   answer: List<Placement>,
+  rosette: Rosette,
 }

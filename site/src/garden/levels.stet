@@ -1,7 +1,7 @@
 // The gardens that can be played, from the easiest to the hardest.
 import shading { vec2 }
 import ../rules/beads { RibbonId }
-import ./gardens { Garden, Line, Placement }
+import ./gardens { Garden, Line, Placement, Rosette }
 import ./path { Path }
 import ./river { River }
 
@@ -50,6 +50,7 @@ fn two_bridges() -> Garden {
     goals: [900, 1000, 1120],
     opening: [fold(16, 6), fold(11, 29), unfold(52, 12)],
     answer: [fold(16, 6), fold(11, 29), unfold(52, 12), fold(13, 17), fold(14, 40), unfold(52, 34)],
+    rosette: Rosette { goal: 165, presses: 4 },
   }
 }
 
@@ -76,6 +77,7 @@ fn confluence() -> Garden {
     presses: 5,
     goals: [400, 560, 690],
     answer: [fold(21, 7), fold(22, 30), fold(32, 43), unfold(81, 44), unfold(81, 31)],
+    rosette: Rosette { goal: 65, presses: 4 },
   }
 }
 
@@ -108,6 +110,7 @@ fn island() -> Garden {
     presses: 6,
     goals: [700, 900, 1000],
     answer: [fold(15, 8), fold(15, 18), fold(15, 34), fold(49, 45), unfold(84, 13), unfold(84, 39)],
+    rosette: Rosette { goal: 140, presses: 3 },
   }
 }
 
@@ -143,5 +146,6 @@ fn delta() -> Garden {
       fold(22, 32), fold(22, 18), fold(17, 41), fold(15, 52), fold(30, 12), unfold(89, 23),
       unfold(88, 46),
     ],
+    rosette: Rosette { goal: 165, presses: 6 },
   }
 }

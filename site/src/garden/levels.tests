@@ -66,3 +66,6 @@ test "a garden's goals rise, and its answer takes no more presses than the playe
 
 expect Level.all.map(level => level.garden().goals)
   == [[900, 1000, 1120], [400, 560, 690], [700, 900, 1000], [850, 1100, 1250]]
+
+expect Level.all.map(level => (level.garden().rosette.goal, Int(level.garden().rosette.presses)))
+  == [(165, 4), (65, 4), (140, 3), (165, 6)]

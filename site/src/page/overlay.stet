@@ -1,17 +1,39 @@
-// What's drawn over the garden: a button on each spot, for the keyboard, and a card about the one
-// that's pointed at. The pointer goes through them to the canvas.
+// What's drawn over the garden: each loom's rate, a button on each spot, for the keyboard, and a
+// card about the one that's pointed at. The pointer goes through them to the canvas.
+import shading { vec2 }
 import ../play/advice { Hint }
 import ../play/spots { Spot }
+import ../rules/beads { RibbonId }
 import ./session
 
 pub view Overlay() {
   <div class="overlay">
+    for ribbon in 0..session.game.mill.spools.size { <LoomRate ribbon={ribbon}/> }
     for index, spot in spots.all(session.game) key index { <Marker spot={spot}/> }
     if session.shows_hints and advice.hint(session.game, session.tool) is some(hint) {
       <HintFlag hint={hint}/>
     }
     if session.pointed is some(spot) { <SpotCard spot={spot}/> }
   </div>
+}
+
+// It stands in the corner between a loom's frame and its track.
+view LoomRate(ribbon: RibbonId) {
+  live at = session.viewport.to_window(session.game.loom_at(ribbon) + vec2(0.2, -2))
+  live rate = session.game.loom_rate(ribbon)
+  live is_short = session.game.is_short(ribbon)
+
+  <p
+    class="loom-rate"
+    class.short={@is_short}
+    role="img"
+    aria-label="{@rate} {spots.shapes[ribbon]} beads a minute{if @is_short { ", short of the rosette" } else { "" }}"
+    style.left="{@at.x}px"
+    style.top="{@at.y}px"
+  >
+    if @is_short { <small>"▼"</small> }
+    <b>"{@rate}"</b>
+  </p>
 }
 
 view Marker(spot: Spot) {

@@ -1,12 +1,8 @@
-import test_tabs { BrowserTab, css, wait }
+import test_tabs { css, wait }
 import ../rules/ledger { Ledger }
-import ../looking { click_at, open_page, hover_at }
+import ../looking { click_at, hover_at, numbers_in, open_page }
 
 with test_tabs
-
-fn numbers_in(tab: BrowserTab, selector: Str) -> List<Int> {
-  tab.texts(css(selector)).map(text => text.replace(",", "").to_int() else panic("not a number"))
-}
 
 test "the ledger on the page always adds up, and stands still during a pause" {
   set_time_limit(2m)

@@ -1,9 +1,9 @@
 // Steering the merges from the page, and what the browser keeps of that.
 import shading { vec2 }
-import test_tabs { BrowserTab, css }
+import test_tabs { BrowserTab, css, wait }
 import ../garden/levels { Level }
 import ../garden/survey { Survey }
-import ../looking { click_at, open_page }
+import ../looking { click_at, numbers_in, open_page }
 
 with test_tabs
 
@@ -73,5 +73,46 @@ test "a save from before merges had settings opens with its presses, and every m
   expect tab.texts(css(".hand")) == ["5 in hand"] and tab.texts(css(".earned"))[0] == "★★"
   for merge in [top_merge, "Merge of square and hexagon beads"] {
     expect conduct_of(tab, merge) == "It takes turns"
+  }
+}
+
+fn expect_looms_to_read(tab: BrowserTab, expected: [Int]) {
+  rates = numbers_in(tab, ".loom-rate b")
+  expect rates.size == expected.size and [rates.sum()] == numbers_in(tab, ".rate strong")
+  for ribbon, rate in rates { expect (rate - expected[ribbon]).abs() <= 3 }
+}
+
+test "favoring square in The Delta shows in the looms' rates, and from the first frame after a reload" {
+  set_time_limit(5m)
+  tab = open_page()
+  tab.click("The Delta")
+  for _ in 0..2 { tab.press_in(three_tracks, "enter") }
+  tab.click("Fast forward")
+  wait(30s)
+  expect_looms_to_read(tab, [120, 144, 120, 48, 48])
+
+  tab.reload()
+  tab.click("Pause")
+  tab.click("The Delta")
+  expect conduct_of(tab, three_tracks) == "It favors square"
+  expect_looms_to_read(tab, [120, 144, 120, 48, 48])
+
+  tab.click("Start over")
+  expect conduct_of(tab, three_tracks) == "It takes turns"
+  expect_looms_to_read(tab, [120, 80, 120, 80, 80])
+}
+
+test "each loom's rate is beside it and on its card, and one that's short has a mark" {
+  set_time_limit(2m)
+  tab = open_page()
+  tab.click("Pause")
+  (rates, boxes) = (numbers_in(tab, ".loom-rate b"), tab.bounding_boxes(css(".loom-rate")))
+  expect tab.texts(css(".loom-rate")).map(label => label.contains("▼"))
+    == [false, true, false, true]
+  for ribbon, shape in ["round", "square", "diamond", "hexagon"] {
+    tab.focus("Loom for {shape} beads")
+    expect boxes[ribbon].overlaps(tab.bounding_box("Loom for {shape} beads"))
+    standing = if ribbon % 2 == 1 { "is short of" } else { "meets" }
+    expect tab.is_visible("{rates[ribbon]} in the last minute, which {standing} the rosette's 165.")
   }
 }

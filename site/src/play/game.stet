@@ -2,7 +2,7 @@
 import shading { Vec2, vec2 }
 import ../garden/gardens { Garden, Placement, Steering }
 import ../garden/survey { Survey }
-import ../rules/beads { RibbonId }
+import ../rules/beads { RibbonId, max_ribbons }
 import ../rules/merge { Setting }
 import ../rules/mill { Mill, ticks_per_second }
 import ../rules/network { keeps_history }
@@ -24,6 +24,7 @@ pub type Game {
   pub readonly survey: Survey,
   pub readonly mill: Mill,
   pub readonly meter: Meter = Meter(),
+  loom_meters: List<Meter> = List.filled(max_ribbons, Meter()),
   pub readonly is_free_play: Bool = false,
   last_stop: Size = 0,
   history: ProofOnly<List<Tick>> = proof_only([Tick { woven: 0, did_all_run: true }]),
@@ -66,6 +67,9 @@ pub fn Game.step(edit self) {
   if not did_all_run { @last_stop = @mill.tick }
   if @mill.tick % ticks_per_second == 0 {
     @meter.record(@mill.network.ribbons.sum(ribbon => ribbon.woven.size))
+    for ribbon in 0..max_ribbons {
+      @loom_meters[ribbon].record(@mill.network.ribbons[ribbon].woven.size)
+    }
   }
 }
 
@@ -190,6 +194,15 @@ pub fn Game.stars(self) -> Int {
 
   if @is_free_play or @has_stopped_spool() or @seconds_held_back() > 0 { return 0 }
   @survey.garden.goals.count(goal => @meter.beads_a_minute() >= goal)
+}
+
+// ## Looms
+
+// The beads that a ribbon's loom wove in the gauge's minute.
+pub fn Game.loom_rate(self, ribbon: RibbonId) -> Int { @loom_meters[ribbon].beads_a_minute() }
+
+pub fn Game.is_short(self, ribbon: RibbonId) -> Bool {
+  @loom_rate(ribbon) < @survey.garden.rosette.goal
 }
 
 // ## Places

@@ -182,10 +182,16 @@ fn loom_lines(game: Game, ribbon: RibbonId) -> List<Text> {
   record = game.mill.network.ribbons[ribbon]
   var lines: List<Text> = [
     "{record.woven.size.with_commas()} woven, and {record.sent.size - record.woven.size} on the way.",
+    rate_line(game, ribbon),
   ]
   if game.mill.network.stretches[game.loom_stretch(ribbon)].hopper is not none {
     lines.push("It's picking a token apart by hand. An unfolding press would be much quicker.")
   }
 
   lines
+}
+
+fn rate_line(game: Game, ribbon: RibbonId) -> Text {
+  standing = if game.is_short(ribbon) { "is short of" } else { "meets" }
+  "{game.loom_rate(ribbon)} in the last minute, which {standing} the rosette's {game.survey.garden.rosette.goal}."
 }

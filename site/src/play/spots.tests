@@ -52,12 +52,12 @@ test "a folding press says what it holds, why it's waiting and what it has saved
 
 test "a loom complains when tokens reach it, and not otherwise" {
   var game = Game(Level.two_bridges.garden())
-  expect loom_lines(game, 0).size == 1
+  expect loom_lines(game, 0).size == 2
   _ = game.toggle(game.survey.nearest_socket(vec2(52, 12)) else 0, :unfold)
   var complaints = 0
   for _ in 0..600 {
     game.step()
-    complaints += loom_lines(game, 0).size - 1
+    complaints += loom_lines(game, 0).size - 2
   }
 
   expect complaints > 300

@@ -64,11 +64,7 @@ fn runs_over(edit game: Game, pieces: Int) -> List<Run> {
   runs[1..runs.size - 1]
 }
 
-fn woven_in_a_minute(edit game: Game) -> List<Int> {
-  before = game.mill.network.ribbons.map(ribbon => ribbon.woven.size)
-  run_for(edit game, 60)
-  List.filled_by(4, ribbon => game.mill.network.ribbons[ribbon].woven.size - before[ribbon])
-}
+fn rates(game: Game) -> List<Int> { List.filled_by(4, ribbon => game.loom_rate(ribbon)) }
 
 test "a merge that keeps runs lets seven blue over together, and cuts violet after twelve" {
   var game = settled_keeping_runs()
@@ -88,12 +84,12 @@ test "a favored ribbon gets three quarters of the bridge, and the other all of i
   var game = settled_keeping_runs()
   click(edit game)
   expect game.setting_of(top) == :favor(round)
-  run_for(edit game, 60)
-  expect woven_in_a_minute(edit game) == [180, 120, 60, 120]
+  run_for(edit game, 120)
+  expect rates(game) == [180, 120, 60, 120]
 
   game.set_running(round, false)
-  run_for(edit game, 60)
-  expect woven_in_a_minute(edit game) == [0, 120, 240, 120]
+  run_for(edit game, 120)
+  expect rates(game) == [0, 120, 240, 120]
 }
 
 test "clicking all the way round doesn't give a turn twelve more pieces" {
