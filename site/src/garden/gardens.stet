@@ -17,8 +17,8 @@ pub data Placement { kind: Kind, near: Vec2 }
 pub data Steering { setting: Setting, near: Vec2 }
 
 // A rosette is for a minute in which every loom weaves `goal` beads, with no more than `presses`
-// out.
-pub data Rosette { goal: Int, presses: Size }
+// out. `answer` and `steering` are one way to earn it, with the other merges taking turns.
+pub data Rosette { goal: Int, presses: Size, answer: List<Placement>, steering: List<Steering> }
 
 // `motifs` has one for each ribbon, and a line has to come after all those that lead into it.
 // `presses` is how many the player has, of which `opening` are already in place. Each of the

@@ -1,7 +1,7 @@
 // The gardens that can be played, from the easiest to the hardest.
 import shading { vec2 }
 import ../rules/beads { RibbonId }
-import ./gardens { Garden, Line, Placement, Rosette }
+import ./gardens { Garden, Line, Placement, Rosette, Steering }
 import ./path { Path }
 import ./river { River }
 
@@ -29,6 +29,13 @@ fn fold(x: F32, y: F32) -> Placement { Placement { kind: :fold, near: vec2(x, y)
 
 fn unfold(x: F32, y: F32) -> Placement { Placement { kind: :unfold, near: vec2(x, y) } }
 
+fn keep_runs(x: F32, y: F32) -> Steering { Steering { setting: :keep_runs, near: vec2(x, y) } }
+
+// A track is named by its topmost ribbon.
+fn favor(ribbon: RibbonId, x: F32, y: F32) -> Steering {
+  Steering { setting: :favor(ribbon), near: vec2(x, y) }
+}
+
 fn two_bridges() -> Garden {
   Garden {
     size: vec2(92, 46),
@@ -50,7 +57,12 @@ fn two_bridges() -> Garden {
     goals: [900, 1000, 1120],
     opening: [fold(16, 6), fold(11, 29), unfold(52, 12)],
     answer: [fold(16, 6), fold(11, 29), unfold(52, 12), fold(13, 17), fold(14, 40), unfold(52, 34)],
-    rosette: Rosette { goal: 165, presses: 4 },
+    rosette: Rosette {
+      goal: 165,
+      presses: 4,
+      answer: [fold(13, 18), fold(22, 18), unfold(64, 17), unfold(64, 29)],
+      steering: [keep_runs(27, 12), keep_runs(27, 34)],
+    },
   }
 }
 
@@ -77,7 +89,12 @@ fn confluence() -> Garden {
     presses: 5,
     goals: [400, 560, 690],
     answer: [fold(21, 7), fold(22, 30), fold(32, 43), unfold(81, 44), unfold(81, 31)],
-    rosette: Rosette { goal: 65, presses: 4 },
+    rosette: Rosette {
+      goal: 65,
+      presses: 4,
+      answer: [fold(21, 7), fold(14, 30), fold(32, 43), unfold(81, 44)],
+      steering: [favor(1, 26, 12), favor(0, 30, 30), favor(0, 38, 37)],
+    },
   }
 }
 
@@ -110,7 +127,12 @@ fn island() -> Garden {
     presses: 6,
     goals: [700, 900, 1000],
     answer: [fold(15, 8), fold(15, 18), fold(15, 34), fold(49, 45), unfold(84, 13), unfold(84, 39)],
-    rosette: Rosette { goal: 140, presses: 3 },
+    rosette: Rosette {
+      goal: 140,
+      presses: 3,
+      answer: [fold(15, 18), fold(15, 34), unfold(84, 13)],
+      steering: [favor(0, 22, 13)],
+    },
   }
 }
 
@@ -146,6 +168,13 @@ fn delta() -> Garden {
       fold(22, 32), fold(22, 18), fold(17, 41), fold(15, 52), fold(30, 12), unfold(89, 23),
       unfold(88, 46),
     ],
-    rosette: Rosette { goal: 165, presses: 6 },
+    rosette: Rosette {
+      goal: 165,
+      presses: 6,
+      answer: [
+        fold(22, 32), fold(13, 28), fold(17, 41), fold(15, 52), unfold(89, 23), unfold(88, 46),
+      ],
+      steering: [keep_runs(26, 12)],
+    },
   }
 }

@@ -18,8 +18,8 @@ const head_start = 130 * ticks_per_second
 pub const spool_radius: F32 = 3.6
 
 // A game becomes free play, and earns no more stars, once a ribbon's pattern has been changed.
-// `last_stop` is the last tick that went by with a spool stopped, or 0. `history` is only for
-// the proofs, and takes no memory.
+// `last_stop` is the last tick that went by with a spool stopped, or 0, and `last_excess` the last
+// with too many presses out for the rosette. `history` is only for the proofs, and takes no memory.
 pub type Game {
   pub readonly survey: Survey,
   pub readonly mill: Mill,
@@ -27,6 +27,7 @@ pub type Game {
   loom_meters: List<Meter> = List.filled(max_ribbons, Meter()),
   pub readonly is_free_play: Bool = false,
   last_stop: Size = 0,
+  last_excess: Size = 0,
   history: ProofOnly<List<Tick>> = proof_only([Tick { woven: 0, did_all_run: true }]),
 }
   // No more presses are ever out than the garden gives the player.
@@ -62,9 +63,11 @@ pub fn Game.new(garden: Garden) -> Game {
 
 pub fn Game.step(edit self) {
   did_all_run = not @has_stopped_spool()
+  had_excess = @excess_presses() > 0
   @mill.step()
   @history = proof_only(@history + [Tick { woven: total_woven(@mill), did_all_run }])
   if not did_all_run { @last_stop = @mill.tick }
+  if had_excess { @last_excess = @mill.tick }
   if @mill.tick % ticks_per_second == 0 {
     @meter.record(@mill.network.ribbons.sum(ribbon => ribbon.woven.size))
     for ribbon in 0..max_ribbons {
@@ -168,12 +171,17 @@ pub fn Game.has_stopped_spool(self) -> Bool { @mill.spools.any(spool => not spoo
 // ## Stars
 
 // How many more whole seconds the spools have to run, before the meter's minute has no stop in it.
-// A second that they ran for only part of doesn't count.
 pub fn Game.seconds_held_back(self) -> Int {
   claim 0 <= result <= 60 and (result == 0) == has_unbroken_minute(@history)
 
-  unbroken = max(@mill.tick / ticks_per_second - @last_stop.ceil_div(ticks_per_second), 0)
-  max(meter.window - unbroken, 0)
+  @seconds_until_clear_of(@last_stop)
+}
+
+// How many more whole seconds of play it takes for the meter's minute to begin after this tick. The
+// rest of that tick's own second doesn't count.
+fn Game.seconds_until_clear_of(self, tick: Size) -> Int {
+  clear = max(@mill.tick / ticks_per_second - tick.ceil_div(ticks_per_second), 0)
+  max(meter.window - clear, 0)
 }
 
 // How many of the garden's goals the last minute's weaving meets, unless stars are held back.
@@ -196,13 +204,29 @@ pub fn Game.stars(self) -> Int {
   @survey.garden.goals.count(goal => @meter.beads_a_minute() >= goal)
 }
 
-// ## Looms
+// ## The rosette
 
 // The beads that a ribbon's loom wove in the gauge's minute.
 pub fn Game.loom_rate(self, ribbon: RibbonId) -> Int { @loom_meters[ribbon].beads_a_minute() }
 
 pub fn Game.is_short(self, ribbon: RibbonId) -> Bool {
   @loom_rate(ribbon) < @survey.garden.rosette.goal
+}
+
+// How many presses would have to be taken back, to be within the rosette's limit.
+pub fn Game.excess_presses(self) -> Int {
+  max(@mill.joints.count(joint => joint.press is not none) - @survey.garden.rosette.presses, 0)
+}
+
+// The whole seconds left until the meter's minute has no stop in it, and never too many presses.
+pub fn Game.seconds_to_rosette(self) -> Int {
+  @seconds_until_clear_of(max(@last_stop, @last_excess))
+}
+
+// Whether the last minute's weaving earns the rosette.
+pub fn Game.earns_rosette(self) -> Bool {
+  if @is_free_play or @has_stopped_spool() or @excess_presses() > 0 { return false }
+  @seconds_to_rosette() == 0 and every ribbon in 0..@mill.spools.size { not @is_short(ribbon) }
 }
 
 // ## Places

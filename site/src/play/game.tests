@@ -1,3 +1,4 @@
+import ../garden/gardens { Rosette }
 import ../garden/levels { Level }
 import ../rules/ledger { Ledger }
 import ../rules/overlap
@@ -158,10 +159,14 @@ test "with a garden's answer in place, no pieces overlap at a merge, a fork or a
   expect tokens_at_merges > 100
 }
 
-// A `blink` stops a spool for a few ticks, or for none, as within a pause.
+// A `blink` stops a spool for a few ticks, or for none, as within a pause, and a `dab` puts out a
+// seventh press for as long.
 type Move =
   | switch(ribbon: u8)
   | blink(ribbon: u8, ticks: u8)
+  | press(socket: u8, Kind)
+  | dab(ticks: u8)
+  | steer(is_top: Bool)
   | start_all
   | wait(ticks: u8)
   | wait_long
@@ -169,18 +174,26 @@ type Move =
 type Moves = List<Move> where it.size <= 8
 
 // What an onlooker notes after each tick.
-data Note { woven: Int, did_all_run: Bool }
+data Note { woven: Int, by_loom: List<Int>, did_all_run: Bool, presses: Int }
 
 fn all_run(game: Game) -> Bool { game.mill.spools.all(spool => spool.is_running) }
 
-// Plays on, and compares the gauge and the stars with a plain count of the notes. Those begin as
-// the garden opens, which is on a whole second.
+fn note_of(game: Game) -> Note {
+  Note {
+    woven: Ledger.of(game.mill.network).woven,
+    by_loom: game.mill.network.ribbons[..4].map(ribbon => ribbon.woven.size),
+    did_all_run: all_run(game),
+    presses: game.placements().size,
+  }
+}
+
+// Plays on, and compares the gauge, the stars and the rosette with a plain count of the notes.
+// Those begin as the garden opens, which is on a whole second.
 fn watch(edit game: Game, edit notes: List<Note>, ticks: Int) {
   for tick in 0..=ticks {
     if tick > 0 {
-      did_all_run = all_run(game)
       game.step()
-      notes.push(Note { woven: Ledger.of(game.mill.network).woven, did_all_run })
+      notes.push(note_of(game))
     }
 
     end = (notes.size - 1) / 60 * 60
@@ -192,19 +205,28 @@ fn watch(edit game: Game, edit notes: List<Note>, ticks: Int) {
     is_fair = all_run(game) and notes[end - 3599..].all(note => note.did_all_run)
     met = game.survey.garden.goals.count(goal => woven >= goal)
     expect game.stars() == (if is_fair { met } else { 0 }) and not game.is_free_play
+
+    rates = List.filled_by(4, k => notes[end].by_loom[k] - notes[end - 3600].by_loom[k])
+    expect List.filled_by(4, ribbon => game.loom_rate(ribbon)) == rates and rates.sum() == woven
+    is_frugal = game.placements().size <= 6 and notes[end - 3599..].all(note => note.presses <= 6)
+    expect game.earns_rosette() == (is_fair and is_frugal and rates.all(rate => rate >= 250))
   }
 }
 
-test "however spools stop and start, the gauge and the stars are those of a plain count" (
+test "however it's played, the gauge, the stars and the rosette are those of a plain count" (
   moves: Moves,
 ) {
   set_time_limit(5m)
 
   // The first goal is so low that only a stop can hold it back.
   garden = Level.two_bridges.garden()
-  var game = Game(Garden { ..garden, opening: garden.answer, goals: [1, 1100, 1140] })
-  var notes: List<Note> = [Note { woven: Ledger.of(game.mill.network).woven, did_all_run: true }]
+  rosette = Rosette { ..garden.rosette, goal: 250, presses: 6 }
+  var game =
+    Game(Garden { ..garden, opening: garden.answer, presses: 8, goals: [1, 1100, 1140], rosette })
+  var notes: List<Note> = [note_of(game)]
+  sockets = game.survey.sockets()
   watch(edit game, edit notes, 3600)
+  expect game.earns_rosette()
   for move in moves + [:start_all, :wait_long] {
     match move {
       :switch(ribbon) => game.set_running(ribbon % 4, not game.mill.spools[ribbon % 4].is_running)
@@ -212,6 +234,16 @@ test "however spools stop and start, the gauge and the stars are those of a plai
         game.set_running(ribbon % 4, false)
         watch(edit game, edit notes, ticks % 3)
         game.set_running(ribbon % 4, true)
+      }
+      :press(socket, kind) => _ = game.toggle(sockets[socket % 16], kind)
+      :dab(ticks) => {
+        _ = game.toggle(sockets[15], :unfold)
+        watch(edit game, edit notes, ticks % 3)
+        _ = game.toggle(sockets[15], :unfold)
+      }
+      :steer(is_top) => {
+        merge = if is_top { 0 } else { 1 }
+        game.steer(merge, game.next_setting(merge))
       }
       :start_all => for ribbon in 0..4 { game.set_running(ribbon, true) }
       :wait(ticks) => watch(edit game, edit notes, ticks)
@@ -231,4 +263,120 @@ test "a spool that's only waiting behind a queue holds no star back" {
   }
 
   expect blocked > 600
+}
+
+// ## The rosette
+
+// The sockets of the ticket's answers, as the page numbers them.
+table answer_sockets(level: Level) -> (List<Int>, List<Int>) {
+  :two_bridges => ([3, 6], [14, 15])
+  :confluence  => ([2, 9, 14], [18])
+  :island      => ([2, 3], [13])
+  :delta       => ([4, 5, 7, 8], [20, 23])
+}
+
+// What each merge does in them, from the spools to the looms.
+table answer_conduct(level: Level) -> List<Text> {
+  :two_bridges => ["keeps runs", "keeps runs"]
+  :confluence  => ["favors square", "favors round and square", "favors round, square and diamond"]
+  :island      => ["favors round", "takes turns", "takes turns", "takes turns"]
+  :delta       => ["keeps runs", "takes turns", "takes turns"]
+}
+
+fn place_rosette_presses(edit game: Game, level: Level) {
+  for socket in game.survey.sockets() {
+    if game.press_in(socket) is some(kind) { expect game.toggle(socket, kind) }
+  }
+
+  (folds, unfolds) = answer_sockets(level)
+  for number in folds { expect game.toggle(socket_numbered(game, number), :fold) }
+  for number in unfolds { expect game.toggle(socket_numbered(game, number), :unfold) }
+}
+
+fn steer_for_rosette(edit game: Game, level: Level) {
+  for merge, wanted in answer_conduct(level) {
+    setting =
+      game.survey.settings_for(merge).first_where(one => spots.conduct(game, merge, one) == wanted)
+    game.steer(merge, setting else panic("no such setting"))
+  }
+}
+
+fn earns_rosette_in(edit game: Game, seconds: Int) -> Bool {
+  for _ in 0..seconds * ticks_per_second {
+    game.step()
+    if game.earns_rosette() { return true }
+  }
+
+  false
+}
+
+// A garden that has already run for a while with its rosette's answer, and asks for this goal.
+fn with_rosette_answer(level: Level, goal: Int) -> Game {
+  garden = level.garden()
+  rosette = Rosette { ..garden.rosette, goal }
+  Game(Garden { ..garden, opening: rosette.answer, steering: rosette.steering, rosette })
+}
+
+test "a garden earns no rosette as it opens, and earns it within 150 seconds with its answer" {
+  set_time_limit(2m)
+  level = each(Level.all)
+  var game = Game(level.garden())
+  expect not earns_rosette_in(edit game, each(0, 7, 60))
+  place_rosette_presses(edit game, level)
+  steer_for_rosette(edit game, level)
+  expect earns_rosette_in(edit game, 150)
+
+  known = with_rosette_answer(level, 0)
+  expect (known.placements(), known.steering()) == (game.placements(), game.steering())
+}
+
+test "in The Confluence, the rosette's presses starve the square loom if the merges take turns" {
+  set_time_limit(2m)
+  var game = Game(Level.confluence.garden())
+  place_rosette_presses(edit game, :confluence)
+  expect not earns_rosette_in(edit game, 600)
+  expect game.loom_rate(1) < 25
+  expect List.filled_by(4, ribbon => game.is_short(ribbon)) == [false, true, false, false]
+}
+
+test "a minute in which the slowest loom meets its goal exactly earns the rosette" {
+  set_time_limit(2m)
+  level = each(Level.all)
+  game = with_rosette_answer(level, 0)
+  slowest = List.filled_by(game.mill.spools.size, ribbon => game.loom_rate(ribbon)).min() else 0
+  expect with_rosette_answer(level, slowest).earns_rosette()
+  expect not with_rosette_answer(level, slowest + 1).earns_rosette()
+}
+
+test "a press too many holds the rosette back for a minute of play, and its tray doesn't" {
+  var game = with_rosette_answer(:two_bridges, 165)
+  fifth = socket_numbered(game, 1)
+
+  // Within one pause, it costs nothing.
+  expect game.earns_rosette() and game.toggle(fifth, :fold)
+  expect not game.earns_rosette() and game.toggle(fifth, :fold) and game.earns_rosette()
+
+  expect game.toggle(fifth, :fold) and not earns_rosette_in(edit game, 1)
+  expect game.toggle(fifth, :fold) and game.mill.joints[fifth].has_tray
+  expect game.excess_presses() == 0 and game.seconds_held_back() == 0
+  expect not earns_rosette_in(edit game, 59) and earns_rosette_in(edit game, 1)
+}
+
+test "presses that were out before a garden opened count against its rosette" {
+  garden = Level.two_bridges.garden()
+  var game = Game(Garden {
+    ..garden,
+    opening: garden.answer,
+    rosette: Rosette { ..garden.rosette, goal: 1 },
+  })
+
+  place_rosette_presses(edit game, :two_bridges)
+  expect not earns_rosette_in(edit game, 59) and earns_rosette_in(edit game, 1)
+}
+
+test "free play earns no rosette" {
+  var game = with_rosette_answer(:two_bridges, 1)
+  expect game.earns_rosette()
+  game.send(0, [:pink])
+  expect not game.earns_rosette() and not earns_rosette_in(edit game, 90)
 }
