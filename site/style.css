@@ -25,9 +25,11 @@ h1 .blue { color: #86b4ff; }
 h1 .red { color: #ff8a80; }
 [role=tablist] { border: 0; box-shadow: none; white-space: nowrap; }
 
-/* Stars sit above a tab's title and take no room, so that earning them moves nothing. */
+/* Stars and the rosette sit above a tab's title and take no room, so that earning them moves nothing. */
 [role=tab] { position: relative; }
 .earned { position: absolute; inset: 0 0 auto; text-align: center; font-size: 10px; line-height: 1; color: #ffd75e; }
+.rosette svg { display: inline; width: 13px; height: 13px; margin: -2px 0 -1px 1px; vertical-align: top; color: #ff8fb8; }
+.rosette circle { fill: #ffd75e; }
 
 .gauge { min-width: 0; gap: 14px; white-space: nowrap; }
 .rate, .hand { white-space: nowrap; color: #cdbfa5; font-size: 13px; }

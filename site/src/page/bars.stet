@@ -23,7 +23,14 @@ pub view TopBar() {
       >
         view label(level) {
           {level.title}
-          <span class="earned">{"★".repeat(progress.stars_in(level))}</span>
+          <span class="earned">
+            {"★".repeat(progress.stars_in(level))}
+            if progress.has_rosette(level) {
+              <span class="rosette" role="img" aria-label="Rosette">
+                <Icon name={icons.award}/>
+              </span>
+            }
+          </span>
         }
       </tabs.Tabs>
     </div>

@@ -46,6 +46,11 @@ test "whatever the window's shape, the bars fit in it and cover no socket" {
 fn earn_every_star(tab: BrowserTab) {
   tab.store(:local, "progress", `{"stars":{"two_bridges":3,"confluence":3,"island":3,"delta":3}}`)
   expect tab.texts(css(".earned")) == ["★★★", "★★★", "★★★", "★★★"]
+
+  // Rosettes come too, and move no tab.
+  tabs = tab.bounding_boxes(css("[role=tab]"))
+  tab.store(:local, "rosettes", `{"earned":["two_bridges","confluence","island","delta"]}`)
+  expect tab.count(css(".rosette")) == 4 and tab.bounding_boxes(css("[role=tab]")) == tabs
 }
 
 fn is_in_window(box: BoundingBox, width: Int, height: Int) -> Bool {
@@ -82,7 +87,9 @@ test "at any width from a small phone's up, with stars or none, every control is
   sideways = [568, 640, 641, 740, 880, 881, 1000, 1100, 1101, 1280].map(width => (width, width / 2))
   for (width, height) in upright + sideways {
     tab.resize(width, height)
-    boxes = tab.bounding_boxes(css(".bar > .panel, .bar button, .goal, .earned:not(:empty)"))
+    boxes = tab.bounding_boxes(
+      css(".bar > .panel, .bar button, .goal, .earned:not(:empty), .rosette svg")
+    )
     expect boxes.size >= 19
     expect (width, boxes.filter(box => not is_in_window(box, width, height))) == (width, [])
 

@@ -1,5 +1,5 @@
-// What the browser keeps of the player's work: each garden's stars, presses and merges, and the
-// paintings.
+// What the browser keeps of the player's work: each garden's stars, rosette, presses and merges,
+// and the paintings.
 import json { Json }
 import shading { vec2 }
 import storage
@@ -23,6 +23,22 @@ pub fn stars_in(level: Level) -> Int { @saved.value.stars.get(level.name) else 0
 
 pub fn record(level: Level, stars: Int) {
   @saved.change(it => it.stars[level.name] = max(it.stars.get(level.name) else 0, stars))
+}
+
+// ## Rosettes
+
+// These are levels' names.
+data Rosettes { earned: List<Text> = [] }
+Rosettes is Json
+
+live rosettes = storage.slot("rosettes", Rosettes {})
+
+pub fn has_rosette(level: Level) -> Bool { @rosettes.value.earned.has(level.name) }
+
+pub fn record_rosette(level: Level) {
+  @rosettes.change(it => {
+    if not it.earned.has(level.name) { it.earned.push(level.name) }
+  })
 }
 
 // ## Presses and merges

@@ -66,6 +66,7 @@ task keep_time {
     }
 
     if @game.stars() > @best { award(@game.stars()) }
+    if @game.earns_rosette() and not progress.has_rosette(@level) { award_rosette() }
   }
 }
 
@@ -77,6 +78,12 @@ fn award(stars: Int) {
     "{"★".repeat(stars)} {@game.survey.garden.goals[stars - 1].with_commas()} beads a minute!",
     kind: :success,
   )
+}
+
+fn award_rosette() {
+  progress.record_rosette(@level)
+  goal = @game.survey.garden.rosette.goal
+  toasts.show("A rosette! Every loom wove {goal} beads or more in a minute.", kind: :success)
 }
 
 pub fn open(chosen: Level) {
