@@ -49,6 +49,8 @@ pub fn press(event: KeyEvent) {
 }
 
 pub view Help() {
+  live rosette = session.game.survey.garden.rosette
+
   <dialog.Dialog class="help" aria-label="How to play" on.close={@shows_help = false}>
     <header>
       <h2>"How to play"</h2>
@@ -64,7 +66,7 @@ pub view Help() {
       </li>
       <li>
         <b>"Merges"</b>
-        " take a piece from each track in turn, and that breaks up runs. So fold before them."
+        " take a piece from each track in turn, and that breaks up runs. So fold before them, or click one to steer it, which costs no press. Two unlike beads on its sign mean that it takes turns. Three alike mean that it keeps runs: matching pieces that are waiting cross together, up to twelve. An arrow means that it favors the striped track, which gets up to three pieces a turn."
       </li>
       <li>
         <b>"Unfold"</b>" turns tokens back into beads. A loom can do that by hand, but slowly."
@@ -72,6 +74,10 @@ pub view Help() {
       <li>
         <b>"Stars"</b>
         " go by the beads woven in the last 60 seconds of play, which is the gauge's large number. The small one is the rate just now, over the last 20. It's quicker to show whether a move helped, but earns nothing. Stopping a spool holds back stars, until every spool has run for a minute again."
+      </li>
+      <li>
+        <b>"The rosette"</b>
+        " is for a minute in which every loom meets a goal, with few presses out. In {session.level.title} that's {@rosette.goal} beads from each, with {@rosette.presses} presses at most. Each loom's count is beside it, with ▼ if it's short. Too many presses or a stopped spool hold it back until a whole minute is clear of them, and free play earns none. Once you have three stars, the hints lead to it."
       </li>
       <li>
         <b>"Click"</b>

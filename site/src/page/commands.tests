@@ -18,6 +18,17 @@ test "the keys pick a press, pause, and open the help" {
   expect tab.count(css("dialog")) == 0
 }
 
+test "the help gives the terms of this garden's rosette" {
+  set_time_limit(2m)
+  tab = open_page()
+  tab.click("The Island")
+  tab.click("How to play")
+  expect tab.has_text(
+    css("dialog"),
+    "In The Island that's 140 beads from each, with 3 presses at most.",
+  )
+}
+
 test "no run of clicks and keys breaks the page" {
   set_time_limit(5m)
   tab = open_page()

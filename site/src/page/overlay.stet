@@ -10,7 +10,8 @@ pub view Overlay() {
   <div class="overlay">
     for ribbon in 0..session.game.mill.spools.size { <LoomRate ribbon={ribbon}/> }
     for index, spot in spots.all(session.game) key index { <Marker spot={spot}/> }
-    if session.shows_hints and advice.hint(session.game, session.tool) is some(hint) {
+    if session.shows_hints
+        and advice.hint(session.game, session.tool, session.prize) is some(hint) {
       <HintFlag hint={hint}/>
     }
     if session.pointed is some(spot) { <SpotCard spot={spot}/> }
@@ -54,13 +55,13 @@ view Marker(spot: Spot) {
 }
 
 view HintFlag(hint: Hint) {
-  live at = session.viewport.to_window(session.game.survey.joint_at(hint.socket))
+  live at = session.viewport.to_window(hint.spot.place(session.game))
 
   <div
     class="hint"
     style.left="{@at.x}px"
     style.top="{@at.y}px"
-    style.width="{5 * session.viewport.scale}px"
+    style.width="{hint.spot.radius() * 2 * session.viewport.scale}px"
   >
     <span>{hint.label}</span>
   </div>

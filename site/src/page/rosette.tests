@@ -67,3 +67,76 @@ test "the rosette is announced once, even in a browser that can't save it" {
   wait(20s)
   expect not tab.is_visible(announcement)
 }
+
+// Does only what the hints say, and clicks in the middle of the ring that they draw.
+fn follow_hints(tab: BrowserTab) {
+  for _ in 0..30 {
+    [label] = tab.texts(css(".hint")) else return
+    for tool in ["Fold", "Unfold"] {
+      if label.starts_with("Pick {tool},") { tab.click(tool) }
+    }
+
+    ring = tab.bounding_box(css(".hint"))
+    tab.point_at(css("canvas"), ring.x + ring.width / 2, ring.y + ring.height / 2)
+    tab.pointer_down()
+    tab.pointer_up()
+    wait(400ms)
+  }
+
+  panic("the hints never end")
+}
+
+fn expect_answer_in_place(tab: BrowserTab) {
+  expect tab.texts(css(".hand")) == ["2 in hand"]
+  for (spot, words) in [
+    ("Socket 3", "Folding press"),
+    ("Socket 6", "Folding press"),
+    ("Socket 14", "Unfolding press"),
+    ("Socket 15", "Unfolding press"),
+    ("Merge of round and diamond beads", "It keeps runs"),
+    ("Merge of square and hexagon beads", "It keeps runs"),
+  ] {
+    tab.focus(spot)
+    expect tab.has_text(css(".spot-card"), words)
+  }
+}
+
+test "the hints lead to three stars, and from there to the rosette" {
+  set_time_limit(5m)
+  tab = open_page()
+  tab.press_in("Merge of round and diamond beads", "enter")
+  follow_hints(tab)
+  tab.focus("Merge of round and diamond beads")
+  expect tab.has_text(css(".spot-card"), "It takes turns")
+  tab.click("Fast forward")
+  expect test_tabs.becomes_true(38s, () => tab.count(css(".goal.met")) == 3)
+  expect tab.texts(css(".hand")) == ["0 in hand"] and tab.count(css(".rosette, .hint")) == 0
+  expect tab.has_text(css(".brief"), "The rosette allows 4 presses, so take 2 back")
+
+  tab.click("Hints")
+  follow_hints(tab)
+  expect_answer_in_place(tab)
+  expect tab.has_text(css(".brief"), "seconds left")
+  expect test_tabs.becomes_true(38s, () => tab.is_visible(announcement))
+  expect rosettes(tab) == [true, false, false, false] and tab.texts(css(".earned"))[0] == "★★★"
+  expect tab.has_text(css(".brief"), "All three stars")
+}
+
+test "the advice and the hints go by the stars that are saved, and not by this game's" {
+  set_time_limit(5m)
+  tab = open_page()
+  tab.store(:local, "progress", `{"stars":{"two_bridges":3,"confluence":2}}`)
+  tab.reload()
+  expect tab.count(css(".goal.met")) == 0 and tab.has_text(css(".brief"), "The slowest is")
+  tab.click("Hints")
+  click_sockets(tab, "Fold", [3, 7])
+  click_sockets(tab, "Unfold", [12])
+
+  // Earning the stars again doesn't turn off the hints to the rosette.
+  tab.click("Fast forward")
+  expect test_tabs.becomes_true(38s, () => tab.count(css(".goal.met")) == 3)
+  expect tab.texts(css(".hint")) == ["Pick Fold, then take this back"]
+
+  tab.click("The Confluence ★★")
+  expect tab.has_text(css(".brief"), "Four ribbons share one bridge")
+}

@@ -2,7 +2,7 @@
 import shading { Vec2, vec2 }
 import widgets/toasts
 import ../garden/levels { Level }
-import ../play/game { Game }
+import ../play/game { Game, Prize }
 import ../play/spots { Spot }
 import ../play/viewport { Viewport }
 import ../rules/beads { RibbonId }
@@ -24,6 +24,9 @@ pub var shows_hints = progress.stars_in(:two_bridges) == 0
 
 // The most stars that this game has earned.
 pub var best = 0
+
+// What the hints lead to.
+pub live prize: Prize = if progress.stars_in(@level) == 3 { :rosette } else { :stars }
 
 // What the pointer or the keyboard's focus is on.
 pub var pointed: Spot? = none
@@ -72,7 +75,9 @@ task keep_time {
 
 fn award(stars: Int) {
   @best = stars
-  if stars == 3 { @shows_hints = false }
+
+  // Hints that lead to the rosette stay on, if the stars are earned again on the way.
+  if stars == 3 and @prize == :stars { @shows_hints = false }
   progress.record(@level, stars)
   toasts.show(
     "{"★".repeat(stars)} {@game.survey.garden.goals[stars - 1].with_commas()} beads a minute!",

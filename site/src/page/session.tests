@@ -61,7 +61,7 @@ test "clicking three sockets clears the jam, and earns the stars" {
   expect test_tabs.becomes_true(20s, () => tab.count(css(".goal.met")) == 3)
   expect numbers_in(tab, ".rate strong")[0] >= 1120
   expect tab.is_visible("★★★ 1,120 beads a minute!")
-  expect tab.has_text(css(".brief"), "All three stars")
+  expect tab.has_text(css(".brief"), "The rosette allows 4 presses")
 
   tab.reload()
   expect tab.texts(css(".earned"))[0] == "★★★"

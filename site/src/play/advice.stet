@@ -1,23 +1,39 @@
-// The line of advice under the garden, and the hint that points at a socket.
+// The line of advice under the garden, and the hint that points at a socket or a merge.
 import ../rules/press { Kind }
-import ./game { Game }
+import ./game { Game, Prize }
+import ./spots { Spot }
 
-pub data Hint { socket: Size, label: Text }
+pub data Hint { spot: Spot, label: Text }
 
-// The next step toward the garden's known answer. If that needs a press and there's none in hand,
-// it begins with taking one back.
-pub fn hint(game: Game, tool: Kind) -> Hint? {
-  answer = game.answer()
-  (socket, kind) = try answer.first_where(((socket, kind)) => game.press_in(socket) != kind)
-  if game.press_in(socket) is not none or game.presses_in_hand() > 0 {
-    return Hint { socket, label: invitation(kind, tool) }
+// The next step toward the garden's known answer for a prize: its presses, and then its merges.
+pub fn hint(game: Game, tool: Kind, prize: Prize) -> Hint? {
+  if press_hint(game, tool, game.answer(prize)) is some(found) { return found }
+  for merge in 0..game.survey.merges.size {
+    wanted = game.answer_at(merge, prize)
+    if game.setting_of(merge) != wanted {
+      return Hint {
+        spot: :merge(merge),
+        label: "Click until it {spots.conduct(game, merge, wanted)}",
+      }
+    }
+  }
+
+  none
+}
+
+// A spare press is taken back once the answer's are in place, or sooner if there's none in hand.
+fn press_hint(game: Game, tool: Kind, answer: [(Size, Kind)]) -> Hint? {
+  missing = answer.first_where(((socket, kind)) => game.press_in(socket) != kind)
+  if missing is some((socket, kind))
+      and (game.press_in(socket) is not none or game.presses_in_hand() > 0) {
+    return Hint { spot: :socket(socket), label: invitation(kind, tool) }
   }
 
   spare = try game.survey.sockets().first_where(
     other => game.press_in(other) is not none and answer.all(wanted => wanted.0 != other)
   )
   placed = game.press_in(spare) else panic("a spare press is in its socket")
-  Hint { socket: spare, label: recall(placed, tool) }
+  Hint { spot: :socket(spare), label: recall(placed, tool) }
 }
 
 fn invitation(kind: Kind, tool: Kind) -> Text {
@@ -54,4 +70,28 @@ pub fn line(game: Game, brief: Str, best: Int) -> Text {
 
   if best == 0 { return brief }
   "The next star is at {game.survey.garden.goals[best].with_commas()} beads a minute. Look for where the queues begin, and for looms that get tokens."
+}
+
+// The advice for a garden that has its three stars, and not yet its rosette.
+pub fn rosette_line(game: Game) -> Text {
+  rosette = game.survey.garden.rosette
+  if game.is_free_play {
+    return "This is free play, with ribbons of your own choosing. Start over to play for the rosette."
+  }
+
+  if game.has_stopped_spool() {
+    return "A spool is stopped, which holds back the rosette. Click it, and switch Sending on."
+  }
+
+  if game.excess_presses() > 0 {
+    return "The rosette allows {rosette.presses} presses, so take {game.excess_presses()} back. It needs {rosette.goal} beads a minute from every loom."
+  }
+
+  if game.seconds_to_rosette() > 0 {
+    left = game.seconds_to_rosette().with_noun("second", "seconds")
+    return "The rosette needs a whole minute with every spool running and {rosette.presses} presses at most: {left} left."
+  }
+
+  slowest = game.slowest_loom()
+  "The rosette needs {rosette.goal} beads a minute from every loom, with {rosette.presses} presses at most. The slowest is {spots.shapes[slowest]}, at {game.loom_rate(slowest)}."
 }

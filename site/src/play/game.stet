@@ -17,6 +17,8 @@ const head_start = 130 * ticks_per_second
 
 pub const spool_radius: F32 = 3.6
 
+pub type Prize = stars | rosette
+
 // A game becomes free play, and earns no more stars, once a ribbon's pattern has been changed.
 // `last_stop` is the last tick that went by with a spool stopped, or 0, and `last_excess` the last
 // with too many presses out for the rosette. `history` is only for the proofs, and takes no memory.
@@ -116,9 +118,11 @@ pub fn Game.placements(self) -> List<Placement> {
     .map(kind => Placement { kind, near: @survey.joint_at(socket) }))
 }
 
-// The garden's known answer, as a socket for each press.
-pub fn Game.answer(self) -> List<(Size, Kind)> {
-  @survey.garden.answer.map(placement => (@socket_for(placement), placement.kind))
+// The garden's known answer for a prize, as a socket for each press.
+pub fn Game.answer(self, prize: Prize = :stars) -> List<(Size, Kind)> {
+  garden = @survey.garden
+  placements = if prize == :stars { garden.answer } else { garden.rosette.answer }
+  placements.map(placement => (@socket_for(placement), placement.kind))
 }
 
 fn Game.socket_for(self, placement: Placement) -> Size {
@@ -149,6 +153,13 @@ pub fn Game.steering(self) -> List<Steering> {
     setting: @setting_of(merge),
     near: @survey.merges[merge].at,
   })
+}
+
+// The setting that a merge has in the garden's known answer for a prize.
+pub fn Game.answer_at(self, merge: Size, prize: Prize) -> Setting {
+  if prize == :stars { return :take_turns }
+  steering = @survey.garden.rosette.steering.first_where(one => @merge_for(one) == merge)
+  steering?.setting else :take_turns
 }
 
 fn Game.merge_for(self, steering: Steering) -> Size {
@@ -211,6 +222,11 @@ pub fn Game.loom_rate(self, ribbon: RibbonId) -> Int { @loom_meters[ribbon].bead
 
 pub fn Game.is_short(self, ribbon: RibbonId) -> Bool {
   @loom_rate(ribbon) < @survey.garden.rosette.goal
+}
+
+pub fn Game.slowest_loom(self) -> RibbonId {
+  List.filled_by(@mill.spools.size, ribbon => RibbonId(ribbon)).min_by(ribbon => @loom_rate(ribbon))
+    else panic("a garden has no looms")
 }
 
 // How many presses would have to be taken back, to be within the rosette's limit.
