@@ -28,8 +28,7 @@ h1 .red { color: #ff8a80; }
 /* Stars and the rosette sit above a tab's title and take no room, so that earning them moves nothing. */
 [role=tab] { position: relative; }
 .earned { position: absolute; inset: 0 0 auto; text-align: center; font-size: 10px; line-height: 1; color: #ffd75e; }
-.rosette svg { display: inline; width: 13px; height: 13px; margin: -2px 0 -1px 1px; vertical-align: top; color: #ff8fb8; }
-.rosette circle { fill: #ffd75e; }
+.rosette svg { display: inline; width: 13px; height: 13px; margin: -2px 0 -1px 1px; vertical-align: top; color: #ff8fb8; fill: #ffd75e; stroke-width: 3; }
 
 .gauge { min-width: 0; gap: 14px; white-space: nowrap; }
 .rate, .hand { white-space: nowrap; color: #cdbfa5; font-size: 13px; }
@@ -116,6 +115,8 @@ dialog h2 { flex-grow: 1; font-size: 18px; color: var(--gilt); }
   .bar.bottom { bottom: 4px; min-height: 0; }
   .panel { padding-block: 3px; }
   h1, .story { display: none; }
+  /* The garden is so small here that a rate would cover a flagstone, so it lies on the cloth. */
+  .loom-rate { translate: 12px -1px; }
 }
 
 @media (max-width: 640px) and (orientation: landscape) {

@@ -1,6 +1,6 @@
 // Steering the merges from the page, and what the browser keeps of that.
 import shading { vec2 }
-import test_tabs { BrowserTab, css, wait }
+import test_tabs { BoundingBox, BrowserTab, css, wait }
 import ../garden/levels { Level }
 import ../garden/survey { Survey }
 import ../looking { click_at, numbers_in, open_page }
@@ -114,5 +114,28 @@ test "each loom's rate is beside it and on its card, and one that's short has a 
     expect boxes[ribbon].overlaps(tab.bounding_box("Loom for {shape} beads"))
     standing = if ribbon % 2 == 1 { "is short of" } else { "meets" }
     expect tab.is_visible("{rates[ribbon]} in the last minute, which {standing} the rosette's 165.")
+  }
+}
+
+test "a loom's rate is in the window and covers the middle of no flagstone, however small it is" {
+  set_time_limit(2m)
+  tab = open_page()
+  tab.click("Pause")
+  for level in Level.all {
+    tab.click(level.title)
+    for (width, height) in [(568, 284), (800, 380), (881, 440), (1600, 900)] {
+      tab.resize(width, height)
+      middles = tab.bounding_boxes(css(".marker[aria-label^=Socket]")).map(box => BoundingBox {
+        x: box.x + box.width / 2,
+        y: box.y + box.height / 2,
+        width: 1,
+        height: 1,
+      })
+
+      for rate in tab.bounding_boxes(css(".loom-rate")) {
+        expect rate.y >= 0 and rate.x + rate.width <= F64(width)
+        expect (level, width, middles.count(middle => middle.overlaps(rate))) == (level, width, 0)
+      }
+    }
   }
 }
