@@ -30,7 +30,8 @@ pub type Game {
   pub readonly is_free_play: Bool = false,
   last_stop: Size = 0,
   last_excess: Size = 0,
-  history: ProofOnly<List<Tick>> = proof_only([Tick { woven: 0, did_all_run: true }]),
+  history: ProofOnly<List<Tick>> =
+    proof_only([Tick { woven: 0, by_loom: [0, 0, 0, 0, 0], did_all_run: true, presses: 0 }]),
 }
   // No more presses are ever out than the garden gives the player.
   claim @mill.presses().count(kind => kind is not none) <= @survey.garden.presses
@@ -42,17 +43,26 @@ pub type Game {
   }
   // Only the player stops or starts a spool.
   claim every method except [set_running] { @mill.switches() == (old @mill).switches() }
+  // No track is shut out of a merge, however the settings change.
+  claim @mill.is_fair(0) and @mill.shuts_nobody_out()
+  // Only the player steers a merge.
+  claim every method except [steer] { @mill.settings == (old @mill).settings }
   // The history has an entry for the start and for each tick, which says what really happened.
   claim @history.size == @mill.tick + 1 and @history[@mill.tick].woven == total_woven(@mill)
-  claim every method {
-    @history == old @history
-      or @history
-        == old @history
-          + [Tick { woven: total_woven(@mill), did_all_run: are_all_running(old @mill) }]
+  claim @history[@mill.tick].by_loom == woven_by_loom(@mill)
+  claim every tick in @history {
+    tick.by_loom.size == max_ribbons and tick.woven == tick.by_loom.sum()
   }
-  // The meter and the last stop agree with it.
+  claim every method {
+    @history == old @history or @history == old @history + [tick_between(old @mill, @mill)]
+  }
+  // The meters, the last stop and the last excess agree with it.
   claim is_metered(@history, @meter.totals)
   claim is_last_stop(@history, @last_stop)
+  claim @loom_meters.size == max_ribbons and every ribbon in 0..max_ribbons {
+    is_loom_metered(@history, ribbon, @loom_meters[ribbon].totals)
+  }
+  claim is_last_excess(@history, @survey.garden.rosette.presses, @last_excess)
 
 pub fn Game.new(garden: Garden) -> Game {
   survey = Survey.of(garden)
@@ -67,7 +77,7 @@ pub fn Game.step(edit self) {
   did_all_run = not @has_stopped_spool()
   had_excess = @excess_presses() > 0
   @mill.step()
-  @history = proof_only(@history + [Tick { woven: total_woven(@mill), did_all_run }])
+  @history = proof_only(@history + [tick_between(old @mill, @mill)])
   if not did_all_run { @last_stop = @mill.tick }
   if had_excess { @last_excess = @mill.tick }
   if @mill.tick % ticks_per_second == 0 {
@@ -145,6 +155,9 @@ pub fn Game.next_setting(self, merge: Size) -> Setting {
 
 // A saved setting may favor a track that this merge doesn't have, and is then ignored.
 pub fn Game.steer(edit self, merge: Size, setting: Setting) {
+  // It costs no press, and doesn't start free play.
+  claim @mill.presses() == (old @mill).presses() and @is_free_play == old @is_free_play
+
   if @survey.settings_for(merge).has(setting) { @mill.steer(@survey.merges[merge].onward, setting) }
 }
 
@@ -218,7 +231,11 @@ pub fn Game.stars(self) -> Int {
 // ## The rosette
 
 // The beads that a ribbon's loom wove in the gauge's minute.
-pub fn Game.loom_rate(self, ribbon: RibbonId) -> Int { @loom_meters[ribbon].beads_a_minute() }
+pub fn Game.loom_rate(self, ribbon: RibbonId) -> Int {
+  claim result == woven_in_minute(@history, ribbon)
+
+  @loom_meters[ribbon].beads_a_minute()
+}
 
 pub fn Game.is_short(self, ribbon: RibbonId) -> Bool {
   @loom_rate(ribbon) < @survey.garden.rosette.goal
@@ -241,6 +258,19 @@ pub fn Game.seconds_to_rosette(self) -> Int {
 
 // Whether the last minute's weaving earns the rosette.
 pub fn Game.earns_rosette(self) -> Bool {
+  // It's earned when every loom wove its goal in one minute, within the limit on presses and with
+  // every spool running throughout, outside free play. It's never earned otherwise.
+  spec terms = @survey.garden.rosette
+  claim result
+    == (not @is_free_play
+      and are_all_running(@mill)
+      and has_unbroken_minute(@history)
+      and presses_out(@mill) <= terms.presses
+      and has_frugal_minute(@history, terms.presses)
+      and every ribbon in 0..max_ribbons {
+        ribbon >= @mill.spools.size or woven_in_minute(@history, ribbon) >= terms.goal
+      })
+
   if @is_free_play or @has_stopped_spool() or @excess_presses() > 0 { return false }
   @seconds_to_rosette() == 0 and every ribbon in 0..@mill.spools.size { not @is_short(ribbon) }
 }

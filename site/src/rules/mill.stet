@@ -9,6 +9,7 @@ import ./press { Kind, Press }
 import ./stretch { Stretch }
 
 part proofs/joints
+part proofs/turns
 
 pub const ticks_per_second = 60
 
@@ -60,6 +61,7 @@ pub data Passing { run: Run, tick: Size }
 pub data Spool { pattern: Pattern, is_running: Bool = true, busy: Size = 0 }
 
 // A merge is known by the stretch that leaves it, and `settings` has a place for every stretch.
+// `overtaking` is only for the proofs, and takes no memory.
 pub type Mill {
   pub readonly network: Network,
   pub readonly joints: List<Joint>,
@@ -67,10 +69,20 @@ pub type Mill {
   pub readonly spools: List<Spool>,
   pub readonly tick: Size = 0,
   rng: random.Rng,
+  overtaking: ProofOnly<Overtaking>,
 }
   claim is_wired(@network, @joints)
   // Pieces only overlap inside a machine, and cross a merge one at a time.
   claim is_orderly(@network.stretches, @joints)
+  // One track has its turn at a time, and only while it has a piece at the line or over it.
+  claim are_turns_kept(@network.stretches, @joints)
+  claim @settings.size == @joints.size and @overtaking.has_size(@joints.size)
+  // Only a slide takes a piece over the line, and no whole tick lets a track have a second turn
+  // while a piece waits.
+  claim every method except [slide, step] { @overtaking == old @overtaking }
+  claim every method except [slide] {
+    if (old self).is_fair(0) { @is_fair(0) }
+  }
   // A machine is only ever in a socket.
   claim every joint in @joints { joint.leg.has_socket or not joint.has_machine() }
   // Beads are only held inside a machine or a loom, which has a window to show them.
@@ -79,8 +91,9 @@ pub type Mill {
   }
   // Its network is never swapped for another, which would lose every bead.
   claim every method { keeps_history(old @network, @network) }
-  // Only the player moves a press, changes a pattern or stops a spool.
+  // Only the player moves a press, steers a merge, changes a pattern or stops a spool.
   claim every method except [set_press] { @presses() == (old self).presses() }
+  claim every method except [steer] { @settings == old @settings }
   claim every method except [set_pattern] { @patterns() == (old self).patterns() }
   claim every method except [set_running] { @switches() == (old self).switches() }
   // Only a step takes time, and it takes one tick.
@@ -110,6 +123,7 @@ pub proof fn merging_pieces_are_apart(mill: Mill, index: Size, rival: Size) {
 // if the layout could make pieces overlap.
 pub fn Mill.new(legs: [Leg], patterns: [Pattern]) -> Mill {
   claim result.presses().all(kind => kind is none)
+  claim result.settings.all(setting => setting == :take_turns) and result.is_fair(0)
 
   network = Network(legs.map(leg => Plan { length: leg.length, carries: leg.carries }))
   onward =
@@ -156,6 +170,9 @@ pub fn Mill.new(legs: [Leg], patterns: [Pattern]) -> Mill {
     settings: List.filled(legs.size, Setting.take_turns),
     spools: patterns.map(pattern => Spool { pattern }),
     rng: random.new(73),
+    overtaking: proof_only(
+      Overtaking { counts: range_list(0, legs.size).map(_ => range_list(0, legs.size).map(_ => 0)) }
+    ),
   }
 }
 
@@ -211,6 +228,8 @@ pub fn Mill.step(edit self) {
 
   @tick += 1
   for index in 0..@joints.size {
+    invariant if (old self).is_fair(0) { @is_fair(index) }
+
     @slide(index)
     @work_joint(index)
     @lift_tray(index)
@@ -222,7 +241,8 @@ pub fn Mill.step(edit self) {
 fn Mill.slide(edit self, index: Size) {
   spec was = (old @network).stretches[index]
 
-  // A piece goes over the line at a merge only when no other is crossing or has waited longer.
+  // A piece goes over the line at a merge only when no other track is having its turn. Unless its
+  // own track is, no other piece has waited longer.
   claim if is_behind_line(was) and not is_behind_line(@network.stretches[index]) {
     is_turn_of(self, index)
   }
@@ -242,6 +262,13 @@ fn Mill.slide(edit self, index: Size) {
       }
   }
 
+  // Each piece that goes over the line is counted against those that wait.
+  claim if not was.pieces.is_empty() {
+    @overtaking == (old @overtaking).after(old @network.stretches, @network.stretches, index)
+  }
+
+  claim if (old self).is_fair(index) { @is_fair(index + 1) }
+
   front = @network.stretches[index].pieces.first() else return
   leg = @joints[index].leg
 
@@ -257,6 +284,15 @@ fn Mill.slide(edit self, index: Size) {
   }
 
   @network.slide(index, leg.gauge.speed, front_stop, stop_line)
+  @overtaking = proof_only(@overtaking.after(old @network.stretches, @network.stretches, index))
+  proof sliding_is_fair(
+    old @network.stretches,
+    @network.stretches,
+    old @joints,
+    @joints,
+    old @overtaking,
+    index,
+  )
   proof sliding_is_orderly(old @network.stretches, @network.stretches, old @joints, index)
   proof same_joints(old @network, @network, old @joints, @joints)
 }
@@ -313,6 +349,20 @@ fn turn_after(run: Run, joint: Joint, stretch: Stretch, setting: Setting) -> Siz
 }
 
 fn Mill.work_joint(edit self, index: Size) {
+  // When a piece finishes crossing a merge, its turn goes on if the next is already waiting at the
+  // line, and the setting that the merge has now allows another. Nothing else ends a turn.
+  spec was = (old @network).stretches[index]
+  spec crossed = (old @joints)[index].turn + 1
+  claim if @joints[index].is_merge() and @network.stretches[index].pieces.size < was.pieces.size {
+    now = @network.stretches[index]
+    longest = longest_turn(@settings[@joints[index].onward[0]], now, was.pieces[0].run)
+    @joints[index].turn == (if over_line(now) == 0 and crossed < longest { crossed } else { 0 })
+  } else {
+    @joints[index].turn == (old @joints)[index].turn
+  }
+
+  claim if (old self).is_fair(index + 1) { @is_fair(index + 1) }
+
   run = @joints[index].work(edit @network, index)
   if run is some(passed) {
     edit joint = @joints[index]
@@ -323,6 +373,7 @@ fn Mill.work_joint(edit self, index: Size) {
   }
 
   proof handing_over_is_orderly(old @network, @network, old @joints, index, run)
+  proof handing_over_is_fair(old @network, @network, old @joints, @joints, @overtaking, index, run)
   proof same_joints(old @network, @network, old @joints, @joints)
 }
 
@@ -345,7 +396,12 @@ fn let_through(edit network: Network, index: Size) -> Run? {
   claim has_passed_on(old network, network, index, result)
   claim if old network.stretches[index].hopper is none {
     (was, now) = ((old network).stretches[index], network.stretches[index])
-    now.hopper is none and (result is none or (result == was.arrival() and now.has_lost_front(was)))
+    now.hopper is none
+      and if result is none {
+        now.pieces == was.pieces
+      } else {
+        result == was.arrival() and now.has_lost_front(was)
+      }
   }
 
   // Whatever has arrived goes on just as it is, as soon as there's room.

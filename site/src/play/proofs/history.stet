@@ -1,8 +1,25 @@
-// What really happened in a game, tick by tick, which the meter and the stars are proved against.
+// What really happened in a game, tick by tick, which the meters and the prizes are proved against.
 part of game
 
-// How many beads had been woven by the end of a tick, and whether every spool ran during it.
-spec data Tick { woven: Int, did_all_run: Bool }
+// How many beads had been woven by the end of a tick, in all and by each loom, whether every spool
+// ran during it, and how many presses were out.
+spec data Tick { woven: Int, by_loom: List<Int>, did_all_run: Bool, presses: Int }
+
+// The tick that took a mill from one state to the next.
+spec fn tick_between(before: Mill, after: Mill) -> Tick {
+  Tick {
+    woven: total_woven(after),
+    by_loom: woven_by_loom(after),
+    did_all_run: are_all_running(before),
+    presses: presses_out(before),
+  }
+}
+
+spec fn woven_by_loom(mill: Mill) -> List<Int> {
+  mill.network.ribbons.map(ribbon => Int(ribbon.woven.size))
+}
+
+spec fn presses_out(mill: Mill) -> Int { mill.presses().count(kind => kind is not none) }
 
 spec fn total_woven(mill: Mill) -> Int { mill.network.ribbons.sum(ribbon => ribbon.woven.size) }
 
@@ -13,6 +30,20 @@ spec fn is_metered(history: [Tick], totals: [Int]) -> Bool {
   seconds = (history.size - 1) / 60
   totals.size == min(seconds, 60) + 1
     and every k, total in totals { total == history[(seconds + 1 - totals.size + k) * 60].woven }
+}
+
+// And a loom's meter has that loom's share of each.
+spec fn is_loom_metered(history: [Tick], ribbon: RibbonId, totals: [Int]) -> Bool {
+  seconds = (history.size - 1) / 60
+  totals.size == min(seconds, 60) + 1 and every k, total in totals {
+    history[(seconds + 1 - totals.size + k) * 60].by_loom.get(ribbon) == total
+  }
+}
+
+spec fn is_last_excess(history: [Tick], limit: Size, tick: Size) -> Bool {
+  tick < history.size
+    and (tick == 0 or history[tick].presses > limit)
+    and every later in tick + 1..history.size { history[later].presses <= limit }
 }
 
 spec fn is_last_stop(history: [Tick], tick: Size) -> Bool {
@@ -34,6 +65,30 @@ spec fn woven_in_last(history: [Tick], seconds: Size) -> Int {
 spec fn has_unbroken_minute(history: [Tick]) -> Bool {
   end = (history.size - 1) / 60 * 60
   end >= 3600 and every tick in end - 3599..history.size { history[tick].did_all_run }
+}
+
+// The beads that one loom wove in the minute up to the last whole second.
+spec fn woven_in_minute(history: [Tick], ribbon: RibbonId) -> Int {
+  require history.size > 0 and every tick in history { tick.by_loom.size == max_ribbons }
+
+  end = (history.size - 1) / 60 * 60
+  history[end].by_loom[ribbon] - history[max(end - 3600, 0)].by_loom[ribbon]
+}
+
+// Whether no more than this many presses were out all through that minute, and ever since.
+spec fn has_frugal_minute(history: [Tick], limit: Size) -> Bool {
+  end = (history.size - 1) / 60 * 60
+  end >= 3600 and every tick in end - 3599..history.size { history[tick].presses <= limit }
+}
+
+// The looms' rates add up to the gauge's number.
+pub proof fn the_looms_add_up(game: Game) {
+  claim game.meter.beads_a_minute()
+    == game.loom_rate(0)
+      + game.loom_rate(1)
+      + game.loom_rate(2)
+      + game.loom_rate(3)
+      + game.loom_rate(4)
 }
 
 // The gauge's two figures are what the looms really wove.

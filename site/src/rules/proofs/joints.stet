@@ -37,7 +37,8 @@ spec fn is_touching(behind: Stretch, ahead: Stretch) -> Bool {
 spec fn is_turn_of(mill: Mill, index: Size) -> Bool {
   every rival in mill.joints[index].rivals {
     is_behind_line(mill.network.stretches[rival])
-      and mill.joints[rival].queued <= mill.joints[index].queued
+      and mill.joints[rival].turn == 0
+      and (mill.joints[index].turn > 0 or mill.joints[rival].queued <= mill.joints[index].queued)
   }
 }
 
@@ -66,7 +67,7 @@ spec fn is_wired(network: Network, joints: [Joint]) -> Bool {
 spec fn are_linked(stretches: [Stretch], joints: [Joint]) -> Bool {
   joints.size == stretches.size and every index, joint in joints {
     joint.leg.length == stretches[index].length >= 290
-      and not (joint.leg.has_socket and joint.is_merge())
+      and not (joint.is_merge() and (joint.leg.has_socket or joint.is_loom()))
       and every next in joint.onward { next < index }
       and every rival in joint.rivals {
         rival < joints.size and rival != index and joints[rival].rivals.has(index)
