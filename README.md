@@ -3,9 +3,10 @@
 A garden of bead tracks, written in Stet and drawn in the browser by WebGPU. Spools send patterned ribbons over narrow bridges to looms, which weave whatever arrives. A token saying seven blue takes less room than seven blue beads, so you have a few presses that fold runs into tokens and unfold them again. Merges interleave ribbons and break up their runs, so where you put a press matters.
 
 - Click a flagstone to place a press, and click the press to take it back, or to swap it if you've picked the other kind. Point at one to see what it holds and how long it will wait.
-- Weave enough beads in a whole minute to earn three stars in each of four gardens. The bulb gives hints.
-- Click a spool to stop it, choose another pattern or paint your own. Stopping it holds back stars, and changing a pattern starts free play, which earns none. Paintings are kept below the ready-made patterns, for any spool in any garden, until you forget them.
-- The browser keeps your stars and each garden's presses. When you come back, the presses are where you left them, and the spools are running their usual patterns. Start over puts the presses back as they first were.
+- Click a merge, or the sign beside it, to have it take turns, keep runs or favor one track. The sign shows two unlike beads, three alike or an arrow, and a favored track has stripes beside it.
+- Weave enough beads in a whole minute to earn three stars in each of four gardens. Keep every loom busy with few presses to earn its rosette. The bulb gives hints.
+- Click a spool to stop it, choose another pattern or paint your own. Stopping it holds back stars and the rosette, and changing a pattern starts free play, which earns neither. Paintings are kept below the ready-made patterns, for any spool in any garden, until you forget them.
+- The browser keeps your stars and rosettes, and each garden's presses and merges. When you come back, those are as you left them, and have been while the garden ran before it opened. The spools are running their usual patterns. Start over puts the presses back as they first were, and has every merge take turns.
 - Drag to look around, and scroll or pinch to zoom. The arrow keys, + and - do the same, and Tab brings each spot into view. Once any of those has moved the view, resizing the window keeps your zoom and the place that's midway between the bars, as far as the limits on zooming and dragging allow. Until then it fits the garden. Opening a garden or starting over resets the view.
 - Turn the sound on to hear each token as a note. Night falls every four minutes.
 
@@ -27,11 +28,13 @@ A folding press waits 0.25 seconds for a run to go on, and 0.15 more for each pi
 
 A token is one piece. A turn goes on only if the next piece is already waiting at the line when the last finishes crossing. Otherwise it ends, and the longest waiter goes. A new setting applies the next time a piece finishes crossing, and the turn's earlier pieces still count. **No track is shut out:** while a piece waits at the line, at most twelve from each other track cross it first, however the settings change.
 
+A click that's within reach of both a flagstone and a merge goes to the flagstone, unless it's within 0.8 beads of the merge's very middle. No sign is within a flagstone's reach.
+
 A press that's taken back is in your hand at once. It leaves a gray tray, from which its beads roll on loose, and which goes when it's clear.
 
 **A star takes a whole minute.** The gauge's number and bar are the beads woven in the last 60 seconds of play, brought up to date once a second. A star is earned when that number meets its goal, even exactly. The time that a garden runs before it opens counts. The smaller figure, marked as the rate just now, is the last 20 seconds' beads times three, and earns nothing.
 
-**Stopping a spool holds back stars,** but doesn't start free play. No star is earned while any spool is stopped, or until the gauge's whole minute has had every spool running. That's 60 seconds of play, and up to one more until the gauge is next brought up to date. Paused time counts neither way, so a spool that's stopped and started within one pause costs nothing. A spool that's waiting behind a queue is running. Meanwhile the gauge goes on measuring, and the line of advice says that a spool is stopped or how many seconds are left, unless it's free play or all three stars are earned.
+**Stopping a spool holds back stars,** but doesn't start free play. No star is earned while any spool is stopped, or until the gauge's whole minute has had every spool running. That's 60 seconds of play, and up to one more until the gauge is next brought up to date. Paused time counts neither way, so a spool that's stopped and started within one pause costs nothing. A spool that's waiting behind a queue is running. Meanwhile the gauge goes on measuring, and the line of advice says that a spool is stopped or how many seconds are left, unless it's free play, or this game has all three stars and the rosette is saved.
 
 **Each loom shows the beads that it wove in the gauge's minute,** beside it and on its card. They add up to the gauge's number, and one that's short of the rosette's goal is marked.
 
@@ -44,9 +47,9 @@ A press that's taken back is in your hand at once. It leaves a gray tray, from w
 | The Island | 140 | 3 |
 | The Delta | 165 | 6 |
 
-Too many presses hold it back just as a stopped spool holds back stars, until the gauge's whole minute is clear of them. Stopped spools and free play bar it as they bar stars. It needs no stars first, and is never taken away.
+Too many presses hold it back just as a stopped spool holds back stars, until the gauge's whole minute is clear of them. Stopped spools and free play bar it as they bar stars. It needs no stars first. It's announced the first time that it's earned, is shown on the garden's tab, and is never taken away.
 
-**Once a garden's three stars are saved, the hints lead to its rosette,** with its merges, and with spare presses taken back. Before that they lead to the stars, with every merge taking turns. From then until the rosette is saved, the advice gives the first of these that applies: free play, a stopped spool, too many presses, the seconds left, or the rosette's terms and the slowest loom.
+**Once a garden's three stars are saved, the hints lead to its rosette,** with its merges, and with spare presses taken back. Before that they lead to the stars, with every merge taking turns. Between saving the third star and the rosette, the advice gives the first of these that applies: free play, a stopped spool, too many presses, the seconds left, or the rosette's terms and the slowest loom.
 
 **A pair inside a machine is loose.** The window of a press, a tray or a loom shows it as two beads, and the ledger counts it so. Three or more count as on a token. The ledger's fourth number is the beads that are already woven.
 
@@ -63,13 +66,17 @@ These are claims on the types Network, Stretch, Piece, Mill and Game, so no othe
 - **Once a pattern is changed, the game is free play for good.**
 - **The gauge's two figures are what the looms really wove** in the last 60 and the last 20 seconds of play, up to the last whole second.
 - **A game has a star only if the looms wove its goal in those 60 seconds,** with every spool running throughout and ever since, outside free play. And then it has a star for each goal that's met. Both need a garden's goals to rise, which is tested.
-- **Only the player stops a spool.** A queue never does.
+- **Each loom's rate is what it really wove** in those 60 seconds, and the five ribbons' rates add up to the gauge's number. That a garden with four looms weaves nothing of a fifth ribbon is only tested.
+- **A game earns the rosette just when every loom wove its goal in those 60 seconds,** within the limit on presses and with every spool running throughout and ever since, outside free play.
+- **No track is shut out.** While a piece waits at a merge's line, at most twelve pieces from each other track go over that line, whatever the settings and whenever they change.
+- **Only the player stops a spool or steers a merge.** A queue never does. Steering moves no press, and doesn't start free play.
 
 ### Proved of one step
 These are claims on single functions. That a game takes each step once a tick, and that the page shows the results, is only tested.
 - **A press counts the queue, and works out its wait, just as described above.**
 - **A folding press lets its run go when that wait is up, or when a piece arrives that can't join it.** It's never sooner, and it's only later if there's no room. Three or more beads leave as one token. An unfolding press lets out a bead whenever it has one and there's room.
-- **At a merge, a piece goes only when no other is crossing or has waited longer.** Two that reach the line within a tick of each other may go in either order. The front piece of a stretch is held up only by that, by the end of its stretch, or by a piece that it has caught up with.
+- **When a piece finishes crossing a merge, its turn goes on just if the next is waiting at the line and the setting allows another,** as described above. Nothing else ends a turn or starts its count again.
+- **At a merge, a piece goes only when no other track is having its turn.** Unless its own turn is going on, no other piece has waited longer. Two that reach the line within a tick of each other may go in either order. The front piece of a stretch is held up only by that, by the end of its stretch, or by a piece that it has caught up with.
 - **A spool sends only the next bead of its pattern,** and only while it's running. It sends one as soon as it's threaded and there's room, and threading takes 11 to 51 ticks.
 - **A loom takes the next bead as soon as it's free,** which is within 26 ticks of the last.
 - **A tray goes as soon as it's empty and the pieces in it are apart.**
@@ -82,24 +89,26 @@ The proof about overlaps needs every stretch to be at least 2.9 beads long, no s
 
 ### Only tested
 - Traffic keeps moving from end to end, and everything that's sent arrives in the end. That's tried on all four gardens, with random presses, patterns and stops.
-- Busy tracks take strict turns at a merge, and pieces don't overlap on the two branches of a fork.
+- A click steps the merge that it's on through its settings, in order. With every merge taking turns, five minutes of each garden's traffic is just what it was before there were settings.
+- Busy tracks take strict turns at a merge that's set so, and pieces don't overlap on the two branches of a fork.
 - The speeds of tracks and looms, and the page's sixty ticks a second, with none during a pause.
-- The page shows the gauge's figures, and awards and saves just the stars that the game has. Its advice names a stopped spool, and counts down the seconds left.
+- The page shows the gauge's figures and the looms' rates, and awards and saves just the stars and the rosette that the game has. Its advice names a stopped spool, too many presses or the slowest loom, and counts down the seconds left.
 - A press's card and dial give the wait that it really keeps.
 - The hints' answer earns each garden's three stars within 150 seconds, and a worse game takes no saved star away.
-- Presses and paintings outlast a reload, another garden and another pattern.
+- The rosette's answer earns it within 150 seconds in a new garden. Following the hints there from three stars earns it too, but can take three and a half minutes in The Island, where a queue of tokens has to clear.
+- Presses and paintings outlast a reload, another garden and another pattern. Merges' settings outlast a reload and another garden, and older saves still open.
 - A resize keeps a view that the player has moved, by any means, and fits one that they haven't.
 - The keyboard can reach and see every spot, and the controls fit windows from 320 pixels wide.
-- The picture matches the rules, and shows every bead that's on its way, loose or on a token just as the ledger counts it. Tests open the page on a software GPU, and look for the beads, tokens and their numerals, presses, trays, dials, spools, cloth, tracks, scenery and nightfall. Others run the shaders on the CPU for every count of token, or read the page's text.
+- The picture matches the rules, and shows every bead that's on its way, loose or on a token just as the ledger counts it. Tests open the page on a software GPU, and look for the beads, tokens and their numerals, presses, trays, dials, merges' signs by day and night, spools, cloth, tracks, scenery and nightfall. Others run the shaders on the CPU for every count of token, or read the page's text.
 
 It hasn't been run on a real GPU or a real phone, and nobody has listened to the sound. A game keeps the color of every bead that it has sent, so its memory grows by about 0.6 MB an hour until you start over.
 
 ## The code
 | In site/src | |
 |-|-|
-| rules/ | The simulation, in whole numbers. Start with network.stet, which has the claims. mill.stet and press.stet direct the traffic. proofs/ has the lemmas, and the terms that the claims use. |
-| garden/ | The four layouts, and the survey that finds their bridges and sockets. |
-| play/ | A game: the hand of presses, goals, hints and what the page says. proofs/ has the history that the gauge and the stars are proved against. |
+| rules/ | The simulation, in whole numbers. Start with network.stet, which has the claims. mill.stet, merge.stet and press.stet direct the traffic. proofs/ has the lemmas, and the terms that the claims use. |
+| garden/ | The four layouts, and the survey that finds their bridges, sockets and merges. |
+| play/ | A game: the hand of presses, goals, hints and what the page says. proofs/ has the history that the gauge, the stars and the rosette are proved against. |
 | draw/ | The shaders, from scene.stet down. There are no images or fonts in the picture. |
 | page/ | The controls, the state that's on the screen, and what the browser keeps. |
 

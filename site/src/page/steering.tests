@@ -64,6 +64,17 @@ test "a setting outlasts a reload and another garden, until its own garden start
   expect conduct_of(tab, top_merge) == "It favors round"
 }
 
+test "two tabs that steer different gardens don't undo each other's settings" {
+  set_time_limit(2m)
+  (one, other) = (open_page(), open_page())
+  other.click("The Delta")
+  for tab in [one, other, one] { tab.press_in(top_merge, "enter") }
+  other.reload()
+  expect conduct_of(other, top_merge) == "It favors round"
+  one.click("The Delta")
+  expect conduct_of(one, top_merge) == "It keeps runs"
+}
+
 test "a save from before merges had settings opens with its presses, and every merge taking turns" {
   set_time_limit(2m)
   tab = open_page()
