@@ -2,7 +2,7 @@
 // chooses among the network's moves, so nothing here can lose a bead or put one out of order.
 import random
 import ./beads { RibbonId, Run }
-import ./merge { Setting }
+import ./merge { Setting, Turn }
 import ./network { Network, Plan, has_passed_on, keeps_history }
 import ./patterns { Pattern }
 import ./press { Kind, Press }
@@ -41,9 +41,8 @@ pub data Leg {
 
 // The far end of a stretch. `onward` lists the stretches that leave it, and `rivals` the others
 // that end there. `queued` is how long the front piece has waited to merge, and `busy` how long a
-// loom will be at its last bead. `turn` is how many pieces have merged in a turn that's going on,
-// or 0. `passed` is the last thing that went through, and when. A press that's taken away leaves
-// its tray, until all that was inside it has rolled on.
+// loom will be at its last bead. `passed` is the last thing that went through, and when. A press
+// that's taken away leaves its tray, until all that was inside it has rolled on.
 pub data Joint {
   leg: Leg,
   onward: List<Size>,
@@ -51,7 +50,7 @@ pub data Joint {
   press: Press? = none,
   has_tray: Bool = false,
   queued: Size = 0,
-  turn: Size = 0,
+  turn: Turn = Turn {},
   busy: Size = 0,
   passed: Passing? = none,
 }
@@ -283,7 +282,12 @@ fn Mill.slide(edit self, index: Size) {
     }
   }
 
+  was_behind = front.nose() <= stop_line
   @network.slide(index, leg.gauge.speed, front_stop, stop_line)
+  if was_behind and is_overtaking(@network.stretches, @joints[index].rivals, index) {
+    @joints[index].turn.overtakers += 1
+  }
+
   @overtaking = proof_only(@overtaking.after(old @network.stretches, @network.stretches, index))
   proof sliding_is_fair(
     old @network.stretches,
@@ -330,21 +334,30 @@ fn Mill.has_right_of_way(self, index: Size) -> Bool {
 }
 
 fn Mill.is_having_turn(self, index: Size) -> Bool {
-  stretch = @network.stretches[index]
-  @joints[index].turn > 0
-    or (stretch.pieces.first() is some(front) and front.nose() > stretch.length - merge_clearance)
+  @joints[index].turn.pieces > 0 or is_crossing(@network.stretches[index])
+}
+
+fn is_waiting(stretch: Stretch) -> Bool {
+  stretch.pieces.first() is some(front) and front.nose() == stretch.length - merge_clearance
+}
+
+fn is_crossing(stretch: Stretch) -> Bool {
+  stretch.pieces.first() is some(front) and front.nose() > stretch.length - merge_clearance
+}
+
+fn is_overtaking(stretches: [Stretch], rivals: [Size], index: Size) -> Bool {
+  rivals.any(rival => is_waiting(stretches[rival])) and is_crossing(stretches[index])
 }
 
 // What a joint's `turn` becomes, now that this run has finished crossing its merge. A merge never
 // waits for a piece that hasn't come to the line.
-fn turn_after(run: Run, joint: Joint, stretch: Stretch, setting: Setting) -> Size {
-  next = stretch.pieces.first() else return 0
-  is_waiting = next.nose() == stretch.length - merge_clearance
-  crossed = joint.turn + 1
-  if is_waiting and setting.lets_follow(stretch.carries, crossed, run, next.run) {
-    crossed
+fn turn_after(run: Run, joint: Joint, stretch: Stretch, setting: Setting) -> Turn {
+  if not is_waiting(stretch) { return Turn {} }
+  turn = Turn { ..joint.turn, pieces: joint.turn.pieces + 1, beads: joint.turn.beads + run.count }
+  if setting.lets_follow(stretch.carries, turn, run, stretch.pieces[0].run) {
+    turn
   } else {
-    0
+    Turn {}
   }
 }
 
@@ -352,13 +365,30 @@ fn Mill.work_joint(edit self, index: Size) {
   // When a piece finishes crossing a merge, its turn goes on if the next is already waiting at the
   // line, and the setting that the merge has now allows another. Nothing else ends a turn.
   spec was = (old @network).stretches[index]
-  spec crossed = (old @joints)[index].turn + 1
+  spec turn = (old @joints)[index].turn
   claim if @joints[index].is_merge() and @network.stretches[index].pieces.size < was.pieces.size {
-    now = @network.stretches[index]
-    longest = longest_turn(@settings[@joints[index].onward[0]], now, was.pieces[0].run)
-    @joints[index].turn == (if over_line(now) == 0 and crossed < longest { crossed } else { 0 })
+    (now, last, after) = (@network.stretches[index], was.pieces[0].run, @joints[index].turn)
+    if over_line(now) == 0
+        and allows_another(@settings[@joints[index].onward[0]], turn, now, last) {
+      (after.pieces, after.beads) == (turn.pieces + 1, turn.beads + last.count)
+        and (after.share, after.overtakers) == (turn.share, turn.overtakers)
+    } else {
+      // Nothing over or short is carried to a later turn.
+      (after.share, after.pieces, after.beads, after.overtakers) == (1, 0, 0, 0)
+    }
   } else {
-    @joints[index].turn == (old @joints)[index].turn
+    @joints[index].turn == turn
+  }
+
+  // Under any setting, it raises the share of each other track at that merge to its own count.
+  claim every other, joint in @joints {
+    before = (old @joints)[other].turn
+    if @joints[index].rivals.has(other)
+        and @network.stretches[index].pieces.size < was.pieces.size {
+      joint.turn == Turn { ..before, share: max(before.share, was.pieces[0].run.count) }
+    } else {
+      other == index or joint.turn == before
+    }
   }
 
   claim if (old self).is_fair(index + 1) { @is_fair(index + 1) }
@@ -369,6 +399,10 @@ fn Mill.work_joint(edit self, index: Size) {
     joint.passed = Passing { run: passed, tick: @tick }
     if joint.is_merge() {
       joint.turn = turn_after(passed, joint, @network.stretches[index], @settings[joint.onward[0]])
+    }
+
+    for rival in copy joint.rivals {
+      @joints[rival].turn.share = max(@joints[rival].turn.share, passed.count)
     }
   }
 

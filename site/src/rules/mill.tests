@@ -1,4 +1,4 @@
-import ./beads { Color }
+import ./beads { Color, Run }
 import ./ledger { Ledger }
 import ./overlap
 import ./patterns { Motif }
@@ -187,13 +187,56 @@ test "a merge that keeps runs ends a turn when the color changes" {
   expect List.filled_by(3, ribbon => turns_of(ribbon, [1, 2, 5], :keep_runs)) == [[1], [2], [1]]
 }
 
+// A three-way merge where only the first track's runs are folded.
+fn one_folded(run: Size) -> Mill {
+  var mill = three_ways([run, 2, 5])
+  for socket in 6..8 { mill.set_press(socket, none) }
+  mill.steer(1, :even_shares)
+  mill
+}
+
+// The beads in each turn that has been had at a three-way merge, once the queues had built up.
+fn beads_in_turns(mill: Mill) -> List<(RibbonId, Int)> {
+  var turns = List<(RibbonId, Int)>()
+  for piece in mill.network.stretches[0].pieces {
+    if turns.last()?.0 != piece.run.ribbon { turns.push((piece.run.ribbon, 0)) }
+    turns[turns.size - 1].1 += piece.run.count
+  }
+
+  turns[40..turns.size - 1]
+}
+
+test "with even shares, a token is followed by as many loose beads from each other track" {
+  count = each(3, 7, 12)
+  var mill = one_folded(count)
+  run_for(edit mill, 150)
+  turns = beads_in_turns(mill)
+  expect turns.size > 20 and turns.all(turn => turn.1 == count)
+  for k in 2..turns.size {
+    expect turns[k - 2..=k].map(turn => Int(turn.0)).sorted() == [0, 1, 2]
+  }
+}
+
 // The player chooses a setting, stops or starts a spool, and lets a few ticks go by.
 data Steer { setting: Setting, ribbon: u8, is_running: Bool, ticks: u8 }
 type Steers = List<Steer> where it.size <= 20
 
 // What an onlooker knows of a three-way merge. `following` is the track whose turn goes on, and
-// `overtaken` counts the pieces from each track that have crossed while each one has waited.
-data Onlooker { following: Int? = none, crossed: Int = 0, overtaken: [[Int; 3]; 3] = [[0; 3]; 3] }
+// `overtaken` counts the pieces from each track that have crossed while each one has waited. `log`
+// has every piece that has crossed, and the last `crossed` of them are the turn that's going on.
+data Onlooker {
+  following: Int? = none,
+  crossed: Int = 0,
+  overtaken: [[Int; 3]; 3] = [[0; 3]; 3],
+  log: List<Run> = [],
+}
+
+// Whether the turn that's going on has yet to carry its share.
+fn Onlooker.is_short_of_share(self, track: Int) -> Bool {
+  (earlier, turn) = (@log[..@log.size - @crossed], @log[@log.size - @crossed..])
+  since = earlier[(earlier.find_last_where(run => run.ribbon == track) else -1) + 1..]
+  turn.sum(run => Int(run.count)) < (since.map(run => Int(run.count)).max() else 1)
+}
 
 // Steps the mill, checks it against the ticket's words, and returns the most that have overtaken.
 fn Onlooker.watch(edit self, edit mill: Mill, setting: Setting) -> Int {
@@ -207,22 +250,25 @@ fn Onlooker.watch(edit self, edit mill: Mill, setting: Setting) -> Int {
   for k in 0..3 {
     if after[k] != 0 { @overtaken[k] = [0; 3] }
     for other in 0..3 {
-      if before[k] == 0 and after[k] == 0 and before[other] <= 0 < after[other] {
-        @overtaken[k][other] += 1
-      }
+      // Within a tick the tracks move in order, so an earlier one's piece came to the line first.
+      was_waiting = after[k] == 0 and (before[k] == 0 or k < other)
+      if was_waiting and before[other] <= 0 < after[other] { @overtaken[k][other] += 1 }
     }
 
     last = mill.joints[k + 2].passed else continue
     if last.tick != mill.tick { continue }
     @crossed += 1
-    most = match setting {
-      :keep_runs if mill.network.stretches[k + 2].pieces.first()?.run.color == last.run.color => 12
-      :favor(ribbon) if ribbon == k => 3
-      else => 1
+    @log.push(last.run)
+    may_go_on = match setting {
+      :keep_runs if mill.network.stretches[k + 2].pieces.first()?.run.color == last.run.color =>
+        @crossed < 12
+      :favor(ribbon) if ribbon == k => @crossed < 3
+      :even_shares => @is_short_of_share(k) and @overtaken.all(counts => counts[k] < 12)
+      else => false
     }
 
-    if after[k] == 0 and @crossed < most { @following = k } else { @crossed = 0 }
-    expect mill.joints[k + 2].turn == @crossed
+    if after[k] == 0 and may_go_on { @following = k } else { @crossed = 0 }
+    expect mill.joints[k + 2].turn.pieces == @crossed
   }
 
   @overtaken.flat_map(counts => counts[..]).max() else 0
@@ -256,6 +302,33 @@ test "twelve pieces get past one that waits, and no more, however often the sett
   }
 
   expect most == 12
+}
+
+test "even shares keep the rules for any mix of tokens and loose beads, as the setting comes and goes" {
+  set_time_limit(2m)
+  var mill = three_ways([each(1, 7, 13, 99), each(2, 3, 20), each(1, 5)]), onlooker = Onlooker {}
+  others = [Setting.take_turns, :keep_runs, :favor(0), :favor(1), :favor(2)]
+  for tick in 0..60 * ticks_per_second {
+    setting: Setting = if tick % 410 < 30 { others[tick / 410 % 5] } else { :even_shares }
+    mill.steer(1, setting)
+    expect onlooker.watch(edit mill, setting) <= 12
+  }
+
+  expect onlooker.log.size > 100
+}
+
+test "a share of more than twelve is cut short only once twelve have got past a piece that waits" {
+  // With the third spool stopped, nothing waits while the next token is being folded.
+  is_third_running = each(true, false)
+  var mill = one_folded(30), onlooker = Onlooker {}, most = 0, longest = 0
+  mill.set_running(2, is_third_running)
+  for _ in 0..120 * ticks_per_second {
+    most = max(most, onlooker.watch(edit mill, :even_shares))
+    longest = max(longest, onlooker.crossed + 1)
+  }
+
+  expect most == 12
+  expect (longest > 12) == not is_third_running
 }
 
 type Socket = Int where 0 <= it < 6

@@ -37,8 +37,9 @@ spec fn is_touching(behind: Stretch, ahead: Stretch) -> Bool {
 spec fn is_turn_of(mill: Mill, index: Size) -> Bool {
   every rival in mill.joints[index].rivals {
     is_behind_line(mill.network.stretches[rival])
-      and mill.joints[rival].turn == 0
-      and (mill.joints[index].turn > 0 or mill.joints[rival].queued <= mill.joints[index].queued)
+      and mill.joints[rival].turn.pieces == 0
+      and (mill.joints[index].turn.pieces > 0
+        or mill.joints[rival].queued <= mill.joints[index].queued)
   }
 }
 

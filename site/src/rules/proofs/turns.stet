@@ -13,12 +13,22 @@ spec fn over_line(stretch: Stretch) -> Int {
 // A turn only goes on for a piece that has come to the line, and the other tracks wait for it.
 spec fn are_turns_kept(stretches: [Stretch], joints: [Joint]) -> Bool {
   every index, joint in joints {
-    joint.turn < 12
-      and if joint.turn > 0 {
+    joint.turn.pieces < 12
+      and if joint.turn.pieces > 0 {
         joint.is_merge() and over_line(stretches[index]) >= 0 and every rival in joint.rivals {
-          joints[rival].turn == 0 and over_line(stretches[rival]) <= 0
+          joints[rival].turn.pieces == 0 and over_line(stretches[rival]) <= 0
         }
       }
+  }
+}
+
+// Whether a setting lets the front piece on this stretch follow `last`, which has just crossed.
+// `turn` doesn't have that piece or its beads in it yet.
+spec fn allows_another(setting: Setting, turn: Turn, stretch: Stretch, last: Run) -> Bool {
+  if setting == :even_shares {
+    turn.beads + last.count < turn.share and turn.overtakers < 12
+  } else {
+    turn.pieces + 1 < longest_turn(setting, stretch, last)
   }
 }
 
@@ -94,7 +104,11 @@ spec fn are_fair(stretches: [Stretch], joints: [Joint], overtaking: Overtaking, 
 // slide.
 spec fn is_last_turn(rival: Joint, over: Int, count: Int, wait: Int) -> Bool {
   0 < count <= 12
-    and (if over > 0 { count <= rival.turn + 1 } else if rival.turn > 0 { count <= rival.turn })
+    and (if over > 0 {
+      count <= rival.turn.pieces + 1
+    } else if rival.turn.pieces > 0 {
+      count <= rival.turn.pieces
+    })
     and (rival.queued + 1 < wait or (0 < over <= 20 and wait > 0))
 }
 
@@ -113,7 +127,7 @@ proof fn sliding_is_fair(
   require every k in 0..before.size { k == index or identical(after[k], before[k]) }
   require every k, joint in now {
     joint.rivals == was[k].rivals
-      and joint.turn == was[k].turn
+      and joint.turn.pieces == was[k].turn.pieces
       and (k == index or joint.queued == was[k].queued)
   }
 
@@ -126,7 +140,8 @@ proof fn sliding_is_fair(
 
   require if from <= 0 < to {
     every rival in was[index].rivals {
-      was[rival].turn == 0 and (was[index].turn > 0 or was[rival].queued <= now[index].queued)
+      was[rival].turn.pieces == 0
+        and (was[index].turn.pieces > 0 or was[rival].queued <= now[index].queued)
     }
   }
 
@@ -154,17 +169,20 @@ proof fn handing_over_is_fair(
   require every k, joint in now {
     joint.rivals == was[k].rivals
       and joint.queued == was[k].queued
-      and (k == index or joint.turn == was[k].turn)
+      and (k == index or joint.turn.pieces == was[k].turn.pieces)
   }
 
   spec (from, to) = (before.stretches[index], after.stretches[index])
 
   require if was[index].is_merge() and run is not none {
     to.has_lost_front(from)
-      and (now[index].turn == 0
-        or (over_line(to) == 0 and now[index].turn == was[index].turn + 1 and now[index].turn < 12))
+      and (now[index].turn.pieces == 0
+        or (over_line(to) == 0
+          and now[index].turn.pieces == was[index].turn.pieces + 1
+          and now[index].turn.pieces < 12))
   } else {
-    now[index].turn == was[index].turn and (not was[index].is_merge() or to.pieces == from.pieces)
+    now[index].turn.pieces == was[index].turn.pieces
+      and (not was[index].is_merge() or to.pieces == from.pieces)
   }
 
   claim are_turns_kept(after.stretches, now)
