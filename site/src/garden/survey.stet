@@ -101,6 +101,7 @@ fn Survey.top_ribbon(self, index: Size) -> RibbonId {
 pub fn Survey.settings_for(self, merge: Size) -> List<Setting> {
   [Setting.take_turns, :keep_runs]
     + @merges[merge].tracks.map(track => Setting.favor(@top_ribbon(track)))
+    + [Setting.even_shares]
 }
 
 // The stretch that a merge favors when it has this setting.

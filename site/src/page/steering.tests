@@ -23,7 +23,10 @@ test "clicks step a merge through its settings and round again, for no press and
   tab = open_page()
   tab.click("The Delta")
   expect conduct_of(tab, three_tracks) == "It takes turns"
-  for next in ["keeps runs", "favors square", "favors hexagon", "favors clover", "takes turns"] {
+  for next in [
+    "keeps runs", "favors square", "favors hexagon", "favors clover", "gives even shares",
+    "takes turns",
+  ] {
     expect tab.is_visible("Click, and it {next}.")
     tab.press_in(three_tracks, "enter")
     expect conduct_of(tab, top_merge) == "It takes turns"
@@ -111,6 +114,69 @@ test "favoring square in The Delta shows in the looms' rates, and from the first
   tab.click("Start over")
   expect conduct_of(tab, three_tracks) == "It takes turns"
   expect_looms_to_read(tab, [120, 80, 120, 80, 80])
+}
+
+fn give_even_shares(tab: BrowserTab, merge: Str) {
+  for _ in 0..(if merge == three_tracks { 5 } else { 4 }) { tab.press_in(merge, "enter") }
+  expect conduct_of(tab, merge) == "It gives even shares"
+}
+
+test "with no presses, even shares at every merge weave what taking turns does" {
+  set_time_limit(5m)
+  tab = open_page()
+  tab.click("The Delta")
+  for merge in [top_merge, three_tracks, "Merge of diamond and clover beads"] {
+    give_even_shares(tab, merge)
+  }
+
+  expect tab.has_text(css(".spot-card"), "as many beads as the largest piece from another track")
+  tab.click("Fast forward")
+  wait(30s)
+  expect_looms_to_read(tab, [120, 80, 120, 80, 80])
+}
+
+fn expect_round_and_diamond_to_be_even(tab: BrowserTab) {
+  rates = numbers_in(tab, ".loom-rate b")
+  expect 155 <= rates[0] <= 175 and (rates[2] - 160).abs() <= 3
+}
+
+test "even shares feed the loom that a folded ribbon starved, and from the first frame after a reload" {
+  set_time_limit(5m)
+  tab = open_page()
+  tab.click("The Delta")
+  tab.press_in("Socket 1", "enter")
+  tab.click("Unfold")
+  tab.press_in("Socket 11", "enter")
+  tab.click("Fast forward")
+  wait(30s)
+  rates = numbers_in(tab, ".loom-rate b")
+  expect (rates[0] - 240).abs() <= 3 and (rates[2] - 48).abs() <= 3
+
+  give_even_shares(tab, top_merge)
+  wait(30s)
+  expect_round_and_diamond_to_be_even(tab)
+
+  tab.reload()
+  tab.click("Pause")
+  tab.click("The Delta")
+  expect conduct_of(tab, top_merge) == "It gives even shares"
+  expect_round_and_diamond_to_be_even(tab)
+
+  tab.click("Start over")
+  expect conduct_of(tab, top_merge) == "It takes turns"
+}
+
+test "a save from before even shares opens with its merges as they were" {
+  set_time_limit(2m)
+  tab = open_page()
+  tab.store(
+    :local,
+    "merges",
+    `{"settings":{"two_bridges":[{"setting":{"favor":2},"x":27,"y":12},{"setting":"keep_runs","x":27,"y":34}]}}`,
+  )
+  tab.reload()
+  expect conduct_of(tab, top_merge) == "It favors diamond"
+  expect conduct_of(tab, "Merge of square and hexagon beads") == "It keeps runs"
 }
 
 test "each loom's rate is beside it and on its card, and one that's short has a mark" {

@@ -39,7 +39,13 @@ test "from any arrangement, doing as the hints say leads to the answer" {
   var game = Game(each(Level.all).garden())
   (wrong, prize) = (each(Kind.all), each(Prize.all))
   for socket in game.survey.sockets().reversed() { _ = game.toggle(socket, wrong) }
-  for merge in 0..game.survey.merges.size { game.steer(merge, game.survey.settings_for(merge)[3]) }
+  gives_even_shares = each(false, true)
+  for merge in 0..game.survey.merges.size {
+    game.steer(
+      merge,
+      if gives_even_shares { :even_shares } else { game.survey.settings_for(merge)[3] },
+    )
+  }
 
   follow_hints(edit game, each(Kind.all), prize, 0)
   expect game.answer(prize: prize).all(((socket, kind)) => game.press_in(socket) == kind)

@@ -31,8 +31,13 @@ test "a flagstone has all of its old reach, but for the very middle of a merge" 
 test "a track that carries several ribbons is favored once, and named for them all" {
   game = Game(Level.confluence.garden())
   expect Spot.merge(2).name(game) == "Merge of round, square, diamond and hexagon beads"
-  expect game.survey.settings_for(2).map(setting => conduct(game, 2, setting))
-    == ["takes turns", "keeps runs", "favors round, square and diamond", "favors hexagon"]
+  expect game.survey.settings_for(2).map(setting => conduct(game, 2, setting)) == [
+    "takes turns",
+    "keeps runs",
+    "favors round, square and diamond",
+    "favors hexagon",
+    "gives even shares",
+  ]
 }
 
 test "a folding press says what it holds, why it's waiting and what it has saved" {

@@ -1,8 +1,10 @@
-// What the settings of a merge do in Two Bridges, with no presses out.
+// What the settings of a merge do in a game.
 import ../garden/gardens { Garden }
 import ../garden/levels { Level }
 import ../rules/beads { Color, Run }
 import ../rules/merge { Setting }
+import ../rules/patterns { Motif }
+import ../rules/press { Kind }
 import ./game { Game }
 
 const top = 0
@@ -27,9 +29,9 @@ fn settled_keeping_runs() -> Game {
   game
 }
 
-// The piece whose nose is over the line at the top merge.
-fn crossing(game: Game) -> Run? {
-  for track in game.survey.merges[top].tracks {
+// The piece whose nose is over the line at a merge.
+fn crossing(game: Game, merge: Size = top) -> Run? {
+  for track in game.survey.merges[merge].tracks {
     stretch = game.mill.network.stretches[track]
     front = stretch.pieces.first() else continue
     if front.nose() > stretch.length - 150 { return front.run }
@@ -39,13 +41,13 @@ fn crossing(game: Game) -> Run? {
 }
 
 // Plays until another piece has gone over the line, and returns it.
-fn next_over(edit game: Game) -> Run {
-  tracks = copy game.survey.merges[top].tracks
+fn next_over(edit game: Game, merge: Size = top) -> Run {
+  tracks = copy game.survey.merges[merge].tracks
   loop {
-    was_clear = crossing(game) is none
+    was_clear = crossing(game, merge) is none
     game.step()
     has_left = tracks.any(track => game.mill.joints[track].passed?.tick == game.mill.tick)
-    if (was_clear or has_left) and crossing(game) is some(run) { return run }
+    if (was_clear or has_left) and crossing(game, merge) is some(run) { return run }
   }
 }
 
@@ -104,7 +106,7 @@ test "clicking all the way round doesn't give a turn twelve more pieces" {
     expect game.seconds() < 300
   }
 
-  for _ in 0..4 { click(edit game) }
+  for _ in 0..5 { click(edit game) }
   expect game.setting_of(top) == :keep_runs
   expect List.filled_by(3, _ => Int(next_over(edit game).ribbon)) == [diamond, diamond, round]
 }
@@ -138,4 +140,116 @@ test "a garden runs with its merges' settings before it opens, and ignores one t
 
   game.steer(top, :favor(1))
   expect game.setting_of(top) == :favor(round)
+}
+
+// ## Even shares
+
+const seven_blue = Run { ribbon: round, color: :blue, count: 7 }
+const three_red = Run { ribbon: round, color: :red, count: 3 }
+
+fn toggle_socket(edit game: Game, number: Int, kind: Kind) {
+  expect game.toggle(game.survey.sockets()[number - 1], kind)
+}
+
+fn is_about(rate: Int, expected: Int) -> Bool { (rate - expected).abs() <= 3 }
+
+// Two Bridges, where the round beads are folded and the diamond ones are loose.
+fn settled_with_loose_diamonds() -> Game {
+  var game = Game(Level.two_bridges.garden())
+  toggle_socket(edit game, 5, :fold)
+  expect game.presses_in_hand() == 4
+  run_for(edit game, 120)
+  game
+}
+
+fn settled_sharing() -> Game {
+  var game = settled_with_loose_diamonds()
+  game.steer(top, :even_shares)
+  run_for(edit game, 120)
+  game
+}
+
+fn expect_loose_diamonds(edit game: Game, beads: Int) {
+  for _ in 0..beads {
+    run = next_over(edit game)
+    expect run.ribbon == diamond and run.count == 1
+  }
+}
+
+test "with even shares, seven diamond beads follow seven blue, and three follow three red" {
+  var game = settled_sharing()
+  expect is_about(game.loom_rate(round), 170) and is_about(game.loom_rate(diamond), 170)
+
+  while next_over(edit game) != seven_blue {}
+  for _ in 0..30 {
+    expect_loose_diamonds(edit game, 7)
+    expect next_over(edit game) == three_red
+    expect_loose_diamonds(edit game, 3)
+    expect next_over(edit game) == seven_blue
+  }
+}
+
+test "clicking all the way round doesn't give a turn its share again" {
+  var game = settled_sharing()
+  while next_over(edit game) != seven_blue {}
+  expect_loose_diamonds(edit game, 2)
+  for _ in 0..5 { click(edit game) }
+  expect game.setting_of(top) == :even_shares
+  expect_loose_diamonds(edit game, 5)
+  expect next_over(edit game) == three_red
+}
+
+test "even shares never wait for a track whose spool is stopped" {
+  var game = settled_sharing()
+  game.set_running(diamond, false)
+  run_for(edit game, 120)
+  expect game.loom_rate(round) > 255
+
+  game.set_running(diamond, true)
+  game.set_running(round, false)
+  run_for(edit game, 120)
+  expect is_about(game.loom_rate(diamond), 240)
+}
+
+test "a token that's crossing when a merge is set to even shares counts toward the share" {
+  var game = settled_with_loose_diamonds()
+  while next_over(edit game) != seven_blue {}
+  game.steer(top, :even_shares)
+  expect_loose_diamonds(edit game, 7)
+  expect next_over(edit game) == three_red
+}
+
+test "so does one that crossed under another setting, and so do the turn's earlier beads" {
+  var game = settled_sharing()
+  while next_over(edit game) != seven_blue {}
+  game.steer(top, :favor(diamond))
+  expect_loose_diamonds(edit game, 3)
+  game.steer(top, :even_shares)
+  expect_loose_diamonds(edit game, 4)
+  expect next_over(edit game) == three_red
+}
+
+test "at a merge of three tracks, a token of seven is followed by seven from each of the others" {
+  (square, hexagon, clover) = (1, 3, 4)
+  var game = Game(Level.delta.garden())
+  merge = game.survey.merges.find_where(one => one.tracks.size == 3) else panic("no such merge")
+  game.send(square, Motif.seven_and_three.pattern())
+  run_for(edit game, 120)
+  toggle_socket(edit game, 3, :fold)
+  toggle_socket(edit game, 18, :unfold)
+  run_for(edit game, 120)
+  for (ribbon, rate) in [(square, 200), (hexagon, 40), (clover, 40)] {
+    expect is_about(game.loom_rate(ribbon), rate)
+  }
+
+  game.steer(merge, :even_shares)
+  run_for(edit game, 120)
+  for ribbon in [square, hexagon, clover] { expect is_about(game.loom_rate(ribbon), 99) }
+  for _ in 0..20 {
+    while next_over(edit game, merge).count != 7 {}
+    after = List.filled_by(14, _ => next_over(edit game, merge))
+    (hexagons, clovers) = (List.filled(7, hexagon), List.filled(7, clover))
+    expect [hexagons + clovers, clovers + hexagons].has(after.map(run => Int(run.ribbon)))
+    expect after.all(run => run.count == 1) and next_over(edit game, merge).ribbon == square
+  }
 }
