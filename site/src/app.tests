@@ -172,7 +172,7 @@ fn has_chevrons(tab: BrowserTab, at: Vec2, heading: Vec2) -> Bool {
 fn expect_each_setting_to_show(tab: BrowserTab) {
   survey = Survey.of(Level.two_bridges.garden())
   merge = survey.merges[0]
-  for clicks in 1..=4 {
+  for clicks in 1..=5 {
     tab.set_gpu_drawing(false)
     tab.press_in("Merge of round and diamond beads", "enter")
     tab.focus(test_tabs.role(:button, "Hints"))
@@ -181,7 +181,15 @@ fn expect_each_setting_to_show(tab: BrowserTab) {
 
     enamel = color_at(tab, merge.sign_at + vec2(-0.5, if clicks == 3 { -0.9 } else { 0.9 }))
     expect (is_moss(enamel), is_lacquer(enamel)) == (clicks == 1, clicks is 2 | 3)
-    expect (brightness(color_at(tab, merge.sign_at)) > 200) == (clicks != 4)
+    expect (enamel.b > 150 and enamel.b > 2 * enamel.g) == (clicks == 4)
+    expect (brightness(color_at(tab, merge.sign_at)) > 200) == (clicks <= 3)
+
+    // Only the equals sign has two bars.
+    bars = [
+      vec2(-0.6, -0.45), vec2(0, -0.45), vec2(0.6, -0.45), vec2(-0.6, 0.35), vec2(0, 0.35),
+      vec2(0.6, 0.35),
+    ]
+    expect bars.all(spot => brightness(color_at(tab, merge.sign_at + spot)) > 200) == (clicks == 4)
     for k, track in merge.tracks {
       expect has_chevrons(tab, merge.at, survey.heading_at_joint(track)) == (clicks == k + 2)
     }

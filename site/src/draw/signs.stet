@@ -3,20 +3,30 @@ import shading { Quad, Rgba, Vec2, srgb, vec2 }
 import ../garden/path { distance_to_segment }
 import ../garden/survey { sign_radius }
 import ../play/game { Game }
+import ../rules/merge { Setting }
 import ./figure { Figure }
-import ./paint { Paint, disc, ring }
+import ./paint { Paint, disc, ring, slab }
 
 const brass = srgb(0xd9a94e)
 const ivory = srgb(0xfff6e0)
 const lacquer = srgb(0xc42a1c)
 
-// A sign's face has two unlike beads for taking turns, three alike for keeping runs, or an arrow.
-pub type Face = pair | run | arrow
+// A sign's face has two unlike beads for taking turns, three alike for keeping runs, an arrow for
+// favoring a track, or an equals sign for even shares.
+pub type Face = pair | run | arrow | equals
+
+table face_for(setting: Setting) -> Face {
+  :take_turns  => :pair
+  :keep_runs   => :run
+  :favor(_)    => :arrow
+  :even_shares => :equals
+}
 
 table enamel_hex(face: Face) -> u32 {
-  :pair  => 0x4a4540
-  :run   => 0x17702f
-  :arrow => 0xc42a1c
+  :pair   => 0x4a4540
+  :run    => 0x17702f
+  :arrow  => 0xc42a1c
+  :equals => 0x1d47b8
 }
 
 // `arm` leads from the sign to its merge, and an arrow points along `heading`.
@@ -25,14 +35,10 @@ pub data Sign { at: Vec2, arm: Vec2, face: Face, heading: Vec2 = vec2(1, 0) }
 pub fn signs(game: Game) -> List<Sign> {
   List.filled_by(game.survey.merges.size, index => {
     (merge, setting) = (game.survey.merges[index], game.setting_of(index))
-    sign = Sign {
-      at: merge.sign_at,
-      arm: merge.at - merge.sign_at,
-      face: if setting == :keep_runs { :run } else { :pair },
-    }
+    sign = Sign { at: merge.sign_at, arm: merge.at - merge.sign_at, face: face_for(setting) }
 
     track = game.survey.favored_track(index, setting) else return sign
-    Sign { ..sign, face: :arrow, heading: game.survey.heading_at_joint(track) }
+    Sign { ..sign, heading: game.survey.heading_at_joint(track) }
   })
 }
 
@@ -51,6 +57,7 @@ pub Sign is Figure {
         distance_to_segment(vec2(coat.at.x, coat.at.y.abs()), vec2(0.85, 0), vec2(0.2, 0.65)),
         distance_to_segment(coat.at, vec2(-0.85, 0), vec2(0.85, 0)),
       ) - 0.19
+      :equals => slab(coat.at.abs() - vec2(0, 0.4), vec2(0.8, 0.19), 0.08)
     }
 
     coat.flat(mark, ivory)

@@ -66,7 +66,7 @@ pub view Help() {
       </li>
       <li>
         <b>"Merges"</b>
-        " take a piece from each track in turn, and that breaks up runs. So fold before them, or click one to steer it, which costs no press. Two unlike beads on its sign mean that it takes turns. Three alike mean that it keeps runs: matching pieces that are waiting cross together, up to twelve. An arrow means that it favors the striped track, which gets up to three pieces a turn."
+        " take a piece from each track in turn, and that breaks up runs. So fold before them, or click one to steer it, which costs no press. Two unlike beads on its sign mean that it takes turns. Three alike mean that it keeps runs: matching pieces that are waiting cross together, up to twelve. An arrow means that it favors the striped track, which gets up to three pieces a turn. An equals sign means that it gives even shares, which counts beads: a token of seven is followed by seven waiting beads from each other track. Whatever the setting, at most twelve pieces from one track get past a piece that waits."
       </li>
       <li>
         <b>"Unfold"</b>" turns tokens back into beads. A loom can do that by hand, but slowly."

@@ -29,6 +29,13 @@ test "the help gives the terms of this garden's rosette" {
   )
 }
 
+test "the help explains even shares and their sign" {
+  set_time_limit(2m)
+  tab = open_page()
+  tab.click("How to play")
+  expect tab.has_text(css("dialog"), "An equals sign means that it gives even shares")
+}
+
 test "no run of clicks and keys breaks the page" {
   set_time_limit(5m)
   tab = open_page()

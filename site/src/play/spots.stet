@@ -168,7 +168,7 @@ fn merge_line(game: Game, merge: Size) -> Text {
     :take_turns => "each track gets one piece a turn"
     :keep_runs => "a turn goes on while the ribbon and color match, up to twelve pieces"
     :favor(_) => "that track gets up to three pieces a turn, and any other gets one"
-    :even_shares => "a turn goes on until it has carried as many beads as the largest piece from another track since its last turn. At most twelve pieces get past one that waits"
+    :even_shares => "a turn goes on until it has carried as many beads as the largest piece from another track since its last turn. At most twelve of its pieces get past one that waits"
   }
 
   "It {conduct(game, merge, setting)}: {turn}."

@@ -21,7 +21,8 @@ pub data Turn { share: Count = 1, pieces: Size = 0, beads: Size = 0, overtakers:
 pub fn Setting.lets_follow(self, track: [RibbonId], turn: Turn, last: Run, next: Run) -> Bool {
   match self {
     :take_turns => false
-    :keep_runs => turn.pieces < longest_run and next.ribbon == last.ribbon and next.color == last.color
+    :keep_runs =>
+      turn.pieces < longest_run and next.ribbon == last.ribbon and next.color == last.color
     :favor(ribbon) => turn.pieces < favored_turn and track.has(ribbon)
     :even_shares => turn.beads < turn.share and turn.overtakers < most_overtakers
   }
