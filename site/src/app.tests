@@ -105,6 +105,26 @@ test "each loom's cloth shows its own ribbon's pattern, and each spool the bead 
   }
 }
 
+test "as the spools turn, the second has a square in its middle and the third a diamond" {
+  set_time_limit(5m)
+  (tab, game) = (open_garden(), Game(Level.two_bridges.garden()))
+  tab.set_frame_rate(4)
+  for _ in 0..3 {
+    tab.set_gpu_drawing(false)
+    tab.click("Play")
+    wait(750ms)
+    tab.click("Pause")
+    tab.set_gpu_drawing(true)
+    wait(500ms)
+
+    // Only a square reaches these corners, and they'd be dark if it had turned by much.
+    for corner in [vec2(0.4, 0.4), vec2(-0.5, 0.4), vec2(0.4, -0.5), vec2(-0.5, -0.5)] {
+      expect color_at(tab, game.spool_at(1) + corner).r > 120
+      expect color_at(tab, game.spool_at(2) + corner).r < 80
+    }
+  }
+}
+
 test "a cherry tree stands in the largest bed, and koi and lily pads are in the river" {
   set_time_limit(5m)
   (tab, garden) = (open_garden(), Level.two_bridges.garden())

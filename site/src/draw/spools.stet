@@ -59,6 +59,7 @@ pub Wheel is Figure {
   fn quad(self) -> Quad { Quad.square(@at, spool_radius + 0.6) }
 
   // The boss in the middle is cut to the ribbon's shape, and goes dull while the spool is stopped.
+  // It doesn't turn with the wheel, or a square would pass for a diamond.
   fn color_at(self, at: Vec2, pixel_size: F32) -> Rgba {
     var coat = Paint(at - @at, direction(@turned), pixel_size)
     spoke = direction(modulo(coat.at.y.atan2(coat.at.x), tau / 12) - tau / 24) * coat.at.length()
@@ -66,11 +67,13 @@ pub Wheel is Figure {
     coat.solid(wood, 0.25, spot => disc(spot, spool_radius))
     coat.flat(disc(spoke - vec2(spool_radius - 0.25, 0), 0.11), srgb(0xf2d488))
     coat.flat(disc(coat.at, spool_radius - 0.48), srgb(0x2b211d))
-    coat.solid(
+
+    var upright = Paint { ..Paint(at - @at, vec2(1, 0), pixel_size), color: coat.color }
+    upright.solid(
       srgb(if @is_running { 0xe9bb5e } else { 0x6d6660 }),
       0.3,
       spot => glass.cut(spot, @ribbon, 0.6),
     )
-    coat.color
+    upright.color
   }
 }
