@@ -1,7 +1,7 @@
 // The traffic on a network: spools that feed it, merges that take turns, presses and looms. It only
 // chooses among the network's moves, so nothing here can lose a bead or put one out of order.
 import random
-import ./beads { RibbonId, Run }
+import ./beads { Count, RibbonId, Run }
 import ./merge { Setting, Turn }
 import ./network { Network, Plan, has_passed_on, keeps_history }
 import ./patterns { Pattern }
@@ -75,6 +75,8 @@ pub type Mill {
   claim is_orderly(@network.stretches, @joints)
   // One track has its turn at a time, and only while it has a piece at the line or over it.
   claim are_turns_kept(@network.stretches, @joints)
+  // Only the traffic changes a turn or a share. Steering the merge doesn't.
+  claim every method except [slide, work_joint, step] { @turns() == (old self).turns() }
   claim @settings.size == @joints.size and @overtaking.has_size(@joints.size)
   // Only a slide takes a piece over the line, and no whole tick lets a track have a second turn
   // while a piece waits.
@@ -99,6 +101,8 @@ pub type Mill {
   claim every method except [step] { @tick == old @tick }
 
 pub spec fn Mill.patterns(self) -> List<Pattern> { @spools.map(spool => spool.pattern) }
+
+spec fn Mill.turns(self) -> List<Turn> { @joints.map(joint => joint.turn) }
 
 pub spec fn Mill.switches(self) -> List<Bool> { @spools.map(spool => spool.is_running) }
 
@@ -266,6 +270,16 @@ fn Mill.slide(edit self, index: Size) {
     @overtaking == (old @overtaking).after(old @network.stretches, @network.stretches, index)
   }
 
+  // It's one of its turn's overtakers just if a piece is waiting there. No turn changes otherwise.
+  claim every k, joint in @joints {
+    before = (old @joints)[k].turn
+    if k == index and has_overtaken(old @network.stretches, @network.stretches, joint.rivals, k) {
+      joint.turn == Turn { ..before, overtakers: before.overtakers + 1 }
+    } else {
+      joint.turn == before
+    }
+  }
+
   claim if (old self).is_fair(index) { @is_fair(index + 1) }
 
   front = @network.stretches[index].pieces.first() else return
@@ -361,6 +375,18 @@ fn turn_after(run: Run, joint: Joint, stretch: Stretch, setting: Setting) -> Tur
   }
 }
 
+fn raise_shares(edit joints: [Joint], tracks: [Size], count: Count) {
+  claim joints.size == old joints.size and every k, joint in joints {
+    was = (old joints)[k]
+    share = if tracks.has(k) { max(was.turn.share, count) } else { was.turn.share }
+    identical(joint, Joint { ..was, turn: Turn { ..was.turn, share } })
+  }
+
+  for track in tracks {
+    joints[track].turn.share = max(joints[track].turn.share, count)
+  }
+}
+
 fn Mill.work_joint(edit self, index: Size) {
   // When a piece finishes crossing a merge, its turn goes on if the next is already waiting at the
   // line, and the setting that the merge has now allows another. Nothing else ends a turn.
@@ -399,10 +425,7 @@ fn Mill.work_joint(edit self, index: Size) {
     joint.passed = Passing { run: passed, tick: @tick }
     if joint.is_merge() {
       joint.turn = turn_after(passed, joint, @network.stretches[index], @settings[joint.onward[0]])
-    }
-
-    for rival in copy joint.rivals {
-      @joints[rival].turn.share = max(@joints[rival].turn.share, passed.count)
+      raise_shares(edit @joints, copy joint.rivals, passed.count)
     }
   }
 

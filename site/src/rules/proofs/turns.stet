@@ -1,5 +1,6 @@
-// Why no track is shut out of a merge. A turn has at most twelve pieces. And a track that has had
-// one since a piece came to the line has waited less than that piece, so it can't begin another.
+// Why no track is shut out of a merge. A turn takes at most twelve pieces past one that waits. And
+// a track that has had a turn since a piece came to the line has waited less than that piece, so it
+// can't begin another.
 part of mill
 
 // ## What the mill's claims say
@@ -13,13 +14,28 @@ spec fn over_line(stretch: Stretch) -> Int {
 // A turn only goes on for a piece that has come to the line, and the other tracks wait for it.
 spec fn are_turns_kept(stretches: [Stretch], joints: [Joint]) -> Bool {
   every index, joint in joints {
-    joint.turn.pieces < 12
+    crossing = if joint.is_merge() and over_line(stretches[index]) > 0 { 1 } else { 0 }
+    is_within_limits(joint.turn, crossing)
       and if joint.turn.pieces > 0 {
         joint.is_merge() and over_line(stretches[index]) >= 0 and every rival in joint.rivals {
           joints[rival].turn.pieces == 0 and over_line(stretches[rival]) <= 0
         }
       }
   }
+}
+
+// A turn only gets past twelve pieces while it's short of its share, and never takes more than
+// twelve past a piece that waits. `crossing` is 1 if it has a piece over the line, or else 0.
+spec fn is_within_limits(turn: Turn, crossing: Int) -> Bool {
+  (turn.pieces < 12 or turn.beads < turn.share)
+    and turn.overtakers <= turn.pieces + crossing
+    and turn.overtakers < 12 + crossing
+}
+
+// Whether a stretch's front piece has gone over the line while a rival's was waiting there.
+spec fn has_overtaken(before: [Stretch], now: [Stretch], rivals: [Size], index: Size) -> Bool {
+  over_line(before[index]) <= 0 < over_line(now[index])
+    and any rival in rivals { over_line(now[rival]) == 0 }
 }
 
 // Whether a setting lets the front piece on this stretch follow `last`, which has just crossed.
@@ -104,11 +120,7 @@ spec fn are_fair(stretches: [Stretch], joints: [Joint], overtaking: Overtaking, 
 // slide.
 spec fn is_last_turn(rival: Joint, over: Int, count: Int, wait: Int) -> Bool {
   0 < count <= 12
-    and (if over > 0 {
-      count <= rival.turn.pieces + 1
-    } else if rival.turn.pieces > 0 {
-      count <= rival.turn.pieces
-    })
+    and (if over > 0 or rival.turn.pieces > 0 { count <= rival.turn.overtakers })
     and (rival.queued + 1 < wait or (0 < over <= 20 and wait > 0))
 }
 
@@ -127,7 +139,12 @@ proof fn sliding_is_fair(
   require every k in 0..before.size { k == index or identical(after[k], before[k]) }
   require every k, joint in now {
     joint.rivals == was[k].rivals
+      and joint.turn.share == was[k].turn.share
       and joint.turn.pieces == was[k].turn.pieces
+      and joint.turn.beads == was[k].turn.beads
+      and joint.turn.overtakers
+        == was[k].turn.overtakers
+          + (if k == index and has_overtaken(before, after, joint.rivals, k) { 1 } else { 0 })
       and (k == index or joint.queued == was[k].queued)
   }
 
@@ -169,20 +186,21 @@ proof fn handing_over_is_fair(
   require every k, joint in now {
     joint.rivals == was[k].rivals
       and joint.queued == was[k].queued
-      and (k == index or joint.turn.pieces == was[k].turn.pieces)
+      and (k == index
+        or (joint.turn.share >= was[k].turn.share
+          and joint.turn == Turn { ..was[k].turn, share: joint.turn.share }))
   }
 
   spec (from, to) = (before.stretches[index], after.stretches[index])
 
   require if was[index].is_merge() and run is not none {
+    turn = now[index].turn
     to.has_lost_front(from)
-      and (now[index].turn.pieces == 0
-        or (over_line(to) == 0
-          and now[index].turn.pieces == was[index].turn.pieces + 1
-          and now[index].turn.pieces < 12))
+      and is_within_limits(turn, 0)
+      and (turn.pieces == 0
+        or (over_line(to) == 0 and turn.overtakers == was[index].turn.overtakers))
   } else {
-    now[index].turn.pieces == was[index].turn.pieces
-      and (not was[index].is_merge() or to.pieces == from.pieces)
+    now[index].turn == was[index].turn and (not was[index].is_merge() or to.pieces == from.pieces)
   }
 
   claim are_turns_kept(after.stretches, now)
