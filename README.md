@@ -3,7 +3,7 @@
 A garden of bead tracks, written in Stet and drawn in the browser by WebGPU. Spools send patterned ribbons over narrow bridges to looms, which weave whatever arrives. A token saying seven blue takes less room than seven blue beads, so you have a few presses that fold runs into tokens and unfold them again. Merges interleave ribbons and break up their runs, so where you put a press matters.
 
 - Click a flagstone to place a press, and click the press to take it back, or to swap it if you've picked the other kind. Point at one to see what it holds and how long it will wait.
-- Click a merge, or the sign beside it, to have it take turns, keep runs or favor one track. The sign shows two unlike beads, three alike or an arrow, and a favored track has stripes beside it.
+- Click a merge, or the sign beside it, to have it take turns, keep runs, favor one track or give even shares. The sign shows two unlike beads, three alike, an arrow or an equals sign, and a favored track has stripes beside it.
 - Weave enough beads in a whole minute to earn three stars in each of four gardens. Keep every loom busy with few presses to earn its rosette. The bulb gives hints.
 - Click a spool to stop it, choose another pattern or paint your own. Stopping it holds back stars and the rosette, and changing a pattern starts free play, which earns neither. Paintings are kept below the ready-made patterns, for any spool in any garden, until you forget them.
 - The browser keeps your stars and rosettes, and each garden's presses and merges. When you come back, those are as you left them, and have been while the garden ran before it opened. The spools are running their usual patterns. Start over puts the presses back as they first were, and has every merge take turns.
@@ -75,13 +75,14 @@ These are claims on the types Network, Stretch, Piece, Mill and Game, so no othe
 - **Each loom's rate is what it really wove** in those 60 seconds, and the five ribbons' rates add up to the gauge's number. That a garden with four looms weaves nothing of a fifth ribbon is only tested.
 - **A game earns the rosette just when every loom wove its goal in those 60 seconds,** within the limit on presses and with every spool running throughout and ever since, outside free play.
 - **No track is shut out.** While a piece waits at a merge's line, at most twelve pieces from each other track go over that line, whatever the settings and whenever they change.
-- **Only the player stops a spool or steers a merge.** A queue never does. Steering moves no press, and doesn't start free play.
+- **Only the player stops a spool or steers a merge.** A queue never does. Steering moves no press, changes no turn or share, and doesn't start free play.
 
 ### Proved of one step
 These are claims on single functions. That a game takes each step once a tick, and that the page shows the results, is only tested.
 - **A press counts the queue, and works out its wait, just as described above.**
 - **A folding press lets its run go when that wait is up, or when a piece arrives that can't join it.** It's never sooner, and it's only later if there's no room. Three or more beads leave as one token. An unfolding press lets out a bead whenever it has one and there's room.
-- **When a piece finishes crossing a merge, its turn goes on just if the next is waiting at the line and the setting allows another,** as described above. Nothing else ends a turn or starts its count again.
+- **When a piece finishes crossing a merge, its turn goes on just if the next is waiting at the line and the setting allows another,** as described above. Nothing else ends a turn or starts its count again. So under Even shares, a turn never goes on once it has carried its share. If its next piece is waiting, it only ends sooner because twelve have gone past a piece that waits.
+- **A piece that finishes crossing raises each other track's share to its own count,** under any setting, and a track's share goes back to one when its turn ends. Nothing else changes a share.
 - **At a merge, a piece goes only when no other track is having its turn.** Unless its own turn is going on, no other piece has waited longer. Two that reach the line within a tick of each other may go in either order. The front piece of a stretch is held up only by that, by the end of its stretch, or by a piece that it has caught up with.
 - **A spool sends only the next bead of its pattern,** and only while it's running. It sends one as soon as it's threaded and there's room, and threading takes 11 to 51 ticks.
 - **A loom takes the next bead as soon as it's free,** which is within 26 ticks of the last.
@@ -95,7 +96,8 @@ The proof about overlaps needs every stretch to be at least 2.9 beads long, no s
 
 ### Only tested
 - Traffic keeps moving from end to end, and everything that's sent arrives in the end. That's tried on all four gardens, with random presses, patterns and stops.
-- A click steps the merge that it's on through its settings, in order. With every merge taking turns, five minutes of each garden's traffic is just what it was before there were settings.
+- A click steps the merge that it's on through its settings, in order. With every merge taking turns, five minutes of each garden's traffic is just what it was before there were settings. With random presses and every setting but Even shares, it's just what it was before there was that one.
+- A share is the largest piece in a plain record of all that has crossed since the track's last turn. Even shares give the rates and the order of pieces that the owner worked out for Two Bridges and The Delta.
 - Busy tracks take strict turns at a merge that's set so, and pieces don't overlap on the two branches of a fork.
 - The speeds of tracks and looms, and the page's sixty ticks a second, with none during a pause.
 - The page shows the gauge's figures and the looms' rates, and awards and saves just the stars and the rosette that the game has. Its advice names a stopped spool, too many presses or the slowest loom, and counts down the seconds left.
@@ -105,7 +107,7 @@ The proof about overlaps needs every stretch to be at least 2.9 beads long, no s
 - Presses and paintings outlast a reload, another garden and another pattern. Merges' settings outlast a reload and another garden, and older saves still open.
 - A resize keeps a view that the player has moved, by any means, and fits one that they haven't.
 - The keyboard can reach and see every spot, and the controls fit windows from 320 pixels wide.
-- The picture matches the rules, and shows every bead that's on its way, loose or on a token just as the ledger counts it. Tests open the page on a software GPU, and look for the beads, tokens and their numerals, presses, trays, dials, merges' signs by day and night, spools, cloth, tracks, scenery and nightfall. Others run the shaders on the CPU for every count of token, or read the page's text.
+- The picture matches the rules, and shows every bead that's on its way, loose or on a token just as the ledger counts it. Tests open the page on a software GPU, and look for the beads, tokens and their numerals, presses, trays, dials, merges' signs by day and night, spools and their upright middles, cloth, tracks, scenery and nightfall. Others run the shaders on the CPU for every count of token and many angles of spool, or read the page's text.
 
 It hasn't been run on a real GPU or a real phone, and nobody has listened to the sound. A game keeps the color of every bead that it has sent, so its memory grows by about 0.6 MB an hour until you start over.
 
