@@ -62,28 +62,30 @@ Too many presses hold it back just as a stopped spool holds back stars, until th
 The owner accepts that a game's memory grows, and that a layout which no player can make panics. Tests are enough for traffic that keeps moving, and for the branches of a fork.
 
 ### Proved of every game
-These are claims on the types Network, Stretch, Piece, Mill and Game, so no other code can break them.
+A game lasts until you reload, start over or open another garden. A piece is a loose bead or a token, a stretch is one section of track, and a tick is a sixtieth of a second of play. These rules hold whatever the player does. That the page shows and saves what the game works out is only tested.
 - **No bead is made or lost.** The beads sent equal the loose beads, plus the counts on tokens, plus the beads already woven. That includes what's inside a press, even one that's taken away.
 - **Each ribbon is rebuilt in its original order.** A loom's cloth is always the start of what its spool sent, and is all of it once the tracks are clear. The record of what was sent is never rewritten.
-- **No token on a track takes more of it than the beads that it replaces,** at the lengths given above.
-- **No piece overlaps the one in front,** within a stretch or across a plain joint, a fork or a merge. One piece crosses a merge at a time, clear of those that wait. Distances are along the track, so corners may touch on a bend. The one exception is inside a press or its tray, which pieces run right into.
-- **Beads are only held inside a press, a tray or a loom.**
+- **No token takes more track than the beads that it replaces,** at the lengths given above.
+- **No piece overlaps the one in front,** except inside a press or its tray. One piece crosses a merge at a time, clear of those that wait. Distances are along the track, so corners may touch on a bend. That two pieces stay apart as they take different branches of a fork is only tested.
+- **A bead that's on its way is on a track, or inside a press, a tray or a loom.**
 - **No more presses are out than the garden gives you,** and each is in a socket.
-- **Once a pattern is changed, the game is free play for good.**
+- **Once a pattern is changed, the rest of that game is free play.**
 - **The gauge's two figures are what the looms really wove** in the last 60 and the last 20 seconds of play, up to the last whole second.
-- **A game has a star only if the looms wove its goal in those 60 seconds,** with every spool running throughout and ever since, outside free play. And then it has a star for each goal that's met. Both need a garden's goals to rise, which is tested.
+- **A star is earned just when the looms wove its goal in those 60 seconds,** outside free play, with every spool running from the start of that minute until now. That needs a garden's three goals to rise, which is tested.
 - **Each loom's rate is what it really wove** in those 60 seconds, and the five ribbons' rates add up to the gauge's number. That a garden with four looms weaves nothing of a fifth ribbon is only tested.
-- **A game earns the rosette just when every loom wove its goal in those 60 seconds,** within the limit on presses and with every spool running throughout and ever since, outside free play.
-- **No track is shut out.** While a piece waits at a merge's line, at most twelve pieces from each other track go over that line, whatever the settings and whenever they change.
+- **The rosette is earned just when every loom wove its goal in those 60 seconds,** outside free play, with every spool running and no more presses out than its limit, from the start of that minute until now.
+- **No track is shut out.** While a piece waits at a merge's line, at most twelve pieces from each other track go over that line, whatever the settings and whenever they change. That the waiting piece does go in the end is only tested.
 - **Only the player stops a spool or steers a merge.** A queue never does. Steering moves no press, changes no turn or share, and doesn't start free play.
 
 ### Proved of one step
-These are claims on single functions. That a game takes each step once a tick, and that the page shows the results, is only tested.
+Each of these is proved of one step, such as a press's work for one tick. That a tick takes each step once, and does nothing else to a press, a spool, a loom, a turn or a share, is only tested.
 - **A press counts the queue, and works out its wait, just as described above.**
 - **A folding press lets its run go when that wait is up, or when a piece arrives that can't join it.** It's never sooner, and it's only later if there's no room. Three or more beads leave as one token. An unfolding press lets out a bead whenever it has one and there's room.
-- **When a piece finishes crossing a merge, its turn goes on just if the next is waiting at the line and the setting allows another,** as described above. Nothing else ends a turn or starts its count again. So under Even shares, a turn never goes on once it has carried its share. If its next piece is waiting, it only ends sooner because twelve have gone past a piece that waits.
-- **A piece that finishes crossing raises each other track's share to its own count,** under any setting, and a track's share goes back to one when its turn ends. Nothing else changes a share.
-- **At a merge, a piece goes only when no other track is having its turn.** Unless its own turn is going on, no other piece has waited longer. Two that reach the line within a tick of each other may go in either order. The front piece of a stretch is held up only by that, by the end of its stretch, or by a piece that it has caught up with.
+- **When a piece finishes crossing a merge, its turn goes on just if the next is waiting at the line and the setting allows another,** as described above. No other step ends a turn or starts its count again.
+- **Under Even shares, a turn never goes on once it has carried its share.** It ends sooner only if its next piece isn't waiting, or twelve of its pieces have gone past one that waits.
+- **A piece that finishes crossing raises each other track's share to its own count,** under any setting, and a track's share goes back to one when its turn ends. No other step changes a share.
+- **At a merge, a piece goes only when no other track is having its turn.** Unless its own turn is going on, no other piece has waited longer. Two that reach the line within a tick of each other may go in either order.
+- **The front piece on a stretch is never held up without a reason.** It's waiting for its turn at a merge, or it has reached the end of its stretch, or it has caught up with another piece.
 - **A spool sends only the next bead of its pattern,** and only while it's running. It sends one as soon as it's threaded and there's room, and threading takes 11 to 51 ticks.
 - **A loom takes the next bead as soon as it's free,** which is within 26 ticks of the last.
 - **A tray goes as soon as it's empty and the pieces in it are apart.**
@@ -103,7 +105,7 @@ The proof about overlaps needs every stretch to be at least 2.9 beads long, no s
 - The page shows the gauge's figures and the looms' rates, and awards and saves just the stars and the rosette that the game has. Its advice names a stopped spool, too many presses or the slowest loom, and counts down the seconds left.
 - A press's card and dial give the wait that it really keeps.
 - The hints' answer earns each garden's three stars within 150 seconds, and a worse game takes no saved star away.
-- The rosette's answer earns it within 150 seconds in a new garden. Following the hints there from three stars earns it too, but can take three and a half minutes in The Island, where a queue of tokens has to clear.
+- The rosette's answer earns it within 150 seconds in a new garden. Following the hints there from three stars earns it too, but can take over five minutes in The Island, where a queue of tokens has to clear.
 - Presses and paintings outlast a reload, another garden and another pattern. Merges' settings outlast a reload and another garden, and older saves still open.
 - A resize keeps a view that the player has moved, by any means, and fits one that they haven't.
 - The keyboard can reach and see every spot, and the controls fit windows from 320 pixels wide.
