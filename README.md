@@ -16,9 +16,6 @@ To run it, you need a browser that has WebGPU.
     stet prove
     stet test     # needs Chromium, and takes a few minutes
 
-## Open question
-**Should Even shares be allowed to keep a piece waiting for more than twelve?** A token of 20 gives the other tracks a share of 20, but "no track is shut out" lets only twelve pieces past one that waits. That rule must always hold, so it wins: the turn ends early, and the rest of the share is lost. Beside tokens of more than twelve, loose beads can therefore still get less than an even share.
-
 ## The rules
 A loose bead takes one bead's length of track. A token takes 2.2, or 2.8 if its count has two digits, and counts up to 99. So a pair is never folded. A bridge is about a third as fast as other track. A loom can pick a token apart by itself, but slowly.
 
@@ -30,7 +27,7 @@ A folding press waits 0.25 seconds for a run to go on, and 0.15 more for each pi
 - *Favor* lets one track's turn go on for up to three pieces, and the others get one. It comes once for each incoming track, in the order of their topmost spools.
 - *Even shares* lets a turn go on until it has carried its track's share or more, in any mix of tokens and loose beads, whatever their ribbon and color. The share is the beads in the largest piece that has crossed from any other track since this track's last turn, under any setting, or one if none has. Nothing over or short is carried to a later turn.
 
-A token is one piece. A turn goes on only if the next piece is already waiting at the line when the last finishes crossing. Otherwise it ends, and the longest waiter goes. A new setting applies the next time a piece finishes crossing, and the turn's earlier pieces and beads still count. **No track is shut out:** while a piece waits at the line, at most twelve from each other track cross it first, however the settings change. So a turn under Even shares also ends once twelve of its pieces have gone over the line while another track's piece waited there. Those that went while nothing waited don't count toward the twelve.
+A token is one piece. A turn goes on only if the next piece is already waiting at the line when the last finishes crossing. Otherwise it ends, and the longest waiter goes. A new setting applies the next time a piece finishes crossing, and the turn's earlier pieces and beads still count. **No track is shut out:** while a piece waits at the line, at most twelve from each other track cross it first, however the settings change. So a turn under Even shares also ends once twelve of its pieces have gone over the line while another track's piece waited there. Those that went while nothing waited don't count toward the twelve. The rest of that share is lost, so beside tokens of more than twelve, loose beads can get less than an even share.
 
 A click that's within reach of both a flagstone and a merge goes to the flagstone, unless it's within 0.8 beads of the merge's very middle. No sign is within a flagstone's reach.
 
