@@ -1,6 +1,8 @@
 // What a folding press's card says that it saves.
+import ../garden/gardens { Garden }
 import ../garden/levels { Level }
 import ../rules/patterns { Motif }
+import ../rules/press { Kind }
 import ./game { Game }
 import ./spots { Spot }
 
@@ -71,4 +73,76 @@ test "a press whose spool has stopped can't tell, and starts afresh when it's pl
   expect_after(edit game, 90, socket, [too_few])
   for _ in 0..2 { expect game.toggle(socket, :fold) }
   expect_after(edit game, 0, socket, [just_begun])
+}
+
+// What an onlooker notes of a piece that leaves a press.
+data Note { tick: Int, beads: Int }
+
+// The card that a press should have, from the notes taken since it was placed.
+fn verdict_from(notes: [Note], now: Int) -> Text {
+  if notes.sum(note => note.beads) < 20 { return just_begun }
+  minute = notes.filter(note => now - note.tick < 3600).map(note => note.beads)
+  if minute.sum() < 20 { return too_few }
+  track = minute.count(beads => beads == 1) * 100
+    + minute.count(beads => 1 < beads < 10) * 220
+    + minute.count(beads => beads >= 10) * 280
+  if track < 90 * minute.sum() { figure(track / minute.sum()) } else { almost_nothing }
+}
+
+// Plays on, and compares every folding press's card with the notes, a few times a second.
+fn watch(edit game: Game, edit notes: [List<Note>], ticks: Int) {
+  for tick in 0..=ticks {
+    if tick > 0 { game.step() }
+    for socket, joint in game.mill.joints {
+      if joint.press?.kind != :fold { continue }
+      if tick > 0 and joint.passed is some(last) and last.tick == game.mill.tick {
+        notes[socket].push(Note { tick: last.tick, beads: last.run.count })
+      }
+
+      if tick % 17 == 0 {
+        expect verdict_at(game, socket) == verdict_from(notes[socket], game.mill.tick)
+      }
+    }
+  }
+}
+
+type Move =
+  | press(socket: u8, Kind)
+  | steer(merge: u8)
+  | send(ribbon: u8, Motif)
+  | switch(ribbon: u8)
+  | wait(ticks: u8)
+  | wait_long
+
+type Moves = List<Move> where it.size <= 10
+
+test "however a garden is played, each card goes by just the last minute of its own press" (
+  level: Level,
+  moves: Moves,
+) {
+  set_time_limit(5m)
+
+  // The presses are placed once it's open, so that the onlooker sees all that they pass.
+  var game = Game(Garden { ..level.garden(), opening: [], presses: 99 })
+  var notes = List.filled(game.mill.joints.size, List<Note>())
+  (sockets, ribbons) = (game.survey.sockets(), game.mill.spools.size)
+  for k in 0..sockets.size by 2 { expect game.toggle(sockets[k], :fold) }
+  for move in [Move.wait_long] + moves + [:wait_long] {
+    match move {
+      :press(pick, kind) => {
+        socket = sockets[pick % sockets.size]
+        expect game.toggle(socket, kind)
+        notes[socket].clear()
+      }
+      :steer(pick) => {
+        merge = pick % game.survey.merges.size
+        game.steer(merge, game.next_setting(merge))
+      }
+      :send(pick, motif) => game.send(pick % ribbons, motif.pattern())
+      :switch(pick) =>
+        game.set_running(pick % ribbons, not game.mill.spools[pick % ribbons].is_running)
+      :wait(ticks) => watch(edit game, edit notes, ticks)
+      :wait_long => watch(edit game, edit notes, 70 * 60)
+    }
+  }
 }
