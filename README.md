@@ -2,7 +2,7 @@
 
 A garden of bead tracks, written in Stet and drawn in the browser by WebGPU. Spools send patterned ribbons over narrow bridges to looms, which weave whatever arrives. A token saying seven blue takes less room than seven blue beads, so you have a few presses that fold runs into tokens and unfold them again. Merges interleave ribbons and break up their runs, so where you put a press matters.
 
-- Click a flagstone to place a press, and click the press to take it back, or to swap it if you've picked the other kind. Point at one to see what it holds and how long it will wait.
+- Click a flagstone to place a press, and click the press to take it back, or to swap it if you've picked the other kind. Point at one to see what it holds, how long it will wait and what it has saved in the last minute.
 - Click a merge, or the sign beside it, to have it take turns, keep runs, favor one track or give even shares. The sign shows two unlike beads, three alike, an arrow or an equals sign, and a favored track has stripes beside it.
 - Weave enough beads in a whole minute to earn three stars in each of four gardens. Keep every loom busy with few presses to earn its rosette. The bulb gives hints.
 - Click a spool to stop it, choose another pattern or paint your own. Stopping it holds back stars and the rosette, and changing a pattern starts free play, which earns neither. Paintings are kept below the ready-made patterns, for any spool in any garden, until you forget them.
@@ -20,6 +20,8 @@ To run it, you need a browser that has WebGPU.
 A loose bead takes one bead's length of track. A token takes 2.2, or 2.8 if its count has two digits, and counts up to 99. So a pair is never folded. A bridge is about a third as fast as other track. A loom can pick a token apart by itself, but slowly.
 
 A folding press waits 0.25 seconds for a run to go on, and 0.15 more for each piece that's held up beyond it, up to 2.5. That's any piece that's slowed or standing, even at the door of a loom or a press. It counts them along its run's own route, on every stretch that begins less than 30 beads away. While it's empty, it shows the longest queue that its next run could meet. At a merge, pieces wait with their noses 1.5 beads short of it.
+
+**A folding press's card gives its saving over the last 60 seconds of play,** brought up to date at each tick. That's the track which the pieces that left it in that time take, as a share of what their beads would take loose. At 90% or more, it's saving almost nothing. The time that a garden runs before it opens counts, and paused time doesn't. A press that's placed or swapped starts afresh, and has only just begun until it has passed 20 beads. After that, if the minute has fewer than 20, the card says that they're too few to tell.
 
 **A merge has a setting,** which a click steps through in this order, and round again. That costs no press, and doesn't start free play.
 - *Take turns* gives each track one piece a turn. Every merge starts so.
@@ -78,6 +80,7 @@ A game lasts until you reload, start over or open another garden. A piece is a l
 Each of these is proved of one step, such as a press's work for one tick. That a tick takes each step once, and does nothing else to a press, a spool, a loom, a turn or a share, is only tested.
 - **A press counts the queue, and works out its wait, just as described above.**
 - **A folding press lets its run go when that wait is up, or when a piece arrives that can't join it.** It's never sooner, and it's only later if there's no room. Three or more beads leave as one token. An unfolding press lets out a bead whenever it has one and there's room.
+- **A press counts just the beads that left it in its last 60 seconds of work,** and the track that they took. A new press starts from nothing. How its card turns those two counts into words is only tested.
 - **When a piece finishes crossing a merge, its turn goes on just if the next is waiting at the line and the setting allows another,** as described above. No other step ends a turn or starts its count again.
 - **Under Even shares, a turn never goes on once it has carried its share.** It ends sooner only if its next piece isn't waiting, or twelve of its pieces have gone past one that waits.
 - **A piece that finishes crossing raises each other track's share to its own count,** under any setting, and a track's share goes back to one when its turn ends. No other step changes a share.
@@ -100,7 +103,7 @@ The proof about overlaps needs every stretch to be at least 2.9 beads long, no s
 - Busy tracks take strict turns at a merge that's set so, and pieces don't overlap on the two branches of a fork.
 - The speeds of tracks and looms, and the page's sixty ticks a second, with none during a pause.
 - The page shows the gauge's figures and the looms' rates, and awards and saves just the stars and the rosette that the game has. Its advice names a stopped spool, too many presses or the slowest loom, and counts down the seconds left.
-- A press's card and dial give the wait that it really keeps.
+- A press's card and dial give the wait that it really keeps. The saving on its card is that of a plain record of its last minute, in games played at random.
 - The hints' answer earns each garden's three stars within 150 seconds, and a worse game takes no saved star away.
 - The rosette's answer earns it within 150 seconds in a new garden. Following the hints there from three stars earns it too, but can take over five minutes in The Island, where a queue of tokens has to clear.
 - Presses and paintings outlast a reload, another garden and another pattern. Merges' settings outlast a reload and another garden, and older saves still open.

@@ -62,7 +62,7 @@ pub view Help() {
     <ul>
       <li>
         <b>"Fold"</b>
-        " gathers a run of three or more into a token. Its dial shows how long it will wait for the run to go on, which is longer when there's a queue beyond it. A pair inside a machine is still two loose beads."
+        " gathers a run of three or more into a token. Its dial shows how long it will wait for the run to go on, which is longer when there's a queue beyond it. Point at it to see what it has saved in the last 60 seconds of play. A pair inside a machine is still two loose beads."
       </li>
       <li>
         <b>"Merges"</b>

@@ -96,6 +96,31 @@ test "pointing at a spot says what it is, and pointing away says nothing" {
   expect tab.count(css(".spot-card")) == 0
 }
 
+test "a press's card counts the time before its garden opened, and none of a pause" {
+  set_time_limit(2m)
+  tab = open_page()
+  tab.press("p")
+  tab.focus("Socket 1")
+  opening = tab.texts(css(".spot-card p"))[2]
+  expect any percent in 43..=50 {
+    opening == "What leaves it takes {percent}% of the track that loose beads would."
+  }
+
+  wait(5m)
+  expect tab.texts(css(".spot-card p"))[2] == opening
+
+  // The card that's showing keeps up with its press, once the spool has stopped.
+  tab.press_in("Spool of round beads", "enter")
+  tab.click("Sending")
+  tab.click("Done")
+  tab.focus("Socket 1")
+  tab.press("p")
+  wait(90s)
+  expect tab.is_visible("Too few beads have passed lately to tell.")
+  for _ in 0..2 { tab.press("enter") }
+  expect tab.is_visible("It has only just begun.")
+}
+
 test "another garden has its own presses, goals and advice" {
   set_time_limit(2m)
   tab = open_page()

@@ -12,7 +12,8 @@ pub type Spot = socket(Size) | merge(Size) | spool(RibbonId) | loom(RibbonId)
 
 pub data Card { title: Text, lines: List<Text> }
 
-// A press has to have passed this many beads before it's fair to say how it's doing.
+// A press has to have passed this many beads in the last minute for it to be fair to say how it's
+// doing.
 const fair_trial = 20
 
 // A click this near the middle of a merge is for the merge, even if a flagstone is close by.
@@ -141,7 +142,8 @@ fn press_card(working: Press, hopper: Run?) -> Card {
 
 fn verdict(working: Press) -> Text {
   if working.beads_out < fair_trial { return "It has only just begun." }
-  percent = working.track_out * 100 / (working.beads_out * bead_length)
+  if working.lately.beads() < fair_trial { return "Too few beads have passed lately to tell." }
+  percent = working.lately.track() * 100 / (working.lately.beads() * bead_length)
   if percent < 90 {
     "What leaves it takes {percent}% of the track that loose beads would."
   } else {

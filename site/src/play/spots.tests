@@ -40,19 +40,45 @@ test "a track that carries several ribbons is favored once, and named for them a
   ]
 }
 
+// A folding press that has just passed on pieces with these counts, one in each tick.
+fn having_passed(counts: [Int]) -> Press {
+  var working = Press { kind: :fold, beads_out: counts.sum() }
+  for count in counts {
+    working.lately.record(Run { ribbon: 0, color: :blue, count })
+  }
+
+  working
+}
+
 test "a folding press says what it holds, why it's waiting and what it has saved" {
-  working = Press { kind: :fold, queue: 5, beads_out: 100, track_out: 4400 }
+  working = Press { ..having_passed(List.filled(20, 5)), queue: 5 }
   expect press_card(working, Run { ribbon: 0, color: :blue, count: 7 }).lines == [
     "Holding 7 blue.",
     "5 queued beyond it, so it waits 1.00 s for a run to go on.",
     "What leaves it takes 44% of the track that loose beads would.",
   ]
 
-  expect press_card(Press { kind: :fold, beads_out: 100, track_out: 10_000 }, none).lines == [
+  expect press_card(having_passed(List.filled(100, 1)), none).lines == [
     "Holding nothing.",
     "The track beyond is clear, so it waits 0.25 s for a run to go on.",
     "It's saving almost nothing, since hardly any runs reach it.",
   ]
+}
+
+test "a card needs twenty beads, and forgets each piece just sixty seconds after it left" {
+  expect verdict(having_passed([19])) == "It has only just begun."
+  var working = having_passed([1, 19])
+  for _ in 0..3598 { working.lately.record(none) }
+  expect verdict(working) == "What leaves it takes 19% of the track that loose beads would."
+  working.lately.record(none)
+  expect verdict(working) == "Too few beads have passed lately to tell."
+}
+
+test "a card gives a figure below 90%, and none from there up" {
+  expect verdict(having_passed([5] + List.filled(22, 1)))
+    == "What leaves it takes 89% of the track that loose beads would."
+  expect verdict(having_passed([5] + List.filled(23, 1)))
+    == "It's saving almost nothing, since hardly any runs reach it."
 }
 
 test "a loom complains when tokens reach it, and not otherwise" {
@@ -128,7 +154,7 @@ test "the cards of a spool, a loom and an unfolding press give their own ribbon'
     expect Spot.loom(ribbon).card(game).lines[0] == "{woven} woven, and {sent - woven} on the way."
   }
 
-  unfolding = Press { kind: :unfold, beads_out: 12, track_out: 1200 }
+  unfolding = Press { kind: :unfold, beads_out: 12 }
   expect press_card(unfolding, Run { ribbon: 0, color: :red, count: 3 }).lines
     == ["Holding 3 red.", "12 beads let out so far."]
 }

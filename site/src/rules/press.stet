@@ -3,6 +3,7 @@ import ./beads { RibbonId, Run }
 import ./mill { ticks_per_second }
 import ./network { Network, has_passed_on }
 import ./stretch { Stretch }
+import ./tally { Tally, has_recorded }
 
 part proofs/queue
 
@@ -16,13 +17,14 @@ const sight = 30 * beads.bead_length
 pub type Kind = fold | unfold
 
 // `waited` is the time since the run in its hopper last grew, and `queue` is how many pieces it
-// sees held up beyond it. `beads_out` and `track_out` add up all that it has passed on.
+// sees held up beyond it. `beads_out` counts all that it has passed on, and `lately` has the last
+// minute's pieces.
 pub data Press {
   kind: Kind,
   waited: Size = 0,
   queue: Size = 0,
   beads_out: Size = 0,
-  track_out: Size = 0,
+  lately: Tally = Tally(),
 }
 
 // How long a folding press waits for a run to go on. If the track beyond is clear, every tick of
@@ -45,7 +47,7 @@ pub proof fn a_longer_queue_means_more_patience(shorter: Size, longer: Size) {
 // A press for the end of a stretch. It has already looked ahead, since the game may be paused.
 pub fn Press.new(kind: Kind, network: Network, index: Size) -> Press {
   require index < network.stretches.size
-  claim result.kind == kind
+  claim result.kind == kind and result.beads_out == 0 and result.lately.is_new()
 
   Press { kind, queue: look_ahead(network, index) }
 }
@@ -56,7 +58,7 @@ pub fn Press.work(edit self, edit network: Network, index: Size) -> Run? {
   spec door = (old network).stretches[index]
   claim @kind == old @kind and has_passed_on(old network, network, index, result)
   claim @beads_out == old @beads_out + (result?.count else 0)
-  claim @track_out == old @track_out + (if result is some(run) { run.length() } else { 0 })
+  claim has_recorded(old @lately, @lately, result)
 
   // A folding press lets its run go when a piece that can't join it has arrived, or when it has
   // waited as long as the queue on that run's route calls for. It's never sooner, and it's only
@@ -85,13 +87,13 @@ pub fn Press.work(edit self, edit network: Network, index: Size) -> Run? {
     result == (old network).outcome(index, held, :one_bead)
   }
 
-  run = try match @kind {
+  run = match @kind {
     :fold => @fold(edit network, index)
     :unfold => unfold(edit network, index)
   }
 
-  @beads_out += run.count
-  @track_out += run.length()
+  @beads_out += run?.count else 0
+  @lately.record(run)
   run
 }
 

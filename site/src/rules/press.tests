@@ -49,7 +49,7 @@ test "seven blue, then three red, become two tokens" {
   expect bench.passed == [Run { ribbon: 0, color: :blue, count: 7 }]
   bench.idle(20)
   expect bench.passed.last() == Run { ribbon: 0, color: :red, count: 3 }
-  expect (bench.press.beads_out, bench.press.track_out) == (10, 440)
+  expect (bench.press.beads_out, bench.press.lately.track()) == (10, 440)
 }
 
 test "with a clear track beyond, a press waits a quarter of a second" {
