@@ -1,4 +1,5 @@
 // Which painting is chosen, and what becomes of the others.
+import random
 import test_tabs { BrowserTab, css }
 import ../looking { open_page }
 
@@ -46,4 +47,98 @@ test "a new painting that matches an older one on the way leaves that one as it 
   expect chosen(tab) == ["Painting 2"] and red_beads(tab) == 4
   tab.click("Painting 1")
   expect red_beads(tab) == 2
+}
+
+// In this model a picture is Hearts, with its first bead red or not, so most paintings match
+// another. Each is told from the rest by the step at which it was begun.
+data Picture { begun: Int?, is_red: Bool }
+
+const hearts = Picture { begun: none, is_red: false }
+
+fn red_swatches(tab: BrowserTab) -> List<Bool> {
+  List.filled_by(listed(tab).size, k => {
+    tab.count(css(".gallery .motif:nth-child({k + 1}) .bead-red:first-child")) == 1
+  })
+}
+
+fn open_spool(tab: BrowserTab, shape: Str) {
+  if tab.count(css("dialog")) > 0 { tab.click("Done") }
+  tab.press_in("Spool of {shape} beads", "enter")
+}
+
+test "whatever is done at two spools in two tabs, only the chosen painting changes or goes" {
+  set_time_limit(5m)
+  tabs = [open_page(), open_page()]
+  shapes = ["round", "square"]
+  for tab in tabs {
+    tab.press("p")
+    for shape in shapes {
+      open_spool(tab, shape)
+      tab.click("Hearts")
+    }
+  }
+
+  // There's a seat for each spool in each tab.
+  var rng = random.new(each(1, 2, 3)), gallery = List<Picture>(), seats = [hearts; 4], seat = 1
+  var forgotten = 0
+  for step in 0..60 {
+    tab = tabs[seat / 2]
+    at = gallery.find(seats[seat])
+    expect red_swatches(tab) == gallery.map(picture => picture.is_red)
+    expect chosen(tab) == match at {
+      some(k) => ["Painting {k + 1}"]
+      none if seats[seat].is_red => []
+      none => ["Hearts"]
+    }
+
+    expect tab.is_disabled("Forget this painting") == (at is none)
+    match rng.below(8) {
+      0 => {
+        tab.click("Hearts")
+        seats[seat] = hearts
+      }
+      1 | 2 if not gallery.is_empty() => {
+        k = rng.below(gallery.size)
+        tab.click("Painting {k + 1}")
+        seats[seat] = gallery[k]
+      }
+      3 if at is some(k) => {
+        tab.click("Forget this painting")
+        _ = gallery.remove(k)
+        forgotten += 1
+      }
+      4 | 5 => {
+        seat = rng.below(4)
+        open_spool(tabs[seat / 2], shapes[seat % 2])
+      }
+      else => {
+        seats[seat].is_red = not seats[seat].is_red
+        tab.click(if seats[seat].is_red { "red" } else { "white" })
+        tab.press_in(css(".cloth button:first-child"), "enter")
+        if at is some(k) {
+          gallery[k] = seats[seat]
+        } else {
+          seats[seat].begun = step
+          gallery.push(seats[seat])
+        }
+      }
+    }
+  }
+
+  expect forgotten > 0 and gallery.size > 2
+}
+
+test "a gallery that was saved as a plain list of pictures opens whole and in order" {
+  set_time_limit(2m)
+  tab = open_page()
+  tab.store(:local, "gallery", `{"paintings":[["red"],["blue"],["red"],["red","gold"],["blue"]]}`)
+  tab.reload()
+  open_spool(tab, "round")
+  expect red_swatches(tab) == [true, false, true, true, false]
+  tab.click("Painting 3")
+  tab.click("Forget this painting")
+  paint_on_hearts(tab, 1)
+  tab.reload()
+  open_spool(tab, "round")
+  expect red_swatches(tab) == [true, false, true, false, true]
 }
