@@ -56,6 +56,8 @@ Too many presses hold it back just as a stopped spool holds back stars, until th
 
 **Once a garden's three stars are saved, the hints lead to its rosette,** with its merges, and with spare presses taken back. Before that they lead to the stars, with every merge taking turns. Between saving the third star and the rosette, the advice gives the first of these that applies: free play, a stopped spool, too many presses, the seconds left, or the rosette's terms and the slowest loom.
 
+**A saved painting changes or goes only when it's the one that's chosen,** however alike two look. A painting is chosen for a spool by clicking it there, or by beginning it there, and nothing else is then shown as chosen. Painting on the easel changes that one, or begins a new one if none is chosen. It stops being chosen when the game ends, when that spool is given another pattern, or when it's forgotten, or changed at another spool or in another tab. In those last cases, the spool goes on sending what it had.
+
 **A pair inside a machine is loose.** The window of a press, a tray or a loom shows it as two beads, and the ledger counts it so. Three or more count as on a token. The ledger's fourth number is the beads that are already woven.
 
 The owner accepts that a game's memory grows, and that a layout which no player can make panics. Tests are enough for traffic that keeps moving, and for the branches of a fork.
@@ -91,6 +93,9 @@ Each of these is proved of one step, such as a press's work for one tick. That a
 - **A tray goes as soon as it's empty and the pieces in it are apart.**
 - **The ledger's four numbers are the real ones.** One or two beads inside a press, a tray or a loom are loose, and more are on a token.
 
+### Proved of the gallery
+- **Painting changes just the painting that's named, or adds one at the end. Forgetting removes just that one.** The rest stay as they were, in order, and no two paintings ever share an id. That the page names the one that you chose is only tested.
+
 The proofs say nothing of a call that panics or never ends.
 
 ### Checked when a garden opens
@@ -107,6 +112,7 @@ The proof about overlaps needs every stretch to be at least 2.9 beads long, no s
 - The hints' answer earns each garden's three stars within 150 seconds, and a worse game takes no saved star away.
 - The rosette's answer earns it within 150 seconds in a new garden. Following the hints there from three stars earns it too, but can take over five minutes in The Island, where a queue of tokens has to clear.
 - Presses and paintings outlast a reload, another garden and another pattern. Merges' settings outlast a reload and another garden, and older saves still open.
+- Only the chosen painting is shown so, changed or forgotten, at two spools in two tabs. A gallery that was saved before paintings had ids opens whole and in order.
 - A resize keeps a view that the player has moved, by any means, and fits one that they haven't.
 - The keyboard can reach and see every spot, and the controls fit windows from 320 pixels wide.
 - The picture matches the rules, and shows every bead that's on its way, loose or on a token just as the ledger counts it. Tests open the page on a software GPU, and look for the beads, tokens and their numerals, presses, trays, dials, merges' signs by day and night, spools and their upright middles, cloth, tracks, scenery and nightfall. Others run the shaders on the CPU for every count of token and many angles of spool, or read the page's text.
@@ -118,7 +124,7 @@ It hasn't been run on a real GPU or a real phone, and nobody has listened to the
 |-|-|
 | rules/ | The simulation, in whole numbers. Start with network.stet, which has the claims. mill.stet, merge.stet and press.stet direct the traffic. proofs/ has the lemmas, and the terms that the claims use. |
 | garden/ | The four layouts, and the survey that finds their bridges, sockets and merges. |
-| play/ | A game: the hand of presses, goals, hints and what the page says. proofs/ has the history that the gauge, the stars and the rosette are proved against. |
+| play/ | A game: the hand of presses, goals, hints, the gallery and what the page says. proofs/ has the history that the gauge, the stars and the rosette are proved against. |
 | draw/ | The shaders, from scene.stet down. There are no images or fonts in the picture. |
 | page/ | The controls, the state that's on the screen, and what the browser keeps. |
 

@@ -49,6 +49,17 @@ test "a new painting that matches an older one on the way leaves that one as it 
   expect red_beads(tab) == 2
 }
 
+test "no painting is still chosen in a new game" {
+  set_time_limit(2m)
+  tab = open_page()
+  tab.press_in("Spool of square beads", "enter")
+  paint_on_hearts(tab, 1)
+  tab.click("Done")
+  tab.click("Start over")
+  tab.press_in("Spool of square beads", "enter")
+  expect chosen(tab) == ["Hearts"] and tab.is_disabled("Forget this painting")
+}
+
 // In this model a picture is Hearts, with its first bead red or not, so most paintings match
 // another. Each is told from the rest by the step at which it was begun.
 data Picture { begun: Int?, is_red: Bool }
@@ -125,7 +136,7 @@ test "whatever is done at two spools in two tabs, only the chosen painting chang
     }
   }
 
-  expect forgotten > 0 and gallery.size > 2
+  expect forgotten > 0 and forgotten + gallery.size > 2
 }
 
 test "a gallery that was saved as a plain list of pictures opens whole and in order" {

@@ -5,6 +5,7 @@ import shading { vec2 }
 import storage
 import ../garden/gardens { Garden, Placement, Steering }
 import ../garden/levels { Level }
+import ../play/gallery { Gallery, Painting }
 import ../rules/merge { Setting }
 import ../rules/patterns { Pattern }
 import ../rules/press { Kind }
@@ -89,23 +90,11 @@ pub fn keep_steering(level: Level, steering: [Steering]) {
 
 // ## Paintings
 
-data Gallery { paintings: List<Pattern> = [] }
-Gallery is Json
-
-live gallery = storage.slot("gallery", Gallery {})
+live gallery = storage.slot("gallery", Gallery())
 pub live paintings = @gallery.value.paintings
 
-// Painting on a painting changes it, and painting on any other pattern begins a new one.
-pub fn keep_painting(before: Pattern, after: Pattern) {
-  @gallery.change(it => {
-    if it.paintings.find(before) is some(index) {
-      it.paintings[index] = copy after
-    } else {
-      it.paintings.push(copy after)
-    }
-  })
+pub fn keep_painting(chosen: Painting?, pattern: Pattern) -> Painting {
+  @gallery.change(it => it.paint(chosen, pattern))
 }
 
-pub fn forget_painting(painting: Pattern) {
-  @gallery.change(it => it.paintings.retain(other => other != painting))
-}
+pub fn forget_painting(chosen: Painting) { @gallery.change(it => it.forget(chosen)) }

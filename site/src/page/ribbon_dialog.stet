@@ -9,6 +9,7 @@ import ./session
 
 pub view RibbonDialog(ribbon: RibbonId) {
   live pattern = session.game.mill.spools[ribbon].pattern
+  live chosen = session.chosen_painting(ribbon)
   live is_running = session.game.mill.spools[ribbon].is_running
 
   <dialog.Dialog class="ribbon" aria-label="Choose a ribbon" on.close={session.close_ribbon()}>
@@ -32,7 +33,12 @@ pub view RibbonDialog(ribbon: RibbonId) {
     <div class="choices">
       <div class="motifs">
         for motif in Motif.all {
-          <Choice ribbon={ribbon} title={motif.title} pattern={motif.pattern()}/>
+          <Choice
+            title={motif.title}
+            pattern={motif.pattern()}
+            aria-pressed={@chosen is none and motif.pattern() == @pattern}
+            on.click={session.send_motif(ribbon, motif)}
+          />
         }
       </div>
       <Easel pattern={@pattern} on.paint={session.paint(ribbon, value)}/>
@@ -40,14 +46,19 @@ pub view RibbonDialog(ribbon: RibbonId) {
     <div class="gallery" role="group" aria-label="Your paintings">
       if progress.paintings.is_empty() { <p class="muted">"What you paint is kept here."</p> }
       for index, painting in progress.paintings key index {
-        <Choice ribbon={ribbon} title="Painting {index + 1}" pattern={painting}/>
+        <Choice
+          title="Painting {index + 1}"
+          pattern={painting.pattern}
+          aria-pressed={@chosen == painting}
+          on.click={session.send_painting(ribbon, painting)}
+        />
       }
     </div>
     <footer>
       <p class="muted">"Changing a pattern starts free play, which earns no stars."</p>
       <button
-        disabled={not progress.paintings.has(@pattern)}
-        on.click={progress.forget_painting(@pattern)}
+        disabled={@chosen is none}
+        on.click={if @chosen is some(painting) { progress.forget_painting(painting) }}
       >
         "Forget this painting"
       </button>
@@ -55,13 +66,8 @@ pub view RibbonDialog(ribbon: RibbonId) {
   </dialog.Dialog>
 }
 
-view Choice(ribbon: RibbonId, title: Str, pattern: Pattern) {
-  <button
-    class="plain motif"
-    aria-label={title}
-    aria-pressed={pattern == session.game.mill.spools[ribbon].pattern}
-    on.click={session.send(ribbon, pattern)}
-  >
+view Choice(title: Str, pattern: Pattern, ...button) {
+  <button class="plain motif" aria-label={title} ...>
     <Swatch pattern={pattern}/>
     <span>{title}</span>
   </button>

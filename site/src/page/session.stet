@@ -2,12 +2,13 @@
 import shading { Vec2, vec2 }
 import widgets/toasts
 import ../garden/levels { Level }
+import ../play/gallery { Painting }
 import ../play/game { Game, Prize }
 import ../play/spots { Spot }
 import ../play/viewport { Viewport }
 import ../rules/beads { RibbonId }
 import ../rules/mill { ticks_per_second }
-import ../rules/patterns { Pattern }
+import ../rules/patterns { Motif, Pattern }
 import ../rules/press { Kind }
 import ./progress
 
@@ -33,6 +34,9 @@ pub var pointed: Spot? = none
 
 // The ribbon whose dialog is open.
 pub var open_ribbon: RibbonId? = none
+
+// The painting that each ribbon's spool is sending, as it was when it was chosen or painted there.
+var sent_paintings = Map<RibbonId, Painting>()
 
 pub var viewport = opening_view(Level.two_bridges)
 
@@ -94,6 +98,7 @@ fn award_rosette() {
 pub fn open(chosen: Level) {
   if chosen != @level { @shows_hints = false }
   (@pointed, @open_ribbon, @best) = (none, none, 0)
+  @sent_paintings.clear()
   @level = chosen
   @game = Game(progress.garden_as_left(chosen))
   (@viewport, @has_looked) = (opening_view(chosen), false)
@@ -143,11 +148,24 @@ pub fn use(spot: Spot) {
 
 pub fn close_ribbon() { @open_ribbon = none }
 
-pub fn send(ribbon: RibbonId, pattern: Pattern) { @game.send(ribbon, pattern) }
+pub fn send_motif(ribbon: RibbonId, motif: Motif) {
+  _ = @sent_paintings.swap_remove(ribbon)
+  @game.send(ribbon, motif.pattern())
+}
+
+pub fn send_painting(ribbon: RibbonId, painting: Painting) {
+  @sent_paintings[ribbon] = painting
+  @game.send(ribbon, painting.pattern)
+}
+
+// It's no longer chosen once it has been forgotten, or changed at another spool or in another tab.
+pub fn chosen_painting(ribbon: RibbonId) -> Painting? {
+  painting = try @sent_paintings.get(ribbon)
+  if progress.paintings.has(painting) { painting } else { none }
+}
 
 pub fn paint(ribbon: RibbonId, painted: Pattern) {
-  progress.keep_painting(@game.mill.spools[ribbon].pattern, painted)
-  @game.send(ribbon, painted)
+  send_painting(ribbon, progress.keep_painting(chosen_painting(ribbon), painted))
 }
 
 pub fn set_running(ribbon: RibbonId, is_running: Bool) { @game.set_running(ribbon, is_running) }
