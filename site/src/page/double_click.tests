@@ -1,4 +1,5 @@
 // The second half of a double click on a spool or a loom, which lands on the dialog.
+import random
 import test_tabs { BrowserTab, css, wait }
 import ../looking { open_page }
 
@@ -41,4 +42,86 @@ test "a double click on a loom or a spool only opens its dialog" {
   tab.click("Done")
   double_click_on(tab, "Spool of square beads")
   expect tab.texts(css("dialog h2")) == ["The ribbon of square beads"]
+}
+
+// Clicks or taps a point of the window. A dialog's backdrop counts as part of it.
+fn strike(tab: BrowserTab, x: F64, y: F64, is_finger: Bool) {
+  target = css(if tab.count(css("dialog")) > 0 { "dialog" } else { "canvas" })
+  box = tab.bounding_box(target)
+  if is_finger {
+    tab.finger_down(target, x - box.x, y - box.y)
+    tab.finger_up()
+  } else {
+    tab.point_at(target, x - box.x, y - box.y)
+    click(tab)
+  }
+}
+
+test "whatever a second click or tap lands on, it does nothing if it's soon and near enough" {
+  set_time_limit(5m)
+  (width, height, is_finger) =
+    each((1366, 768, false), (920, 608, true), (800, 380, false), (390, 664, true))
+  tab = open_page()
+  tab.resize(width, height)
+  tab.press("p")
+  var rng = random.new(width)
+  for thing in ["Spool of", "Loom for"] {
+    for shape in ["round", "square", "diamond", "hexagon"] {
+      tab.focus("{thing} {shape} beads")
+      (x, y) = middle_of(tab, "{thing} {shape} beads")
+      strike(tab, x, y, is_finger)
+      opened = tab.screen()
+      expect tab.texts(css("dialog h2")) == ["The ribbon of {shape} beads"]
+
+      wait(Duration.from_ms(rng.between(20, 480)))
+      strike(tab, x + F64(rng.between(-14, 14)), y + F64(rng.between(-14, 14)), is_finger)
+      expect tab.screen() == opened and tab.is_focused("Sending")
+      tab.press("escape")
+    }
+  }
+}
+
+test "half a second and 20 pixels are the limits, and a click beyond either works at once" {
+  set_time_limit(2m)
+  (time, across, down, paints) = each(
+    (490ms, 0.0, 19.0, false),
+    (510ms, 0.0, 0.0, true),
+    (20ms, 0.0, 21.0, true),
+    (20ms, -15.0, 15.0, true),
+  )
+  (tab, is_finger) = (open_page(), each(false, true))
+  tab.resize(1366, 768)
+  (x, y) = middle_of(tab, "Loom for diamond beads")
+  strike(tab, x, y, is_finger)
+  wait(time)
+  strike(tab, x + across, y + down, is_finger)
+  expect is_free_play(tab) == paints
+}
+
+test "a second click does nothing however long it's held, and the keys work at once" {
+  set_time_limit(2m)
+  tab = open_page()
+  tab.resize(1366, 768)
+  (x, y) = middle_of(tab, "Spool of square beads")
+  strike(tab, x, y, false)
+  tab.pointer_down()
+  wait(1s)
+  tab.pointer_up()
+  tab.click("Done")
+
+  double_click_on(tab, "Loom for diamond beads")
+  tab.press_in("Checks", "enter")
+  expect tab.texts(css(".motif[aria-pressed=true]")) == ["Checks"]
+}
+
+test "a dialog that a key opened takes a click at once, wherever the last one was" {
+  set_time_limit(2m)
+  tab = open_page()
+  tab.resize(1366, 768)
+  (x, y) = middle_of(tab, "Loom for diamond beads")
+  strike(tab, x, y, false)
+  tab.press("escape")
+  tab.press_in("Loom for diamond beads", "enter")
+  click(tab)
+  expect is_free_play(tab)
 }
