@@ -33,6 +33,8 @@ A token is one piece. A turn goes on only if the next piece is already waiting a
 
 A click that's within reach of both a flagstone and a merge goes to the flagstone, unless it's within 0.8 beads of the merge's very middle. No sign is within a flagstone's reach.
 
+**A double click or double tap on a spool or a loom just opens its dialog.** A second click or tap does nothing if it goes down within half a second and 20 pixels of where the one that opened the dialog was lifted, paused or not. Other clicks, and the keys, work at once.
+
 The shape in the middle of a spool stays upright as the spool turns, like the one on its loom. It goes dull while the spool is stopped.
 
 A press that's taken back is in your hand at once. It leaves a gray tray, from which its beads roll on loose, and which goes when it's clear.
@@ -113,6 +115,7 @@ The proof about overlaps needs every stretch to be at least 2.9 beads long, no s
 - The rosette's answer earns it within 150 seconds in a new garden. Following the hints there from three stars earns it too, but can take over five minutes in The Island, where a queue of tokens has to clear.
 - Presses and paintings outlast a reload, another garden and another pattern. Merges' settings outlast a reload and another garden, and older saves still open.
 - Only the chosen painting is shown so, changed or forgotten, at two spools in two tabs. A gallery that was saved before paintings had ids opens whole and in order.
+- A second click or tap on any spool or loom of Two Bridges does nothing within its limits, and works beyond them.
 - A resize keeps a view that the player has moved, by any means, and fits one that they haven't.
 - The keyboard can reach and see every spot, and the controls fit windows from 320 pixels wide.
 - The picture matches the rules, and shows every bead that's on its way, loose or on a token just as the ledger counts it. Tests open the page on a software GPU, and look for the beads, tokens and their numerals, presses, trays, dials, merges' signs by day and night, spools and their upright middles, cloth, tracks, scenery and nightfall. Others run the shaders on the CPU for every count of token and many angles of spool, or read the page's text.

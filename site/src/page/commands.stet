@@ -81,7 +81,7 @@ pub view Help() {
       </li>
       <li>
         <b>"Click"</b>
-        " a flagstone to place a press, and a spool to stop it or change its ribbon. What you paint there is kept, and only the painting that you've chosen is changed or forgotten. Click a press to take it back, or to swap it if you've picked the other kind. Drag to look around, and scroll or pinch to zoom. Your view is kept if the window changes size."
+        " a flagstone to place a press, and a spool to stop it or change its ribbon. A double click on a spool or a loom just opens its dialog. What you paint there is kept, and only the painting that you've chosen is changed or forgotten. Click a press to take it back, or to swap it if you've picked the other kind. Drag to look around, and scroll or pinch to zoom. Your view is kept if the window changes size."
       </li>
     </ul>
     <shortcuts.Sheet commands={commands}/>

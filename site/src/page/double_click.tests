@@ -98,6 +98,25 @@ test "half a second and 20 pixels are the limits, and a click beyond either work
   expect is_free_play(tab) == paints
 }
 
+test "a quick tap that's just out of reach works on the backdrop, and on the dialog's controls" {
+  set_time_limit(2m)
+  tab = open_page()
+  for (width, height) in [(1366, 768), (390, 664)] {
+    tab.resize(width, height)
+    (x, y) = middle_of(tab, "Spool of square beads")
+    strike(tab, x, y, true)
+    wait(100ms)
+    strike(tab, x + 25, y, true)
+    expect tab.texts(css(".motif[aria-pressed=true]"))
+      == (if width == 390 { ["Diamonds"] } else { [] })
+    wait(1s)
+  }
+
+  // The easel's beads are painted as the finger goes down, so they needn't hear its click.
+  expect tab.count(css("dialog :is(button, label, input):not(.cloth *, [data-allow-double-press])"))
+    == 0
+}
+
 test "a second click does nothing however long it's held, and the keys work at once" {
   set_time_limit(2m)
   tab = open_page()
@@ -107,7 +126,11 @@ test "a second click does nothing however long it's held, and the keys work at o
   tab.pointer_down()
   wait(1s)
   tab.pointer_up()
-  tab.click("Done")
+  expect tab.count(css("dialog")) == 1
+
+  // The next click is on the backdrop too, and closes it.
+  click(tab)
+  expect tab.count(css("dialog")) == 0
 
   double_click_on(tab, "Loom for diamond beads")
   tab.press_in("Checks", "enter")
