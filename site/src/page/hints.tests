@@ -1,4 +1,5 @@
 // Where a hint's label goes, when its ring is near the edge of the view or beyond it.
+import random
 import test_tabs { BoundingBox, BrowserTab, css, wait }
 import ../looking { open_page }
 
@@ -62,4 +63,80 @@ test "on an upright phone, the third hint can be read, and points to its ring" {
   drag_by(tab, 195 - middle_of(tab.bounding_box("Socket 12")).0, 0)
   expect (middle_of(tab.bounding_box(css(".hint"))).0 - 195).abs() < 1
   expect stands_on_its_ring(tab) and arrow_in(tab) is none
+}
+
+// Returns what the arrow is called.
+fn expect_label_to_be_right(tab: BrowserTab) -> Text? {
+  (label, ring, room) = (label_in(tab), tab.bounding_box(css(".hint")), room_in(tab))
+  expect is_within(label, room) and not tab.overflows_horizontally(css(".hint > span"))
+
+  (x, y) = middle_of(ring)
+  ways = [
+    (y < room.y, "above"),
+    (y > room.y + room.height, "below"),
+    (x < 0, "to the left"),
+    (x > room.width, "to the right"),
+  ]
+    .filter(way => way.0)
+    .map(way => way.1)
+  if not ways.is_empty() {
+    expect arrow_in(tab) == "The ring is {ways.join(" and ")}"
+    return arrow_in(tab)
+  }
+
+  // It stays on top of its ring if it can, and otherwise tries not to hide it.
+  expect arrow_in(tab) is none
+  usual = BoundingBox { ..label, x: x - label.width / 2, y: ring.y - 8 - label.height }
+  padded = BoundingBox {
+    x: usual.x - 4,
+    y: usual.y - 4,
+    width: usual.width + 8,
+    height: usual.height,
+  }
+
+  if is_within(padded, room) { expect stands_on_its_ring(tab) }
+  if ring.height + 2 * (label.height + 12) < room.height { expect not label.overlaps(ring) }
+  none
+}
+
+// Uses the keyboard, which can reach a spot that's out of view.
+fn follow_hint(tab: BrowserTab) {
+  for tool in ["Fold", "Unfold"] {
+    if tab.has_text(css(".hint"), "Pick {tool},") { tab.click(tool) }
+  }
+
+  (x, y) = middle_of(tab.bounding_box(css(".hint")))
+  spot = tab.bounding_boxes(css(".marker"))
+      .find_where(box => (middle_of(box).0 - x).abs() + (middle_of(box).1 - y).abs() < 1)
+    else panic("a ring is on no spot")
+  tab.press_in(css(".marker:nth-of-type({spot + 1})"), "enter")
+}
+
+test "in any window and any view, every hint's label is between the bars and leads to its ring" {
+  set_time_limit(5m)
+  (width, height, garden) = each(
+    (320, 568, "The Confluence"),
+    (390, 664, "The Delta"),
+    (800, 380, "The Island"),
+    (920, 608, "Two Bridges"),
+  )
+  tab = open_page()
+  tab.press("p")
+  tab.resize(width, height)
+  tab.click(garden)
+  tab.store(:local, "progress", `{"stars":{"two_bridges":3,"confluence":3,"island":3,"delta":3}}`)
+  if tab.count(css(".hint")) == 0 { tab.click("Hints") }
+  var rng = random.new(width), arrows = Set<Text?>()
+  while tab.count(css(".hint")) > 0 {
+    for _ in 0..3 {
+      tab.scroll_by(css("canvas"), 0.0, F64(rng.between(-500, 400)))
+      drag_by(tab, F64(rng.between(-width, width)) / 2, F64(rng.between(-height, height)) / 3)
+      arrows.add(expect_label_to_be_right(tab))
+    }
+
+    follow_hint(tab)
+    if tab.count(css(".hint")) > 0 { arrows.add(expect_label_to_be_right(tab)) }
+  }
+
+  expect arrows.has(none) and arrows.size > 2
 }
