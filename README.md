@@ -58,6 +58,8 @@ Too many presses hold it back just as a stopped spool holds back stars, until th
 
 **Once a garden's three stars are saved, the hints lead to its rosette,** with its merges, and with spare presses taken back. Before that they lead to the stars, with every merge taking turns. Between saving the third star and the rosette, the advice gives the first of these that applies: free play, a stopped spool, too many presses, the seconds left, or the rosette's terms and the slowest loom.
 
+**A hint's whole label is always in the window and clear of the bars,** at any zoom. It stands on top of its ring, or under it if there's no room. While the ring's middle is out of view, the label is at the nearest edge, with an arrow that points to it. A hint never moves the view. It's drawn over the card of any other spot.
+
 **A saved painting changes or goes only when it's the one that's chosen,** however alike two look. A painting is chosen for a spool by clicking it there, or by beginning it there, and nothing else is then shown as chosen. Painting on the easel changes that one, or begins a new one if none is chosen. It stops being chosen when the game ends, when that spool is given another pattern, or when it's forgotten, or changed at another spool or in another tab. In those last cases, the spool goes on sending what it had.
 
 **A pair inside a machine is loose.** The window of a press, a tray or a loom shows it as two beads, and the ledger counts it so. Three or more count as on a token. The ledger's fourth number is the beads that are already woven.
@@ -116,6 +118,7 @@ The proof about overlaps needs every stretch to be at least 2.9 beads long, no s
 - Presses and paintings outlast a reload, another garden and another pattern. Merges' settings outlast a reload and another garden, and older saves still open.
 - Only the chosen painting is shown so, changed or forgotten, at two spools in two tabs. A gallery that was saved before paintings had ids opens whole and in order.
 - A second click or tap on any spool or loom of Two Bridges does nothing within its limits, and works beyond them.
+- A hint's label is between the bars, and points to a ring that's out of view, in four sizes of window as the view is moved at random.
 - A resize keeps a view that the player has moved, by any means, and fits one that they haven't.
 - The keyboard can reach and see every spot, and the controls fit windows from 320 pixels wide.
 - The picture matches the rules, and shows every bead that's on its way, loose or on a token just as the ledger counts it. Tests open the page on a software GPU, and look for the beads, tokens and their numerals, presses, trays, dials, merges' signs by day and night, spools and their upright middles, cloth, tracks, scenery and nightfall. Others run the shaders on the CPU for every count of token and many angles of spool, or read the page's text.
@@ -131,4 +134,4 @@ It hasn't been run on a real GPU or a real phone, and nobody has listened to the
 | draw/ | The shaders, from scene.stet down. There are no images or fonts in the picture. |
 | page/ | The controls, the state that's on the screen, and what the browser keeps. |
 
-The page uses Stet's look, icons, tabs, dialog, toasts, tooltips, shortcuts and extra/gestures. It leaves extra/zoomable, which scales markup: here the GPU has to redraw the garden sharply at each zoom, and beyond its edges.
+The page uses Stet's look, icons, tabs, dialog, toasts, tooltips, shortcuts and extra/gestures. It leaves extra/zoomable, which scales markup: here the GPU has to redraw the garden sharply at each zoom, and beyond its edges. A hint's label doesn't use widgets/floating, which keeps a box in the window but not clear of the bars. Double clicks don't use extra/gestures' Taps, whose limits can't be set, and which judges a tap only once it's lifted.

@@ -59,9 +59,23 @@ h1 .red { color: #ff8a80; }
 .loom-rate { position: absolute; translate: -100% -100%; padding: 0 5px; border: 1px solid var(--gilt); border-radius: 99px; white-space: nowrap; font-size: 12px; line-height: 16px; font-variant-numeric: tabular-nums; color: var(--gilt); background: rgb(28 20 17 / 0.92); }
 .loom-rate.short { border: 1px dashed #ffb0a6; border-radius: 3px; color: #ffb0a6; }
 .loom-rate small { margin-right: 2px; font-size: 9px; color: inherit; }
-.hint { position: absolute; aspect-ratio: 1; translate: -50% -50%; }
+.hint { position: absolute; left: var(--x); top: var(--y); width: calc(2 * var(--ring)); aspect-ratio: 1; translate: -50% -50%; }
+/* The card of what a finger last tapped stays up, and mustn't hide the next hint. */
+.hint.on-top { z-index: 1; }
 .hint::before { content: ""; position: absolute; inset: 0; border-radius: 50%; border: 3px solid #ffd75e; box-shadow: 0 0 0 2px rgb(28 20 17 / 0.7), inset 0 0 0 2px rgb(28 20 17 / 0.7); }
-.hint span { position: absolute; left: 50%; bottom: calc(100% + 8px); translate: -50% 0; padding: 2px 10px; border-radius: 99px; white-space: nowrap; font-size: 13px; font-weight: 600; color: #2a1710; background: #ffd75e; box-shadow: 0 2px 6px rgb(0 0 0 / 0.5); }
+/* A label is moved from its ring's middle, and these percentages are of the label's own size. */
+.hint span {
+  --drop: -100% - var(--ring) - 8px;
+  position: absolute; left: 50%; top: 50%;
+  translate:
+    clamp(4px - var(--x), -50%, 100vw - 4px - var(--x) - 100%)
+    clamp(var(--top) + 4px - var(--y), var(--drop), var(--bottom) - 4px - var(--y) - 100%);
+  display: flex; align-items: center; gap: 4px; width: max-content; max-width: calc(100vw - 8px); box-sizing: border-box;
+  padding: 2px 10px; border-radius: 12px; font-size: 13px; font-weight: 600; color: #2a1710; background: #ffd75e; box-shadow: 0 2px 6px rgb(0 0 0 / 0.5);
+}
+.hint.under span { --drop: var(--ring) + 8px; }
+.hint.away span { --drop: -50%; }
+.hint svg { display: block; width: 16px; height: 16px; stroke-width: 3; }
 @media (prefers-reduced-motion: no-preference) { .hint::before { animation: beckon 0.8s ease-in-out infinite alternate; } }
 @keyframes beckon { to { scale: 1.15; } }
 .spot-card { position: absolute; left: clamp(8px, var(--x) - 135px, 100vw - 278px); width: 270px; display: block; padding: 9px 13px; font-size: 13px; line-height: 1.4; }

@@ -80,6 +80,10 @@ pub view Help() {
         " is for a minute in which every loom meets a goal, with few presses out. In {session.level.title} that's {@rosette.goal} beads from each, with {@rosette.presses} presses at most. Each loom's count is beside it, with ▼ if it's short. Too many presses or a stopped spool hold it back until a whole minute is clear of them, and free play earns none. Once you have three stars, the hints lead to it."
       </li>
       <li>
+        <b>"Hints"</b>
+        " draw a ring round what to click next. While the ring is out of view, an arrow on its label shows which way to look."
+      </li>
+      <li>
         <b>"Click"</b>
         " a flagstone to place a press, and a spool to stop it or change its ribbon. A double click on a spool or a loom just opens its dialog. What you paint there is kept, and only the painting that you've chosen is changed or forgotten. Click a press to take it back, or to swap it if you've picked the other kind. Drag to look around, and scroll or pinch to zoom. Your view is kept if the window changes size."
       </li>

@@ -35,11 +35,13 @@ fn stands_on_its_ring(tab: BrowserTab) -> Bool {
     and (ring.y - 8 - label.y - label.height).abs() < 0.5
 }
 
-fn drag_by(tab: BrowserTab, across: F64, down: F64) {
-  (x, y) = middle_of(room_in(tab))
+// It goes above the notice that there's no GPU.
+fn drag_by(tab: BrowserTab, across: F64) {
+  room = room_in(tab)
+  (x, y) = ((room.width - across) / 2, room.y + 40)
   tab.point_at(css("canvas"), x, y)
   tab.pointer_down()
-  tab.point_at(css("canvas"), x + across, y + down)
+  tab.point_at(css("canvas"), x + across, y)
   tab.pointer_up()
 }
 
@@ -60,7 +62,11 @@ test "on an upright phone, the third hint can be read, and points to its ring" {
   expect is_within(label_in(tab), room_in(tab))
   expect arrow_in(tab) == "The ring is to the right"
 
-  drag_by(tab, 195 - middle_of(tab.bounding_box("Socket 12")).0, 0)
+  // The last tap's card is in the same place, and goes behind it.
+  expect label_in(tab).overlaps(tab.bounding_box(css(".spot-card")))
+  expect tab.count(css(".hint.on-top")) == 1
+
+  drag_by(tab, 195 - middle_of(tab.bounding_box("Socket 12")).0)
   expect (middle_of(tab.bounding_box(css(".hint"))).0 - 195).abs() < 1
   expect stands_on_its_ring(tab) and arrow_in(tab) is none
 }
@@ -128,9 +134,11 @@ test "in any window and any view, every hint's label is between the bars and lea
   if tab.count(css(".hint")) == 0 { tab.click("Hints") }
   var rng = random.new(width), arrows = Set<Text?>()
   while tab.count(css(".hint")) > 0 {
-    for _ in 0..3 {
-      tab.scroll_by(css("canvas"), 0.0, F64(rng.between(-500, 400)))
-      drag_by(tab, F64(rng.between(-width, width)) / 2, F64(rng.between(-height, height)) / 3)
+    for _ in 0..4 {
+      tab.scroll_by(css("canvas"), 0.0, F64(rng.between(-600, 300)))
+      drag_by(tab, F64(rng.between(50, width - 10) * (if rng.below(2) == 0 { -1 } else { 1 })))
+      key = if rng.below(2) == 0 { "up" } else { "down" }
+      for _ in 0..rng.below(5) { tab.press(key) }
       arrows.add(expect_label_to_be_right(tab))
     }
 

@@ -1,9 +1,10 @@
 // What's drawn over the garden: each loom's rate, a button on each spot, for the keyboard, and a
 // card about the one that's pointed at. The pointer goes through them to the canvas.
 import shading { vec2 }
-import ../play/advice { Hint }
+import ../play/advice
 import ../play/spots { Spot }
 import ../rules/beads { RibbonId }
+import ./hints { HintFlag }
 import ./session
 
 pub view Overlay() {
@@ -52,19 +53,6 @@ view Marker(spot: Spot) {
     on.blur={session.point_at(none)}
     on.click={session.use(spot)}
   ></button>
-}
-
-view HintFlag(hint: Hint) {
-  live at = session.viewport.to_window(hint.spot.place(session.game))
-
-  <div
-    class="hint"
-    style.left="{@at.x}px"
-    style.top="{@at.y}px"
-    style.width="{hint.spot.radius() * 2 * session.viewport.scale}px"
-  >
-    <span>{hint.label}</span>
-  </div>
 }
 
 // The card goes on whichever side of its spot has more room.
