@@ -1,4 +1,4 @@
-import test_tabs { css }
+import test_tabs { BrowserTab, css }
 import ../looking { open_page }
 
 with test_tabs
@@ -76,6 +76,27 @@ test "the keys zoom and look around, as the wheel and a drag do" {
 
   for _ in 0..4 { tab.press("-") }
   expect tab.bounding_box("Socket 11") == whole
+}
+
+// Types a key three times with others held, and returns how wide a socket then is.
+fn width_after(tab: BrowserTab, held: [Str], key: Str) -> F64 {
+  for other in held { tab.key_down(other) }
+  for _ in 0..3 {
+    tab.key_down(key)
+    tab.key_up(key)
+  }
+
+  for other in held { tab.key_up(other) }
+  tab.bounding_box("Socket 11").width.round()
+}
+
+test "a plus that's typed with Shift zooms in as the number pad's does, and so does an equals sign" {
+  set_time_limit(2m)
+  tab = open_page()
+  tab.resize(1280, 800)
+  expect width_after(tab, [], "+") == 136 and width_after(tab, [], "-") == 70
+  expect width_after(tab, ["shift"], "+") == 136 and width_after(tab, [], "-") == 70
+  expect width_after(tab, [], "=") == 136
 }
 
 test "the keyboard can find out what the first star takes" {
