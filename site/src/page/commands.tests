@@ -99,6 +99,20 @@ test "a plus that's typed with Shift zooms in as the number pad's does, and so d
   expect width_after(tab, [], "=") == 136
 }
 
+test "whatever is held to type a plus or an equals sign, it zooms, unless that's Ctrl or Command" {
+  set_time_limit(5m)
+  tab = open_page()
+  tab.press("p")
+  tab.resize(1280, 800)
+  typing: [List<Str>; 4] = [[], ["shift"], ["alt"], ["alt", "shift"]]
+  for key in ["+", "="] {
+    for held in typing {
+      for command in ["ctrl", "meta"] { expect width_after(tab, held + [command], key) == 70 }
+      expect width_after(tab, held, key) == 136 and width_after(tab, [], "-") == 70
+    }
+  }
+}
+
 test "the keyboard can find out what the first star takes" {
   set_time_limit(2m)
   tab = open_page()
