@@ -7,7 +7,7 @@ A garden of bead tracks, written in Stet and drawn in the browser by WebGPU. Spo
 - Weave enough beads in a whole minute to earn three stars in each of four gardens. Keep every loom busy with few presses to earn its rosette. The bulb gives hints.
 - Click a spool to stop it, choose another pattern or paint your own. Stopping it holds back stars and the rosette, and changing a pattern starts free play, which earns neither. Paintings are kept below the ready-made patterns, for any spool in any garden, until you forget them.
 - The browser keeps your stars and rosettes, and each garden's presses and merges. When you come back, those are as you left them, and have been while the garden ran before it opened. The spools are running their usual patterns. Start over puts the presses back as they first were, and has every merge take turns.
-- Drag to look around, and scroll or pinch to zoom. The arrow keys, + and - do the same, and Tab brings each spot into view. Once any of those has moved the view, resizing the window keeps your zoom and the place that's midway between the bars, as far as the limits on zooming and dragging allow. Until then it fits the garden. Opening a garden or starting over resets the view.
+- Drag to look around, and scroll or pinch to zoom. The arrow keys, + and - do the same, and Tab brings each spot into view. Both + and = zoom in however they're typed, but with Ctrl or Command they're the browser's. Once any of those has moved the view, resizing the window keeps your zoom and the place that's midway between the bars, as far as the limits on zooming and dragging allow. Until then it fits the garden. Opening a garden or starting over resets the view.
 - Turn the sound on to hear each token as a note. Night falls every four minutes.
 
 To run it, you need a browser that has WebGPU.

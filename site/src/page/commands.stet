@@ -25,6 +25,7 @@ const commands: List<Command<Action>> = [
   Command { id: :look(0, -0.1), label: "Look up", keys: "up" },
   Command { id: :look(0, 0.1), label: "Look down", keys: "down" },
   Command { id: :zoom(1.25), label: "Zoom in", keys: "plus" },
+  Command { id: :zoom(1.25), label: "Zoom in", keys: "=" },
   Command { id: :zoom(0.8), label: "Zoom out", keys: "-" },
   Command { id: :help, label: "How to play", keys: "?" },
 ]
@@ -35,7 +36,14 @@ pub var shows_help = false
 pub fn open_help() { @shows_help = true }
 
 pub fn press(event: KeyEvent) {
-  chosen = @listener.press(event, commands) else return
+  // Keyboards differ in what has to be held to type these, and the listener would count it.
+  typed = if event.key is "+" | "=" {
+    KeyEvent { ..event, shift: false, alt: false }
+  } else {
+    event
+  }
+
+  chosen = @listener.press(typed, commands) else return
   match chosen {
     :fold => session.pick_up(:fold)
     :unfold => session.pick_up(:unfold)

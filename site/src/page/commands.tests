@@ -14,6 +14,7 @@ test "the keys pick a press, pause, and open the help" {
   expect tab.is_visible("Play")
   tab.press("?")
   expect tab.is_visible("Pick the folding press")
+  expect tab.texts(css(".shortcuts"))[0].contains("Zoom in + Zoom in = Zoom out -")
   tab.click("Done")
   expect tab.count(css("dialog")) == 0
 }
