@@ -7,7 +7,7 @@ A garden of bead tracks, written in Stet and drawn in the browser by WebGPU. Spo
 - Weave enough beads in a whole minute to earn three stars in each of four gardens. Keep every loom busy with few presses to earn its rosette. The bulb gives hints.
 - Click a spool to stop it, choose another pattern or paint your own. Stopping it holds back stars and the rosette, and changing a pattern starts free play, which earns neither. Paintings are kept below the ready-made patterns, for any spool in any garden, until you forget them.
 - The browser keeps your stars and rosettes, and each garden's presses and merges. When you come back, those are as you left them, and have been while the garden ran before it opened. The spools are running their usual patterns. Start over puts the presses back as they first were, and has every merge take turns.
-- Drag to look around, and scroll or pinch to zoom. The arrow keys, + and - do the same, and Tab brings each spot into view. Both + and = zoom in however they're typed, but with Ctrl or Command they're the browser's. Once any of those has moved the view, resizing the window keeps your zoom and the place that's midway between the bars, as far as the limits on zooming and dragging allow. Until then it fits the garden. Opening a garden or starting over resets the view.
+- Drag to look around, and scroll or pinch to zoom. The arrow keys, + and - do the same, and Tab brings each spot into view. Once any of those has moved the view, resizing the window keeps your zoom and the place that's midway between the bars, as far as the limits on zooming and dragging allow. Until then it fits the garden. Opening a garden or starting over resets the view. Both + and = zoom in however they're typed, but with Ctrl or Command they're the browser's.
 - Turn the sound on to hear each token as a note. Night falls every four minutes.
 
 To run it, you need a browser that has WebGPU.
@@ -60,7 +60,7 @@ Too many presses hold it back just as a stopped spool holds back stars, until th
 
 **A hint's whole label is always in the window and clear of the bars,** at any zoom. It stands on top of its ring, or under it if there's no room. While the ring's middle is out of view, the label is at the nearest edge, with an arrow that points to it. A hint never moves the view. It's drawn over the card of any other spot.
 
-**A saved painting changes or goes only when it's the one that's chosen,** however alike two look. A painting is chosen for a spool by clicking it there, or by beginning it there, and nothing else is then shown as chosen. Painting on the easel changes that one, or begins a new one if none is chosen. It stops being chosen when the game ends, when that spool is given another pattern, or when it's forgotten, or changed at another spool or in another tab. In those last cases, the spool goes on sending what it had.
+**A saved painting changes or goes only when it's the one that's chosen,** however alike two look. A painting is chosen for a spool by clicking it there, or by beginning it there, and nothing else is then shown as chosen. Painting on the easel changes that one, or begins a new one if none is chosen. It stops being chosen when the game ends, when that spool is given another pattern, or when it's forgotten, or changed at another spool or in another tab. If it's forgotten or changed elsewhere, the spool goes on sending what it had.
 
 **A pair inside a machine is loose.** The window of a press, a tray or a loom shows it as two beads, and the ledger counts it so. Three or more count as on a token. The ledger's fourth number is the beads that are already woven.
 
@@ -117,7 +117,7 @@ The proof about overlaps needs every stretch to be at least 2.9 beads long, no s
 - The rosette's answer earns it within 150 seconds in a new garden. Following the hints there from three stars earns it too, but can take over five minutes in The Island, where a queue of tokens has to clear.
 - Presses and paintings outlast a reload, another garden and another pattern. Merges' settings outlast a reload and another garden, and older saves still open.
 - Only the chosen painting is shown so, changed or forgotten, at two spools in two tabs. A gallery that was saved before paintings had ids opens whole and in order.
-- A second click or tap on any spool or loom of Two Bridges does nothing within its limits, and works beyond them.
+- A second click or tap on any spool or loom of Two Bridges does nothing within half a second and 20 pixels. Each side of both limits is tried on one loom.
 - A hint's label is between the bars, and points to a ring that's out of view, in four sizes of window as the view is moved at random.
 - A resize keeps a view that the player has moved, by any means, and fits one that they haven't.
 - The keyboard can reach and see every spot, and the controls fit windows from 320 pixels wide.
