@@ -64,6 +64,14 @@ Too many presses hold it back just as a stopped spool holds back stars, until th
 
 **A pair inside a machine is loose.** The window of a press, a tray or a loom shows it as two beads, and the ledger counts it so. Three or more count as on a token. The ledger's fourth number is the beads that are already woven.
 
+Of two tabs on one garden, the last to save its presses wins, and likewise its merges.
+
+A reload ends free play, and keeps the presses and merges. Start over erases them.
+
+While a garden's tab has the focus, the left and right arrows change the garden.
+
+A sideways window up to 880 pixels wide shows no advice or ledger.
+
 The owner accepts that a game's memory grows, and that a layout which no player can make panics. Tests are enough for traffic that keeps moving, and for the branches of a fork.
 
 ### Proved of every game
