@@ -1,6 +1,7 @@
 // These run the shaders' own code on the CPU, so that they can try every count.
 import ../garden/levels { Level }
 import ../play/game { Game }
+import ../play/playing { run_for }
 import ../rules/beads { Run, max_count, max_ribbons }
 import ./pieces { Look, Sprite }
 
@@ -46,7 +47,7 @@ test "in every garden, each piece has one sprite, on its own place and with its 
     if game.press_in(socket) is none { expect game.toggle(socket, kind) }
   }
 
-  for _ in 0..1800 { game.step() }
+  run_for(edit game, 30)
   var unmatched = pieces.sprites(game)
   expect unmatched.any(sprite => sprite.look.count >= 10)
   for index, stretch in game.mill.network.stretches {

@@ -1,11 +1,12 @@
 import ../garden/levels { Level }
+import ../play/playing { run_for }
 import ../rules/patterns { Motif }
 
 test "the cloth is the beads that arrived, in their order, even after the pattern has changed" {
   var game = Game(Level.two_bridges.garden())
   changed_at = game.mill.network.ribbons[0].sent.size
   game.send(0, [:pink, :green, :green])
-  for _ in 0..40 * 60 { game.step() }
+  run_for(edit game, 40)
 
   // The oldest column is on the right, and each is woven from the top.
   cloth = stitches(game, 0)

@@ -13,7 +13,7 @@ type Meddling =
 
 type Meddlings = List<Meddling> where it.size <= 30
 
-fn run_for(edit mill: Mill, ticks: Int) {
+fn step_without_overlaps(edit mill: Mill, ticks: Int) {
   meetings = overlap.meetings(mill.network)
   for _ in 0..ticks {
     mill.step()
@@ -37,20 +37,20 @@ test "however a garden is played, no pieces overlap, and all that was sent is wo
     mill.set_press(socket, if rng.below(3) == 0 { Kind.unfold } else { Kind.fold })
   }
 
-  run_for(edit mill, 12 * ticks_per_second)
+  step_without_overlaps(edit mill, 12 * ticks_per_second)
   for step in steps {
     match step {
       :place(socket, kind) => mill.set_press(sockets[socket % sockets.size], kind)
       :switch(ribbon, motif) => mill.set_pattern(ribbon % patterns.size, motif.pattern())
       :stop(ribbon, is_stopped) => mill.set_running(ribbon % patterns.size, not is_stopped)
-      :wait(ticks) => run_for(edit mill, ticks)
+      :wait(ticks) => step_without_overlaps(edit mill, ticks)
     }
   }
 
   for ribbon in 0..patterns.size { mill.set_running(ribbon, false) }
   for _ in 0..600 {
     if mill.network.ribbons.all(ribbon => ribbon.woven.size == ribbon.sent.size) { break }
-    run_for(edit mill, ticks_per_second)
+    step_without_overlaps(edit mill, ticks_per_second)
   }
 
   for ribbon in mill.network.ribbons[..patterns.size] {

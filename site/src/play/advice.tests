@@ -1,9 +1,6 @@
 import ../garden/gardens { Garden }
 import ../garden/levels { Level }
-
-fn run_for(edit game: Game, seconds: Int) {
-  for _ in 0..seconds * 60 { game.step() }
-}
+import ./playing { click_merge, run_for }
 
 // The player only picks another kind when they're told to, and each click does what was said.
 fn follow_hints(edit game: Game, first_tool: Kind, prize: Prize, seconds_a_step: Int) {
@@ -18,7 +15,7 @@ fn follow_hints(edit game: Game, first_tool: Kind, prize: Prize, seconds_a_step:
           break
         }
 
-        game.steer(merge, game.next_setting(merge))
+        click_merge(edit game, merge)
       }
 
       expect hint(game, tool, prize) != next
@@ -87,14 +84,14 @@ test "a stopped spool and then a countdown come before all advice but free play'
   game.set_running(2, false)
   expect line(game, "Begin.", best).starts_with("A spool is stopped")
   expect line(game, "Begin.", 3).starts_with("All three stars")
-  for _ in 0..60 { game.step() }
+  run_for(edit game, 1)
 
   game.set_running(2, true)
   expect line(game, "Begin.", 3).starts_with("All three stars")
   for left in reverse 1..=60 {
     expect line(game, "Begin.", best)
       .ends_with(if left == 1 { ": 1 second left." } else { ": {left} seconds left." })
-    for _ in 0..60 { game.step() }
+    run_for(edit game, 1)
   }
 
   expect line(game, "Begin.", best) == usual

@@ -3,11 +3,11 @@ import ../garden/levels { Level }
 import ../rules/ledger { Ledger }
 import ../rules/overlap
 import ../rules/patterns { Motif }
-import ./spots { Spot }
-
-fn run_for(edit game: Game, seconds: Int) {
-  for _ in 0..seconds * ticks_per_second { game.step() }
+import ./playing {
+  click_merge, click_sockets, loom_rates, place_answer, run_for, socket_numbered, switch_spool,
+  take_back_presses,
 }
+import ./spots
 
 fn most_stars_in(edit game: Game, seconds: Int) -> Int {
   var best = 0
@@ -17,19 +17,6 @@ fn most_stars_in(edit game: Game, seconds: Int) -> Int {
   }
 
   best
-}
-
-fn socket_numbered(game: Game, number: Int) -> Size {
-  game.survey.sockets().first_where(socket => Spot.socket(socket).name(game) == "Socket {number}")
-    else panic("no such socket")
-}
-
-fn place_answer(edit game: Game) {
-  for socket in game.survey.sockets() {
-    if game.press_in(socket) is some(kind) { expect game.toggle(socket, kind) }
-  }
-
-  for (socket, kind) in game.answer() { expect game.toggle(socket, kind) }
 }
 
 test "a press can be placed, swapped and taken back, but only while there's one in hand" {
@@ -69,8 +56,8 @@ test "the hints' answer earns all three stars from the moment that a garden open
 test "in The Confluence, a lucky twenty seconds doesn't earn the third star" {
   set_time_limit(2m)
   var game = Game(Level.confluence.garden()), best = 0, luckiest = 0
-  for number in [2, 10, 14] { expect game.toggle(socket_numbered(game, number), :fold) }
-  expect game.toggle(socket_numbered(game, 18), :unfold)
+  click_sockets(edit game, :fold, [2, 10, 14])
+  click_sockets(edit game, :unfold, [18])
   for _ in 0..600 {
     best = max(best, most_stars_in(edit game, 1))
     luckiest = max(luckiest, game.meter.rate_just_now())
@@ -207,7 +194,7 @@ fn watch(edit game: Game, edit notes: List<Note>, ticks: Int) {
     expect game.stars() == (if is_fair { met } else { 0 }) and not game.is_free_play
 
     rates = List.filled_by(4, k => notes[end].by_loom[k] - notes[end - 3600].by_loom[k])
-    expect List.filled_by(4, ribbon => game.loom_rate(ribbon)) == rates and rates.sum() == woven
+    expect loom_rates(game) == rates and rates.sum() == woven
     is_frugal = game.placements().size <= 6 and notes[end - 3599..].all(note => note.presses <= 6)
     expect game.earns_rosette() == (is_fair and is_frugal and rates.all(rate => rate >= 250))
   }
@@ -229,7 +216,7 @@ test "however it's played, the gauge, the stars and the rosette are those of a p
   expect game.earns_rosette()
   for move in moves + [:start_all, :wait_long] {
     match move {
-      :switch(ribbon) => game.set_running(ribbon % 4, not game.mill.spools[ribbon % 4].is_running)
+      :switch(ribbon) => switch_spool(edit game, ribbon % 4)
       :blink(ribbon, ticks) => {
         game.set_running(ribbon % 4, false)
         watch(edit game, edit notes, ticks % 3)
@@ -241,10 +228,7 @@ test "however it's played, the gauge, the stars and the rosette are those of a p
         watch(edit game, edit notes, ticks % 3)
         _ = game.toggle(sockets[15], :unfold)
       }
-      :steer(is_top) => {
-        merge = if is_top { 0 } else { 1 }
-        game.steer(merge, game.next_setting(merge))
-      }
+      :steer(is_top) => click_merge(edit game, if is_top { 0 } else { 1 })
       :start_all => for ribbon in 0..4 { game.set_running(ribbon, true) }
       :wait(ticks) => watch(edit game, edit notes, ticks)
       :wait_long => watch(edit game, edit notes, 61 * 60)
@@ -267,7 +251,7 @@ test "a spool that's only waiting behind a queue holds no star back" {
 
 // ## The rosette
 
-// The sockets of the ticket's answers, as the page numbers them.
+// Where each garden's answer for the rosette folds and unfolds, as the page numbers its sockets.
 table answer_sockets(level: Level) -> (List<Int>, List<Int>) {
   :two_bridges => ([3, 6], [14, 15])
   :confluence  => ([2, 9, 14], [18])
@@ -275,7 +259,7 @@ table answer_sockets(level: Level) -> (List<Int>, List<Int>) {
   :delta       => ([4, 5, 7, 8], [20, 23])
 }
 
-// What each merge does in them, from the spools to the looms.
+// What each merge does in that answer, from the spools to the looms.
 table answer_conduct(level: Level) -> List<Text> {
   :two_bridges => ["keeps runs", "keeps runs"]
   :confluence  => ["favors square", "favors round and square", "favors round, square and diamond"]
@@ -284,13 +268,10 @@ table answer_conduct(level: Level) -> List<Text> {
 }
 
 fn place_rosette_presses(edit game: Game, level: Level) {
-  for socket in game.survey.sockets() {
-    if game.press_in(socket) is some(kind) { expect game.toggle(socket, kind) }
-  }
-
+  take_back_presses(edit game)
   (folds, unfolds) = answer_sockets(level)
-  for number in folds { expect game.toggle(socket_numbered(game, number), :fold) }
-  for number in unfolds { expect game.toggle(socket_numbered(game, number), :unfold) }
+  click_sockets(edit game, :fold, folds)
+  click_sockets(edit game, :unfold, unfolds)
 }
 
 fn steer_for_rosette(edit game: Game, level: Level) {
@@ -343,7 +324,7 @@ test "a minute in which the slowest loom meets its goal exactly earns the rosett
   set_time_limit(2m)
   level = each(Level.all)
   game = with_rosette_answer(level, 0)
-  slowest = List.filled_by(game.mill.spools.size, ribbon => game.loom_rate(ribbon)).min() else 0
+  slowest = loom_rates(game).min() else 0
   expect with_rosette_answer(level, slowest).earns_rosette()
   expect not with_rosette_answer(level, slowest + 1).earns_rosette()
 }

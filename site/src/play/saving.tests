@@ -4,6 +4,7 @@ import ../garden/levels { Level }
 import ../rules/patterns { Motif }
 import ../rules/press { Kind }
 import ./game { Game }
+import ./playing { click_merge, run_for, socket_numbered, switch_spool }
 import ./spots { Spot }
 
 const just_begun = "It has only just begun."
@@ -16,15 +17,6 @@ fn figure(percent: Int) -> Text {
 
 fn figures(least: Int, most: Int) -> List<Text> {
   List.filled_by(most - least + 1, k => figure(least + k))
-}
-
-fn run_for(edit game: Game, seconds: Int) {
-  for _ in 0..seconds * 60 { game.step() }
-}
-
-fn socket_numbered(game: Game, number: Int) -> Size {
-  game.survey.sockets().first_where(socket => Spot.socket(socket).name(game) == "Socket {number}")
-    else panic("no such socket")
 }
 
 fn verdict_at(game: Game, socket: Size) -> Text { Spot.socket(socket).card(game).lines[2] }
@@ -134,13 +126,9 @@ test "however a garden is played, each card goes by just the last minute of its 
         expect game.toggle(socket, kind)
         notes[socket].clear()
       }
-      :steer(pick) => {
-        merge = pick % game.survey.merges.size
-        game.steer(merge, game.next_setting(merge))
-      }
+      :steer(pick) => click_merge(edit game, pick % game.survey.merges.size)
       :send(pick, motif) => game.send(pick % ribbons, motif.pattern())
-      :switch(pick) =>
-        game.set_running(pick % ribbons, not game.mill.spools[pick % ribbons].is_running)
+      :switch(pick) => switch_spool(edit game, pick % ribbons)
       :wait(ticks) => watch(edit game, edit notes, ticks)
       :wait_long => watch(edit game, edit notes, 70 * 60)
     }

@@ -1,5 +1,6 @@
 import shading { vec2 }
 import ../garden/levels { Level }
+import ./playing { run_for }
 
 test "a click finds the spot that it's on or beside, and nothing out on the gravel" {
   game = Game(each(Level.all).garden())
@@ -8,7 +9,7 @@ test "a click finds the spot that it's on or beside, and nothing out on the grav
   expect Set.of(all(game).map(spot => spot.name(game))).size == all(game).size
 }
 
-test "a flagstone has all of its old reach, but for the very middle of a merge" {
+test "a click within a flagstone's reach goes to it, unless it's at the very middle of a merge" {
   set_time_limit(2m)
   game = Game(each(Level.all).garden())
   for index, merge in game.survey.merges {
@@ -107,7 +108,7 @@ test "in a jammed garden, a press whose spool stops waits just as long as its ca
   expect game.toggle(socket, :fold)
   game.send(3, [:gold])
   game.set_running(3, false)
-  for _ in 0..20 * ticks_per_second { game.step() }
+  run_for(edit game, 20)
 
   // Now that its old beads have gone, this spool sends short runs. The other keeps the bridge
   // jammed at first, and then lets it clear.
@@ -139,7 +140,7 @@ test "a press that holds nothing still says what's beyond it, from the moment th
   expect wait_on_card(game, socket) == 250
 
   for ribbon in 0..4 { game.set_running(ribbon, false) }
-  for _ in 0..60 * ticks_per_second { game.step() }
+  run_for(edit game, 60)
   for index in game.survey.sockets().filter(index => game.press_in(index) == :fold) {
     expect Spot.socket(index).card(game).lines[1].starts_with("The track beyond is clear")
   }

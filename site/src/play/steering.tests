@@ -4,26 +4,17 @@ import ../garden/levels { Level }
 import ../rules/beads { Color, Run }
 import ../rules/merge { Setting }
 import ../rules/patterns { Motif }
-import ../rules/press { Kind }
 import ./game { Game }
+import ./playing { click_merge, click_sockets, loom_rates, run_for, take_back_presses }
 
 const top = 0
 const round = 0
 const diamond = 2
 
-fn run_for(edit game: Game, seconds: Int) {
-  for _ in 0..seconds * 60 { game.step() }
-}
-
-fn click(edit game: Game) { game.steer(top, game.next_setting(top)) }
-
 fn settled_keeping_runs() -> Game {
   var game = Game(Level.two_bridges.garden())
-  for socket in game.survey.sockets() {
-    if game.press_in(socket) is some(kind) { expect game.toggle(socket, kind) }
-  }
-
-  click(edit game)
+  take_back_presses(edit game)
+  click_merge(edit game, top)
   expect game.survey.merges[top].at.y == 12 and game.setting_of(top) == :keep_runs
   run_for(edit game, 120)
   game
@@ -66,8 +57,6 @@ fn runs_over(edit game: Game, pieces: Int) -> List<Run> {
   runs[1..runs.size - 1]
 }
 
-fn rates(game: Game) -> List<Int> { List.filled_by(4, ribbon => game.loom_rate(ribbon)) }
-
 test "a merge that keeps runs lets seven blue over together, and cuts violet after twelve" {
   var game = settled_keeping_runs()
   expect game.meter.beads_a_minute() == 480 and not game.is_free_play
@@ -84,14 +73,14 @@ test "a merge that keeps runs lets seven blue over together, and cuts violet aft
 
 test "a favored ribbon gets three quarters of the bridge, and the other all of it once that stops" {
   var game = settled_keeping_runs()
-  click(edit game)
+  click_merge(edit game, top)
   expect game.setting_of(top) == :favor(round)
   run_for(edit game, 120)
-  expect rates(game) == [180, 120, 60, 120]
+  expect loom_rates(game) == [180, 120, 60, 120]
 
   game.set_running(round, false)
   run_for(edit game, 120)
-  expect rates(game) == [0, 120, 240, 120]
+  expect loom_rates(game) == [0, 120, 240, 120]
 }
 
 test "clicking all the way round doesn't give a turn twelve more pieces" {
@@ -106,7 +95,7 @@ test "clicking all the way round doesn't give a turn twelve more pieces" {
     expect game.seconds() < 300
   }
 
-  for _ in 0..5 { click(edit game) }
+  for _ in 0..5 { click_merge(edit game, top) }
   expect game.setting_of(top) == :keep_runs
   expect List.filled_by(3, _ => Int(next_over(edit game).ribbon)) == [diamond, diamond, round]
 }
@@ -131,7 +120,7 @@ test "a new setting ends a turn that's already too long for it, once its piece h
 
 test "a garden runs with its merges' settings before it opens, and ignores one that can't be" {
   var game = settled_keeping_runs()
-  click(edit game)
+  click_merge(edit game, top)
   garden = Garden { ..Level.two_bridges.garden(), opening: [], steering: game.steering() }
   reopened = Game(garden)
   expect reopened.steering() == game.steering()
@@ -147,16 +136,12 @@ test "a garden runs with its merges' settings before it opens, and ignores one t
 const seven_blue = Run { ribbon: round, color: :blue, count: 7 }
 const three_red = Run { ribbon: round, color: :red, count: 3 }
 
-fn toggle_socket(edit game: Game, number: Int, kind: Kind) {
-  expect game.toggle(game.survey.sockets()[number - 1], kind)
-}
-
 fn is_about(rate: Int, expected: Int) -> Bool { (rate - expected).abs() <= 3 }
 
 // Two Bridges, where the round beads are folded and the diamond ones are loose.
 fn settled_with_loose_diamonds() -> Game {
   var game = Game(Level.two_bridges.garden())
-  toggle_socket(edit game, 5, :fold)
+  click_sockets(edit game, :fold, [5])
   expect game.presses_in_hand() == 4
   run_for(edit game, 120)
   game
@@ -193,7 +178,7 @@ test "clicking all the way round doesn't give a turn its share again" {
   var game = settled_sharing()
   while next_over(edit game) != seven_blue {}
   expect_loose_diamonds(edit game, 2)
-  for _ in 0..5 { click(edit game) }
+  for _ in 0..5 { click_merge(edit game, top) }
   expect game.setting_of(top) == :even_shares
   expect_loose_diamonds(edit game, 5)
   expect next_over(edit game) == three_red
@@ -235,8 +220,8 @@ test "at a merge of three tracks, a token of seven is followed by seven from eac
   merge = game.survey.merges.find_where(one => one.tracks.size == 3) else panic("no such merge")
   game.send(square, Motif.seven_and_three.pattern())
   run_for(edit game, 120)
-  toggle_socket(edit game, 3, :fold)
-  toggle_socket(edit game, 18, :unfold)
+  click_sockets(edit game, :fold, [3])
+  click_sockets(edit game, :unfold, [18])
   run_for(edit game, 120)
   for (ribbon, rate) in [(square, 200), (hexagon, 40), (clover, 40)] {
     expect is_about(game.loom_rate(ribbon), rate)

@@ -238,7 +238,7 @@ fn Onlooker.is_short_of_share(self, track: Int) -> Bool {
   turn.sum(run => Int(run.count)) < (since.map(run => Int(run.count)).max() else 1)
 }
 
-// Steps the mill, checks it against the ticket's words, and returns the most that have overtaken.
+// Steps the mill, checks it against the rules of a turn, and returns the most that have overtaken.
 fn Onlooker.watch(edit self, edit mill: Mill, setting: Setting) -> Int {
   before = List.filled_by(3, k => past_the_line(mill, k + 2) else -1)
   mill.step()
