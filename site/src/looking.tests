@@ -1,45 +1,22 @@
 // Helpers for the tests that look at the picture.
 import shading { Vec2 }
 import test_tabs { BrowserTab, TestColor, css, open_blank_tab, wait }
+import ./page/browsing { pixel_of, visit_page }
 import ./rules/beads { Color }
 
-// In a window of this size, the first garden has ten pixels to a bead, and starts 64 from the top.
-// It opens paused, so it shows just what a new Game holds.
+// The garden opens paused, so it shows just what a new Game holds.
 pub fn open_garden() -> BrowserTab {
   tab = open_blank_tab()
   tab.add_gpu()
   tab.set_reduced_motion(true)
-  tab.resize(920, 608)
-  tab.visit("/")
+  visit_page(tab)
   wait(50ms)
   tab
 }
 
-// The same with no GPU, which is much quicker for a test that only reads the page.
-pub fn open_page() -> BrowserTab {
-  tab = open_blank_tab()
-  tab.resize(920, 608)
-  tab.visit("/")
-  tab.set_frame_rate(5)
-  tab
-}
-
-pub fn hover_at(tab: BrowserTab, place: Vec2) {
-  tab.point_at(css("canvas"), F64(place.x) * 10, 64 + F64(place.y) * 10)
-}
-
-pub fn click_at(tab: BrowserTab, place: Vec2) {
-  hover_at(tab, place)
-  tab.pointer_down()
-  tab.pointer_up()
-}
-
-pub fn numbers_in(tab: BrowserTab, selector: Str) -> List<Int> {
-  tab.texts(css(selector)).map(text => text.replace(",", "").to_int() else panic("not a number"))
-}
-
 pub fn color_at(tab: BrowserTab, place: Vec2) -> TestColor {
-  tab.color_at(css("canvas"), F64(place.x) * 10, 64 + F64(place.y) * 10)
+  (x, y) = pixel_of(place)
+  tab.color_at(css("canvas"), x, y)
 }
 
 pub fn brightness(color: TestColor) -> Int { (color.r + color.g + color.b) / 3 }

@@ -1,7 +1,8 @@
 // These look closely at the tokens and the presses, in the real picture.
 import test_tabs { BrowserTab }
 import ../garden/levels { Level }
-import ../looking { brightness, click_at, color_at, hue, open_garden }
+import ../looking { brightness, color_at, hue, open_garden }
+import ../page/browsing { click_at }
 import ./digits
 
 with test_tabs

@@ -1,5 +1,5 @@
 import test_tabs { wait }
-import ../looking { open_page }
+import ./browsing { open_page }
 
 with test_tabs
 

@@ -1,5 +1,5 @@
 import test_tabs { BrowserTab, css }
-import ../looking { open_page }
+import ./browsing { is_in_window, open_page, type_key }
 
 with test_tabs
 
@@ -58,13 +58,7 @@ test "the keys zoom and look around, as the wheel and a drag do" {
   tab = open_page()
   tab.focus("Socket 11")
   whole = tab.bounding_box("Socket 11")
-
-  // `press` would take a plus for the joint in a chord such as "ctrl+z".
-  for _ in 0..3 {
-    tab.key_down("+")
-    tab.key_up("+")
-  }
-
+  for _ in 0..3 { type_key(tab, "+") }
   close = tab.bounding_box("Socket 11")
   expect close.width > whole.width * 1.3
   for (key, back) in [("right", "left"), ("down", "up")] {
@@ -82,11 +76,7 @@ test "the keys zoom and look around, as the wheel and a drag do" {
 // Types a key three times with others held, and returns how wide a socket then is.
 fn width_after(tab: BrowserTab, held: [Str], key: Str) -> F64 {
   for other in held { tab.key_down(other) }
-  for _ in 0..3 {
-    tab.key_down(key)
-    tab.key_up(key)
-  }
-
+  for _ in 0..3 { type_key(tab, key) }
   for other in held { tab.key_up(other) }
   tab.bounding_box("Socket 11").width.round()
 }
@@ -135,8 +125,7 @@ test "whichever spot has the focus is in view and clear of the bars, however far
   tab.focus("Spool of round beads")
   for _ in 0..tab.count(css(".marker")) {
     spot = tab.bounding_box(css(".marker:focus"))
-    expect spot.x >= 0 and spot.x + spot.width <= F64(width)
-    expect spot.y >= 0 and spot.y + spot.height <= F64(height)
+    expect is_in_window(spot, width, height)
     expect not panels.any(panel => panel.overlaps(spot))
     tab.press("tab")
   }

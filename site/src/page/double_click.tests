@@ -1,30 +1,15 @@
 // The second half of a double click on a spool or a loom, which lands on the dialog.
 import random
 import test_tabs { BrowserTab, css, wait }
-import ../looking { open_page }
+import ./browsing { chosen, click_in_place, click_middle_of, is_free_play, middle_of, open_page }
 
 with test_tabs
 
-fn middle_of(tab: BrowserTab, spot: Str) -> (F64, F64) {
-  box = tab.bounding_box(spot)
-  (box.x + box.width / 2, box.y + box.height / 2)
-}
-
-// The pointer stays where it is.
-fn click(tab: BrowserTab) {
-  tab.pointer_down()
-  tab.pointer_up()
-}
-
 fn double_click_on(tab: BrowserTab, spot: Str) {
-  (x, y) = middle_of(tab, spot)
-  tab.point_at(css("canvas"), x, y)
-  click(tab)
+  click_middle_of(tab, spot)
   wait(100ms)
-  click(tab)
+  click_in_place(tab)
 }
-
-fn is_free_play(tab: BrowserTab) -> Bool { tab.has_text(css(".brief"), "free play") }
 
 test "a double click on a loom or a spool only opens its dialog" {
   set_time_limit(2m)
@@ -36,7 +21,7 @@ test "a double click on a loom or a spool only opens its dialog" {
   expect tab.count(css(".gallery .motif")) == 0 and not is_free_play(tab)
 
   wait(1s)
-  click(tab)
+  click_in_place(tab)
   expect tab.count(css(".gallery .motif")) == 1 and is_free_play(tab)
 
   tab.click("Done")
@@ -53,7 +38,7 @@ fn strike(tab: BrowserTab, x: F64, y: F64, is_finger: Bool) {
     tab.finger_up()
   } else {
     tab.point_at(target, x - box.x, y - box.y)
-    click(tab)
+    click_in_place(tab)
   }
 }
 
@@ -68,7 +53,7 @@ test "whatever a second click or tap lands on, it does nothing if it's soon and 
   for thing in ["Spool of", "Loom for"] {
     for shape in ["round", "square", "diamond", "hexagon"] {
       tab.focus("{thing} {shape} beads")
-      (x, y) = middle_of(tab, "{thing} {shape} beads")
+      (x, y) = middle_of(tab.bounding_box("{thing} {shape} beads"))
       strike(tab, x, y, is_finger)
       opened = tab.screen()
       expect tab.texts(css("dialog h2")) == ["The ribbon of {shape} beads"]
@@ -91,7 +76,7 @@ test "half a second and 20 pixels are the limits, and a click beyond either work
   )
   (tab, is_finger) = (open_page(), each(false, true))
   tab.resize(1366, 768)
-  (x, y) = middle_of(tab, "Loom for diamond beads")
+  (x, y) = middle_of(tab.bounding_box("Loom for diamond beads"))
   strike(tab, x, y, is_finger)
   wait(time)
   strike(tab, x + across, y + down, is_finger)
@@ -103,12 +88,11 @@ test "a quick tap that's just out of reach works on the backdrop, and on the dia
   tab = open_page()
   for (width, height) in [(1366, 768), (390, 664)] {
     tab.resize(width, height)
-    (x, y) = middle_of(tab, "Spool of square beads")
+    (x, y) = middle_of(tab.bounding_box("Spool of square beads"))
     strike(tab, x, y, true)
     wait(100ms)
     strike(tab, x + 25, y, true)
-    expect tab.texts(css(".motif[aria-pressed=true]"))
-      == (if width == 390 { ["Diamonds"] } else { [] })
+    expect chosen(tab) == (if width == 390 { ["Diamonds"] } else { [] })
     wait(1s)
   }
 
@@ -121,7 +105,7 @@ test "a second click does nothing however long it's held, and the keys work at o
   set_time_limit(2m)
   tab = open_page()
   tab.resize(1366, 768)
-  (x, y) = middle_of(tab, "Spool of square beads")
+  (x, y) = middle_of(tab.bounding_box("Spool of square beads"))
   strike(tab, x, y, false)
   tab.pointer_down()
   wait(1s)
@@ -129,22 +113,22 @@ test "a second click does nothing however long it's held, and the keys work at o
   expect tab.count(css("dialog")) == 1
 
   // The next click is on the backdrop too, and closes it.
-  click(tab)
+  click_in_place(tab)
   expect tab.count(css("dialog")) == 0
 
   double_click_on(tab, "Loom for diamond beads")
   tab.press_in("Checks", "enter")
-  expect tab.texts(css(".motif[aria-pressed=true]")) == ["Checks"]
+  expect chosen(tab) == ["Checks"]
 }
 
 test "a dialog that a key opened takes a click at once, wherever the last one was" {
   set_time_limit(2m)
   tab = open_page()
   tab.resize(1366, 768)
-  (x, y) = middle_of(tab, "Loom for diamond beads")
+  (x, y) = middle_of(tab.bounding_box("Loom for diamond beads"))
   strike(tab, x, y, false)
   tab.press("escape")
   tab.press_in("Loom for diamond beads", "enter")
-  click(tab)
+  click_in_place(tab)
   expect is_free_play(tab)
 }

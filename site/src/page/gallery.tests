@@ -1,7 +1,7 @@
 // Which painting is chosen, and what becomes of the others.
 import random
 import test_tabs { BrowserTab, css }
-import ../looking { open_page }
+import ./browsing { chosen, open_page, open_spool }
 
 with test_tabs
 
@@ -13,15 +13,13 @@ fn paint_on_hearts(tab: BrowserTab, beads: Int) {
 
 fn listed(tab: BrowserTab) -> List<Text> { tab.texts(css(".gallery .motif")) }
 
-fn chosen(tab: BrowserTab) -> List<Text> { tab.texts(css(".motif[aria-pressed=true]")) }
-
 // How many beads at the start of the easel are red.
 fn red_beads(tab: BrowserTab) -> Int { tab.count(css(".cloth .bead-red:nth-child(-n+11)")) }
 
 test "of two matching paintings, only the chosen one is shown so, and only it is forgotten" {
   set_time_limit(2m)
   tab = open_page()
-  tab.press_in("Spool of square beads", "enter")
+  open_spool(tab, "square")
   for _ in 0..2 { paint_on_hearts(tab, 3) }
   expect listed(tab) == ["Painting 1", "Painting 2"] and chosen(tab) == ["Painting 2"]
   for title in ["Painting 1", "Painting 2"] {
@@ -34,7 +32,7 @@ test "of two matching paintings, only the chosen one is shown so, and only it is
   expect tab.is_disabled("Forget this painting")
 
   tab.reload()
-  tab.press_in("Spool of square beads", "enter")
+  open_spool(tab, "square")
   tab.click("Painting 1")
   expect listed(tab) == ["Painting 1"] and red_beads(tab) == 3
 }
@@ -42,7 +40,7 @@ test "of two matching paintings, only the chosen one is shown so, and only it is
 test "a new painting that matches an older one on the way leaves that one as it was" {
   set_time_limit(2m)
   tab = open_page()
-  tab.press_in("Spool of square beads", "enter")
+  open_spool(tab, "square")
   for beads in [2, 4] { paint_on_hearts(tab, beads) }
   expect chosen(tab) == ["Painting 2"] and red_beads(tab) == 4
   tab.click("Painting 1")
@@ -52,11 +50,11 @@ test "a new painting that matches an older one on the way leaves that one as it 
 test "no painting is still chosen in a new game" {
   set_time_limit(2m)
   tab = open_page()
-  tab.press_in("Spool of square beads", "enter")
+  open_spool(tab, "square")
   paint_on_hearts(tab, 1)
   tab.click("Done")
   tab.click("Start over")
-  tab.press_in("Spool of square beads", "enter")
+  open_spool(tab, "square")
   expect chosen(tab) == ["Hearts"] and tab.is_disabled("Forget this painting")
 }
 
@@ -72,9 +70,9 @@ fn red_swatches(tab: BrowserTab) -> List<Bool> {
   })
 }
 
-fn open_spool(tab: BrowserTab, shape: Str) {
+fn go_to_spool(tab: BrowserTab, shape: Str) {
   if tab.count(css("dialog")) > 0 { tab.click("Done") }
-  tab.press_in("Spool of {shape} beads", "enter")
+  open_spool(tab, shape)
 }
 
 test "whatever is done at two spools in two tabs, only the chosen painting changes or goes" {
@@ -84,7 +82,7 @@ test "whatever is done at two spools in two tabs, only the chosen painting chang
   for tab in tabs {
     tab.press("p")
     for shape in shapes {
-      open_spool(tab, shape)
+      go_to_spool(tab, shape)
       tab.click("Hearts")
     }
   }
@@ -120,7 +118,7 @@ test "whatever is done at two spools in two tabs, only the chosen painting chang
       }
       4 | 5 => {
         seat = rng.below(4)
-        open_spool(tabs[seat / 2], shapes[seat % 2])
+        go_to_spool(tabs[seat / 2], shapes[seat % 2])
       }
       else => {
         seats[seat].is_red = not seats[seat].is_red

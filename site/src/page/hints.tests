@@ -1,24 +1,15 @@
 // Where a hint's label goes, when its ring is near the edge of the view or beyond it.
 import random
 import test_tabs { BoundingBox, BrowserTab, css, wait }
-import ../looking { open_page }
+import ./browsing { is_within, middle_of, open_page, pick_hinted_tool, save_every_star }
 
 with test_tabs
-
-fn middle_of(box: BoundingBox) -> (F64, F64) { (box.x + box.width / 2, box.y + box.height / 2) }
 
 // The part of the window that's between the bars, as they're really laid out.
 fn room_in(tab: BrowserTab) -> BoundingBox {
   [top, bottom] = tab.bounding_boxes(css(".bar")) else panic("two bars")
   y = top.y + top.height
   BoundingBox { x: 0, y, width: tab.bounding_box(css("canvas")).width, height: bottom.y - y }
-}
-
-fn is_within(inner: BoundingBox, outer: BoundingBox) -> Bool {
-  outer.x <= inner.x
-    and inner.x + inner.width <= outer.x + outer.width
-    and outer.y <= inner.y
-    and inner.y + inner.height <= outer.y + outer.height
 }
 
 fn label_in(tab: BrowserTab) -> BoundingBox { tab.bounding_box(css(".hint > span")) }
@@ -107,10 +98,7 @@ fn expect_label_to_be_right(tab: BrowserTab) -> Text? {
 
 // Uses the keyboard, which can reach a spot that's out of view.
 fn follow_hint(tab: BrowserTab) {
-  for tool in ["Fold", "Unfold"] {
-    if tab.has_text(css(".hint"), "Pick {tool},") { tab.click(tool) }
-  }
-
+  pick_hinted_tool(tab)
   (x, y) = middle_of(tab.bounding_box(css(".hint")))
   spot = tab.bounding_boxes(css(".marker"))
       .find_where(box => (middle_of(box).0 - x).abs() + (middle_of(box).1 - y).abs() < 1)
@@ -130,7 +118,7 @@ test "in any window and any view, every hint's label is between the bars and lea
   tab.press("p")
   tab.resize(width, height)
   tab.click(garden)
-  tab.store(:local, "progress", `{"stars":{"two_bridges":3,"confluence":3,"island":3,"delta":3}}`)
+  save_every_star(tab)
   if tab.count(css(".hint")) == 0 { tab.click("Hints") }
   var rng = random.new(width), arrows = Set<Text?>()
   while tab.count(css(".hint")) > 0 {

@@ -1,13 +1,7 @@
-import shading
-import test_tabs { BoundingBox, BrowserTab, css }
-import ../looking { click_at, open_page }
+import test_tabs { BrowserTab, css }
+import ./browsing { clear_the_jam, is_in_window, middle_of, open_page, save_every_star }
 
 with test_tabs
-
-fn middle_of(tab: BrowserTab, label: Str) -> (F64, F64) {
-  box = tab.bounding_box(label)
-  (box.x + box.width / 2, box.y + box.height / 2)
-}
 
 test "the wheel zooms in, a drag pans without placing a press, and a tap still finds its socket" {
   set_time_limit(2m)
@@ -16,12 +10,12 @@ test "the wheel zooms in, a drag pans without placing a press, and a tap still f
   tab.scroll_by(css("canvas"), 0.0, -200.0)
   expect tab.bounding_box("Socket 11").width > size_before * 1.1
 
-  (x, y) = middle_of(tab, "Socket 11")
+  (x, y) = middle_of(tab.bounding_box("Socket 11"))
   tab.point_at(css("canvas"), x, y)
   tab.pointer_down()
   tab.point_at(css("canvas"), x + 30, y)
   tab.pointer_up()
-  expect (middle_of(tab, "Socket 11").0 - x - 30).abs() < 1
+  expect (middle_of(tab.bounding_box("Socket 11")).0 - x - 30).abs() < 1
   expect tab.texts(css(".hand")) == ["3 in hand"]
 
   tab.finger_down(css("canvas"), x + 30, y)
@@ -37,27 +31,20 @@ test "whatever the window's shape, the bars fit in it and cover no socket" {
     sockets = tab.bounding_boxes(css(".marker[aria-label^=Socket]"))
     expect sockets.size == 16
     for box in tab.bounding_boxes(css(".bar > .panel")) {
-      expect box.x >= 0 and box.x + box.width <= F64(width) and box.y + box.height <= F64(height)
+      expect is_in_window(box, width, height)
       expect not sockets.any(socket => socket.overlaps(box))
     }
   }
 }
 
 fn earn_every_star(tab: BrowserTab) {
-  tab.store(:local, "progress", `{"stars":{"two_bridges":3,"confluence":3,"island":3,"delta":3}}`)
+  save_every_star(tab)
   expect tab.texts(css(".earned")) == ["★★★", "★★★", "★★★", "★★★"]
 
   // Rosettes come too, and move no tab.
   tabs = tab.bounding_boxes(css("[role=tab]"))
   tab.store(:local, "rosettes", `{"earned":["two_bridges","confluence","island","delta"]}`)
   expect tab.count(css(".rosette")) == 4 and tab.bounding_boxes(css("[role=tab]")) == tabs
-}
-
-fn is_in_window(box: BoundingBox, width: Int, height: Int) -> Bool {
-  box.x >= 0
-    and box.y >= 0
-    and box.x + box.width <= F64(width)
-    and box.y + box.height <= F64(height)
 }
 
 test "earning stars doesn't push the gauge out of the window" {
@@ -72,9 +59,7 @@ test "at any width from a small phone's up, with stars or none, every control is
   tab = open_page()
   if each(false, true) {
     // A good player's rate has four digits, which widens the gauge.
-    for socket in ["Socket 3", "Socket 7"] { tab.press_in(socket, "enter") }
-    tab.click("Unfold")
-    click_at(tab, shading.vec2(53, 34))
+    clear_the_jam(tab)
     tab.reload()
     expect tab.has_text(css(".rate"), "1,") and tab.has_text(css(".just-now"), "1,")
     earn_every_star(tab)

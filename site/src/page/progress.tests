@@ -1,5 +1,5 @@
 import test_tabs { BrowserTab, css }
-import ../looking { open_page }
+import ./browsing { click_sockets, open_page, open_spool }
 
 with test_tabs
 
@@ -15,7 +15,7 @@ fn go_on(tab: BrowserTab, detour: Detour) {
       tab.click("Two Bridges")
     }
     :other_pattern | :other_painting => {
-      tab.press_in("Spool of round beads", "enter")
+      open_spool(tab, "round")
       tab.click("Checks")
       if detour == :other_painting { tab.press_in("Bead 1, violet", "enter") }
       tab.click("Done")
@@ -39,20 +39,19 @@ test "whatever the player does in between, their presses and their painting are 
   set_time_limit(5m)
   tab = open_page()
   tab.click("Pause")
-  for socket in ["Socket 1", "Socket 3"] { tab.press_in(socket, "enter") }
-  tab.click("Unfold")
-  tab.press_in("Socket 16", "enter")
+  click_sockets(tab, "Fold", [1, 3])
+  click_sockets(tab, "Unfold", [16])
   placed = presses(tab)
   expect placed.size == 4
 
-  tab.press_in("Spool of round beads", "enter")
+  open_spool(tab, "round")
   tab.click("gold")
   for bead in ["Bead 2, blue", "Bead 9, red"] { tab.press_in(bead, "enter") }
   tab.click("Done")
 
   for detour in [each(Detour.all), each(Detour.all)] { go_on(tab, detour) }
   expect presses(tab) == placed
-  tab.press_in("Spool of round beads", "enter")
+  open_spool(tab, "round")
   tab.click("Painting 1")
   expect tab.is_visible("Bead 2, gold") and tab.is_visible("Bead 9, gold")
 }

@@ -3,7 +3,7 @@ import random
 import shading { Vec2, vec2 }
 import test_tabs { BrowserTab, css, role }
 import ../garden/levels { Level }
-import ../looking { open_page }
+import ./browsing { middle_of, open_page, type_key }
 
 with test_tabs
 
@@ -37,10 +37,10 @@ fn room_in(width: Int, height: Int) -> (Vec2, Vec2) {
 // Works the view out from a spool's button, which is 7.8 beads wide.
 fn sight(tab: BrowserTab, width: Int, height: Int) -> Sight {
   box = tab.bounding_box("Spool of round beads")
-  center = vec2(F32(box.x + box.width / 2), F32(box.y + box.height / 2))
+  (x, y) = middle_of(box)
   (corner, room) = room_in(width, height)
   scale = F32(box.width) / 7.8
-  Sight { scale, middle: first_spool + (corner + room / 2 - center) / scale }
+  Sight { scale, middle: first_spool + (corner + room / 2 - vec2(F32(x), F32(y))) / scale }
 }
 
 fn Sight.is_close_to(self, other: Sight) -> Bool {
@@ -51,16 +51,11 @@ fn socket_widths(tab: BrowserTab) -> List<F64> {
   tab.bounding_boxes(css(".marker[aria-label^=Socket]")).map(box => box.width.round())
 }
 
-fn zoom_in(tab: BrowserTab) {
-  tab.key_down("+")
-  tab.key_up("+")
-}
-
 test "a resize keeps the zoom and the place, until the player starts over" {
   set_time_limit(2m)
   tab = open_delta(1280, 800)
   tab.focus(role(:button, "Hints"))
-  for _ in 0..3 { zoom_in(tab) }
+  for _ in 0..3 { type_key(tab, "+") }
   tab.press("right")
   (widths, before) = (socket_widths(tab), sight(tab, 1280, 800))
   expect widths.size > 20 and widths.all(width => width == 99) and before.middle.x > 69
@@ -93,7 +88,7 @@ type Look = zoom_in | zoom_out | arrow_key | wheel | drag | pinch | tab_to_loom
 fn try_to(tab: BrowserTab, look: Look) {
   canvas = css("canvas")
   match look {
-    :zoom_in => zoom_in(tab)
+    :zoom_in => type_key(tab, "+")
     :zoom_out => tab.press("-")
     :arrow_key => tab.press("right")
     :wheel => tab.scroll_by(canvas, 0.0, -200.0)

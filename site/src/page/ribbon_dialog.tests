@@ -1,26 +1,22 @@
 import random
 import shading
-import test_tabs { BrowserTab, css, wait }
-import ../looking { click_at, open_page }
+import test_tabs { css, wait }
+import ./browsing {
+  chosen, clear_the_jam, click_at, is_free_play, numbers_in, open_page, open_spool, switch_spool,
+}
 
 with test_tabs
-
-fn switch_spool(tab: BrowserTab, shape: Str) {
-  tab.press_in("Spool of {shape} beads", "enter")
-  tab.click("Sending")
-  tab.click("Done")
-}
 
 test "choosing another pattern says what it saves, and starts free play" {
   set_time_limit(2m)
   tab = open_page()
-  tab.press_in("Spool of round beads", "enter")
-  expect tab.texts(css(".motif[aria-pressed=true]")) == ["Seven blue, three red"]
+  open_spool(tab, "round")
+  expect chosen(tab) == ["Seven blue, three red"]
   expect tab.texts(css(".saving")) == ["Folded, it takes 44% of the track."]
   tab.click("Checks")
   expect tab.texts(css(".saving")) == ["Folded, it takes 100% of the track."]
   tab.click("Done")
-  expect tab.count(css("dialog")) == 0 and tab.has_text(css(".brief"), "free play")
+  expect tab.count(css("dialog")) == 0 and is_free_play(tab)
 }
 
 test "a stroke across the easel paints the beads under it, and cuts their runs" {
@@ -56,22 +52,16 @@ test "with every spool stopped, the rate just now falls to 0 before the minute's
   for shape in ["round", "square", "diamond", "hexagon"] { switch_spool(tab, shape) }
   wait(45s)
   expect tab.texts(css(".just-now")) == ["Rate just now: 0"]
-  expect 350 <= (tab.texts(css(".rate strong"))[0].to_int() else panic("not a number")) <= 450
+  expect 350 <= numbers_in(tab, ".rate strong")[0] <= 450
   wait(75s)
   expect tab.texts(css(".rate, .just-now")) == ["0 beads a minute", "Rate just now: 0"]
-  expect not tab.has_text(css(".brief"), "free play")
-}
-
-fn clear_the_jam(tab: BrowserTab) {
-  for socket in ["Socket 3", "Socket 7"] { tab.press_in(socket, "enter") }
-  tab.click("Unfold")
-  tab.press_in("Socket 12", "enter")
+  expect not is_free_play(tab)
 }
 
 test "no star comes while a spool is stopped, or for a minute of play after it starts" {
   set_time_limit(5m)
   tab = open_page()
-  tab.press_in("Spool of round beads", "enter")
+  open_spool(tab, "round")
   expect tab.texts(css(".sending p")) == ["Stopping holds back stars."]
   tab.click("Sending")
   tab.click("Done")
@@ -123,7 +113,7 @@ test "a finger's tap on a spool opens the dialog, and doesn't also land on it" {
     tab.finger_down(css("canvas"), spool.x + spool.width * 0.8, spool.y + spool.height / 2)
     tab.finger_up()
     wait(1s)
-    expect tab.count(css("dialog")) == 1 and not tab.has_text(css(".brief"), "free play")
+    expect tab.count(css("dialog")) == 1 and not is_free_play(tab)
     tab.click("Done")
   }
 }
@@ -131,7 +121,7 @@ test "a finger's tap on a spool opens the dialog, and doesn't also land on it" {
 test "a look at another pattern doesn't throw away a painting" {
   set_time_limit(2m)
   tab = open_page()
-  tab.press_in("Spool of round beads", "enter")
+  open_spool(tab, "round")
   tab.click("gold")
   tab.press_in("Bead 2, blue", "enter")
   tab.click("Hearts")
@@ -143,7 +133,7 @@ test "a look at another pattern doesn't throw away a painting" {
 test "each painting is listed once however long it's worked on, and only the chosen one is forgotten" {
   set_time_limit(2m)
   tab = open_page()
-  tab.press_in("Spool of round beads", "enter")
+  open_spool(tab, "round")
   expect tab.is_disabled("Forget this painting")
   tab.click("gold")
   for bead in ["Bead 1, blue", "Bead 2, blue"] { tab.press_in(bead, "enter") }
@@ -161,15 +151,15 @@ test "each painting is listed once however long it's worked on, and only the cho
 test "a right click on the easel paints nothing, and doesn't end the game for stars" {
   set_time_limit(2m)
   tab = open_page()
-  tab.press_in("Spool of round beads", "enter")
+  open_spool(tab, "round")
   tab.right_click("Bead 2, blue")
-  expect tab.is_visible("Bead 2, blue") and not tab.has_text(css(".brief"), "free play")
+  expect tab.is_visible("Bead 2, blue") and not is_free_play(tab)
 }
 
 test "a stroke that runs off the top of the easel stops painting" {
   set_time_limit(2m)
   tab = open_page()
-  tab.press_in("Spool of round beads", "enter")
+  open_spool(tab, "round")
   tab.click("gold")
   tab.point_at(css(".cloth"), 10.0, 10.0)
   tab.pointer_down()
@@ -181,7 +171,7 @@ test "a stroke that runs off the top of the easel stops painting" {
 test "wherever a stroke wanders, it paints just the beads that it touches" {
   set_time_limit(2m)
   tab = open_page()
-  tab.press_in("Spool of round beads", "enter")
+  open_spool(tab, "round")
   tab.click("gold")
   cloth = tab.bounding_box(css(".cloth"))
   var rng = random.new(each(1, 2, 3)), touched = Set<Int>()

@@ -1,24 +1,19 @@
 // Earning the rosette on the page, and the advice and the hints that lead to it.
 import test_tabs { BrowserTab, css, wait }
-import ../looking { numbers_in, open_page }
+import ./browsing {
+  bottom_merge, clear_the_jam, click_middle_of, click_sockets, numbers_in, open_page,
+  pick_hinted_tool, top_merge,
+}
 
 with test_tabs
 
 const announcement = "A rosette! Every loom wove 165 beads or more in a minute."
 
-fn click_sockets(tab: BrowserTab, tool: Str, numbers: [Int]) {
-  tab.click(tool)
-  for number in numbers { tab.press_in("Socket {number}", "enter") }
-}
-
 // Takes back the presses that Two Bridges opens with, and sets up its rosette's answer.
 fn set_up_answer(tab: BrowserTab) {
   click_sockets(tab, "Fold", [1, 5, 3, 6])
   click_sockets(tab, "Unfold", [10, 14, 15])
-  for merge in ["round and diamond", "square and hexagon"] {
-    tab.press_in("Merge of {merge} beads", "enter")
-  }
-
+  for merge in [top_merge, bottom_merge] { tab.press_in(merge, "enter") }
   expect tab.texts(css(".hand")) == ["2 in hand"]
 }
 
@@ -71,15 +66,9 @@ test "the rosette is announced once, even in a browser that can't save it" {
 // Does only what the hints say, and clicks in the middle of the ring that they draw.
 fn follow_hints(tab: BrowserTab) {
   for _ in 0..30 {
-    [label] = tab.texts(css(".hint")) else return
-    for tool in ["Fold", "Unfold"] {
-      if label.starts_with("Pick {tool},") { tab.click(tool) }
-    }
-
-    ring = tab.bounding_box(css(".hint"))
-    tab.point_at(css("canvas"), ring.x + ring.width / 2, ring.y + ring.height / 2)
-    tab.pointer_down()
-    tab.pointer_up()
+    if tab.count(css(".hint")) == 0 { return }
+    pick_hinted_tool(tab)
+    click_middle_of(tab, css(".hint"))
     wait(400ms)
   }
 
@@ -93,8 +82,8 @@ fn expect_answer_in_place(tab: BrowserTab) {
     ("Socket 6", "Folding press"),
     ("Socket 14", "Unfolding press"),
     ("Socket 15", "Unfolding press"),
-    ("Merge of round and diamond beads", "It keeps runs"),
-    ("Merge of square and hexagon beads", "It keeps runs"),
+    (top_merge, "It keeps runs"),
+    (bottom_merge, "It keeps runs"),
   ] {
     tab.focus(spot)
     expect tab.has_text(css(".spot-card"), words)
@@ -104,9 +93,9 @@ fn expect_answer_in_place(tab: BrowserTab) {
 test "the hints lead to three stars, and from there to the rosette" {
   set_time_limit(5m)
   tab = open_page()
-  tab.press_in("Merge of round and diamond beads", "enter")
+  tab.press_in(top_merge, "enter")
   follow_hints(tab)
-  tab.focus("Merge of round and diamond beads")
+  tab.focus(top_merge)
   expect tab.has_text(css(".spot-card"), "It takes turns")
   tab.click("Fast forward")
   expect test_tabs.becomes_true(38s, () => tab.count(css(".goal.met")) == 3)
@@ -129,8 +118,7 @@ test "the advice and the hints go by the stars that are saved, and not by this g
   tab.reload()
   expect tab.count(css(".goal.met")) == 0 and tab.has_text(css(".brief"), "The slowest is")
   tab.click("Hints")
-  click_sockets(tab, "Fold", [3, 7])
-  click_sockets(tab, "Unfold", [12])
+  clear_the_jam(tab)
 
   // Earning the stars again doesn't turn off the hints to the rosette.
   tab.click("Fast forward")

@@ -1,6 +1,6 @@
 import test_tabs { css, wait }
 import ../rules/ledger { Ledger }
-import ../looking { click_at, hover_at, numbers_in, open_page }
+import ./browsing { click_at, click_sockets, hover_at, numbers_in, open_page, switch_spool }
 
 with test_tabs
 
@@ -71,7 +71,7 @@ test "clicking three sockets clears the jam, and earns the stars" {
 test "with no press in hand the player is told so, and can take one back" {
   set_time_limit(2m)
   tab = open_page()
-  for socket in ["Socket 2", "Socket 3", "Socket 4"] { tab.press_in(socket, "enter") }
+  click_sockets(tab, "Fold", [2, 3, 4])
   refusal = "All your presses are out. To take one back, pick its kind and click it."
   expect not tab.is_visible(refusal)
   tab.press_in("Socket 6", "enter")
@@ -110,9 +110,7 @@ test "a press's card counts the time before its garden opened, and none of a pau
   expect tab.texts(css(".spot-card p"))[2] == opening
 
   // The card that's showing keeps up with its press, once the spool has stopped.
-  tab.press_in("Spool of round beads", "enter")
-  tab.click("Sending")
-  tab.click("Done")
+  switch_spool(tab, "round")
   tab.focus("Socket 1")
   tab.press("p")
   wait(90s)
@@ -147,7 +145,7 @@ test "a newcomer is shown where to put each press, and can turn that off" {
   tab = open_page()
   expect tab.texts(css(".hint")) == ["Fold here"]
   expect tab.bounding_box(css(".hint")).overlaps(tab.bounding_box("Socket 3"))
-  for socket in ["Socket 3", "Socket 7"] { tab.press_in(socket, "enter") }
+  click_sockets(tab, "Fold", [3, 7])
   expect tab.texts(css(".hint")) == ["Pick Unfold, then click here"]
   tab.click("Unfold")
   expect tab.texts(css(".hint")) == ["Unfold here"]
@@ -178,7 +176,7 @@ test "stars are kept for the garden that earned them, and a worse game takes non
 test "a look at another garden doesn't throw away the presses in this one" {
   set_time_limit(2m)
   tab = open_page()
-  for socket in ["Socket 3", "Socket 7"] { tab.press_in(socket, "enter") }
+  click_sockets(tab, "Fold", [3, 7])
   tab.press_in("Two Bridges", "right")
   expect tab.has_text(css(".brief"), "Four ribbons share one bridge")
   tab.press("left")
@@ -188,8 +186,7 @@ test "a look at another garden doesn't throw away the presses in this one" {
 test "a hint to take a press back says when the other kind has to be picked first" {
   set_time_limit(2m)
   tab = open_page()
-  tab.click("Unfold")
-  for socket in ["Socket 2", "Socket 4", "Socket 6"] { tab.press_in(socket, "enter") }
+  click_sockets(tab, "Unfold", [2, 4, 6])
   expect tab.texts(css(".hint")) == ["Take this back"]
   tab.click("Fold")
   expect tab.texts(css(".hint")) == ["Pick Unfold, then take this back"]

@@ -3,20 +3,13 @@ import shading { vec2 }
 import test_tabs { BoundingBox, BrowserTab, css, wait }
 import ../garden/levels { Level }
 import ../garden/survey { Survey }
-import ../looking { click_at, numbers_in, open_page }
+import ./browsing {
+  bottom_merge, click_at, click_sockets, conduct_of, middle_of, numbers_in, open_page, top_merge,
+}
 
 with test_tabs
 
 const three_tracks = "Merge of square, hexagon and clover beads"
-const top_merge = "Merge of round and diamond beads"
-
-// What a merge's card says that it does.
-fn conduct_of(tab: BrowserTab, merge: Str) -> Text {
-  tab.focus("Socket 1")
-  tab.focus(merge)
-  expect tab.texts(css(".spot-card h2")) == [merge]
-  tab.texts(css(".spot-card p"))[0].cut(':').0
-}
 
 test "clicks step a merge through its settings and round again, for no press and no free play" {
   set_time_limit(2m)
@@ -85,9 +78,7 @@ test "a save from before merges had settings opens with its presses, and every m
   tab.store(:local, "layouts", `{"presses":{"two_bridges":[{"kind":"fold","x":14,"y":6}]}}`)
   tab.reload()
   expect tab.texts(css(".hand")) == ["5 in hand"] and tab.texts(css(".earned"))[0] == "★★"
-  for merge in [top_merge, "Merge of square and hexagon beads"] {
-    expect conduct_of(tab, merge) == "It takes turns"
-  }
+  for merge in [top_merge, bottom_merge] { expect conduct_of(tab, merge) == "It takes turns" }
 }
 
 fn expect_looms_to_read(tab: BrowserTab, expected: [Int]) {
@@ -144,9 +135,8 @@ test "even shares feed the loom that a folded ribbon starved, and from the first
   set_time_limit(5m)
   tab = open_page()
   tab.click("The Delta")
-  tab.press_in("Socket 1", "enter")
-  tab.click("Unfold")
-  tab.press_in("Socket 11", "enter")
+  click_sockets(tab, "Fold", [1])
+  click_sockets(tab, "Unfold", [11])
   tab.click("Fast forward")
   wait(30s)
   rates = numbers_in(tab, ".loom-rate b")
@@ -176,7 +166,7 @@ test "a save from before even shares opens with its merges as they were" {
   )
   tab.reload()
   expect conduct_of(tab, top_merge) == "It favors diamond"
-  expect conduct_of(tab, "Merge of square and hexagon beads") == "It keeps runs"
+  expect conduct_of(tab, bottom_merge) == "It keeps runs"
 }
 
 test "each loom's rate is beside it and on its card, and one that's short has a mark" {
@@ -202,11 +192,9 @@ test "a loom's rate is in the window and covers the middle of no flagstone, howe
     tab.click(level.title)
     for (width, height) in [(568, 284), (800, 380), (881, 440), (1600, 900)] {
       tab.resize(width, height)
-      middles = tab.bounding_boxes(css(".marker[aria-label^=Socket]")).map(box => BoundingBox {
-        x: box.x + box.width / 2,
-        y: box.y + box.height / 2,
-        width: 1,
-        height: 1,
+      middles = tab.bounding_boxes(css(".marker[aria-label^=Socket]")).map(box => {
+        (x, y) = middle_of(box)
+        BoundingBox { x, y, width: 1, height: 1 }
       })
 
       for rate in tab.bounding_boxes(css(".loom-rate")) {
