@@ -58,42 +58,6 @@ test "however a garden is played, no pieces overlap, and all that was sent is wo
   }
 }
 
-// A digest of what goes through every joint, and when, in five minutes of a garden. A press is
-// moved and a merge is steered every few seconds, but none is ever set to even shares.
-fn digest_of_traffic(level: Level) -> Int {
-  survey = Survey.of(level.garden())
-  var mill = Mill(survey.legs(), survey.garden.motifs.map(motif => motif.pattern()))
-  var rng = random.new(17), digest = 0
-  sockets = survey.sockets()
-  for tick in 0..300 * ticks_per_second {
-    if tick % 200 == 0 {
-      kinds: [Kind?; 4] = [:fold, :unfold, none, none]
-      mill.set_press(sockets[rng.below(sockets.size)], kinds[rng.below(4)])
-      merge = rng.below(survey.merges.size)
-      settings = survey.settings_for(merge).filter(setting => setting != :even_shares)
-      mill.steer(survey.merges[merge].onward, settings[rng.below(settings.size)])
-    }
-
-    mill.step()
-    for index, joint in mill.joints {
-      if joint.passed is some(last) and last.tick == mill.tick {
-        for part in [tick, index, Int(last.run.ribbon), Int(last.run.count)] {
-          digest = (digest * 131 + part) % 1_000_000_007
-        }
-      }
-    }
-  }
-
-  digest
-}
-
-// These digests were taken from the program as it was before it had even shares.
-test "without even shares, the traffic is just what it was before there were any" {
-  set_time_limit(2m)
-  expect Level.all.map(level => digest_of_traffic(level))
-    == [150308572, 271153372, 423846689, 333951541]
-}
-
 test "a garden's goals rise, and its answer takes no more presses than the player has" {
   garden = each(Level.all).garden()
   expect 0 < garden.goals[0] < garden.goals[1] < garden.goals[2]

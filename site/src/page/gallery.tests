@@ -151,3 +151,33 @@ test "a gallery that was saved as a plain list of pictures opens whole and in or
   open_spool(tab, "round")
   expect red_swatches(tab) == [true, false, true, false, true]
 }
+
+test "a look at another pattern doesn't throw away a painting" {
+  set_time_limit(2m)
+  tab = open_page()
+  open_spool(tab, "round")
+  tab.click("gold")
+  tab.press_in("Bead 2, blue", "enter")
+  tab.click("Hearts")
+  expect not tab.is_visible("Bead 2, gold")
+  tab.click("Painting 1")
+  expect tab.is_visible("Bead 2, gold")
+}
+
+test "each painting is listed once however long it's worked on, and only the chosen one is forgotten" {
+  set_time_limit(2m)
+  tab = open_page()
+  open_spool(tab, "round")
+  expect tab.is_disabled("Forget this painting")
+  tab.click("gold")
+  for bead in ["Bead 1, blue", "Bead 2, blue"] { tab.press_in(bead, "enter") }
+  tab.click("Checks")
+  tab.press_in("Bead 3, violet", "enter")
+  expect tab.texts(css(".gallery .motif")) == ["Painting 1", "Painting 2"]
+
+  tab.click("Painting 1")
+  tab.click("Forget this painting")
+  expect tab.texts(css(".gallery .motif")) == ["Painting 1"]
+  tab.click("Painting 1")
+  expect tab.is_visible("Bead 1, violet") and tab.is_visible("Bead 3, gold")
+}

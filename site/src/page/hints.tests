@@ -1,7 +1,10 @@
-// Where a hint's label goes, when its ring is near the edge of the view or beyond it.
+// What a hint's label says, and where it goes when its ring is near the edge of the view or beyond
+// it.
 import random
 import test_tabs { BoundingBox, BrowserTab, css, wait }
-import ./browsing { is_within, middle_of, open_page, pick_hinted_tool, save_every_star }
+import ./browsing {
+  click_sockets, is_within, middle_of, open_page, pick_hinted_tool, save_every_star,
+}
 
 with test_tabs
 
@@ -135,4 +138,26 @@ test "in any window and any view, every hint's label is between the bars and lea
   }
 
   expect arrows.has(none) and arrows.size > 2
+}
+
+test "a newcomer is shown where to put each press, and can turn that off" {
+  set_time_limit(2m)
+  tab = open_page()
+  expect tab.texts(css(".hint")) == ["Fold here"]
+  expect tab.bounding_box(css(".hint")).overlaps(tab.bounding_box("Socket 3"))
+  click_sockets(tab, "Fold", [3, 7])
+  expect tab.texts(css(".hint")) == ["Pick Unfold, then click here"]
+  tab.click("Unfold")
+  expect tab.texts(css(".hint")) == ["Unfold here"]
+  tab.click("Hints")
+  expect tab.count(css(".hint")) == 0
+}
+
+test "a hint to take a press back says when the other kind has to be picked first" {
+  set_time_limit(2m)
+  tab = open_page()
+  click_sockets(tab, "Unfold", [2, 4, 6])
+  expect tab.texts(css(".hint")) == ["Take this back"]
+  tab.click("Fold")
+  expect tab.texts(css(".hint")) == ["Pick Unfold, then take this back"]
 }

@@ -1,5 +1,5 @@
 import test_tabs { BrowserTab, css }
-import ./browsing { click_sockets, open_page, open_spool }
+import ./browsing { bottom_merge, click_sockets, conduct_of, open_page, open_spool, top_merge }
 
 with test_tabs
 
@@ -80,4 +80,66 @@ test "saved presses that have been tampered with give no more than the garden's 
   tab.store(:local, "layouts", `{"presses":{"two_bridges":[` + many.join(",") + "]}}")
   tab.reload()
   expect 3 < presses(tab).size <= 6
+}
+
+test "a look at another garden doesn't throw away the presses in this one" {
+  set_time_limit(2m)
+  tab = open_page()
+  click_sockets(tab, "Fold", [3, 7])
+  tab.press_in("Two Bridges", "right")
+  expect tab.has_text(css(".brief"), "Four ribbons share one bridge")
+  tab.press("left")
+  expect tab.texts(css(".hand")) == ["1 in hand"]
+}
+
+test "a setting outlasts a reload and another garden, until its own garden starts over" {
+  set_time_limit(2m)
+  tab = open_page()
+  tab.press_in(top_merge, "enter")
+  tab.click("The Delta")
+  expect conduct_of(tab, top_merge) == "It takes turns"
+  for _ in 0..2 { tab.press_in(top_merge, "enter") }
+  tab.reload()
+  expect conduct_of(tab, top_merge) == "It keeps runs" and tab.texts(css(".hand")) == ["3 in hand"]
+
+  tab.click("Start over")
+  expect conduct_of(tab, top_merge) == "It takes turns"
+  tab.reload()
+  expect conduct_of(tab, top_merge) == "It takes turns"
+  tab.click("The Delta")
+  expect conduct_of(tab, top_merge) == "It favors round"
+}
+
+test "two tabs that steer different gardens don't undo each other's settings" {
+  set_time_limit(2m)
+  (one, other) = (open_page(), open_page())
+  other.click("The Delta")
+  for tab in [one, other, one] { tab.press_in(top_merge, "enter") }
+  other.reload()
+  expect conduct_of(other, top_merge) == "It favors round"
+  one.click("The Delta")
+  expect conduct_of(one, top_merge) == "It keeps runs"
+}
+
+test "a save that has no merges opens with its presses, and every merge taking turns" {
+  set_time_limit(2m)
+  tab = open_page()
+  tab.store(:local, "progress", `{"stars":{"two_bridges":2}}`)
+  tab.store(:local, "layouts", `{"presses":{"two_bridges":[{"kind":"fold","x":14,"y":6}]}}`)
+  tab.reload()
+  expect tab.texts(css(".hand")) == ["5 in hand"] and tab.texts(css(".earned"))[0] == "★★"
+  for merge in [top_merge, bottom_merge] { expect conduct_of(tab, merge) == "It takes turns" }
+}
+
+test "saved merges open with the settings that they had" {
+  set_time_limit(2m)
+  tab = open_page()
+  tab.store(
+    :local,
+    "merges",
+    `{"settings":{"two_bridges":[{"setting":{"favor":2},"x":27,"y":12},{"setting":"keep_runs","x":27,"y":34}]}}`,
+  )
+  tab.reload()
+  expect conduct_of(tab, top_merge) == "It favors diamond"
+  expect conduct_of(tab, bottom_merge) == "It keeps runs"
 }

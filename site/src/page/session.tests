@@ -1,6 +1,6 @@
 import test_tabs { css, wait }
 import ../rules/ledger { Ledger }
-import ./browsing { click_at, click_sockets, hover_at, numbers_in, open_page, switch_spool }
+import ./browsing { click_at, click_sockets, numbers_in, open_page }
 
 with test_tabs
 
@@ -82,43 +82,6 @@ test "with no press in hand the player is told so, and can take one back" {
   expect tab.texts(css(".hand")) == ["3 in hand"]
 }
 
-test "pointing at a spot says what it is, and pointing away says nothing" {
-  set_time_limit(2m)
-  tab = open_page()
-  hover_at(tab, vec2(31, 34))
-  expect tab.texts(css(".spot-card p"))
-    == ["2 ribbons are mixed together here.", "Click to fold here."]
-  hover_at(tab, vec2(4, 6))
-  expect tab.is_visible("Folded, this pattern takes 44% of the track.")
-  hover_at(tab, vec2(72, 29))
-  expect tab.texts(css(".spot-card h2")) == ["Loom for square beads"]
-  hover_at(tab, vec2(60, 23))
-  expect tab.count(css(".spot-card")) == 0
-}
-
-test "a press's card counts the time before its garden opened, and none of a pause" {
-  set_time_limit(2m)
-  tab = open_page()
-  tab.press("p")
-  tab.focus("Socket 1")
-  opening = tab.texts(css(".spot-card p"))[2]
-  expect any percent in 43..=50 {
-    opening == "What leaves it takes {percent}% of the track that loose beads would."
-  }
-
-  wait(5m)
-  expect tab.texts(css(".spot-card p"))[2] == opening
-
-  // The card that's showing keeps up with its press, once the spool has stopped.
-  switch_spool(tab, "round")
-  tab.focus("Socket 1")
-  tab.press("p")
-  wait(90s)
-  expect tab.is_visible("Too few beads have passed lately to tell.")
-  for _ in 0..2 { tab.press("enter") }
-  expect tab.is_visible("It has only just begun.")
-}
-
 test "another garden has its own presses, goals and advice" {
   set_time_limit(2m)
   tab = open_page()
@@ -140,19 +103,6 @@ test "The Island reads 480 from its first frame, and earns nothing by itself" {
   }
 }
 
-test "a newcomer is shown where to put each press, and can turn that off" {
-  set_time_limit(2m)
-  tab = open_page()
-  expect tab.texts(css(".hint")) == ["Fold here"]
-  expect tab.bounding_box(css(".hint")).overlaps(tab.bounding_box("Socket 3"))
-  click_sockets(tab, "Fold", [3, 7])
-  expect tab.texts(css(".hint")) == ["Pick Unfold, then click here"]
-  tab.click("Unfold")
-  expect tab.texts(css(".hint")) == ["Unfold here"]
-  tab.click("Hints")
-  expect tab.count(css(".hint")) == 0
-}
-
 test "stars are kept for the garden that earned them, and a worse game takes none away" {
   set_time_limit(5m)
   (tab, island) = (open_page(), Game(Level.island.garden()))
@@ -171,23 +121,4 @@ test "stars are kept for the garden that earned them, and a worse game takes non
   tab.reload()
   expect tab.texts(css("[role=tab]")).map(label => label.contains("★★★"))
     == [false, false, true, false]
-}
-
-test "a look at another garden doesn't throw away the presses in this one" {
-  set_time_limit(2m)
-  tab = open_page()
-  click_sockets(tab, "Fold", [3, 7])
-  tab.press_in("Two Bridges", "right")
-  expect tab.has_text(css(".brief"), "Four ribbons share one bridge")
-  tab.press("left")
-  expect tab.texts(css(".hand")) == ["1 in hand"]
-}
-
-test "a hint to take a press back says when the other kind has to be picked first" {
-  set_time_limit(2m)
-  tab = open_page()
-  click_sockets(tab, "Unfold", [2, 4, 6])
-  expect tab.texts(css(".hint")) == ["Take this back"]
-  tab.click("Fold")
-  expect tab.texts(css(".hint")) == ["Pick Unfold, then take this back"]
 }

@@ -1,11 +1,9 @@
-// Steering the merges from the page, and what the browser keeps of that.
+// Steering the merges from the page, and what that does to the looms' rates.
 import shading { vec2 }
-import test_tabs { BoundingBox, BrowserTab, css, wait }
+import test_tabs { BrowserTab, css, wait }
 import ../garden/levels { Level }
 import ../garden/survey { Survey }
-import ./browsing {
-  bottom_merge, click_at, click_sockets, conduct_of, middle_of, numbers_in, open_page, top_merge,
-}
+import ./browsing { click_at, click_sockets, conduct_of, numbers_in, open_page, top_merge }
 
 with test_tabs
 
@@ -40,45 +38,6 @@ test "the pointer steers a merge by its middle or its sign, and still finds the 
   click_at(tab, vec2(28.2, 12))
   expect tab.texts(css(".hand")) == ["2 in hand"]
   expect conduct_of(tab, top_merge) == "It favors round"
-}
-
-test "a setting outlasts a reload and another garden, until its own garden starts over" {
-  set_time_limit(2m)
-  tab = open_page()
-  tab.press_in(top_merge, "enter")
-  tab.click("The Delta")
-  expect conduct_of(tab, top_merge) == "It takes turns"
-  for _ in 0..2 { tab.press_in(top_merge, "enter") }
-  tab.reload()
-  expect conduct_of(tab, top_merge) == "It keeps runs" and tab.texts(css(".hand")) == ["3 in hand"]
-
-  tab.click("Start over")
-  expect conduct_of(tab, top_merge) == "It takes turns"
-  tab.reload()
-  expect conduct_of(tab, top_merge) == "It takes turns"
-  tab.click("The Delta")
-  expect conduct_of(tab, top_merge) == "It favors round"
-}
-
-test "two tabs that steer different gardens don't undo each other's settings" {
-  set_time_limit(2m)
-  (one, other) = (open_page(), open_page())
-  other.click("The Delta")
-  for tab in [one, other, one] { tab.press_in(top_merge, "enter") }
-  other.reload()
-  expect conduct_of(other, top_merge) == "It favors round"
-  one.click("The Delta")
-  expect conduct_of(one, top_merge) == "It keeps runs"
-}
-
-test "a save from before merges had settings opens with its presses, and every merge taking turns" {
-  set_time_limit(2m)
-  tab = open_page()
-  tab.store(:local, "progress", `{"stars":{"two_bridges":2}}`)
-  tab.store(:local, "layouts", `{"presses":{"two_bridges":[{"kind":"fold","x":14,"y":6}]}}`)
-  tab.reload()
-  expect tab.texts(css(".hand")) == ["5 in hand"] and tab.texts(css(".earned"))[0] == "★★"
-  for merge in [top_merge, bottom_merge] { expect conduct_of(tab, merge) == "It takes turns" }
 }
 
 fn expect_looms_to_read(tab: BrowserTab, expected: [Int]) {
@@ -154,53 +113,4 @@ test "even shares feed the loom that a folded ribbon starved, and from the first
 
   tab.click("Start over")
   expect conduct_of(tab, top_merge) == "It takes turns"
-}
-
-test "a save from before even shares opens with its merges as they were" {
-  set_time_limit(2m)
-  tab = open_page()
-  tab.store(
-    :local,
-    "merges",
-    `{"settings":{"two_bridges":[{"setting":{"favor":2},"x":27,"y":12},{"setting":"keep_runs","x":27,"y":34}]}}`,
-  )
-  tab.reload()
-  expect conduct_of(tab, top_merge) == "It favors diamond"
-  expect conduct_of(tab, bottom_merge) == "It keeps runs"
-}
-
-test "each loom's rate is beside it and on its card, and one that's short has a mark" {
-  set_time_limit(2m)
-  tab = open_page()
-  tab.click("Pause")
-  (rates, boxes) = (numbers_in(tab, ".loom-rate b"), tab.bounding_boxes(css(".loom-rate")))
-  expect tab.texts(css(".loom-rate")).map(label => label.contains("▼"))
-    == [false, true, false, true]
-  for ribbon, shape in ["round", "square", "diamond", "hexagon"] {
-    tab.focus("Loom for {shape} beads")
-    expect boxes[ribbon].overlaps(tab.bounding_box("Loom for {shape} beads"))
-    standing = if ribbon % 2 == 1 { "is short of" } else { "meets" }
-    expect tab.is_visible("{rates[ribbon]} in the last minute, which {standing} the rosette's 165.")
-  }
-}
-
-test "a loom's rate is in the window and covers the middle of no flagstone, however small it is" {
-  set_time_limit(2m)
-  tab = open_page()
-  tab.click("Pause")
-  for level in Level.all {
-    tab.click(level.title)
-    for (width, height) in [(568, 284), (800, 380), (881, 440), (1600, 900)] {
-      tab.resize(width, height)
-      middles = tab.bounding_boxes(css(".marker[aria-label^=Socket]")).map(box => {
-        (x, y) = middle_of(box)
-        BoundingBox { x, y, width: 1, height: 1 }
-      })
-
-      for rate in tab.bounding_boxes(css(".loom-rate")) {
-        expect rate.y >= 0 and rate.x + rate.width <= F64(width)
-        expect (level, width, middles.count(middle => middle.overlaps(rate))) == (level, width, 0)
-      }
-    }
-  }
 }

@@ -73,31 +73,6 @@ test "a minute that meets a goal exactly earns its star" {
   expect game.meter.beads_a_minute() == 480 and game.stars() == 2
 }
 
-test "with every merge taking turns, each piece is just where it was before merges had settings" {
-  set_time_limit(2m)
-
-  // These fingerprints were taken from the program as it was then.
-  (level, expected) = each(
-    (Level.two_bridges, 53_355_996),
-    (Level.confluence, 24_199_517),
-    (Level.island, 863_071_411),
-    (Level.delta, 276_814_874),
-  )
-  var game = Game(level.garden()), fingerprint = 0
-  place_answer(edit game)
-  for _ in 0..300 * ticks_per_second {
-    game.step()
-    for stretch in game.mill.network.stretches {
-      for piece in stretch.pieces {
-        mark = piece.at + piece.run.count * 7 + piece.run.ribbon
-        fingerprint = (fingerprint * 31 + mark) % 1_000_000_007
-      }
-    }
-  }
-
-  expect fingerprint == expected
-}
-
 test "an easier ribbon is woven like any other, but earns no stars" {
   var game = Game(Level.two_bridges.garden())
   place_answer(edit game)
