@@ -68,3 +68,13 @@ test "at any width from a small phone's up, with stars or none, every control is
     expect gauge.x <= just_now.x and just_now.x + just_now.width <= scale.x
   }
 }
+
+test "only a sideways window up to 880 pixels wide leaves out the advice and the ledger" {
+  set_time_limit(2m)
+  tab = open_page()
+  for (width, height, has_room) in [(880, 440, false), (881, 440, true), (440, 880, true)] {
+    tab.resize(width, height)
+    expect [".gauge", ".controls", ".brief", ".ledger"].map(part => tab.is_visible(css(part)))
+      == [true, true, has_room, has_room]
+  }
+}

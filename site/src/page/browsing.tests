@@ -85,11 +85,22 @@ pub fn switch_spool(tab: BrowserTab, shape: Str) {
   tab.click("Done")
 }
 
+pub fn send_checks(tab: BrowserTab, shape: Str) {
+  open_spool(tab, shape)
+  tab.click("Checks")
+  tab.click("Done")
+}
+
 // ## Reading the page
 
 pub fn numbers_in(tab: BrowserTab, selector: Str) -> List<Int> {
   tab.texts(css(selector)).map(text => text.replace(",", "").to_int() else panic("not a number"))
 }
+
+pub fn advice_in(tab: BrowserTab) -> Text { tab.texts(css(".brief"))[0] }
+
+// The title and the lines of the card that's showing.
+pub fn card_in(tab: BrowserTab) -> List<Text> { tab.texts(css(".spot-card :is(h2, p)")) }
 
 pub fn is_free_play(tab: BrowserTab) -> Bool { tab.has_text(css(".brief"), "free play") }
 

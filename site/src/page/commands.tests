@@ -19,6 +19,15 @@ test "the keys pick a press, pause, and open the help" {
   expect tab.count(css("dialog")) == 0
 }
 
+test "Q turns fast forward on, and off again" {
+  set_time_limit(2m)
+  tab = open_page()
+  for is_on in ["true", "false"] {
+    tab.press("q")
+    expect tab.attribute("Fast forward", "aria-pressed") == is_on
+  }
+}
+
 test "the help gives the terms of this garden's rosette" {
   set_time_limit(2m)
   tab = open_page()

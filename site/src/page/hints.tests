@@ -161,3 +161,19 @@ test "a hint to take a press back says when the other kind has to be picked firs
   tab.click("Fold")
   expect tab.texts(css(".hint")) == ["Pick Unfold, then take this back"]
 }
+
+test "H hides and shows the hints, which outlast starting over but not another garden" {
+  set_time_limit(2m)
+  tab = open_page()
+  expect tab.texts(css(".hint")) == ["Fold here"]
+  tab.press("h")
+  expect tab.count(css(".hint")) == 0
+  tab.press("h")
+  expect tab.texts(css(".hint")) == ["Fold here"]
+  tab.click("Start over")
+  expect tab.texts(css(".hint")) == ["Fold here"]
+  for garden in ["The Island", "Two Bridges"] {
+    tab.click(garden)
+    expect tab.count(css(".hint")) == 0
+  }
+}

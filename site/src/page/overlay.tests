@@ -2,7 +2,7 @@
 import shading { vec2 }
 import test_tabs { BoundingBox, css, wait }
 import ../garden/levels { Level }
-import ./browsing { hover_at, middle_of, numbers_in, open_page, switch_spool }
+import ./browsing { card_in, hover_at, middle_of, numbers_in, open_page, switch_spool }
 
 with test_tabs
 
@@ -77,4 +77,31 @@ test "a loom's rate is in the window and covers the middle of no flagstone, howe
       }
     }
   }
+}
+
+test "a press's card says what a click will do with the kind that's picked" {
+  set_time_limit(2m)
+  tab = open_page()
+  tab.click("Pause")
+  tab.focus("Socket 10")
+  expect card_in(tab).last() == "Click to make it fold instead." and tab.is_visible("3 in hand")
+  tab.press("enter")
+  expect card_in(tab)[0] == "Folding press" and tab.is_visible("It has only just begun.")
+  tab.press("u")
+  expect card_in(tab).last() == "Click to make it unfold instead." and tab.is_visible("3 in hand")
+  tab.press("enter")
+  expect card_in(tab)[2..] == ["0 beads let out so far.", "Click to take it back."]
+  expect tab.is_visible("3 in hand")
+}
+
+test "an empty socket's card names its ribbon, and a spool's says when it's stopped" {
+  set_time_limit(2m)
+  tab = open_page()
+  tab.focus("Socket 3")
+  expect card_in(tab)[..2] == ["Empty socket", "Only the square beads come this way."]
+  switch_spool(tab, "square")
+  tab.focus("Spool of square beads")
+  expect card_in(tab)[1].starts_with("Stopped, with")
+  expect card_in(tab)[2..]
+    == ["Folded, this pattern takes 34% of the track.", "Click to choose its pattern."]
 }

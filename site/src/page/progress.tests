@@ -1,5 +1,8 @@
 import test_tabs { BrowserTab, css }
-import ./browsing { bottom_merge, click_sockets, conduct_of, open_page, open_spool, top_merge }
+import ./browsing {
+  advice_in, bottom_merge, card_in, chosen, click_sockets, conduct_of, open_page, open_spool,
+  send_checks, top_merge,
+}
 
 with test_tabs
 
@@ -28,7 +31,7 @@ fn presses(tab: BrowserTab) -> List<Text> {
   var found = List<Text>()
   for number in 1..=16 {
     tab.focus("Socket {number}")
-    title = tab.texts(css(".spot-card h2"))[0]
+    title = card_in(tab)[0]
     if title.ends_with("press") { found.push("{title} in {number}") }
   }
 
@@ -142,4 +145,67 @@ test "saved merges open with the settings that they had" {
   tab.reload()
   expect conduct_of(tab, top_merge) == "It favors diamond"
   expect conduct_of(tab, bottom_merge) == "It keeps runs"
+}
+
+test "a reload ends free play and keeps the presses and merges, and starting over erases them" {
+  set_time_limit(2m)
+  tab = open_page()
+  click_sockets(tab, "Fold", [3])
+  tab.press_in(top_merge, "enter")
+  send_checks(tab, "round")
+  expect advice_in(tab)
+    == "This is free play, with ribbons of your own choosing. Start over to play for stars."
+
+  tab.reload()
+  expect advice_in(tab).starts_with("The top bridge flows")
+  expect conduct_of(tab, top_merge) == "It keeps runs" and tab.texts(css(".hand")) == ["2 in hand"]
+  open_spool(tab, "round")
+  expect chosen(tab) == ["Seven blue, three red"]
+  tab.click("Done")
+
+  tab.click("Start over")
+  tab.reload()
+  expect conduct_of(tab, top_merge) == "It takes turns" and tab.texts(css(".hand")) == ["3 in hand"]
+}
+
+test "of two tabs on one garden, the last to save its presses wins, and that leaves the merges" {
+  set_time_limit(2m)
+  (first, second) = (open_page(), open_page())
+  click_sockets(first, "Fold", [3, 7])
+  first.press_in(top_merge, "enter")
+  click_sockets(second, "Fold", [2])
+  first.reload()
+  expect presses(first)
+    == ["Folding press in 1", "Folding press in 2", "Folding press in 5", "Unfolding press in 10"]
+  expect first.texts(css(".hand")) == ["2 in hand"]
+  expect conduct_of(first, top_merge) == "It keeps runs"
+}
+
+test "the last tab to save a garden's merges wins too, and that leaves the presses" {
+  set_time_limit(2m)
+  (first, second) = (open_page(), open_page())
+  click_sockets(first, "Fold", [3])
+  first.press_in(top_merge, "enter")
+  second.press_in(bottom_merge, "enter")
+  first.reload()
+  expect conduct_of(first, top_merge) == "It takes turns"
+  expect conduct_of(first, bottom_merge) == "It keeps runs"
+  expect first.texts(css(".hand")) == ["2 in hand"]
+}
+
+test "presses and merges are stored under their own keys, by their places" {
+  set_time_limit(2m)
+  tab = open_page()
+  click_sockets(tab, "Fold", [1, 5])
+  expect tab.stored_keys(:local) == ["layouts"]
+  expect tab.stored(:local, "layouts")
+    == `{"presses":{"two_bridges":[{"kind":"unfold","x":52.775,"y":12}]}}`
+  for _ in 0..2 { tab.press_in(top_merge, "enter") }
+  expect tab.stored(:local, "merges")
+    == `{"settings":{"two_bridges":[{"setting":{"favor":0},"x":27,"y":12},{"setting":"take_turns","x":27,"y":34}]}}`
+
+  tab.click("Start over")
+  expect tab.stored(:local, "layouts")
+    == `{"presses":{"two_bridges":[{"kind":"fold","x":16,"y":6},{"kind":"fold","x":11,"y":29},{"kind":"unfold","x":52,"y":12}]}}`
+  expect tab.stored(:local, "merges") == `{"settings":{"two_bridges":[]}}`
 }

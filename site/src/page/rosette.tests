@@ -1,8 +1,8 @@
 // Earning the rosette on the page, and the advice and the hints that lead to it.
 import test_tabs { BrowserTab, css, wait }
 import ./browsing {
-  bottom_merge, clear_the_jam, click_middle_of, click_sockets, numbers_in, open_page,
-  pick_hinted_tool, top_merge,
+  advice_in, bottom_merge, clear_the_jam, click_middle_of, click_sockets, numbers_in, open_page,
+  pick_hinted_tool, save_every_star, send_checks, switch_spool, top_merge,
 }
 
 with test_tabs
@@ -127,4 +127,26 @@ test "the advice and the hints go by the stars that are saved, and not by this g
 
   tab.click("The Confluence ★★")
   expect tab.has_text(css(".brief"), "Four ribbons share one bridge")
+}
+
+test "with three stars saved, the advice is about the rosette until that's saved too" {
+  set_time_limit(2m)
+  (has_rosette, prize) = each((false, "the rosette"), (true, "stars"))
+  tab = open_page()
+  save_every_star(tab)
+  if has_rosette { tab.store(:local, "rosettes", `{"earned":["two_bridges"]}`) }
+  tab.reload()
+  expect advice_in(tab).starts_with("The top bridge flows") == has_rosette
+
+  // The hints lead to the rosette either way, which needs no press at socket 7.
+  click_sockets(tab, "Fold", [3])
+  tab.click("Hints")
+  expect tab.bounding_box(css(".hint")).overlaps(tab.bounding_box("Socket 6"))
+
+  switch_spool(tab, "round")
+  expect advice_in(tab)
+    == "A spool is stopped, which holds back {prize}. Click it, and switch Sending on."
+  send_checks(tab, "round")
+  expect advice_in(tab)
+    == "This is free play, with ribbons of your own choosing. Start over to play for {prize}."
 }
