@@ -1,8 +1,9 @@
 import random
-import ../rules/mill { Mill, ticks_per_second }
+import ../rules/mill { Mill }
 import ../rules/overlap
 import ../rules/patterns { Motif }
 import ../rules/press { Kind }
+import ../rules/timing { ticks_per_second }
 import ./survey { Survey }
 
 type Meddling =

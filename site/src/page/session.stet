@@ -7,9 +7,9 @@ import ../play/game { Game, Prize }
 import ../play/spots { Spot }
 import ../play/viewport { Viewport }
 import ../rules/beads { RibbonId }
-import ../rules/mill { ticks_per_second }
 import ../rules/patterns { Motif, Pattern }
 import ../rules/press { Kind }
+import ../rules/timing { ticks_per_second }
 import ./progress
 
 const tick_ms = 1000.0 / F64(ticks_per_second)

@@ -4,10 +4,11 @@ import ../garden/gardens { Garden, Placement, Steering }
 import ../garden/survey { Survey }
 import ../rules/beads { RibbonId, max_ribbons }
 import ../rules/merge { Setting }
-import ../rules/mill { Mill, ticks_per_second }
+import ../rules/mill { Mill }
 import ../rules/network { keeps_history }
 import ../rules/patterns { Pattern }
 import ../rules/press { Kind }
+import ../rules/timing { ticks_per_second }
 import ./meter { Meter }
 
 part proofs/history

@@ -1,7 +1,7 @@
 // Helpers for the tests that play a game without the page.
 import ../rules/beads { RibbonId }
-import ../rules/mill { ticks_per_second }
 import ../rules/press { Kind }
+import ../rules/timing { ticks_per_second }
 import ./game { Game }
 import ./spots { Spot }
 

@@ -3,9 +3,9 @@ import shading { Vec2 }
 import ../garden/survey { sign_radius }
 import ../rules/beads { RibbonId, Run, bead_length }
 import ../rules/merge { Setting }
-import ../rules/mill { ticks_per_second }
 import ../rules/patterns
 import ../rules/press { Press }
+import ../rules/timing { ticks_per_second }
 import ./game { Game, spool_radius }
 
 pub type Spot = socket(Size) | merge(Size) | spool(RibbonId) | loom(RibbonId)

@@ -3,8 +3,9 @@
 import random
 import ../garden/levels { Level }
 import ../garden/survey { Survey }
-import ../rules/mill { Mill, ticks_per_second }
+import ../rules/mill { Mill }
 import ../rules/press { Kind }
+import ../rules/timing { ticks_per_second }
 import ./game { Game }
 import ./playing { place_answer }
 

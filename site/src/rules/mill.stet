@@ -7,11 +7,10 @@ import ./network { Network, Plan, has_passed_on, keeps_history }
 import ./patterns { Pattern }
 import ./press { Kind, Press }
 import ./stretch { Stretch }
+import ./timing { Passing }
 
 part proofs/joints
 part proofs/turns
-
-pub const ticks_per_second = 60
 
 // Speeds are in hundredths of a bead for each tick.
 pub table Gauge | speed: u8 {
@@ -54,8 +53,6 @@ pub data Joint {
   busy: Size = 0,
   passed: Passing? = none,
 }
-
-pub data Passing { run: Run, tick: Size }
 
 pub data Spool { pattern: Pattern, is_running: Bool = true, busy: Size = 0 }
 

@@ -2,6 +2,7 @@ import ./beads { Color, Run }
 import ./ledger { Ledger }
 import ./overlap
 import ./patterns { Motif }
+import ./timing { ticks_per_second }
 
 // Two ribbons merge, cross a narrow bridge and part again. These are the sockets on the way.
 const before_looms: [Size; 2] = [2, 3]

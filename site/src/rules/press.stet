@@ -1,9 +1,9 @@
 // Presses, which fold runs into tokens or unfold them again. Times are in ticks, 60 to a second.
 import ./beads { RibbonId, Run }
-import ./mill { ticks_per_second }
 import ./network { Network, has_passed_on }
 import ./stretch { Stretch }
 import ./tally { Tally, has_recorded }
+import ./timing { ticks_per_second }
 
 part proofs/queue
 

@@ -1,6 +1,6 @@
 // What has left a press in the last minute of play.
 import ./beads { Run }
-import ./mill { Passing, ticks_per_second }
+import ./timing { Passing, ticks_per_second }
 
 const minute = 60 * ticks_per_second
 
