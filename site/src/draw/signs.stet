@@ -3,7 +3,7 @@ import shading { Quad, Rgba, Vec2, srgb, vec2 }
 import ../garden/path { distance_to_segment }
 import ../garden/survey { sign_radius }
 import ../play/game { Game }
-import ../rules/merge { Setting }
+import ../rules/mill { Setting }
 import ./figure { Figure }
 import ./paint { Paint, disc, ring, slab }
 

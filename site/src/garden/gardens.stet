@@ -1,7 +1,7 @@
 // What a garden is made of. It has spools on the left, looms on the right, and water between.
 import shading { Vec2 }
 import ../rules/beads { RibbonId }
-import ../rules/merge { Setting }
+import ../rules/mill { Setting }
 import ../rules/patterns { Motif }
 import ../rules/press { Kind }
 import ./path { Path }

@@ -3,8 +3,7 @@
 import math { tau }
 import shading { Vec2, direction }
 import ../rules/beads { RibbonId, bead_length }
-import ../rules/merge { Setting }
-import ../rules/mill { Gauge, Leg }
+import ../rules/mill { Gauge, Leg, Setting }
 import ./gardens { Garden }
 import ./river
 

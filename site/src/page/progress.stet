@@ -6,7 +6,7 @@ import storage
 import ../garden/gardens { Garden, Placement, Steering }
 import ../garden/levels { Level }
 import ../play/gallery { Gallery, Painting }
-import ../rules/merge { Setting }
+import ../rules/mill { Setting }
 import ../rules/patterns { Pattern }
 import ../rules/press { Kind }
 

@@ -3,8 +3,7 @@ import shading { Vec2, vec2 }
 import ../garden/gardens { Garden, Placement, Steering }
 import ../garden/survey { Survey }
 import ../rules/beads { RibbonId, max_ribbons }
-import ../rules/merge { Setting }
-import ../rules/mill { Mill }
+import ../rules/mill { Mill, Setting }
 import ../rules/network { keeps_history }
 import ../rules/patterns { Pattern }
 import ../rules/press { Kind }
@@ -45,7 +44,7 @@ pub type Game {
   // Only the player stops or starts a spool.
   claim every method except [set_running] { @mill.switches() == (old @mill).switches() }
   // No track is shut out of a merge, however the settings change.
-  claim @mill.is_fair(0) and @mill.shuts_nobody_out()
+  claim @mill.is_fair() and @mill.shuts_nobody_out()
   // Only the player steers a merge.
   claim every method except [steer] { @mill.settings == (old @mill).settings }
   // The history has an entry for the start and for each tick, which says what really happened.

@@ -2,7 +2,7 @@
 import shading { Vec2 }
 import ../garden/survey { sign_radius }
 import ../rules/beads { RibbonId, Run, bead_length }
-import ../rules/merge { Setting }
+import ../rules/mill { Setting }
 import ../rules/patterns
 import ../rules/press { Press }
 import ../rules/timing { ticks_per_second }

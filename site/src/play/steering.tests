@@ -2,7 +2,7 @@
 import ../garden/gardens { Garden }
 import ../garden/levels { Level }
 import ../rules/beads { Color, Run }
-import ../rules/merge { Setting }
+import ../rules/mill { Setting }
 import ../rules/patterns { Motif }
 import ./game { Game }
 import ./playing { click_merge, click_sockets, loom_rates, run_for, take_back_presses }

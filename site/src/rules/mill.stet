@@ -2,13 +2,13 @@
 // chooses among the network's moves, so nothing here can lose a bead or put one out of order.
 import random
 import ./beads { Count, RibbonId, Run }
-import ./merge { Setting, Turn }
 import ./network { Network, Plan, has_passed_on, keeps_history }
 import ./patterns { Pattern }
 import ./press { Kind, Press }
 import ./stretch { Stretch }
 import ./timing { Passing }
 
+part merge
 part proofs/joints
 part proofs/turns
 
@@ -17,10 +17,6 @@ pub table Gauge | speed: u8 {
   wide          | 20
   narrow        | 7
 }
-
-// Pieces wait for their turn with their noses this far short of a merge. That's more than half of
-// the longest token, so they're clear of whatever goes through.
-const merge_clearance = 150
 
 // This leaves room for the longest token to wait, with its middle at the near end.
 const shortest_stretch = merge_clearance + 140
@@ -39,47 +35,47 @@ pub data Leg {
 }
 
 // The far end of a stretch. `onward` lists the stretches that leave it, and `rivals` the others
-// that end there. `queued` is how long the front piece has waited to merge, and `busy` how long a
-// loom will be at its last bead. `passed` is the last thing that went through, and when. A press
-// that's taken away leaves its tray, until all that was inside it has rolled on.
+// that end there. `busy` is how long a loom will be at its last bead. `passed` is the last thing
+// that went through, and when. A press that's taken away leaves its tray, until all that was inside
+// it has rolled on.
 pub data Joint {
   leg: Leg,
   onward: List<Size>,
   rivals: List<Size>,
   press: Press? = none,
   has_tray: Bool = false,
-  queued: Size = 0,
-  turn: Turn = Turn {},
   busy: Size = 0,
   passed: Passing? = none,
 }
 
 pub data Spool { pattern: Pattern, is_running: Bool = true, busy: Size = 0 }
 
-// A merge is known by the stretch that leaves it, and `settings` has a place for every stretch.
+// `settings` and `approaches` have a place for every stretch. A merge's setting is that of the
+// stretch that leaves it, and its approaches are those of the stretches that end there.
 // `overtaking` is only for the proofs, and takes no memory.
 pub type Mill {
   pub readonly network: Network,
   pub readonly joints: List<Joint>,
   pub readonly settings: List<Setting>,
+  pub readonly approaches: List<Approach>,
   pub readonly spools: List<Spool>,
   pub readonly tick: Size = 0,
   rng: random.Rng,
   overtaking: ProofOnly<Overtaking>,
 }
   claim is_wired(@network, @joints)
+  claim @settings.size == @approaches.size == @joints.size and @overtaking.has_size(@joints.size)
   // Pieces only overlap inside a machine, and cross a merge one at a time.
   claim is_orderly(@network.stretches, @joints)
   // One track has its turn at a time, and only while it has a piece at the line or over it.
-  claim are_turns_kept(@network.stretches, @joints)
-  // Only the traffic changes a turn or a share. Steering the merge doesn't.
-  claim every method except [slide, work_joint, step] { @turns() == (old self).turns() }
-  claim @settings.size == @joints.size and @overtaking.has_size(@joints.size)
+  claim are_turns_kept(@network.stretches, @joints, @approaches)
+  // Only the traffic at a merge changes a turn or a share. Steering the merge doesn't.
+  claim every method except [slide_to_merge, work_merge, step] { @approaches == old @approaches }
   // Only a slide takes a piece over the line, and no whole tick lets a track have a second turn
   // while a piece waits.
-  claim every method except [slide, step] { @overtaking == old @overtaking }
-  claim every method except [slide] {
-    if (old self).is_fair(0) { @is_fair(0) }
+  claim every method except [slide_to_merge, step] { @overtaking == old @overtaking }
+  claim every method except [slide_to_merge] {
+    if (old self).is_fair() { @is_fair() }
   }
   // A machine is only ever in a socket.
   claim every joint in @joints { joint.leg.has_socket or not joint.has_machine() }
@@ -98,8 +94,6 @@ pub type Mill {
   claim every method except [step] { @tick == old @tick }
 
 pub spec fn Mill.patterns(self) -> List<Pattern> { @spools.map(spool => spool.pattern) }
-
-spec fn Mill.turns(self) -> List<Turn> { @joints.map(joint => joint.turn) }
 
 pub spec fn Mill.switches(self) -> List<Bool> { @spools.map(spool => spool.is_running) }
 
@@ -123,7 +117,7 @@ pub proof fn merging_pieces_are_apart(mill: Mill, index: Size, rival: Size) {
 // if the layout could make pieces overlap.
 pub fn Mill.new(legs: [Leg], patterns: [Pattern]) -> Mill {
   claim result.presses().all(kind => kind is none)
-  claim result.settings.all(setting => setting == :take_turns) and result.is_fair(0)
+  claim result.settings.all(setting => setting == :take_turns) and result.is_fair()
 
   network = Network(legs.map(leg => Plan { length: leg.length, carries: leg.carries }))
   onward =
@@ -168,6 +162,7 @@ pub fn Mill.new(legs: [Leg], patterns: [Pattern]) -> Mill {
     network,
     joints,
     settings: List.filled(legs.size, Setting.take_turns),
+    approaches: List.filled(legs.size, Approach {}),
     spools: patterns.map(pattern => Spool { pattern }),
     rng: random.new(73),
     overtaking: proof_only(
@@ -212,8 +207,6 @@ fn Mill.needs_cover(self, index: Size) -> Bool {
     or (stretch.pieces.first() is some(front) and front.at > @stop_for(index, front.run))
 }
 
-pub fn Mill.steer(edit self, onward: Size, setting: Setting) { @settings[onward] = setting }
-
 pub fn Mill.set_pattern(edit self, ribbon: RibbonId, pattern: Pattern) {
   @spools[ribbon].pattern = pattern
 }
@@ -228,88 +221,39 @@ pub fn Mill.step(edit self) {
 
   @tick += 1
   for index in 0..@joints.size {
-    invariant if (old self).is_fair(0) { @is_fair(index) }
+    invariant if (old self).is_fair() { @is_fair_mid_tick(index) }
 
-    @slide(index)
-    @work_joint(index)
-    @lift_tray(index)
+    if @joints[index].is_merge() {
+      @slide_to_merge(index)
+      @work_merge(index)
+    } else {
+      @slide(index)
+      @work_joint(index)
+      @lift_tray(index)
+    }
   }
 
   for ribbon in 0..@spools.size { @thread(ribbon) }
 }
 
 fn Mill.slide(edit self, index: Size) {
-  spec was = (old @network).stretches[index]
+  proved require index < @joints.size and not @joints[index].is_merge()
 
-  // A piece goes over the line at a merge only when no other track is having its turn. Unless its
-  // own track is, no other piece has waited longer.
-  claim if is_behind_line(was) and not is_behind_line(@network.stretches[index]) {
-    is_turn_of(self, index)
-  }
-
-  claim if @joints[index].is_merge() and was.pieces.first() is some(waiting) {
-    @joints[index].queued
-      == (if waiting.nose() == was.length - 150 { old @joints[index].queued + 1 } else { 0 })
-  }
-
-  // And nothing else holds a front piece up, but for the end of its stretch, or a piece that it
-  // has caught up with.
+  // A front piece is never held up without a reason.
   claim if @network.stretches[index].pieces.first() is some(held) and held.is_held_up {
-    was.arrival() is not none
-      or (is_behind_line(was) and not is_turn_of(self, index))
-      or any next in @joints[index].onward {
-        is_touching(@network.stretches[index], @network.stretches[next])
-      }
+    is_blocked(old self, self, index)
   }
 
-  // Each piece that goes over the line is counted against those that wait.
-  claim if not was.pieces.is_empty() {
-    @overtaking == (old @overtaking).after(old @network.stretches, @network.stretches, index)
-  }
-
-  // It's one of its turn's overtakers just if a piece is waiting there. No turn changes otherwise.
-  claim every k, joint in @joints {
-    before = (old @joints)[k].turn
-    if k == index and has_overtaken(old @network.stretches, @network.stretches, joint.rivals, k) {
-      joint.turn == Turn { ..before, overtakers: before.overtakers + 1 }
-    } else {
-      joint.turn == before
-    }
-  }
-
-  claim if (old self).is_fair(index) { @is_fair(index + 1) }
+  claim if (old self).is_fair_mid_tick(index) { @is_fair_mid_tick(index + 1) }
 
   front = @network.stretches[index].pieces.first() else return
   leg = @joints[index].leg
 
   // A piece can go right into a press.
-  var front_stop = leg.length, stop_line = leg.length
-  if @joints[index].press is none { front_stop = @stop_for(index, front.run) }
-  if @joints[index].is_merge() {
-    stop_line -= merge_clearance
-    @joints[index].queued = if front.nose() == stop_line { @joints[index].queued + 1 } else { 0 }
-    if not @has_right_of_way(index) {
-      front_stop = min(front_stop, stop_line - front.run.length() / 2)
-    }
-  }
-
-  was_behind = front.nose() <= stop_line
-  @network.slide(index, leg.gauge.speed, front_stop, stop_line)
-  if was_behind and is_overtaking(@network.stretches, @joints[index].rivals, index) {
-    @joints[index].turn.overtakers += 1
-  }
-
-  @overtaking = proof_only(@overtaking.after(old @network.stretches, @network.stretches, index))
-  proof sliding_is_fair(
-    old @network.stretches,
-    @network.stretches,
-    old @joints,
-    @joints,
-    old @overtaking,
-    index,
-  )
-  proof sliding_is_orderly(old @network.stretches, @network.stretches, old @joints, index)
-  proof same_joints(old @network, @network, old @joints, @joints)
+  front_stop = if @joints[index].press is none { @stop_for(index, front.run) } else { leg.length }
+  @network.slide(index, leg.gauge.speed, front_stop, leg.length)
+  proof sliding_is_orderly(old @network.stretches, @network.stretches, @joints, index)
+  proof same_joints(old @network, @network, @joints, @joints)
 }
 
 // How far a front piece can go before it touches one that has just left.
@@ -335,99 +279,22 @@ fn Mill.stop_for(self, index: Size, run: Run) -> Int {
   stop
 }
 
-// One track has a merge at a time, and when its turn ends, the piece that has waited longest goes.
-// So two busy tracks that take turns interleave piece by piece, which is what breaks up their runs.
-fn Mill.has_right_of_way(self, index: Size) -> Bool {
-  @is_having_turn(index)
-    or @joints[index].rivals.all(
-      rival => not @is_having_turn(rival) and @joints[rival].queued <= @joints[index].queued
-    )
-}
-
-fn Mill.is_having_turn(self, index: Size) -> Bool {
-  @joints[index].turn.pieces > 0 or is_crossing(@network.stretches[index])
-}
-
-fn is_waiting(stretch: Stretch) -> Bool {
-  stretch.pieces.first() is some(front) and front.nose() == stretch.length - merge_clearance
-}
-
-fn is_crossing(stretch: Stretch) -> Bool {
-  stretch.pieces.first() is some(front) and front.nose() > stretch.length - merge_clearance
-}
-
-fn is_overtaking(stretches: [Stretch], rivals: [Size], index: Size) -> Bool {
-  rivals.any(rival => is_waiting(stretches[rival])) and is_crossing(stretches[index])
-}
-
-// What a joint's `turn` becomes, now that this run has finished crossing its merge. A merge never
-// waits for a piece that hasn't come to the line.
-fn turn_after(run: Run, joint: Joint, stretch: Stretch, setting: Setting) -> Turn {
-  if not is_waiting(stretch) { return Turn {} }
-  turn = Turn { ..joint.turn, pieces: joint.turn.pieces + 1, beads: joint.turn.beads + run.count }
-  if setting.lets_follow(stretch.carries, turn, run, stretch.pieces[0].run) {
-    turn
-  } else {
-    Turn {}
-  }
-}
-
-fn raise_shares(edit joints: [Joint], tracks: [Size], count: Count) {
-  claim joints.size == old joints.size and every k, joint in joints {
-    was = (old joints)[k]
-    share = if tracks.has(k) { max(was.turn.share, count) } else { was.turn.share }
-    identical(joint, Joint { ..was, turn: Turn { ..was.turn, share } })
-  }
-
-  for track in tracks {
-    joints[track].turn.share = max(joints[track].turn.share, count)
-  }
-}
-
 fn Mill.work_joint(edit self, index: Size) {
-  // When a piece finishes crossing a merge, its turn goes on if the next is already waiting at the
-  // line, and the setting that the merge has now allows another. Nothing else ends a turn.
-  spec was = (old @network).stretches[index]
-  spec turn = (old @joints)[index].turn
-  claim if @joints[index].is_merge() and @network.stretches[index].pieces.size < was.pieces.size {
-    (now, last, after) = (@network.stretches[index], was.pieces[0].run, @joints[index].turn)
-    if over_line(now) == 0
-        and allows_another(@settings[@joints[index].onward[0]], turn, now, last) {
-      (after.pieces, after.beads) == (turn.pieces + 1, turn.beads + last.count)
-        and (after.share, after.overtakers) == (turn.share, turn.overtakers)
-    } else {
-      // Nothing over or short is carried to a later turn.
-      (after.share, after.pieces, after.beads, after.overtakers) == (1, 0, 0, 0)
-    }
-  } else {
-    @joints[index].turn == turn
-  }
+  proved require index < @joints.size and not @joints[index].is_merge()
+  claim if (old self).is_fair_mid_tick(index + 1) { @is_fair_mid_tick(index + 1) }
 
-  // Under any setting, it raises the share of each other track at that merge to its own count.
-  claim every other, joint in @joints {
-    before = (old @joints)[other].turn
-    if @joints[index].rivals.has(other)
-        and @network.stretches[index].pieces.size < was.pieces.size {
-      joint.turn == Turn { ..before, share: max(before.share, was.pieces[0].run.count) }
-    } else {
-      other == index or joint.turn == before
-    }
-  }
-
-  claim if (old self).is_fair(index + 1) { @is_fair(index + 1) }
-
-  run = @joints[index].work(edit @network, index)
-  if run is some(passed) {
-    edit joint = @joints[index]
-    joint.passed = Passing { run: passed, tick: @tick }
-    if joint.is_merge() {
-      joint.turn = turn_after(passed, joint, @network.stretches[index], @settings[joint.onward[0]])
-      raise_shares(edit @joints, copy joint.rivals, passed.count)
-    }
-  }
-
+  run = @joints[index].work(edit @network, index, @tick)
   proof handing_over_is_orderly(old @network, @network, old @joints, index, run)
-  proof handing_over_is_fair(old @network, @network, old @joints, @joints, @overtaking, index, run)
+  proof handing_over_is_fair(
+    old @network,
+    @network,
+    old @joints,
+    @approaches,
+    @approaches,
+    @overtaking,
+    index,
+    run,
+  )
   proof same_joints(old @network, @network, old @joints, @joints)
 }
 
@@ -440,9 +307,18 @@ fn Mill.lift_tray(edit self, index: Size) {
   @joints[index].has_tray = false
 }
 
-fn Joint.work(edit self, edit network: Network, index: Size) -> Run? {
-  if edit @press is some(press) { return press.work(edit network, index) }
-  if @is_loom() { @weave(edit network, index) } else { let_through(edit network, index) }
+// Works for one tick, and returns what went through.
+fn Joint.work(edit self, edit network: Network, index: Size, tick: Size) -> Run? {
+  run = if edit @press is some(press) {
+    press.work(edit network, index)
+  } else if @is_loom() {
+    @weave(edit network, index)
+  } else {
+    let_through(edit network, index)
+  }
+
+  if run is some(passed) { @passed = Passing { run: passed, tick } }
+  run
 }
 
 fn let_through(edit network: Network, index: Size) -> Run? {

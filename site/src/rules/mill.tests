@@ -269,7 +269,7 @@ fn Onlooker.watch(edit self, edit mill: Mill, setting: Setting) -> Int {
     }
 
     if after[k] == 0 and may_go_on { @following = k } else { @crossed = 0 }
-    expect mill.joints[k + 2].turn.pieces == @crossed
+    expect mill.approaches[k + 2].turn.pieces == @crossed
   }
 
   @overtaken.flat_map(counts => counts[..]).max() else 0
@@ -378,7 +378,7 @@ test "a loom takes 26 ticks to pick a bead off a token, and 7 for one that's loo
   var times = List<Int>()
   for tick in 0..200 {
     network.slide(0, 250, 1000, 1000)
-    if loom.work(edit network, 0) is not none { times.push(tick) }
+    if loom.work(edit network, 0, tick) is not none { times.push(tick) }
   }
 
   expect times == [0, 26, 52, 59, 66, 73]

@@ -11,7 +11,7 @@ spec fn is_orderly(stretches: [Stretch], joints: [Joint]) -> Bool {
         or every next in joint.onward { are_apart(stretches[index], stretches[next]) })
       and every rival in joint.rivals {
         is_queue_behind_line(stretches[index])
-          and (is_behind_line(stretches[index]) or is_behind_line(stretches[rival]))
+          and (over_line(stretches[index]) <= 0 or over_line(stretches[rival]) <= 0)
       }
   }
 }
@@ -28,29 +28,32 @@ spec fn are_apart(behind: Stretch, ahead: Stretch) -> Bool {
   2 * (behind.length - front.at + last.at) >= front.run.length() + last.run.length()
 }
 
+// Whether a front piece had reached the end of its stretch before a slide, or has caught up with a
+// piece beyond it.
+spec fn is_blocked(before: Mill, after: Mill, index: Size) -> Bool {
+  before.network.stretches[index].arrival() is not none or any next in after.joints[index].onward {
+    is_touching(after.network.stretches[index], after.network.stretches[next])
+  }
+}
+
 spec fn is_touching(behind: Stretch, ahead: Stretch) -> Bool {
   front = behind.pieces.first() else return false
   last = ahead.pieces.last() else return false
   2 * (behind.length - front.at + last.at) <= front.run.length() + last.run.length()
 }
 
-spec fn is_turn_of(mill: Mill, index: Size) -> Bool {
-  every rival in mill.joints[index].rivals {
-    is_behind_line(mill.network.stretches[rival])
-      and mill.joints[rival].turn.pieces == 0
-      and (mill.joints[index].turn.pieces > 0
-        or mill.joints[rival].queued <= mill.joints[index].queued)
-  }
-}
-
-spec fn is_behind_line(stretch: Stretch) -> Bool {
-  front = stretch.pieces.first() else return true
-  front.nose() <= stretch.length - 150
+// How far a stretch's front piece has its nose over the line at a merge. It's 0 while that piece
+// waits there, and less if it hasn't come that far, or there's none.
+spec fn over_line(stretch: Stretch) -> Int {
+  front = stretch.pieces.first() else return -1
+  front.nose() - line_on(stretch)
 }
 
 spec fn is_queue_behind_line(stretch: Stretch) -> Bool {
-  every k in 1..stretch.pieces.size { stretch.pieces[k].nose() <= stretch.length - 150 }
+  every k in 1..stretch.pieces.size { stretch.pieces[k].nose() <= line_on(stretch) }
 }
+
+spec fn line_on(stretch: Stretch) -> Int { stretch.length - 150 }
 
 // Each joint lists the stretches that its ribbons go on to, and none of those begins at a spool.
 spec fn is_wired(network: Network, joints: [Joint]) -> Bool {
@@ -98,7 +101,7 @@ proof fn sliding_is_orderly(before: [Stretch], after: [Stretch], joints: [Joint]
 
   require joint.has_machine() or every next in joint.onward { are_apart(now, before[next]) }
   require every rival in joint.rivals {
-    is_queue_behind_line(now) and (is_behind_line(now) or is_behind_line(before[rival]))
+    is_queue_behind_line(now) and (over_line(now) <= 0 or over_line(before[rival]) <= 0)
   }
 
   claim is_orderly(after, joints)

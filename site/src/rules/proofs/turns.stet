@@ -5,20 +5,24 @@ part of mill
 
 // ## What the mill's claims say
 
-// How far a stretch's front piece has its nose over the line. It's 0 while that piece waits there.
-spec fn over_line(stretch: Stretch) -> Int {
-  front = stretch.pieces.first() else return -1
-  front.nose() - (stretch.length - 150)
+// Whether no other track is having its turn, and this one either is or has waited longest.
+spec fn is_turn_of(mill: Mill, index: Size) -> Bool {
+  every rival in mill.joints[index].rivals {
+    over_line(mill.network.stretches[rival]) <= 0
+      and mill.approaches[rival].turn.pieces == 0
+      and (mill.approaches[index].turn.pieces > 0
+        or mill.approaches[rival].queued <= mill.approaches[index].queued)
+  }
 }
 
 // A turn only goes on for a piece that has come to the line, and the other tracks wait for it.
-spec fn are_turns_kept(stretches: [Stretch], joints: [Joint]) -> Bool {
+spec fn are_turns_kept(stretches: [Stretch], joints: [Joint], approaches: [Approach]) -> Bool {
   every index, joint in joints {
     crossing = if joint.is_merge() and over_line(stretches[index]) > 0 { 1 } else { 0 }
-    is_within_limits(joint.turn, crossing)
-      and if joint.turn.pieces > 0 {
+    is_within_limits(approaches[index].turn, crossing)
+      and if approaches[index].turn.pieces > 0 {
         joint.is_merge() and over_line(stretches[index]) >= 0 and every rival in joint.rivals {
-          joints[rival].turn.pieces == 0 and over_line(stretches[rival]) <= 0
+          approaches[rival].turn.pieces == 0 and over_line(stretches[rival]) <= 0
         }
       }
   }
@@ -91,12 +95,22 @@ pub spec fn Mill.shuts_nobody_out(self) -> Bool {
 
 // ## Why it stays so
 
-// `next` is the stretch that slides next, which is 0 between ticks.
-pub spec fn Mill.is_fair(self, next: Int) -> Bool {
-  are_fair(@network.stretches, @joints, @overtaking, next)
+// Whether, between one tick and the next, each track that has overtaken a waiting piece has done so
+// in a single turn, and can't begin another before that piece goes.
+pub spec fn Mill.is_fair(self) -> Bool { @is_fair_mid_tick(0) }
+
+// The same partway through a tick, when only the stretches before `next` have slid.
+spec fn Mill.is_fair_mid_tick(self, next: Int) -> Bool {
+  are_fair(@network.stretches, @joints, @approaches, @overtaking, next)
 }
 
-spec fn are_fair(stretches: [Stretch], joints: [Joint], overtaking: Overtaking, next: Int) -> Bool {
+spec fn are_fair(
+  stretches: [Stretch],
+  joints: [Joint],
+  approaches: [Approach],
+  overtaking: Overtaking,
+  next: Int,
+) -> Bool {
   every waiter, joint in joints {
     every rival in joint.rivals {
       // This is how long the waiter will have queued when its rival next slides.
@@ -106,11 +120,11 @@ spec fn are_fair(stretches: [Stretch], joints: [Joint], overtaking: Overtaking, 
         waiter >= next
       }
 
-      wait = joint.queued + (if slides_first { 1 } else { 0 })
+      wait = approaches[waiter].queued + (if slides_first { 1 } else { 0 })
       count = overtaking.counts[waiter][rival]
       count == 0
         or (over_line(stretches[waiter]) == 0
-          and is_last_turn(joints[rival], over_line(stretches[rival]), count, wait))
+          and is_last_turn(approaches[rival], over_line(stretches[rival]), count, wait))
     }
   }
 }
@@ -118,7 +132,7 @@ spec fn are_fair(stretches: [Stretch], joints: [Joint], overtaking: Overtaking, 
 // Whether the `count` pieces that have overtaken a waiter are of one turn, and there'll be no
 // other. A piece that has only just gone over the line still has its old `queued`, until its next
 // slide.
-spec fn is_last_turn(rival: Joint, over: Int, count: Int, wait: Int) -> Bool {
+spec fn is_last_turn(rival: Approach, over: Int, count: Int, wait: Int) -> Bool {
   0 < count <= 12
     and (if over > 0 or rival.turn.pieces > 0 { count <= rival.turn.overtakers })
     and (rival.queued + 1 < wait or (0 < over <= 20 and wait > 0))
@@ -127,44 +141,41 @@ spec fn is_last_turn(rival: Joint, over: Int, count: Int, wait: Int) -> Bool {
 proof fn sliding_is_fair(
   before: [Stretch],
   after: [Stretch],
-  was: [Joint],
-  now: [Joint],
+  joints: [Joint],
+  was: [Approach],
+  now: [Approach],
   overtaking: Overtaking,
   index: Size,
 ) {
   require index < before.size
-    and before.size == after.size == now.size
+    and before.size == after.size == was.size == now.size
     and overtaking.has_size(now.size)
-  require are_linked(before, was) and are_turns_kept(before, was)
+  require are_linked(before, joints) and are_turns_kept(before, joints, was)
   require every k in 0..before.size { k == index or identical(after[k], before[k]) }
-  require every k, joint in now {
-    joint.rivals == was[k].rivals
-      and joint.turn.share == was[k].turn.share
-      and joint.turn.pieces == was[k].turn.pieces
-      and joint.turn.beads == was[k].turn.beads
-      and joint.turn.overtakers
+  require every k, approach in now {
+    approach.turn.share == was[k].turn.share
+      and approach.turn.pieces == was[k].turn.pieces
+      and approach.turn.beads == was[k].turn.beads
+      and approach.turn.overtakers
         == was[k].turn.overtakers
-          + (if k == index and has_overtaken(before, after, joint.rivals, k) { 1 } else { 0 })
-      and (k == index or joint.queued == was[k].queued)
+          + (if k == index and has_overtaken(before, after, joints[k].rivals, k) { 1 } else { 0 })
+      and (k == index or approach.queued == was[k].queued)
   }
 
   spec (from, to) = (over_line(before[index]), over_line(after[index]))
 
   require from <= to <= from + 20
-  require if was[index].is_merge() {
-    now[index].queued == (if from == 0 { was[index].queued + 1 } else { 0 })
-  }
-
+  require now[index].queued == (if from == 0 { was[index].queued + 1 } else { 0 })
   require if from <= 0 < to {
-    every rival in was[index].rivals {
+    every rival in joints[index].rivals {
       was[rival].turn.pieces == 0
         and (was[index].turn.pieces > 0 or was[rival].queued <= now[index].queued)
     }
   }
 
-  claim are_turns_kept(after, now)
-  claim if are_fair(before, was, overtaking, index) {
-    are_fair(after, now, overtaking.after(before, after, index), index + 1)
+  claim are_turns_kept(after, joints, now)
+  claim if are_fair(before, joints, was, overtaking, index) {
+    are_fair(after, joints, now, overtaking.after(before, after, index), index + 1)
   }
 }
 
@@ -173,40 +184,43 @@ proof fn sliding_is_fair(
 proof fn handing_over_is_fair(
   before: Network,
   after: Network,
-  was: [Joint],
-  now: [Joint],
+  joints: [Joint],
+  was: [Approach],
+  now: [Approach],
   overtaking: Overtaking,
   index: Size,
   run: Run?,
 ) {
-  require index < was.size == now.size and overtaking.has_size(now.size)
-  require are_linked(before.stretches, was) and is_orderly(before.stretches, was)
-  require are_turns_kept(before.stretches, was)
+  require index < joints.size
+    and joints.size == was.size == now.size
+    and overtaking.has_size(now.size)
+  require are_linked(before.stretches, joints) and is_orderly(before.stretches, joints)
+  require are_turns_kept(before.stretches, joints, was)
   require network.has_passed_on(before, after, index, run)
-  require every k, joint in now {
-    joint.rivals == was[k].rivals
-      and joint.queued == was[k].queued
+  require every k, approach in now {
+    approach.queued == was[k].queued
       and (k == index
-        or (joint.turn.share >= was[k].turn.share
-          and joint.turn == Turn { ..was[k].turn, share: joint.turn.share }))
+        or (approach.turn.share >= was[k].turn.share
+          and approach.turn == Turn { ..was[k].turn, share: approach.turn.share }))
   }
 
   spec (from, to) = (before.stretches[index], after.stretches[index])
 
-  require if was[index].is_merge() and run is not none {
+  require if joints[index].is_merge() and run is not none {
     turn = now[index].turn
     to.has_lost_front(from)
       and is_within_limits(turn, 0)
       and (turn.pieces == 0
         or (over_line(to) == 0 and turn.overtakers == was[index].turn.overtakers))
   } else {
-    now[index].turn == was[index].turn and (not was[index].is_merge() or to.pieces == from.pieces)
+    now[index].turn == was[index].turn
+      and (not joints[index].is_merge() or to.pieces == from.pieces)
   }
 
-  claim are_turns_kept(after.stretches, now)
+  claim are_turns_kept(after.stretches, joints, now)
   claim every next: Int {
-    if are_fair(before.stretches, was, overtaking, next) {
-      are_fair(after.stretches, now, overtaking, next)
+    if are_fair(before.stretches, joints, was, overtaking, next) {
+      are_fair(after.stretches, joints, now, overtaking, next)
     }
   }
 
@@ -215,5 +229,7 @@ proof fn handing_over_is_fair(
     k == index or over == then or (then < 0 and over <= 0)
   }
 
-  prove if was[index].is_merge() and run is not none { over_line(from) > 20 and over_line(to) <= 0 }
+  prove if joints[index].is_merge() and run is not none {
+    over_line(from) > 20 and over_line(to) <= 0
+  }
 }
