@@ -3,7 +3,8 @@
 import math { tau }
 import shading { Vec2, direction }
 import ../rules/beads { RibbonId, bead_length }
-import ../rules/mill { Gauge, Leg, Setting }
+import ../rules/joint { Gauge, Leg }
+import ../rules/mill { Setting }
 import ./gardens { Garden }
 import ./river
 

@@ -1,4 +1,4 @@
-import ../rules/mill { Leg }
+import ../rules/joint { Leg }
 import ../rules/patterns { Motif }
 
 test "a press rings once for each token, and a bare track is silent" {

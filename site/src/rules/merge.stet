@@ -69,7 +69,7 @@ fn Mill.slide_to_merge(edit self, index: Size) {
   line = joint.leg.length - merge_clearance
   @approaches[index].queued = if front.nose() == line { @approaches[index].queued + 1 } else { 0 }
 
-  var front_stop = @stop_for(index, front.run)
+  var front_stop = joint.stop_for(@network.stretches, front.run)
   if not @has_right_of_way(index) { front_stop = min(front_stop, line - front.run.length() / 2) }
 
   was_behind = front.nose() <= line

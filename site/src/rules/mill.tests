@@ -1,4 +1,5 @@
 import ./beads { Color, Run }
+import ./joint { Gauge }
 import ./ledger { Ledger }
 import ./overlap
 import ./patterns { Motif }
