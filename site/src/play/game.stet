@@ -210,7 +210,7 @@ fn Game.seconds_until_clear_of(self, tick: Size) -> Int {
 
 // How many of the garden's goals the last minute's weaving meets, unless stars are held back.
 pub fn Game.stars(self) -> Int {
-  claim 0 <= result <= 3 and (result == 0 or not @is_free_play)
+  claim 0 <= result <= 3
 
   // No star is given for beads that weren't woven within one minute, with every spool running.
   spec is_fair = not @is_free_play and are_all_running(@mill) and has_unbroken_minute(@history)

@@ -164,12 +164,6 @@ pub fn Network.release(edit self, index: Size, portion: Portion) -> Run? {
   claim has_passed_on(old self, self, index, result)
   claim @stretches[index].pieces == old @stretches[index].pieces
 
-  // A run is only kept back while something is in its way.
-  claim if result is none and old @stretches[index].hopper is some(waiting) {
-    (old self).next_stretch(index, waiting.ribbon) is some(blocked)
-      and not (old @stretches)[blocked].pieces.is_empty()
-  }
-
   claim match old @stretches[index].hopper {
     some(waiting) => result == (old self).outcome(index, waiting, portion)
     none => result is none

@@ -33,7 +33,6 @@ pub data Press {
 pub fn patience(queue: Size) -> Int {
   // It's a quarter of a second, and 0.15 more for each piece, up to two and a half.
   claim 100 * result == min(25 + 15 * queue, 250) * ticks_per_second
-  claim ticks_per_second <= 4 * result and 2 * result <= 5 * ticks_per_second
 
   min(least_patience + min(queue, most_patience) * patience_per_piece, most_patience)
 }

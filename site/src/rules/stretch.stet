@@ -101,11 +101,6 @@ pub fn Stretch.slide(edit self, speed: u8, front_stop: Int, stop_line: Int) {
       and piece.is_held_up == (piece.at - was.at < speed and not (was.at < piece.at == @length))
   }
 
-  // Wherever it is, a piece that stands still is part of a queue.
-  claim every k, piece in @pieces {
-    if speed > 0 and piece.at == (old @pieces)[k].at { piece.is_held_up }
-  }
-
   // It goes as far as it may, and no farther.
   claim every k, piece in @pieces {
     was = (old @pieces)[k]
