@@ -16,14 +16,18 @@ pub data Placement { kind: Kind, near: Vec2 }
 // A setting for the merge that's nearest to a place.
 pub data Steering { setting: Setting, near: Vec2 }
 
+// All that a player sets up in a garden. Any merge that isn't in `steering` takes turns.
+pub data Setup { placements: List<Placement> = [], steering: List<Steering> = [] }
+
+pub type Prize = stars | rosette
+
 // A rosette is for a minute in which every loom weaves `goal` beads, with no more than `presses`
-// out. `answer` and `steering` are one way to earn it, with the other merges taking turns.
-pub data Rosette { goal: Int, presses: Size, answer: List<Placement>, steering: List<Steering> }
+// out. `answer` is one way to earn it.
+pub data Rosette { goal: Int, presses: Size, answer: Setup }
 
 // `motifs` has one for each ribbon, and a line has to come after all those that lead into it.
-// `presses` is how many the player has, of which `opening` are already in place. Each of the
-// `goals` is a number of beads to weave in a minute, and `answer` is one way to meet them all.
-// Any merge that isn't in `steering` opens taking turns.
+// `presses` is how many the player has, counting those that are out in `opening`. Each of the
+// `goals` is a number of beads to weave in a minute, for a star, and `answer` meets them all.
 pub data Garden {
   size: Vec2,
   rivers: List<River>,
@@ -31,8 +35,14 @@ pub data Garden {
   lines: List<Line>,
   presses: Size,
   goals: [Int; 3],
-  opening: List<Placement> = [],
-  steering: List<Steering> = [],
-  answer: List<Placement>,
+  opening: Setup = Setup {},
+  answer: Setup,
   rosette: Rosette,
+}
+
+pub fn Garden.answer_for(self, prize: Prize) -> read Setup {
+  match prize {
+    :stars => @answer
+    :rosette => @rosette.answer
+  }
 }

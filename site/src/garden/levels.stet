@@ -1,7 +1,7 @@
 // The gardens that can be played, from the easiest to the hardest.
 import shading { vec2 }
 import ../rules/beads { RibbonId }
-import ./gardens { Garden, Line, Placement, Rosette, Steering }
+import ./gardens { Garden, Line, Placement, Rosette, Setup, Steering }
 import ./path { Path }
 import ./river { River }
 
@@ -55,13 +55,19 @@ fn two_bridges() -> Garden {
     ],
     presses: 6,
     goals: [900, 1000, 1120],
-    opening: [fold(16, 6), fold(11, 29), unfold(52, 12)],
-    answer: [fold(16, 6), fold(11, 29), unfold(52, 12), fold(13, 17), fold(14, 40), unfold(52, 34)],
+    opening: Setup { placements: [fold(16, 6), fold(11, 29), unfold(52, 12)] },
+    answer: Setup {
+      placements: [
+        fold(16, 6), fold(11, 29), unfold(52, 12), fold(13, 17), fold(14, 40), unfold(52, 34),
+      ],
+    },
     rosette: Rosette {
       goal: 165,
       presses: 4,
-      answer: [fold(13, 18), fold(22, 18), unfold(64, 17), unfold(64, 29)],
-      steering: [keep_runs(27, 12), keep_runs(27, 34)],
+      answer: Setup {
+        placements: [fold(13, 18), fold(22, 18), unfold(64, 17), unfold(64, 29)],
+        steering: [keep_runs(27, 12), keep_runs(27, 34)],
+      },
     },
   }
 }
@@ -88,12 +94,16 @@ fn confluence() -> Garden {
     ],
     presses: 5,
     goals: [400, 560, 690],
-    answer: [fold(21, 7), fold(22, 30), fold(32, 43), unfold(81, 44), unfold(81, 31)],
+    answer: Setup {
+      placements: [fold(21, 7), fold(22, 30), fold(32, 43), unfold(81, 44), unfold(81, 31)],
+    },
     rosette: Rosette {
       goal: 65,
       presses: 4,
-      answer: [fold(21, 7), fold(14, 30), fold(32, 43), unfold(81, 44)],
-      steering: [favor(1, 26, 12), favor(0, 30, 30), favor(0, 38, 37)],
+      answer: Setup {
+        placements: [fold(21, 7), fold(14, 30), fold(32, 43), unfold(81, 44)],
+        steering: [favor(1, 26, 12), favor(0, 30, 30), favor(0, 38, 37)],
+      },
     },
   }
 }
@@ -126,12 +136,18 @@ fn island() -> Garden {
     ],
     presses: 6,
     goals: [700, 900, 1000],
-    answer: [fold(15, 8), fold(15, 18), fold(15, 34), fold(49, 45), unfold(84, 13), unfold(84, 39)],
+    answer: Setup {
+      placements: [
+        fold(15, 8), fold(15, 18), fold(15, 34), fold(49, 45), unfold(84, 13), unfold(84, 39),
+      ],
+    },
     rosette: Rosette {
       goal: 140,
       presses: 3,
-      answer: [fold(15, 18), fold(15, 34), unfold(84, 13)],
-      steering: [favor(0, 22, 13)],
+      answer: Setup {
+        placements: [fold(15, 18), fold(15, 34), unfold(84, 13)],
+        steering: [favor(0, 22, 13)],
+      },
     },
   }
 }
@@ -164,17 +180,21 @@ fn delta() -> Garden {
     ],
     presses: 7,
     goals: [850, 1100, 1250],
-    answer: [
-      fold(22, 32), fold(22, 18), fold(17, 41), fold(15, 52), fold(30, 12), unfold(89, 23),
-      unfold(88, 46),
-    ],
+    answer: Setup {
+      placements: [
+        fold(22, 32), fold(22, 18), fold(17, 41), fold(15, 52), fold(30, 12), unfold(89, 23),
+        unfold(88, 46),
+      ],
+    },
     rosette: Rosette {
       goal: 165,
       presses: 6,
-      answer: [
-        fold(22, 32), fold(13, 28), fold(17, 41), fold(15, 52), unfold(89, 23), unfold(88, 46),
-      ],
-      steering: [keep_runs(26, 12)],
+      answer: Setup {
+        placements: [
+          fold(22, 32), fold(13, 28), fold(17, 41), fold(15, 52), unfold(89, 23), unfold(88, 46),
+        ],
+        steering: [keep_runs(26, 12)],
+      },
     },
   }
 }

@@ -62,7 +62,7 @@ test "however a garden is played, no pieces overlap, and all that was sent is wo
 test "a garden's goals rise, and its answer takes no more presses than the player has" {
   garden = each(Level.all).garden()
   expect 0 < garden.goals[0] < garden.goals[1] < garden.goals[2]
-  expect garden.opening.size <= garden.answer.size <= garden.presses
+  expect garden.opening.placements.size <= garden.answer.placements.size <= garden.presses
 }
 
 expect Level.all.map(level => level.garden().goals)

@@ -68,11 +68,13 @@ live merges = storage.slot("merges", Merges {})
 pub fn garden_as_left(level: Level) -> Garden {
   var garden = level.garden()
   if @layouts.value.presses.get(level.name) is some(kept) {
-    garden.opening = kept.map(one => Placement { kind: one.kind, near: vec2(one.x, one.y) })
+    garden.opening.placements =
+      kept.map(one => Placement { kind: one.kind, near: vec2(one.x, one.y) })
   }
 
   if @merges.value.settings.get(level.name) is some(kept) {
-    garden.steering = kept.map(one => Steering { setting: one.setting, near: vec2(one.x, one.y) })
+    garden.opening.steering =
+      kept.map(one => Steering { setting: one.setting, near: vec2(one.x, one.y) })
   }
 
   garden

@@ -1,9 +1,10 @@
 // The game that's on the screen, and all that the player can do to it.
 import shading { Vec2, vec2 }
 import widgets/toasts
+import ../garden/gardens { Prize }
 import ../garden/levels { Level }
 import ../play/gallery { Painting }
-import ../play/game { Game, Prize }
+import ../play/game { Game }
 import ../play/spots { Spot }
 import ../play/viewport { Viewport }
 import ../rules/beads { RibbonId }
@@ -105,8 +106,9 @@ pub fn open(chosen: Level) {
 }
 
 pub fn start_over() {
-  progress.keep_presses(@level, @level.garden().opening)
-  progress.keep_steering(@level, [])
+  opening = @level.garden().opening
+  progress.keep_presses(@level, opening.placements)
+  progress.keep_steering(@level, opening.steering)
   open(@level)
 }
 

@@ -1,6 +1,7 @@
 // The line of advice under the garden, and the hint that points at a socket or a merge.
+import ../garden/gardens { Prize }
 import ../rules/press { Kind }
-import ./game { Game, Prize }
+import ./game { Game }
 import ./spots { Spot }
 
 pub data Hint { spot: Spot, label: Text }

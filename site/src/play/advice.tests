@@ -1,4 +1,4 @@
-import ../garden/gardens { Garden }
+import ../garden/gardens { Garden, Setup }
 import ../garden/levels { Level }
 import ./playing { click_merge, run_for }
 
@@ -48,7 +48,7 @@ test "from any arrangement, doing as the hints say leads to the answer" {
   expect game.answer(prize: prize).all(((socket, kind)) => game.press_in(socket) == kind)
   expect game.placements().size == game.answer(prize: prize).size
   steered = game.steering().filter(one => one.setting != :take_turns)
-  expect steered == (if prize == :stars { [] } else { game.survey.garden.rosette.steering })
+  expect steered == (if prize == :stars { [] } else { game.survey.garden.rosette.answer.steering })
 }
 
 test "from three stars, a player who follows the hints at any pace earns the rosette" {
@@ -136,6 +136,6 @@ test "the advice about the rosette gives the first thing that's in its way" {
 
 test "the advice names the loom that's starved, and never one that the garden doesn't have" {
   garden = Level.confluence.garden()
-  game = Game(Garden { ..garden, opening: garden.rosette.answer })
+  game = Game(Garden { ..garden, opening: Setup { ..garden.rosette.answer, steering: [] } })
   expect rosette_line(game).ends_with("The slowest is square, at {game.loom_rate(1)}.")
 }

@@ -1,6 +1,6 @@
 // One garden in play: its mill, the player's presses, and how well they're doing.
 import shading { Vec2, vec2 }
-import ../garden/gardens { Garden, Placement, Steering }
+import ../garden/gardens { Garden, Placement, Prize, Steering }
 import ../garden/survey { Survey }
 import ../rules/beads { RibbonId, max_ribbons }
 import ../rules/mill { Mill, Setting }
@@ -16,8 +16,6 @@ part proofs/history
 const head_start = 130 * ticks_per_second
 
 pub const spool_radius: F32 = 3.6
-
-pub type Prize = stars | rosette
 
 // A game becomes free play, and earns no more stars, once a ribbon's pattern has been changed.
 // `last_stop` is the last tick that went by with a spool stopped, or 0, and `last_excess` the last
@@ -67,8 +65,11 @@ pub type Game {
 pub fn Game.new(garden: Garden) -> Game {
   survey = Survey.of(garden)
   var game = Game { survey, mill: Mill(survey.legs(), garden.motifs.map(motif => motif.pattern())) }
-  for placement in garden.opening { _ = game.toggle(game.socket_for(placement), placement.kind) }
-  for steering in garden.steering { game.steer(game.merge_for(steering), steering.setting) }
+  for placement in garden.opening.placements {
+    _ = game.toggle(game.socket_for(placement), placement.kind)
+  }
+
+  for steering in garden.opening.steering { game.steer(game.merge_for(steering), steering.setting) }
   for _ in 0..head_start { game.step() }
   game
 }
@@ -130,8 +131,7 @@ pub fn Game.placements(self) -> List<Placement> {
 
 // The garden's known answer for a prize, as a socket for each press.
 pub fn Game.answer(self, prize: Prize = :stars) -> List<(Size, Kind)> {
-  garden = @survey.garden
-  placements = if prize == :stars { garden.answer } else { garden.rosette.answer }
+  placements = @survey.garden.answer_for(prize).placements
   placements.map(placement => (@socket_for(placement), placement.kind))
 }
 
@@ -170,8 +170,7 @@ pub fn Game.steering(self) -> List<Steering> {
 
 // The setting that a merge has in the garden's known answer for a prize.
 pub fn Game.answer_at(self, merge: Size, prize: Prize) -> Setting {
-  if prize == :stars { return :take_turns }
-  steering = @survey.garden.rosette.steering.first_where(one => @merge_for(one) == merge)
+  steering = @survey.garden.answer_for(prize).steering.first_where(one => @merge_for(one) == merge)
   steering?.setting else :take_turns
 }
 

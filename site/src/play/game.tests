@@ -270,7 +270,7 @@ fn earns_rosette_in(edit game: Game, seconds: Int) -> Bool {
 fn with_rosette_answer(level: Level, goal: Int) -> Game {
   garden = level.garden()
   rosette = Rosette { ..garden.rosette, goal }
-  Game(Garden { ..garden, opening: rosette.answer, steering: rosette.steering, rosette })
+  Game(Garden { ..garden, opening: rosette.answer, rosette })
 }
 
 test "a garden earns no rosette as it opens, and earns it within 150 seconds with its answer" {

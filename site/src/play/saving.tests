@@ -1,5 +1,5 @@
 // What a folding press's card says that it saves.
-import ../garden/gardens { Garden }
+import ../garden/gardens { Garden, Setup }
 import ../garden/levels { Level }
 import ../rules/patterns { Motif }
 import ../rules/press { Kind }
@@ -115,7 +115,7 @@ test "however a garden is played, each card goes by just the last minute of its 
   set_time_limit(5m)
 
   // The presses are placed once it's open, so that the onlooker sees all that they pass.
-  var game = Game(Garden { ..level.garden(), opening: [], presses: 99 })
+  var game = Game(Garden { ..level.garden(), opening: Setup {}, presses: 99 })
   var notes = List.filled(game.mill.joints.size, List<Note>())
   (sockets, ribbons) = (game.survey.sockets(), game.mill.spools.size)
   for k in 0..sockets.size by 2 { expect game.toggle(sockets[k], :fold) }

@@ -1,5 +1,5 @@
 // What the settings of a merge do in a game.
-import ../garden/gardens { Garden }
+import ../garden/gardens { Garden, Setup }
 import ../garden/levels { Level }
 import ../rules/beads { Color, Run }
 import ../rules/mill { Setting }
@@ -121,7 +121,7 @@ test "a new setting ends a turn that's already too long for it, once its piece h
 test "a garden runs with its merges' settings before it opens, and ignores one that can't be" {
   var game = settled_keeping_runs()
   click_merge(edit game, top)
-  garden = Garden { ..Level.two_bridges.garden(), opening: [], steering: game.steering() }
+  garden = Garden { ..Level.two_bridges.garden(), opening: Setup { steering: game.steering() } }
   reopened = Game(garden)
   expect reopened.steering() == game.steering()
   expect reopened.mill.network.ribbons[round].woven.size
