@@ -64,8 +64,8 @@ pub fn line(game: Game, brief: Str, best: Int) -> Text {
     return "A spool is stopped, which holds back stars. Click it, and switch Sending on."
   }
 
-  if game.seconds_held_back() > 0 {
-    left = game.seconds_held_back().with_noun("second", "seconds")
+  if game.seconds_held_back(:stars) > 0 {
+    left = game.seconds_held_back(:stars).with_noun("second", "seconds")
     return "Stars are held back until every spool has run for a minute: {left} left."
   }
 
@@ -88,8 +88,8 @@ pub fn rosette_line(game: Game) -> Text {
     return "The rosette allows {rosette.presses} presses, so take {game.excess_presses()} back. It needs {rosette.goal} beads a minute from every loom."
   }
 
-  if game.seconds_to_rosette() > 0 {
-    left = game.seconds_to_rosette().with_noun("second", "seconds")
+  if game.seconds_held_back(:rosette) > 0 {
+    left = game.seconds_held_back(:rosette).with_noun("second", "seconds")
     return "The rosette needs a whole minute with every spool running and {rosette.presses} presses at most: {left} left."
   }
 

@@ -17,19 +17,18 @@ const head_start = 130 * ticks_per_second
 
 pub const spool_radius: F32 = 3.6
 
-// A game becomes free play, and earns no more stars, once a ribbon's pattern has been changed.
-// `last_stop` is the last tick that went by with a spool stopped, or 0, and `last_excess` the last
-// with too many presses out for the rosette. `history` is only for the proofs, and takes no memory.
+// A game becomes free play, and earns no more prizes, once a ribbon's pattern has been changed.
+// For each prize, `last_setbacks` has the last tick that went by with something in its way, or 0.
+// `history` is only for the proofs, and takes no memory.
 pub type Game {
   pub readonly survey: Survey,
   pub readonly mill: Mill,
   pub readonly meter: Meter = Meter(),
   loom_meters: List<Meter> = List.filled(max_ribbons, Meter()),
   pub readonly is_free_play: Bool = false,
-  last_stop: Size = 0,
-  last_excess: Size = 0,
+  last_setbacks: [Size; 2] = [0, 0],
   history: ProofOnly<List<Tick>> =
-    proof_only([Tick { woven: 0, by_loom: [0, 0, 0, 0, 0], did_all_run: true, presses: 0 }]),
+    proof_only([Tick { by_loom: [0, 0, 0, 0, 0], did_all_run: true, presses: 0 }]),
 }
   // No more presses are ever out than the garden gives the player.
   claim @mill.presses().count(kind => kind is not none) <= @survey.garden.presses
@@ -46,21 +45,18 @@ pub type Game {
   // Only the player steers a merge.
   claim every method except [steer] { @mill.settings == (old @mill).settings }
   // The history has an entry for the start and for each tick, which says what really happened.
-  claim @history.size == @mill.tick + 1 and @history[@mill.tick].woven == total_woven(@mill)
-  claim @history[@mill.tick].by_loom == woven_by_loom(@mill)
-  claim every tick in @history {
-    tick.by_loom.size == max_ribbons and tick.woven == tick.by_loom.sum()
-  }
+  claim @history.size == @mill.tick + 1 and @history[@mill.tick].by_loom == woven_by_loom(@mill)
   claim every method {
     @history == old @history or @history == old @history + [tick_between(old @mill, @mill)]
   }
-  // The meters, the last stop and the last excess agree with it.
-  claim is_metered(@history, @meter.totals)
-  claim is_last_stop(@history, @last_stop)
+  // The meters and the setbacks agree with it.
+  claim is_metered(@history, :all, @meter.totals)
   claim @loom_meters.size == max_ribbons and every ribbon in 0..max_ribbons {
-    is_loom_metered(@history, ribbon, @loom_meters[ribbon].totals)
+    is_metered(@history, :one(ribbon), @loom_meters[ribbon].totals)
   }
-  claim is_last_excess(@history, @survey.garden.rosette.presses, @last_excess)
+  claim every prize: Prize {
+    is_last_setback(@history, prize, @survey.garden, @last_setbacks[Int(prize)])
+  }
 
 pub fn Game.new(garden: Garden) -> Game {
   survey = Survey.of(garden)
@@ -75,12 +71,11 @@ pub fn Game.new(garden: Garden) -> Game {
 }
 
 pub fn Game.step(edit self) {
-  did_all_run = not @has_stopped_spool()
-  had_excess = @excess_presses() > 0
+  (hinders_stars, hinders_rosette) = (@is_hindered(:stars), @is_hindered(:rosette))
   @mill.step()
   @history = proof_only(@history + [tick_between(old @mill, @mill)])
-  if not did_all_run { @last_stop = @mill.tick }
-  if had_excess { @last_excess = @mill.tick }
+  if hinders_stars { @last_setbacks[Int(Prize.stars)] = @mill.tick }
+  if hinders_rosette { @last_setbacks[Int(Prize.rosette)] = @mill.tick }
   if @mill.tick % ticks_per_second == 0 {
     @meter.record(@mill.network.ribbons.sum(ribbon => ribbon.woven.size))
     for ribbon in 0..max_ribbons {
@@ -191,58 +186,11 @@ pub fn Game.set_running(edit self, ribbon: RibbonId, is_running: Bool) {
 
 pub fn Game.has_stopped_spool(self) -> Bool { @mill.spools.any(spool => not spool.is_running) }
 
-// ## Stars
+// ## Prizes
 
-// How many more whole seconds the spools have to run, before the meter's minute has no stop in it.
-pub fn Game.seconds_held_back(self) -> Int {
-  claim 0 <= result <= 60 and (result == 0) == has_unbroken_minute(@history)
-
-  @seconds_until_clear_of(@last_stop)
-}
-
-// How many more whole seconds of play it takes for the meter's minute to begin after this tick. The
-// rest of that tick's own second doesn't count.
-fn Game.seconds_until_clear_of(self, tick: Size) -> Int {
-  clear = max(@mill.tick / ticks_per_second - tick.ceil_div(ticks_per_second), 0)
-  max(meter.window - clear, 0)
-}
-
-// How many of the garden's goals the last minute's weaving meets, unless stars are held back.
-pub fn Game.stars(self) -> Int {
-  claim 0 <= result <= 3
-
-  // No star is given for beads that weren't woven within one minute, with every spool running.
-  spec is_fair = not @is_free_play and are_all_running(@mill) and has_unbroken_minute(@history)
-  claim result == 0 or is_fair
-  claim result <= @survey.garden.goals.count(goal => woven_in_last(@history, 60) >= goal)
-
-  // A fair minute gets every star that it meets. A garden's goals rise, which a test checks.
-  claim if is_fair and @survey.garden.goals[0] < @survey.garden.goals[1] < @survey.garden.goals[2] {
-    every k in 0..3 {
-      (result > k) == (@meter.beads_a_minute() >= @survey.garden.goals[k])
-    }
-  }
-
-  if @is_free_play or @has_stopped_spool() or @seconds_held_back() > 0 { return 0 }
-  @survey.garden.goals.count(goal => @meter.beads_a_minute() >= goal)
-}
-
-// ## The rosette
-
-// The beads that a ribbon's loom wove in the gauge's minute.
-pub fn Game.loom_rate(self, ribbon: RibbonId) -> Int {
-  claim result == woven_in_minute(@history, ribbon)
-
-  @loom_meters[ribbon].beads_a_minute()
-}
-
-pub fn Game.is_short(self, ribbon: RibbonId) -> Bool {
-  @loom_rate(ribbon) < @survey.garden.rosette.goal
-}
-
-pub fn Game.slowest_loom(self) -> RibbonId {
-  List.filled_by(@mill.spools.size, ribbon => RibbonId(ribbon)).min_by(ribbon => @loom_rate(ribbon))
-    else panic("a garden has no looms")
+// Whether something that the player could put right is in a prize's way just now.
+fn Game.is_hindered(self, prize: Prize) -> Bool {
+  @has_stopped_spool() or (prize == :rosette and @excess_presses() > 0)
 }
 
 // How many presses would have to be taken back, to be within the rosette's limit.
@@ -250,28 +198,68 @@ pub fn Game.excess_presses(self) -> Int {
   max(@mill.joints.count(joint => joint.press is not none) - @survey.garden.rosette.presses, 0)
 }
 
-// The whole seconds left until the meter's minute has no stop in it, and never too many presses.
-pub fn Game.seconds_to_rosette(self) -> Int {
-  @seconds_until_clear_of(max(@last_stop, @last_excess))
+// How many more whole seconds of play it takes for the meter's minute to begin after a prize's last
+// setback. The rest of that setback's own second doesn't count.
+pub fn Game.seconds_held_back(self, prize: Prize) -> Int {
+  claim 0 <= result <= 60 and (result == 0) == has_clear_minute(@history, prize, @survey.garden)
+
+  setback = @last_setbacks[Int(prize)]
+  clear = max(@mill.tick / ticks_per_second - setback.ceil_div(ticks_per_second), 0)
+  max(meter.window - clear, 0)
+}
+
+fn Game.can_earn(self, prize: Prize) -> Bool {
+  not @is_free_play and not @is_hindered(prize) and @seconds_held_back(prize) == 0
+}
+
+// How many of the garden's goals the last minute's weaving meets, unless stars are held back.
+pub fn Game.stars(self) -> Int {
+  spec goals = @survey.garden.goals
+  claim 0 <= result <= 3
+
+  // No star is given for beads that weren't woven within one minute, with every spool running.
+  claim result == 0 or is_eligible(self, :stars)
+  claim result <= goals.count(goal => woven_in_last(@history, :all, 60) >= goal)
+
+  // Such a minute gets every star that it meets. A garden's goals rise, which a test checks.
+  claim if is_eligible(self, :stars) and goals[0] < goals[1] < goals[2] {
+    every k in 0..3 { (result > k) == (@meter.beads_a_minute() >= goals[k]) }
+  }
+
+  if not @can_earn(:stars) { return 0 }
+  @survey.garden.goals.count(goal => @meter.beads_a_minute() >= goal)
 }
 
 // Whether the last minute's weaving earns the rosette.
 pub fn Game.earns_rosette(self) -> Bool {
   // It's earned when every loom wove its goal in one minute, within the limit on presses and with
   // every spool running throughout, outside free play. It's never earned otherwise.
-  spec terms = @survey.garden.rosette
   claim result
-    == (not @is_free_play
-      and are_all_running(@mill)
-      and has_unbroken_minute(@history)
-      and presses_out(@mill) <= terms.presses
-      and has_frugal_minute(@history, terms.presses)
-      and every ribbon in 0..max_ribbons {
-        ribbon >= @mill.spools.size or woven_in_minute(@history, ribbon) >= terms.goal
-      })
+    == (is_eligible(self, :rosette) and every ribbon in 0..max_ribbons {
+      ribbon >= @mill.spools.size
+        or woven_in_last(@history, :one(ribbon), 60) >= @survey.garden.rosette.goal
+    })
 
-  if @is_free_play or @has_stopped_spool() or @excess_presses() > 0 { return false }
-  @seconds_to_rosette() == 0 and every ribbon in 0..@mill.spools.size { not @is_short(ribbon) }
+  @can_earn(:rosette) and every ribbon in 0..@mill.spools.size { not @is_short(ribbon) }
+}
+
+// ## Looms
+
+// The beads that a ribbon's loom wove in the gauge's minute.
+pub fn Game.loom_rate(self, ribbon: RibbonId) -> Int {
+  claim result == woven_in_last(@history, :one(ribbon), 60)
+
+  @loom_meters[ribbon].beads_a_minute()
+}
+
+// Whether a loom is short of the rosette's goal.
+pub fn Game.is_short(self, ribbon: RibbonId) -> Bool {
+  @loom_rate(ribbon) < @survey.garden.rosette.goal
+}
+
+pub fn Game.slowest_loom(self) -> RibbonId {
+  List.filled_by(@mill.spools.size, ribbon => RibbonId(ribbon)).min_by(ribbon => @loom_rate(ribbon))
+    else panic("a garden has no looms")
 }
 
 // ## Places

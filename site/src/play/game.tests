@@ -314,7 +314,7 @@ test "a press too many holds the rosette back for a minute of play, and its tray
 
   expect game.toggle(fifth, :fold) and not earns_rosette_in(edit game, 1)
   expect game.toggle(fifth, :fold) and game.mill.joints[fifth].has_tray
-  expect game.excess_presses() == 0 and game.seconds_held_back() == 0
+  expect game.excess_presses() == 0 and game.seconds_held_back(:stars) == 0
   expect not earns_rosette_in(edit game, 59) and earns_rosette_in(edit game, 1)
 }
 
