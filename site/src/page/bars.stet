@@ -78,7 +78,9 @@ pub view BottomBar() {
   <footer class="bar bottom">
     <Tools/>
     <div class="panel story">
-      <p class="brief">{advice_line()}</p>
+      <p class="brief">
+        {advice.line(session.game, session.level.brief, session.best, session.earnings)}
+      </p>
       <Count/>
     </div>
     <div class="panel controls">
@@ -113,14 +115,6 @@ pub view BottomBar() {
       />
     </div>
   </footer>
-}
-
-fn advice_line() -> Text {
-  if session.prize == :rosette and not progress.has_rosette(session.level) {
-    return advice.rosette_line(session.game)
-  }
-
-  advice.line(session.game, session.level.brief, session.best)
 }
 
 view Tools() {

@@ -12,7 +12,7 @@ pub view Overlay() {
     for ribbon in 0..session.game.mill.spools.size { <LoomRate ribbon={ribbon}/> }
     for index, spot in spots.all(session.game) key index { <Marker spot={spot}/> }
     if session.shows_hints
-        and advice.hint(session.game, session.tool, session.prize) is some(hint) {
+        and advice.hint(session.game, session.tool, session.earnings.hinted_prize()) is some(hint) {
       <HintFlag hint={hint}/>
     }
     if session.pointed is some(spot) { <SpotCard spot={spot}/> }

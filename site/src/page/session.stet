@@ -1,8 +1,8 @@
 // The game that's on the screen, and all that the player can do to it.
 import shading { Vec2, vec2 }
 import widgets/toasts
-import ../garden/gardens { Prize }
 import ../garden/levels { Level }
+import ../play/advice { Earnings }
 import ../play/gallery { Painting }
 import ../play/game { Game }
 import ../play/spots { Spot }
@@ -27,8 +27,11 @@ pub var shows_hints = progress.stars_in(:two_bridges) == 0
 // The most stars that this game has earned.
 pub var best = 0
 
-// What the hints lead to.
-pub live prize: Prize = if progress.stars_in(@level) == 3 { :rosette } else { :stars }
+// What's saved of this garden's prizes.
+pub live earnings = Earnings {
+  stars: progress.stars_in(@level),
+  has_rosette: progress.has_rosette(@level),
+}
 
 // What the pointer or the keyboard's focus is on.
 pub var pointed: Spot? = none
@@ -74,7 +77,7 @@ task keep_time {
     }
 
     if @game.stars() > @best { award(@game.stars()) }
-    if @game.earns_rosette() and not progress.has_rosette(@level) { award_rosette() }
+    if @game.earns_rosette() and not @earnings.has_rosette { award_rosette() }
   }
 }
 
@@ -82,7 +85,7 @@ fn award(stars: Int) {
   @best = stars
 
   // Hints that lead to the rosette stay on, if the stars are earned again on the way.
-  if stars == 3 and @prize == :stars { @shows_hints = false }
+  if stars == 3 and @earnings.hinted_prize() == :stars { @shows_hints = false }
   progress.record(@level, stars)
   toasts.show(
     "{"★".repeat(stars)} {@game.survey.garden.goals[stars - 1].with_commas()} beads a minute!",

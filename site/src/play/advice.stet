@@ -4,6 +4,21 @@ import ../rules/press { Kind }
 import ./game { Game }
 import ./spots { Spot }
 
+// What a player has earned in a garden, in any game.
+pub data Earnings { stars: Int = 0, has_rosette: Bool = false }
+
+// The hints lead to the rosette from the third star on, even once it has been earned.
+pub fn Earnings.hinted_prize(self) -> Prize {
+  if @stars == 3 { :rosette } else { :stars }
+}
+
+// The advice goes back to the stars then.
+fn Earnings.advised_prize(self) -> Prize {
+  if @has_rosette { :stars } else { @hinted_prize() }
+}
+
+// ## Hints
+
 pub data Hint { spot: Spot, label: Text }
 
 // The next step toward the garden's known answer for a prize: its presses, and then its merges.
@@ -50,49 +65,48 @@ fn name_of(kind: Kind) -> Str {
   if kind == :fold { "Fold" } else { "Unfold" }
 }
 
+// ## The line of advice
+
+// The first thing that's in the way of the prize that the player is after, or else what to aim for.
 // `best` is the most stars that this game has earned so far.
-pub fn line(game: Game, brief: Str, best: Int) -> Text {
+pub fn line(game: Game, brief: Str, best: Int, saved: Earnings) -> Text {
+  prize = saved.advised_prize()
+  title = if prize == :stars { "stars" } else { "the rosette" }
   if game.is_free_play {
-    return "This is free play, with ribbons of your own choosing. Start over to play for stars."
+    return "This is free play, with ribbons of your own choosing. Start over to play for {title}."
   }
 
-  if best == 3 {
+  if prize == :stars and best == 3 {
     return "All three stars! Try another garden, or click a spool and send a pattern of your own."
   }
 
   if game.has_stopped_spool() {
-    return "A spool is stopped, which holds back stars. Click it, and switch Sending on."
+    return "A spool is stopped, which holds back {title}. Click it, and switch Sending on."
   }
 
-  if game.seconds_held_back(:stars) > 0 {
-    left = game.seconds_held_back(:stars).with_noun("second", "seconds")
-    return "Stars are held back until every spool has run for a minute: {left} left."
-  }
-
-  if best == 0 { return brief }
-  "The next star is at {game.survey.garden.goals[best].with_commas()} beads a minute. Look for where the queues begin, and for looms that get tokens."
-}
-
-// The advice for a garden that has its three stars, and not yet its rosette.
-pub fn rosette_line(game: Game) -> Text {
   rosette = game.survey.garden.rosette
-  if game.is_free_play {
-    return "This is free play, with ribbons of your own choosing. Start over to play for the rosette."
-  }
-
-  if game.has_stopped_spool() {
-    return "A spool is stopped, which holds back the rosette. Click it, and switch Sending on."
-  }
-
-  if game.excess_presses() > 0 {
+  if prize == :rosette and game.excess_presses() > 0 {
     return "The rosette allows {rosette.presses} presses, so take {game.excess_presses()} back. It needs {rosette.goal} beads a minute from every loom."
   }
 
-  if game.seconds_held_back(:rosette) > 0 {
-    left = game.seconds_held_back(:rosette).with_noun("second", "seconds")
-    return "The rosette needs a whole minute with every spool running and {rosette.presses} presses at most: {left} left."
+  left = game.seconds_held_back(prize)
+  if left > 0 {
+    return "{reason_to_wait(game, prize)}: {left.with_noun("second", "seconds")} left."
   }
 
-  slowest = game.slowest_loom()
-  "The rosette needs {rosette.goal} beads a minute from every loom, with {rosette.presses} presses at most. The slowest is {spots.shapes[slowest]}, at {game.loom_rate(slowest)}."
+  match prize {
+    :stars if best == 0 => brief
+    :stars => "The next star is at {game.survey.garden.goals[best].with_commas()} beads a minute. Look for where the queues begin, and for looms that get tokens."
+    :rosette => {
+      slowest = game.slowest_loom()
+      "The rosette needs {rosette.goal} beads a minute from every loom, with {rosette.presses} presses at most. The slowest is {spots.shapes[slowest]}, at {game.loom_rate(slowest)}."
+    }
+  }
+}
+
+fn reason_to_wait(game: Game, prize: Prize) -> Text {
+  match prize {
+    :stars => "Stars are held back until every spool has run for a minute"
+    :rosette => "The rosette needs a whole minute with every spool running and {game.survey.garden.rosette.presses} presses at most"
+  }
 }

@@ -68,36 +68,56 @@ test "from three stars, a player who follows the hints at any pace earns the ros
   expect is_earned
 }
 
+fn star_line(game: Game, best: Int) -> Text { line(game, "Begin.", best, Earnings { stars: 2 }) }
+
+// The stars that this game has earned make no difference to it.
+fn rosette_line(game: Game) -> Text {
+  lines = List.filled_by(4, best => line(game, "Begin.", best, Earnings { stars: 3 }))
+  expect lines.all(other => other == lines[0])
+  lines[0]
+}
+
+test "the hints go by the saved stars, and the advice by the saved rosette too" {
+  for stars in 0..=3 {
+    for has_rosette in [false, true] {
+      saved = Earnings { stars, has_rosette }
+      expect (saved.hinted_prize() == :rosette) == (stars == 3)
+      expect (saved.advised_prize() == :rosette) == (stars == 3 and not has_rosette)
+    }
+  }
+}
+
 test "the advice moves on as stars are earned" {
   var game = Game(Level.two_bridges.garden())
-  expect line(game, "Begin.", 0) == "Begin."
-  expect line(game, "Begin.", 1).starts_with("The next star is at 1,000 beads")
-  expect line(game, "Begin.", 3).starts_with("All three stars")
+  expect star_line(game, 0) == "Begin."
+  expect star_line(game, 1).starts_with("The next star is at 1,000 beads")
+  expect star_line(game, 3).starts_with("All three stars")
   game.send(0, [:pink])
-  expect line(game, "Begin.", 3).starts_with("This is free play")
+  expect star_line(game, 3).starts_with("This is free play")
 }
 
 test "a stopped spool and then a countdown come before all advice but free play's and three stars'" {
   var game = Game(Level.two_bridges.garden())
   best = each(0, 1, 2)
-  usual = line(game, "Begin.", best)
+  usual = star_line(game, best)
   game.set_running(2, false)
-  expect line(game, "Begin.", best).starts_with("A spool is stopped")
-  expect line(game, "Begin.", 3).starts_with("All three stars")
+  expect star_line(game, best).starts_with("A spool is stopped")
+  expect star_line(game, 3).starts_with("All three stars")
   run_for(edit game, 1)
 
   game.set_running(2, true)
-  expect line(game, "Begin.", 3).starts_with("All three stars")
+  expect star_line(game, 3).starts_with("All three stars")
   for left in reverse 1..=60 {
-    expect line(game, "Begin.", best)
-      .ends_with(if left == 1 { ": 1 second left." } else { ": {left} seconds left." })
+    expect star_line(game, best)
+      == "Stars are held back until every spool has run for a minute: "
+        + (if left == 1 { "1 second left." } else { "{left} seconds left." })
     run_for(edit game, 1)
   }
 
-  expect line(game, "Begin.", best) == usual
+  expect star_line(game, best) == usual
   game.set_running(2, false)
   game.send(0, [:pink])
-  expect line(game, "Begin.", best).starts_with("This is free play")
+  expect star_line(game, best).starts_with("This is free play")
 }
 
 test "the advice about the rosette gives the first thing that's in its way" {
@@ -124,7 +144,8 @@ test "the advice about the rosette gives the first thing that's in its way" {
   }
 
   for left in reverse 1..=60 {
-    expect rosette_line(game).ends_with(": {left.with_noun("second", "seconds")} left.")
+    expect rosette_line(game)
+      == "The rosette needs a whole minute with every spool running and 4 presses at most: {left.with_noun("second", "seconds")} left."
     run_for(edit game, 1)
   }
 
