@@ -1,4 +1,5 @@
 // What a garden is made of. It has spools on the left, looms on the right, and water between.
+import json { Json }
 import shading { Vec2 }
 import ../rules/beads { RibbonId }
 import ../rules/mill { Setting }
@@ -10,11 +11,13 @@ import ./river { River }
 // Track from one spool, merge or fork to the next. A raised line passes over those that it crosses.
 pub data Line { carries: List<RibbonId>, path: Path, is_raised: Bool }
 
-// A press in the socket that's nearest to a place.
-pub data Placement { kind: Kind, near: Vec2 }
+// A press in the socket that's nearest to a place, and a setting for the nearest merge. The browser
+// keeps both, and they go by place since a later release may number sockets and merges differently.
+pub data Placement { kind: Kind, x: F32, y: F32 }
+pub Placement is Json
 
-// A setting for the merge that's nearest to a place.
-pub data Steering { setting: Setting, near: Vec2 }
+pub data Steering { setting: Setting, x: F32, y: F32 }
+pub Steering is Json
 
 // All that a player sets up in a garden. Any merge that isn't in `steering` takes turns.
 pub data Setup { placements: List<Placement> = [], steering: List<Steering> = [] }

@@ -25,15 +25,15 @@ fn line(carries: List<RibbonId>, corners: [(F32, F32)], is_raised: Bool = false)
   Line { carries, path: Path.through(corners.map(((x, y)) => vec2(x, y))), is_raised }
 }
 
-fn fold(x: F32, y: F32) -> Placement { Placement { kind: :fold, near: vec2(x, y) } }
+fn fold(x: F32, y: F32) -> Placement { Placement { kind: :fold, x, y } }
 
-fn unfold(x: F32, y: F32) -> Placement { Placement { kind: :unfold, near: vec2(x, y) } }
+fn unfold(x: F32, y: F32) -> Placement { Placement { kind: :unfold, x, y } }
 
-fn keep_runs(x: F32, y: F32) -> Steering { Steering { setting: :keep_runs, near: vec2(x, y) } }
+fn keep_runs(x: F32, y: F32) -> Steering { Steering { setting: :keep_runs, x, y } }
 
 // A track is named by its topmost ribbon.
 fn favor(ribbon: RibbonId, x: F32, y: F32) -> Steering {
-  Steering { setting: :favor(ribbon), near: vec2(x, y) }
+  Steering { setting: :favor(ribbon), x, y }
 }
 
 fn two_bridges() -> Garden {

@@ -86,7 +86,7 @@ fn award(stars: Int) {
 
   // Hints that lead to the rosette stay on, if the stars are earned again on the way.
   if stars == 3 and @earnings.hinted_prize() == :stars { @shows_hints = false }
-  progress.record(@level, stars)
+  progress.record_stars(@level, stars)
   toasts.show(
     "{"★".repeat(stars)} {@game.survey.garden.goals[stars - 1].with_commas()} beads a minute!",
     kind: :success,

@@ -120,8 +120,11 @@ pub fn Game.toggle(edit self, socket: Size, kind: Kind) -> Bool {
 }
 
 pub fn Game.placements(self) -> List<Placement> {
-  @survey.sockets().filter_map(socket => @press_in(socket)
-    .map(kind => Placement { kind, near: @survey.joint_at(socket) }))
+  @survey.sockets().filter_map(socket => {
+    kind = try @press_in(socket)
+    at = @survey.joint_at(socket)
+    Placement { kind, x: at.x, y: at.y }
+  })
 }
 
 // The garden's known answer for a prize, as a socket for each press.
@@ -131,7 +134,7 @@ pub fn Game.answer(self, prize: Prize = :stars) -> List<(Size, Kind)> {
 }
 
 fn Game.socket_for(self, placement: Placement) -> Size {
-  @survey.nearest_socket(placement.near) else panic("a garden has no sockets")
+  @survey.nearest_socket(vec2(placement.x, placement.y)) else panic("a garden has no sockets")
 }
 
 // ## Merges
@@ -157,9 +160,9 @@ pub fn Game.steer(edit self, merge: Size, setting: Setting) {
 }
 
 pub fn Game.steering(self) -> List<Steering> {
-  List.filled_by(@survey.merges.size, merge => Steering {
-    setting: @setting_of(merge),
-    near: @survey.merges[merge].at,
+  List.filled_by(@survey.merges.size, merge => {
+    at = @survey.merges[merge].at
+    Steering { setting: @setting_of(merge), x: at.x, y: at.y }
   })
 }
 
@@ -170,7 +173,7 @@ pub fn Game.answer_at(self, merge: Size, prize: Prize) -> Setting {
 }
 
 fn Game.merge_for(self, steering: Steering) -> Size {
-  @survey.nearest_merge(steering.near) else panic("a garden has no merges")
+  @survey.nearest_merge(vec2(steering.x, steering.y)) else panic("a garden has no merges")
 }
 
 // ## Ribbons
