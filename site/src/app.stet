@@ -8,6 +8,7 @@ import widgets/tooltips
 import ./draw/scene { Scene }
 import ./page/bars { BottomBar, TopBar }
 import ./page/commands
+import ./page/double_click
 import ./page/overlay { Overlay }
 import ./page/pointer
 import ./page/ribbon_dialog { RibbonDialog }
@@ -45,8 +46,10 @@ view Page() {
   <main class="dark" on.keydown={commands.press(event)}>
     <TopBar/>
     <tabs.Panel id="gardens">
-      <Picture/>
-      <Overlay/>
+      <double_click.Opener>
+        <Picture/>
+        <Overlay/>
+      </double_click.Opener>
     </tabs.Panel>
     if @has_gpu == false { <p class="panel no-gpu">"This page needs WebGPU."</p> }
     <BottomBar/>

@@ -96,9 +96,12 @@ test "a quick tap that's just out of reach works on the backdrop, and on the dia
     wait(1s)
   }
 
-  // The easel's beads are painted as the finger goes down, so they needn't hear its click.
-  expect tab.count(css("dialog :is(button, label, input):not(.cloth *, [data-allow-double-press])"))
-    == 0
+  // The easel's beads are painted as the finger goes down, so they needn't hear its click. A new
+  // painting's button does.
+  left_out = css("dialog :is(button, label, input):not(.cloth *, [data-allow-double-press])")
+  expect tab.count(left_out) == 0
+  tab.press_in("Bead 1, violet", "enter")
+  expect tab.is_visible("Painting 1") and tab.count(left_out) == 0
 }
 
 test "a second click does nothing however long it's held, and the keys work at once" {

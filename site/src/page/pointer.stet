@@ -2,13 +2,12 @@
 import shading { vec2 }
 import extra/gestures { Motion, Pointers }
 import ../play/spots { Spot }
-import ./double_click
 import ./session
 
 var pointers = Pointers()
 
-// Where and when the pointer was last lifted, if that was a tap.
-var tap: PointerEvent? = none
+// Whether the pointer's last press was a tap, and not a drag.
+var was_tap = false
 
 pub fn press(event: PointerEvent) {
   if event.button == 0 { @pointers.press(event) }
@@ -22,16 +21,13 @@ pub fn move(event: PointerEvent) {
   }
 }
 
-pub fn lift(event: PointerEvent) {
-  @tap = if @pointers.lift(event) { event } else { none }
-}
+pub fn lift(event: PointerEvent) { @was_tap = @pointers.lift(event) }
 
 // A tap waits for its click. If it opened a dialog any sooner, a finger's click would land on that.
 pub fn click(event: PointerEvent) {
-  lifted = @tap else return
+  if not @was_tap { return }
   session.point_at(spot_under(event))
   if session.pointed is some(spot) { session.use(spot) }
-  if session.open_ribbon is not none { double_click.note_opener(lifted) }
 }
 
 pub fn cancel(event: PointerEvent) { @pointers.cancel(event) }

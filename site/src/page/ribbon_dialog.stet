@@ -1,36 +1,26 @@
 // The dialog in which a spool's ribbon is chosen or painted. Each change is sent at once.
 // Cloth moves off to the right as it's woven, so here too a pattern's first column is on the right.
-import widgets/dialog
 import ../play/spots
 import ../rules/beads { Color, RibbonId }
 import ../rules/patterns { Motif, Pattern, cloth_width }
-import ./double_click
+import ./double_click { GuardedDialog, PressArea }
 import ./progress
 import ./session
 
-// Stet drops a quick second tap from farther away than double_click.stet does, unless what it lands
-// on has `data-allow-double-press`.
 pub view RibbonDialog(ribbon: RibbonId) {
   live pattern = session.game.mill.spools[ribbon].pattern
   live chosen = session.chosen_painting(ribbon)
   live is_running = session.game.mill.spools[ribbon].is_running
 
-  <dialog.Dialog
-    class="ribbon"
-    aria-label="Choose a ribbon"
-    data-allow-double-press=""
-    on.close={session.close_ribbon()}
-    on.pointerdown={double_click.note_press(event)}
-  >
+  <GuardedDialog class="ribbon" aria-label="Choose a ribbon" on.close={session.close_ribbon()}>
     <header>
       <h2>"The ribbon of {spots.shapes[ribbon]} beads"</h2>
       <div class="sending">
-        <label data-allow-double-press="">
+        <label>
           <input
             type="checkbox"
             role="switch"
             aria-describedby="stopping"
-            data-allow-double-press=""
             checked={@is_running}
             on.change={session.set_running(ribbon, checked)}
           />
@@ -38,9 +28,7 @@ pub view RibbonDialog(ribbon: RibbonId) {
         </label>
         <p id="stopping" class="muted">"Stopping holds back stars."</p>
       </div>
-      <button class="primary" data-allow-double-press="" on.click={session.close_ribbon()}>
-        "Done"
-      </button>
+      <button class="primary" on.click={session.close_ribbon()}>"Done"</button>
     </header>
     <div class="choices">
       <div class="motifs">
@@ -69,18 +57,17 @@ pub view RibbonDialog(ribbon: RibbonId) {
     <footer>
       <p class="muted">"Changing a pattern starts free play, which earns no stars."</p>
       <button
-        data-allow-double-press=""
         disabled={@chosen is none}
         on.click={if @chosen is some(painting) { progress.forget_painting(painting) }}
       >
         "Forget this painting"
       </button>
     </footer>
-  </dialog.Dialog>
+  </GuardedDialog>
 }
 
 view Choice(title: Str, pattern: Pattern, ...button) {
-  <button class="plain motif" aria-label={title} data-allow-double-press="" ...>
+  <button class="plain motif" aria-label={title} ...>
     <Swatch pattern={pattern}/>
     <span>{title}</span>
   </button>
@@ -130,17 +117,16 @@ view Easel(pattern: Pattern, on.paint: Pattern) {
         <button
           class="plain bead-{color.name}"
           aria-label={color.name}
-          data-allow-double-press=""
           aria-pressed={@brush == color}
           on.click={@brush = color}
         ></button>
       }
     </div>
-    <div
+    <PressArea
       class="cloth"
-      on.pointerdown={
-        @is_painting = event.button == 0 and not double_click.is_second_half(event)
-        paint_under(event)
+      on.press={
+        @is_painting = value.button == 0
+        paint_under(value)
       }
       on.pointermove={paint_under(event)}
       on.pointerup={@is_painting = false}
@@ -153,7 +139,7 @@ view Easel(pattern: Pattern, on.paint: Pattern) {
           on.click={paint(bead)}
         ></button>
       }
-    </div>
+    </PressArea>
     <p class="saving">
       "Folded, it takes "<strong>"{patterns.folded_percent(pattern)}%"</strong>" of the track."
     </p>
