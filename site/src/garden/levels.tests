@@ -70,3 +70,5 @@ expect Level.all.map(level => level.garden().goals)
 
 expect Level.all.map(level => (level.garden().rosette.goal, Int(level.garden().rosette.presses)))
   == [(165, 4), (65, 4), (140, 3), (165, 6)]
+
+expect Level.all.map(level => Int(level.garden().presses)) == [6, 5, 6, 7]

@@ -1,6 +1,8 @@
 import test_tabs { css, wait }
 import ../rules/ledger { Ledger }
-import ./browsing { click_at, click_sockets, numbers_in, open_page }
+import ./browsing {
+  click_at, click_in_place, click_sockets, middle_of, numbers_in, open_page, pick_hinted_tool,
+}
 
 with test_tabs
 
@@ -66,6 +68,31 @@ test "clicking three sockets clears the jam, and earns the stars" {
   tab.reload()
   expect tab.texts(css(".earned"))[0] == "★★★"
   expect tab.count(css(".hint")) == 0
+}
+
+test "the first game in README.md goes as it says, at a newcomer's pace" {
+  set_time_limit(5m)
+  tab = open_page()
+  expect numbers_in(tab, ".rate strong") == [800] and tab.is_visible("3 in hand")
+  for (label, card) in [
+    ("Fold here", "Only the square beads come this way."),
+    ("Fold here", "Only the hexagon beads come this way."),
+    ("Pick Unfold, then click here", "2 ribbons are mixed together here."),
+  ] {
+    wait(10s)
+    expect tab.texts(css(".hint")) == [label]
+    pick_hinted_tool(tab)
+    (x, y) = middle_of(tab.bounding_box(css(".hint")))
+    tab.point_at(css("canvas"), x, y)
+    expect tab.is_visible(card)
+    click_in_place(tab)
+  }
+
+  expect tab.is_visible("0 in hand")
+  tab.press("q")
+  expect test_tabs.becomes_true(1m, () => tab.count(css(".goal.met")) == 3)
+  tab.click("Hints")
+  expect tab.count(css(".hint")) == 1
 }
 
 test "with no press in hand the player is told so, and can take one back" {
