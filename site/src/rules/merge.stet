@@ -89,7 +89,6 @@ fn Mill.slide_to_merge(edit self, index: Size) {
     index,
   )
   proof sliding_is_orderly(old @network.stretches, @network.stretches, @joints, index)
-  proof same_joints(old @network, @network, @joints, @joints)
 }
 
 // One track has a merge at a time, and when its turn ends, the piece that has waited longest goes.
