@@ -3,8 +3,8 @@ import math { pi, tau }
 import shading { Quad, Rgba, Vec2, direction, modulo, noise, sqrt, srgb, vec2 }
 import ../play/game { Game, spool_radius }
 import ../rules/beads { RibbonId, Run }
+import ../rules/mill
 import ../rules/patterns
-import ../rules/spool { threading_ticks }
 import ./figure { Figure }
 import ./glass
 import ./paint { Paint, disc }
@@ -31,7 +31,7 @@ pub fn wheels(game: Game) -> List<Wheel> {
 
 // How far the next bead still has to come round before it's sent, from 1 down to 0.
 fn slack(game: Game, ribbon: RibbonId) -> F32 {
-  min(F32(game.mill.spools[ribbon].busy) / threading_ticks, 1)
+  min(F32(game.mill.spools[ribbon].busy) / mill.threading_ticks, 1)
 }
 
 // The coil is a spiral that ends where the track begins.

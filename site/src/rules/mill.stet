@@ -6,11 +6,11 @@ import ./joint { Joint, Leg }
 import ./network { Network, Plan, keeps_history }
 import ./patterns { Pattern }
 import ./press { Kind, Press }
-import ./spool { Spool }
 import ./stretch { Stretch }
 
 part layout
 part merge
+part spool
 part tray
 part proofs/joints
 part proofs/turns
@@ -78,14 +78,6 @@ pub proof fn merging_pieces_are_apart(mill: Mill, index: Size, rival: Size) {
   }
 }
 
-pub fn Mill.set_pattern(edit self, ribbon: RibbonId, pattern: Pattern) {
-  @spools[ribbon].pattern = pattern
-}
-
-pub fn Mill.set_running(edit self, ribbon: RibbonId, is_running: Bool) {
-  @spools[ribbon].is_running = is_running
-}
-
 // The stretches nearest the looms move first, which makes room for those behind them.
 pub fn Mill.step(edit self) {
   claim @tick == old @tick + 1
@@ -145,15 +137,4 @@ fn Mill.work_joint(edit self, index: Size) {
     run,
   )
   proof same_joints(old @network, @network, old @joints, @joints)
-}
-
-fn Mill.thread(edit self, ribbon: RibbonId) {
-  bead = @spools[ribbon].thread(edit @network, ribbon, edit @rng) else return
-  proof sending_is_orderly(
-    old @network.stretches,
-    @network.stretches,
-    @joints,
-    (old @network).first_stretch(ribbon) else 0,
-    bead,
-  )
 }
